@@ -1,0 +1,111 @@
+// Timecodes, which name frames. Frame 0 is 00:00:00:00, and the hours don't wrap at 24.
+import ./rate { Rate, Term }
+
+// With this bound and the one on rates, every conversion fits in 64 bits.
+pub const max_frame = 1_000_000_000_000
+
+pub type Frame = Int where 0 <= it <= max_frame
+
+pub data Timecode { hours: Size, minutes: Size, seconds: Size, frames: Size }
+
+// How a timeline or a recording runs, and how it names its frames.
+pub type Timebase {
+  pub readonly rate: Rate,
+  pub readonly per_second: Term,  // The rate rounded up, which is 30 for 29.97.
+  skipped: Size,  // Drop-frame skips this many timecodes in each minute that isn't a tenth.
+} where skipped == 0 or (per_second, skipped) is (30, 2) | (60, 4) | (120, 8)
+
+pub fn Timebase.non_drop(rate: Rate) -> Timebase {
+  Timebase { rate, per_second: rate.frames.ceil_div(rate.seconds), skipped: 0 }
+}
+
+// Returns none for a rate that has no drop-frame timecode.
+pub fn Timebase.drop_frame(rate: Rate) -> Timebase? {
+  match (rate.frames, rate.seconds) {
+    (30_000, 1001) => Timebase { rate, per_second: 30, skipped: 2 }
+    (60_000, 1001) => Timebase { rate, per_second: 60, skipped: 4 }
+    (120_000, 1001) => Timebase { rate, per_second: 120, skipped: 8 }
+    else => none
+  }
+}
+
+pub fn Timebase.is_drop_frame(self) -> Bool { @skipped > 0 }
+
+// Returns whether some frame has this timecode.
+fn Timebase.uses(self, code: Timecode) -> Bool {
+  is_skipped = code.minutes % 10 != 0 and code.seconds == 0 and code.frames < @skipped
+  code.minutes < 60 and code.seconds < 60 and code.frames < @per_second and not is_skipped
+}
+
+// Returns how many frames come before the one with this timecode.
+fn Timebase.frames_before(self, code: Timecode) -> i128 {
+  minutes = i128(code.hours) * 60 + code.minutes
+  (minutes * 60 + code.seconds) * @per_second + code.frames - (minutes - minutes / 10) * @skipped
+}
+
+fn Timebase.timecode(self, frame: Size) -> Timecode {
+  claim @uses(result) and @frames_before(result) == frame
+
+  // The first minute in ten is whole, and each of the other nine is short.
+  short_minute = 60 * @per_second - @skipped
+  ten_minutes = 10 * short_minute + @skipped
+  rest = frame % ten_minutes
+  short_minutes = if rest < @skipped { 0 } else { (rest - @skipped) / short_minute }
+  minutes = frame / ten_minutes * 10 + short_minutes
+  in_minute = rest - short_minutes * short_minute
+
+  Timecode {
+    hours: minutes / 60,
+    minutes: minutes % 60,
+    seconds: in_minute / @per_second,
+    frames: in_minute % @per_second,
+  }
+}
+
+fn Timebase.separator(self) -> Str {
+  if @is_drop_frame() { ";" } else { ":" }
+}
+
+pub fn Timebase.format(self, frame: Size) -> Text {
+  code = @timecode(frame)
+  clock = [code.hours, code.minutes, code.seconds].map(field => field.zero_pad(2)).join(":")
+  width = max("{@per_second - 1}".size, 2)
+  "{clock}{@separator()}{code.frames.zero_pad(width)}"
+}
+
+pub table FrameError | message: Str {
+  malformed          | "isn't a number of frames or a timecode"
+  needs_drop_frame   | "needs a ; before its frames, since this rate is drop-frame"
+  is_not_drop_frame  | "is drop-frame, but this rate wasn't declared with `drop`"
+  unused             | "isn't the timecode of any frame at this rate"
+  too_large          | "is more than 1,000,000,000,000 frames"
+}
+
+fn parse_field(digits: Str) -> Size {
+  if digits.is_empty() or not digits.bytes.all(byte => byte.is_digit()) {
+    fail FrameError.malformed
+  }
+
+  number = digits.parse_digits(10) else fail FrameError.too_large
+  Size.of(number) else fail FrameError.too_large
+}
+
+// Reads a plain number of frames, or a timecode. The other kind of timecode is refused and not
+// guessed at, since drop-frame and non-drop differ by 108 frames an hour.
+pub fn Timebase.parse(self, text: Str) -> Frame {
+  (clock, after_semicolon) = text.cut(';')
+  var fields = clock.split(':').map(digits => parse_field(digits))
+  if after_semicolon is some(digits) {
+    fields.push(parse_field(digits))
+  } else if fields is [count] {
+    return Frame.of(count) else fail FrameError.too_large
+  }
+
+  [hours, minutes, seconds, frames] = fields else fail FrameError.malformed
+  if @is_drop_frame() and after_semicolon is none { fail FrameError.needs_drop_frame }
+  if not @is_drop_frame() and after_semicolon is not none { fail FrameError.is_not_drop_frame }
+
+  code = Timecode { hours, minutes, seconds, frames }
+  if not @uses(code) { fail FrameError.unused }
+  Frame.of(@frames_before(code)) else fail FrameError.too_large
+}
