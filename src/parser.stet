@@ -1,0 +1,96 @@
+// Reads the text of a timeline, which README.md describes.
+import shlex
+import ./span { Span }
+import ./statement { Statement }
+import ./timecode { Frame, Timebase }
+import ./timeline { Clip, Invalid, Medium, Source, Timeline, Track }
+
+// What the lines so far have declared.
+type Draft {
+  timebase: Timebase,
+  start: Frame,
+  sources: Map<Text, Frozen<Source>> = Map(),
+  clips: List<Clip> = [],
+}
+
+fn Draft.new(line: Int, words: [Text]) -> Draft {
+  if words[0] != "timeline" {
+    fail Invalid { line, message: "expected a line such as `timeline rate 24` first" }
+  }
+
+  statement = Statement(line, words[1..], settings: ["rate", "start"], flags: ["drop"])
+  timebase = statement.timebase()
+  Draft { timebase, start: statement.frame_or("start", timebase, default: 0) }
+}
+
+fn Draft.add_source(edit self, line: Int, name: Str, words: [Text]) {
+  if @sources.has(name) {
+    fail Invalid { line, message: "there's already a source `{name}`" }
+  }
+
+  statement = Statement(line, words, settings: ["rate", "length", "start"], flags: ["drop"])
+  timebase = statement.timebase()
+  start = statement.frame_or("start", timebase, default: 0)
+  recorded = Span { start, end: start + statement.length("length", timebase) }
+  @sources[name] = Frozen.of(Source { name, timebase, recorded })
+}
+
+fn Draft.add_clip(edit self, line: Int, track: Track, name: Str, words: [Text]) {
+  source = @sources.get(name)
+    else fail Invalid { line, message: "no source `{name}` is declared above this line" }
+
+  flags: List<Str> = match track.medium {
+    :picture => ["overlay"]
+    :sound => []
+  }
+
+  statement = Statement(line, words, settings: ["at", "for", "from"], flags)
+  start = statement.frame("at", @timebase)
+  @clips.push(Clip {
+    line,
+    track,
+    source,
+    span: Span { start, end: start + statement.length("for", @timebase) },
+    from: statement.frame("from", source.timebase),
+    is_overlay: statement.has("overlay"),
+  })
+}
+
+fn parse_track(word: Str) -> Track? {
+  medium = try Medium.all.first_where(medium => word.starts_with(medium.letter))
+  number = try Size.of(try word.trim_prefix(medium.letter).parse_digits(10))
+  if number == 0 { return none }
+  Track { medium, number }
+}
+
+fn Draft.add(edit self, line: Int, words: [Text]) {
+  keyword = words[0]
+  track = parse_track(keyword)
+  if keyword != "source" and track is none {
+    fail Invalid { line, message: "expected `source` or a track such as V1 or A1, not `{keyword}`" }
+  }
+
+  name = words.get(1) else fail Invalid { line, message: "`{keyword}` needs a source's name" }
+  match track {
+    some(clip_track) => @add_clip(line, clip_track, name, words[2..])
+    none => @add_source(line, name, words[2..])
+  }
+}
+
+const byte_order_mark: [u8] = [0xef, 0xbb, 0xbf]
+
+pub fn parse(input: [u8]) -> Timeline {
+  var draft: Draft? = none, line = 0
+  for bytes in (input.strip_prefix(byte_order_mark) else input).split('\n') {
+    line += 1
+    text = bytes.utf8() else fail Invalid { line, message: "the line isn't UTF-8" }
+    words = shlex.split(text.trim(), skip_comments: true)
+      else fail Invalid { line, message: "a quote is left open, or the line ends with \\" }
+    if words.is_empty() { continue }
+
+    if edit draft is some(begun) { begun.add(line, words) } else { draft = Draft(line, words) }
+  }
+
+  finished = draft else fail Invalid { line: 1, message: "there's no `timeline` line" }
+  Timeline.assemble(finished.timebase, finished.start, finished.clips)
+}

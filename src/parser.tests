@@ -1,0 +1,68 @@
+const header = "timeline rate 24 start 100\nsource a rate 25 length 50\n"
+
+// Returns why the text is refused.
+fn refusal(text: [u8]) -> Text {
+  _ = parse(text) catch e { return "{e.line}: {e.message}" }
+  "accepted"
+}
+
+test "positions count at the timeline's rate, and `from` at the source's" {
+  timeline = parse("""
+    # Reel 1, which isn't locked yet.
+    timeline rate 24 start 01:00:00:00
+
+    source "wide shot" length 00:00:10;00 rate 29.97 drop start 00:10:00;00
+    V2 "wide shot" overlay from 00:10:01;00 at 01:00:01:00 for 00:00:02:00  # a note
+    """)
+
+  [clip] = timeline.clips else panic("one clip")
+  expect timeline.span == Span { start: 86_400, end: 86_472 }
+  expect clip.line == 5 and clip.track.name() == "V2" and clip.is_overlay
+  expect clip.span == Span { start: 86_424, end: 86_472 } and clip.from == 18_012
+  expect clip.source.name == "wide shot"
+  expect clip.source.recorded == Span { start: 17_982, end: 18_282 }
+}
+
+test "a file saved on Windows is read" {
+  text = "timeline rate 24\r\nsource a rate 24 length 5\r\nA1\ta at 0 for 5 from 0\r\n"
+  expect parse(concat([byte_order_mark, text])).span == Span { start: 0, end: 5 }
+}
+
+test "the timeline line comes first" {
+  expect refusal("") == "1: there's no `timeline` line"
+  expect refusal("\nsource a") == "2: expected a line such as `timeline rate 24` first"
+  expect refusal("timeline") == "1: `rate` is missing"
+  expect refusal("timeline rate 25 drop") == "1: only 29.97, 59.94 and 119.88 can be `drop`"
+  expect refusal("timeline rate 23.9").starts_with("1: `rate 23.9` isn't a rate such as 25")
+}
+
+test "a mistake in a line is named" {
+  (line, message) = each(
+    ("timeline rate 24", "expected `source` or a track such as V1 or A1, not `timeline`"),
+    ("V0 a", "expected `source` or a track such as V1 or A1, not `V0`"),
+    ("source", "`source` needs a source's name"),
+    ("source a rate 24 length 1", "there's already a source `a`"),
+    ("source b rate 24 length 0", "`length` has to be at least 1 frame"),
+    ("source 'b", "a quote is left open, or the line ends with \\"),
+    ("V1 b at 100 for 1 from 0", "no source `b` is declared above this line"),
+    ("V1 a at 100 for 1", "`from` is missing"),
+    ("V1 a at 100 for 1 from", "`from` needs a value"),
+    ("V1 a at 100 at 100", "`at` is given twice"),
+    ("V1 a at 100 for 0 from 0", "`for` has to be at least 1 frame"),
+    ("V1 a at 100.5 for 1 from 0", "`at 100.5` isn't a number of frames or a timecode"),
+    ("V1 a at 99 for 1 from 0", "the clip starts before the timeline does, at 00:00:04:04"),
+    ("A1 a overlay", "`overlay` isn't one of this line's words: at, for, from"),
+  )
+
+  expect refusal(header + line) == "3: {message}"
+}
+
+expect refusal(concat([header, [0xff]])) == "3: the line isn't UTF-8"
+
+test "clips on one track may touch but not overlap, in whichever order they're written" {
+  first = header + "V1 a at 110 for 5 from 0\n"
+  expect refusal(first + "V1 a at 100 for 10 from 0") == "accepted"
+  expect refusal(first + "V2 a at 100 for 11 from 0\nA1 a at 100 for 11 from 0") == "accepted"
+  expect refusal(first + "V1 a at 100 for 11 from 0")
+    == "3: the clip overlaps the one on line 4, on V1"
+}
