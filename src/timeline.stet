@@ -27,6 +27,10 @@ pub data Clip {
   is_overlay: Bool,  // What's beneath shows through, as it does with a title.
 }
 
+pub fn Clip.is_picture(self) -> Bool { @track.medium == :picture }
+
+pub fn Clip.is_opaque(self) -> Bool { @is_picture() and not @is_overlay }
+
 pub data Timeline {
   timebase: Timebase,
   span: Span,  // From its declared start to the end of its last clip.
