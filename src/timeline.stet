@@ -1,4 +1,5 @@
 // An edit: its recordings, and the clips that place parts of them on tracks.
+import ./rate { Rate }
 import ./span { Span }
 import ./timecode { Frame, Timebase }
 
@@ -30,6 +31,12 @@ pub data Clip {
 pub fn Clip.is_picture(self) -> Bool { @track.medium == :picture }
 
 pub fn Clip.is_opaque(self) -> Bool { @is_picture() and not @is_overlay }
+
+// Returns the source frame that's current as a timeline frame starts. The frame may be outside the
+// clip, and the result may be outside the recording.
+pub fn Clip.source_frame(self, frame: Int, timeline_rate: Rate) -> Int {
+  @from + timeline_rate.convert_down(frame - @span.start, @source.timebase.rate)
+}
 
 pub data Timeline {
   timebase: Timebase,
