@@ -4,36 +4,56 @@ import io
 import printf
 import ./listing { listing }
 import ./parser
+import ./report
+import ./timeline { Invalid, Timeline }
 
 // Finds faults in a film's editing timeline that are too brief to notice while watching.
 type Command =
-  | show(timeline: cli.FileOrDash)  // list what's visible on every frame
+  | check(timeline: cli.FileOrDash, CheckOptions)  // list the faults by timecode
+  | show(timeline: cli.FileOrDash)                 // list what's visible on every frame
+
+data CheckOptions {
+  brief: Size?,  // report gaps and shots of at most this many frames (default: a quarter second)
+}
 
 Command is cli.Cli
+CheckOptions is cli.Cli { brief as "--brief FRAMES" }
 
+const exit_faults_found: u8 = 1
 const exit_bad_input: u8 = 2
 const exit_lost_output: u8 = 3
 
-fn run(file: cli.FileOrDash) -> u8 {
-  input = io.reader_or_stdin(file.path()).read_all() catch e {
-    return io.report(exit_bad_input, "cutcheck: {e}")
-  }
+fn read_timeline(file: cli.FileOrDash) -> Timeline {
+  parser.parse(io.reader_or_stdin(file.path()).read_all())
+}
 
-  timeline = parser.parse(input) catch e {
-    io.print_error(printf.replace_control_chars("cutcheck: line {e.line}: {e.message}"))
-    return exit_bad_input
+// Returns what to print, and the exit code.
+fn run(command: Command) -> (Text, u8) {
+  match command {
+    :check(file, options) => {
+      timeline = read_timeline(file)
+      faults = report.find_faults(timeline, options.brief else report.default_brief(timeline))
+      (report.report(timeline, faults), if faults.is_empty() { 0 } else { exit_faults_found })
+    }
+    :show(file) => (listing(read_timeline(file)), 0)
   }
-
-  io.with_stdout(add => add(listing(timeline))) catch e {
-    return io.report(exit_lost_output, "cutcheck: the output is incomplete: {e}")
-  }
-
-  0
 }
 
 fn main() -> u8 {
   command = cli.read<Command>("cutcheck") catch e { return cli.report(e) }
-  match command {
-    :show(file) => run(file)
+  (output, exit_code) = run(command) catch e {
+    message = match e {
+      io.Error(error) => "{error}"
+      Invalid(invalid) => "line {invalid.line}: {invalid.message}"
+    }
+
+    io.print_error("cutcheck: {printf.replace_control_chars(message)}")
+    return exit_bad_input
   }
+
+  io.with_stdout(add => add(output)) catch e {
+    return io.report(exit_lost_output, "cutcheck: the output is incomplete: {e}")
+  }
+
+  exit_code
 }

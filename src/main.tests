@@ -30,6 +30,22 @@ test "show lists each stretch's layers from the top down" with scenarios {
   })
 }
 
+test "check exits with 1 if it finds a fault, and --brief sets the limit" with scenarios {
+  stdout = """
+    01:00:02:00  black      no opaque picture for 2 frames
+    1 fault in 50 frames.
+
+    """
+
+  with_tool(() => {
+    expect run_command("check reel") == CommandResult { exit_code: 1, stdout }
+    expect run_command("check reel --brief 2") == CommandResult { exit_code: 1, stdout }
+    expect run_command("check reel --brief 1")
+      == CommandResult { stdout: "No faults in 50 frames.\n" }
+    expect run_command("check reel --brief -1").exit_code == 2
+  })
+}
+
 test "input that can't be read or understood exits with 2" with scenarios {
   with_tool(() => {
     expect run_command("show x")

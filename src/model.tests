@@ -1,5 +1,6 @@
 // A slow model that looks at one frame at a time. It's written from README.md, and only takes the
 // values that the parser read. It mustn't call the code that it's compared with.
+import ./span { Span }
 import ./timeline { Clip, Timeline }
 
 fn plays(clip: Clip, frame: Int) -> Bool { clip.span.start <= frame < clip.span.end }
@@ -20,4 +21,36 @@ pub fn visible(timeline: Timeline, frame: Int) -> List<Clip> {
   }
 
   screen
+}
+
+// Returns the longest runs of the timeline's frames that pass a test.
+fn runs(timeline: Timeline, passes: fn(Int) -> Bool) -> List<Span> {
+  var found = List<Span>()
+  for frame in timeline.span.start..timeline.span.end {
+    if not passes(frame) { continue }
+    if edit found.last() is some(last) and last.end == frame {
+      last.end += 1
+    } else {
+      found.push(Span { start: frame, end: frame + 1 })
+    }
+  }
+
+  found
+}
+
+pub fn black_gaps(timeline: Timeline, brief: Int) -> List<Span> {
+  runs(timeline, frame => visible(timeline, frame).all(clip => clip.is_overlay))
+    .filter(run => run.end - run.start <= brief)
+}
+
+fn is_heard(timeline: Timeline, frame: Int) -> Bool {
+  timeline.clips.any(clip => clip.track.medium == :sound and plays(clip, frame))
+}
+
+pub fn silent_gaps(timeline: Timeline, brief: Int) -> List<Span> {
+  runs(timeline, frame => not is_heard(timeline, frame)).filter(run => {
+    run.end - run.start <= brief
+      and is_heard(timeline, run.start - 1)
+      and is_heard(timeline, run.end)
+  })
 }

@@ -6,3 +6,17 @@ pub data Span { start: Int, end: Int } where start <= end
 pub fn Span.size(self) -> Int { @end - @start }
 
 pub fn Span.has(self, frame: Int) -> Bool { @start <= frame < @end }
+
+// Returns the runs of frames in `whole` that none of the spans has, in order.
+pub fn uncovered(spans: [Span], whole: Span) -> List<Span> {
+  var holes = List<Span>(), reached = whole.start
+  for span in spans.sorted_by(each => each.start) {
+    if span.start >= whole.end { break }
+    if span.start == span.end { continue }
+    if span.start > reached { holes.push(Span { start: reached, end: span.start }) }
+    reached = max(reached, span.end)
+  }
+
+  if reached < whole.end { holes.push(Span { start: reached, end: whole.end }) }
+  holes
+}

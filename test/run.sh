@@ -22,6 +22,12 @@ printf 'timeline rate 24\nsource a rate 24 length 99\nV1 a at 2 for 48 from 0\n'
 expect_exit 0 "$PROGRAM" show reel
 expect_text out '00:00:00:02      48  V1'
 
+expect_exit 1 "$PROGRAM" check reel
+expect_text out '00:00:00:00  black'
+
+expect_exit 0 "$PROGRAM" check --brief 1 - < reel
+expect_text out 'No faults in 50 frames.'
+
 expect_exit 2 "$PROGRAM" show missing
 expect_text err 'no such file or folder'
 

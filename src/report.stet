@@ -1,0 +1,50 @@
+// What `check` prints: each fault in words, in the order of the film.
+import unicode
+import ./gaps
+import ./timeline { Clip, Timeline }
+
+type Kind = black | silence
+
+// A gap belongs to no clip.
+pub type Fault { frame: Int, kind: Kind, clip: Clip?, detail: Text }
+
+// Returns a quarter of a second, rounded up to whole frames.
+pub fn default_brief(timeline: Timeline) -> Int { timeline.timebase.per_second.ceil_div(4) }
+
+fn frames(count: Int) -> Text { count.with_noun("frame") }
+
+fn gap_faults(timeline: Timeline, brief: Int) -> List<Fault> {
+  black = gaps.black_gaps(timeline, brief).map(gap => {
+    detail = "no opaque picture for {frames(gap.size())}"
+    Fault { frame: gap.start, kind: :black, clip: none, detail }
+  })
+
+  silent = gaps.silent_gaps(timeline, brief).map(gap => {
+    detail = "no sound for {frames(gap.size())}"
+    Fault { frame: gap.start, kind: :silence, clip: none, detail }
+  })
+
+  black + silent
+}
+
+// A gap or a shot is a fault if it lasts at most `brief` frames.
+pub fn find_faults(timeline: Timeline, brief: Int) -> List<Fault> {
+  var faults = gap_faults(timeline, brief)
+  faults.sort_by(fault => (fault.frame, Int(fault.kind), fault.clip?.line else 0))
+  faults
+}
+
+fn Fault.cells(self, timeline: Timeline) -> List<Text> {
+  (track, line) = match @clip {
+    some(clip) => (clip.track.name(), "line {clip.line}")
+    none => ("", "")
+  }
+
+  [timeline.timebase.format(@frame), @kind.name, track, line, @detail]
+}
+
+pub fn report(timeline: Timeline, faults: [Fault]) -> Text {
+  lines = unicode.format_table(faults.map(fault => fault.cells(timeline)), [])
+  count = if faults.is_empty() { "No faults" } else { faults.size.with_noun("fault") }
+  "{lines}{count} in {frames(timeline.span.size())}.\n"
+}
