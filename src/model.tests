@@ -54,3 +54,27 @@ pub fn silent_gaps(timeline: Timeline, brief: Int) -> List<Span> {
       and is_heard(timeline, run.end)
   })
 }
+
+// The source's position as a timeline frame starts, as a fraction of source frames.
+fn position(timeline: Timeline, clip: Clip, frame: Int) -> (Int, Int) {
+  (edit_rate, source_rate) = (timeline.timebase.rate, clip.source.timebase.rate)
+  below = edit_rate.frames * source_rate.seconds
+  (clip.from * below + (frame - clip.span.start) * edit_rate.seconds * source_rate.frames, below)
+}
+
+fn frame_shown(timeline: Timeline, clip: Clip, frame: Int) -> Int {
+  (above, below) = position(timeline, clip, frame)
+  above.floor_div(below)
+}
+
+pub fn has_footage(timeline: Timeline, clip: Clip, span: Span) -> Bool {
+  recorded = clip.source.recorded
+  for frame in span.start..span.end {
+    if not recorded.start <= frame_shown(timeline, clip, frame) < recorded.end { return false }
+
+    (above, below) = position(timeline, clip, frame + 1)
+    if clip.track.medium == :sound and above > recorded.end * below { return false }
+  }
+
+  true
+}

@@ -1,9 +1,10 @@
 // What `check` prints: each fault in words, in the order of the film.
 import unicode
+import ./footage { Overrun }
 import ./gaps
 import ./timeline { Clip, Timeline }
 
-type Kind = black | silence
+type Kind = black | silence | overrun
 
 // A gap belongs to no clip.
 pub type Fault { frame: Int, kind: Kind, clip: Clip?, detail: Text }
@@ -27,9 +28,27 @@ fn gap_faults(timeline: Timeline, brief: Int) -> List<Fault> {
   black + silent
 }
 
+fn describe_overrun(overrun: Overrun) -> Text {
+  name = overrun.clip.source.name
+  var parts = List<Text>()
+  if overrun.before > 0 {
+    parts.push("{frames(overrun.before)} before the start of {name}")
+  }
+
+  if overrun.after > 0 { parts.push("{frames(overrun.after)} past the end of {name}") }
+  "reaches {parts.join(" and ")}"
+}
+
+fn overrun_faults(timeline: Timeline) -> List<Fault> {
+  footage.clip_overruns(timeline).map(overrun => {
+    detail = "the clip {describe_overrun(overrun)}"
+    Fault { frame: overrun.clip.span.start, kind: :overrun, clip: overrun.clip, detail }
+  })
+}
+
 // A gap or a shot is a fault if it lasts at most `brief` frames.
 pub fn find_faults(timeline: Timeline, brief: Int) -> List<Fault> {
-  var faults = gap_faults(timeline, brief)
+  var faults = gap_faults(timeline, brief) + overrun_faults(timeline)
   faults.sort_by(fault => (fault.frame, Int(fault.kind), fault.clip?.line else 0))
   faults
 }

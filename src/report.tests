@@ -42,3 +42,18 @@ test "silence is a fault only between sounds, and if no track fills it" {
     """)
     == ["10 silence: no sound for 2 frames"]
 }
+
+test "a clip may use its source's last frame, and no more" {
+  expect faults_of([:overrun], "{each("V1", "A1")} a at 5 for 10 from 990").is_empty()
+  expect faults_of([:overrun], "{each("V1", "A1")} a at 5 for 11 from 990")
+    == ["5 overrun: the clip reaches 1 frame past the end of a"]
+  expect faults_of([:overrun], "source d rate 24 start 50 length 5\nV1 d at 0 for 10 from 48")
+    == ["0 overrun: the clip reaches 2 frames before the start of d and 3 frames past the end of d"]
+}
+
+test "a faster source's last frame is enough for picture, but too short for sound" {
+  fast = "source d rate 60 length 3\n"
+  expect faults_of([:overrun], fast + "V1 d at 0 for 2 from 0").is_empty()
+  expect faults_of([:overrun], fast + "A1 d at 0 for 2 from 0")
+    == ["0 overrun: the clip reaches 2 frames past the end of d"]
+}
