@@ -21,6 +21,29 @@ test "an opaque clip hides what's beneath it, and an overlay doesn't" {
     == ["0-10 a", "10-15 b", "15-20 c b", "20-25 c a", "25-40 a"]
 }
 
+test "a dissolve shows both of its clips, and hides what's beneath" {
+  expect outline("""
+    V1 c at 0 for 20 from 0
+    V2 a at 0 for 10 from 0
+    V2 b at 10 for 10 from 50 dissolve 4
+    """)
+    == ["0-8 a", "8-12 a b", "12-20 b"]
+}
+
+test "what's beneath shows through a dissolve with an overlay" {
+  expect outline("""
+    V1 c at 0 for 20 from 0
+    V2 a at 0 for 10 from 0
+    V2 b at 10 for 10 from 50 dissolve 4 overlay
+    """)
+    == ["0-8 a", "8-12 a b c", "12-20 b c"]
+}
+
+test "a dissolve that doesn't fit is played as a cut" {
+  expect outline("V1 a at 0 for 10 from 0\nV1 b at 10 for 3 from 50 dissolve 8")
+    == ["0-10 a", "10-13 b"]
+}
+
 test "a buried cut isn't seen" {
   expect outline("""
     V1 a at 0 for 10 from 0

@@ -1,17 +1,45 @@
 // A slow model that looks at one frame at a time. It's written from README.md, and only takes the
 // values that the parser read. It mustn't call the code that it's compared with.
 import ./span { Span }
-import ./timeline { Clip, Timeline }
+import ./timeline { Clip, Timeline, Track }
 
-fn plays(clip: Clip, frame: Int) -> Bool { clip.span.start <= frame < clip.span.end }
+fn is_in(span: Span, frame: Int) -> Bool { span.start <= frame < span.end }
+
+pub fn clip_before(timeline: Timeline, clip: Clip) -> Clip? {
+  timeline.clips.first_where(
+    other => other.track == clip.track and other.span.end == clip.span.start
+  )
+}
+
+// Returns the frames of the dissolve into a clip, if it has one that fits.
+pub fn fitting_dissolve(timeline: Timeline, clip: Clip) -> Span? {
+  span = try clip.dissolve
+  before = try clip_before(timeline, clip)
+  if span.start < before.span.start or span.end > clip.span.end { return none }
+  if fitting_dissolve(timeline, before) is some(earlier) and earlier.end > span.start {
+    return none
+  }
+
+  span
+}
+
+// Returns what a track plays at a frame: nothing, a clip, or the two clips of a dissolve.
+fn playing(timeline: Timeline, track: Track, frame: Int) -> List<Clip> {
+  on_track = timeline.clips.filter(clip => clip.track == track)
+  for clip in on_track {
+    if fitting_dissolve(timeline, clip) is some(span) and is_in(span, frame) {
+      return [clip_before(timeline, clip) else panic("a dissolve that fits has one"), clip]
+    }
+  }
+
+  on_track.filter(clip => is_in(clip.span, frame))
+}
 
 // Paints the tracks from the bottom up, and returns the clips that are left, from the top down.
 pub fn visible(timeline: Timeline, frame: Int) -> List<Clip> {
   var screen = List<Clip>()
   for number in 1..=10 {
-    layer = timeline.clips.filter(clip => {
-      clip.track.medium == :picture and clip.track.number == number and plays(clip, frame)
-    })
+    layer = playing(timeline, Track { medium: :picture, number }, frame)
 
     screen = if layer.is_empty() or layer.any(clip => clip.is_overlay) {
       layer + screen
@@ -44,7 +72,7 @@ pub fn black_gaps(timeline: Timeline, brief: Int) -> List<Span> {
 }
 
 fn is_heard(timeline: Timeline, frame: Int) -> Bool {
-  timeline.clips.any(clip => clip.track.medium == :sound and plays(clip, frame))
+  timeline.clips.any(clip => clip.track.medium == :sound and is_in(clip.span, frame))
 }
 
 pub fn silent_gaps(timeline: Timeline, brief: Int) -> List<Span> {

@@ -35,6 +35,16 @@ fn Draft.add_source(edit self, line: Int, name: Str, words: [Text]) {
   @sources[name] = Frozen.of(Source { name, timebase, recorded })
 }
 
+// A dissolve is centered on its cut, unless `lead` says how many of its frames come first.
+fn parse_dissolve(statement: Statement, cut: Frame, timebase: Timebase) -> Span? {
+  if not statement.has("dissolve") and not statement.has("lead") { return none }
+
+  length = statement.length("dissolve", timebase)
+  lead = statement.frame_or("lead", timebase, default: length / 2)
+  if lead > length { fail statement.invalid("`lead` is longer than `dissolve`") }
+  Span { start: cut - lead, end: cut - lead + length }
+}
+
 fn Draft.add_clip(edit self, line: Int, track: Track, name: Str, words: [Text]) {
   source = @sources.get(name)
     else fail Invalid { line, message: "no source `{name}` is declared above this line" }
@@ -44,15 +54,19 @@ fn Draft.add_clip(edit self, line: Int, track: Track, name: Str, words: [Text]) 
     :sound => []
   }
 
-  statement = Statement(line, words, settings: ["at", "for", "from"], flags)
+  statement = Statement(line, words, settings: ["at", "for", "from", "dissolve", "lead"], flags)
   start = statement.frame("at", @timebase)
+  span = Span { start, end: start + statement.length("for", @timebase) }
   @clips.push(Clip {
     line,
     track,
     source,
-    span: Span { start, end: start + statement.length("for", @timebase) },
+    span,
     from: statement.frame("from", source.timebase),
     is_overlay: statement.has("overlay"),
+    dissolve: parse_dissolve(statement, start, @timebase),
+    played: span,
+    solid: span,
   })
 }
 

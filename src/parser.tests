@@ -51,7 +51,10 @@ test "a mistake in a line is named" {
     ("V1 a at 100 for 0 from 0", "`for` has to be at least 1 frame"),
     ("V1 a at 100.5 for 1 from 0", "`at 100.5` isn't a number of frames or a timecode"),
     ("V1 a at 99 for 1 from 0", "the clip starts before the timeline does, at 00:00:04:04"),
-    ("A1 a overlay", "`overlay` isn't one of this line's words: at, for, from"),
+    ("A1 a overlay", "`overlay` isn't one of this line's words: at, for, from, dissolve, lead"),
+    ("V1 a at 100 for 9 from 0 lead 2", "`dissolve` is missing"),
+    ("V1 a at 100 for 9 from 0 dissolve 0", "`dissolve` has to be at least 1 frame"),
+    ("V1 a at 100 for 9 from 0 dissolve 2 lead 3", "`lead` is longer than `dissolve`"),
   )
 
   expect refusal(header + line) == "3: {message}"
@@ -65,4 +68,17 @@ test "clips on one track may touch but not overlap, in whichever order they're w
   expect refusal(first + "V2 a at 100 for 11 from 0\nA1 a at 100 for 11 from 0") == "accepted"
   expect refusal(first + "V1 a at 100 for 11 from 0")
     == "3: the clip overlaps the one on line 4, on V1"
+}
+
+test "a dissolve is centered, with an odd frame after the cut, unless it has a lead" {
+  (words, start, end) =
+    each(("4", 108, 112), ("5", 108, 113), ("4 lead 0", 110, 114), ("4 lead 4", 106, 110))
+  text = header + "V1 a at 100 for 10 from 0\nV1 a at 110 for 10 from 20 dissolve {words}"
+  expect parse(text).dissolves.map(dissolve => dissolve.span) == [Span { start, end }]
+}
+
+test "a dissolve needs a clip that ends at its cut, on its own track" {
+  before = each("", "V1 a at 100 for 10 from 0", "V2 a at 100 for 9 from 0")
+  expect refusal(header + before + "\nV2 a at 110 for 10 from 20 dissolve 4")
+    == "4: there's nothing to dissolve from: no clip on the track ends where this one starts"
 }

@@ -15,13 +15,19 @@ const rates: List<Text> = ["24", "24", "24", "23.976", "25", "29.97", "12", "60"
 fn random_track(edit rng: random.Rng, track: Str, start: Int) -> List<Text> {
   var lines = List<Text>(), at = start
   for _ in 0..rng.below(6) {
-    if rng.chance(0.4) { at += rng.between(1, 9) }
+    has_gap = rng.chance(0.4)
+    if has_gap { at += rng.between(1, 9) }
     length = rng.between(1, 12)
 
     // Half of the clips keep step with the timeline, so that many continue or match one another.
     from = if rng.chance(0.5) { at } else { rng.below(60) }
     var line = "{track} s{rng.below(3)} at {at} for {length} from {from}"
     if track.starts_with("V") and rng.chance(0.25) { line += " overlay" }
+    if not has_gap and not lines.is_empty() and rng.chance(0.5) {
+      dissolve = rng.between(1, 8)
+      line += " dissolve {dissolve} lead {rng.between(0, dissolve)}"
+    }
+
     lines.push(line)
     at += length
   }
