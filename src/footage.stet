@@ -1,7 +1,7 @@
 // Whether the frames that the edit asks for were recorded.
 import ./rate { Rate }
 import ./span { Span }
-import ./timeline { Clip, Timeline }
+import ./timeline { Clip, Dissolve, Timeline }
 
 // Returns the source's frames, from the first to the last, that a clip needs to play during `span`.
 // Picture needs only the frame that's current as each timeline frame starts, but sound has to last
@@ -31,4 +31,19 @@ fn overrun(clip: Clip, span: Span, rate: Rate) -> Overrun? {
 // Buried clips count too, since the next change may uncover them.
 pub fn clip_overruns(timeline: Timeline) -> List<Overrun> {
   timeline.clips.filter_map(clip => overrun(clip, clip.span, timeline.timebase.rate))
+}
+
+// A dissolve that doesn't fit, or that one of its sources can't supply, or both.
+pub data Overlong { dissolve: Dissolve, outgoing: Overrun?, incoming: Overrun? }
+
+fn check_dissolve(timeline: Timeline, dissolve: Dissolve) -> Overlong? {
+  rate = timeline.timebase.rate
+  outgoing = overrun(timeline.clips[dissolve.outgoing], dissolve.span, rate)
+  incoming = overrun(timeline.clips[dissolve.incoming], dissolve.span, rate)
+  if dissolve.fits and outgoing is none and incoming is none { return none }
+  Overlong { dissolve, outgoing, incoming }
+}
+
+pub fn overlong_dissolves(timeline: Timeline) -> List<Overlong> {
+  timeline.dissolves.filter_map(dissolve => check_dissolve(timeline, dissolve))
 }

@@ -5,14 +5,14 @@ import ./timeline { Clip, Timeline, Track }
 
 fn is_in(span: Span, frame: Int) -> Bool { span.start <= frame < span.end }
 
-pub fn clip_before(timeline: Timeline, clip: Clip) -> Clip? {
+fn clip_before(timeline: Timeline, clip: Clip) -> Clip? {
   timeline.clips.first_where(
     other => other.track == clip.track and other.span.end == clip.span.start
   )
 }
 
 // Returns the frames of the dissolve into a clip, if it has one that fits.
-pub fn fitting_dissolve(timeline: Timeline, clip: Clip) -> Span? {
+fn fitting_dissolve(timeline: Timeline, clip: Clip) -> Span? {
   span = try clip.dissolve
   before = try clip_before(timeline, clip)
   if span.start < before.span.start or span.end > clip.span.end { return none }
@@ -105,4 +105,11 @@ pub fn has_footage(timeline: Timeline, clip: Clip, span: Span) -> Bool {
   }
 
   true
+}
+
+pub fn has_overlong_dissolve(timeline: Timeline, clip: Clip) -> Bool {
+  if clip.dissolve is none { return false }
+  span = fitting_dissolve(timeline, clip) else return true
+  before = clip_before(timeline, clip) else panic("a dissolve that fits has one")
+  not has_footage(timeline, before, span) or not has_footage(timeline, clip, span)
 }

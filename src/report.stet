@@ -1,10 +1,10 @@
 // What `check` prints: each fault in words, in the order of the film.
 import unicode
-import ./footage { Overrun }
+import ./footage { Overlong, Overrun }
 import ./gaps
 import ./timeline { Clip, Timeline }
 
-type Kind = black | silence | overrun
+type Kind = black | silence | overrun | dissolve
 
 // A gap belongs to no clip.
 pub type Fault { frame: Int, kind: Kind, clip: Clip?, detail: Text }
@@ -46,9 +46,25 @@ fn overrun_faults(timeline: Timeline) -> List<Fault> {
   })
 }
 
+fn describe_overlong(overlong: Overlong) -> Text {
+  var parts = List<Text>()
+  if not overlong.dissolve.fits { parts.push("is longer than its clips have room for") }
+  if overlong.outgoing is some(overrun) { parts.push(describe_overrun(overrun)) }
+  if overlong.incoming is some(overrun) { parts.push(describe_overrun(overrun)) }
+  "the {overlong.dissolve.span.size()}-frame dissolve {parts.join(", and ")}"
+}
+
+// A dissolve is listed at its cut, since one that doesn't fit may start before the timeline does.
+fn dissolve_faults(timeline: Timeline) -> List<Fault> {
+  footage.overlong_dissolves(timeline).map(overlong => {
+    clip = timeline.clips[overlong.dissolve.incoming]
+    Fault { frame: clip.span.start, kind: :dissolve, clip, detail: describe_overlong(overlong) }
+  })
+}
+
 // A gap or a shot is a fault if it lasts at most `brief` frames.
 pub fn find_faults(timeline: Timeline, brief: Int) -> List<Fault> {
-  var faults = gap_faults(timeline, brief) + overrun_faults(timeline)
+  var faults = gap_faults(timeline, brief) + overrun_faults(timeline) + dissolve_faults(timeline)
   faults.sort_by(fault => (fault.frame, Int(fault.kind), fault.clip?.line else 0))
   faults
 }
