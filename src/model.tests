@@ -113,3 +113,62 @@ pub fn has_overlong_dissolve(timeline: Timeline, clip: Clip) -> Bool {
   before = clip_before(timeline, clip) else panic("a dissolve that fits has one")
   not has_footage(timeline, before, span) or not has_footage(timeline, clip, span)
 }
+
+// A run of frames on which a clip is visible. Those in one shot have the same `shot`.
+type Sighting { clip: Clip, span: Span, shot: Int }
+
+fn carries_on(timeline: Timeline, earlier: Sighting, later: Sighting) -> Bool {
+  cut = later.span.start
+  earlier.span.start <= cut <= earlier.span.end
+    and earlier.clip.source.name == later.clip.source.name
+    and frame_shown(timeline, earlier.clip, cut) == frame_shown(timeline, later.clip, cut)
+}
+
+fn sightings(timeline: Timeline) -> List<Sighting> {
+  var found = List<Sighting>()
+  for frame in timeline.span.start..timeline.span.end {
+    for clip in visible(timeline, frame) {
+      match found.find_where(seen => seen.clip.line == clip.line and seen.span.end == frame) {
+        some(index) => found[index].span.end += 1
+        none => found.push(Sighting {
+          clip,
+          span: Span { start: frame, end: frame + 1 },
+          shot: found.size,
+        })
+      }
+    }
+  }
+
+  for later in 0..found.size {
+    for earlier in 0..later {
+      if not carries_on(timeline, found[earlier], found[later]) { continue }
+      (a, b) = (found[earlier].shot, found[later].shot)
+      for edit seen in found {
+        if seen.shot == max(a, b) { seen.shot = min(a, b) }
+      }
+    }
+  }
+
+  found
+}
+
+// Returns each brief shot's first line, its frames, and whether any of it is buried.
+pub fn brief_shots(timeline: Timeline, brief: Int) -> List<(Int, Span, Bool)> {
+  all = sightings(timeline)
+  var found = List<(Int, Span, Bool)>()
+  for shot, first in all {
+    parts = all.filter(seen => seen.shot == shot)
+    [span] = runs(timeline, frame => parts.any(seen => is_in(seen.span, frame))) else continue
+    if span.end - span.start > brief { continue }
+
+    is_buried = parts.any(seen => {
+      [seen.span.start - 1, seen.span.end].any(frame => {
+        playing(timeline, seen.clip.track, frame).any(clip => clip.line == seen.clip.line)
+      })
+    })
+
+    found.push((first.clip.line, span, is_buried))
+  }
+
+  found
+}

@@ -1,10 +1,12 @@
 // What `check` prints: each fault in words, in the order of the film.
 import unicode
+import ./flatten { flatten }
 import ./footage { Overlong, Overrun }
 import ./gaps
+import ./shots { Appearance }
 import ./timeline { Clip, Timeline }
 
-type Kind = black | silence | overrun | dissolve
+type Kind = black | silence | flash | stray | overrun | dissolve
 
 // A gap belongs to no clip.
 pub type Fault { frame: Int, kind: Kind, clip: Clip?, detail: Text }
@@ -26,6 +28,23 @@ fn gap_faults(timeline: Timeline, brief: Int) -> List<Fault> {
   })
 
   black + silent
+}
+
+fn shot_faults(timeline: Timeline, seen: [Appearance], brief: Int) -> List<Fault> {
+  shots.brief_shots(timeline, seen, brief).map(shot => {
+    clip = timeline.clips[shot.clip]
+    (name, length) = (clip.source.name, frames(shot.span.size()))
+    if shot.is_buried {
+      Fault {
+        frame: shot.span.start,
+        kind: :flash,
+        clip,
+        detail: "buried {name} shows for {length}",
+      }
+    } else {
+      Fault { frame: shot.span.start, kind: :stray, clip, detail: "{name} lasts only {length}" }
+    }
+  })
 }
 
 fn describe_overrun(overrun: Overrun) -> Text {
@@ -64,7 +83,11 @@ fn dissolve_faults(timeline: Timeline) -> List<Fault> {
 
 // A gap or a shot is a fault if it lasts at most `brief` frames.
 pub fn find_faults(timeline: Timeline, brief: Int) -> List<Fault> {
-  var faults = gap_faults(timeline, brief) + overrun_faults(timeline) + dissolve_faults(timeline)
+  seen = shots.appearances(timeline, flatten(timeline))
+  var faults = gap_faults(timeline, brief)
+    + shot_faults(timeline, seen, brief)
+    + overrun_faults(timeline)
+    + dissolve_faults(timeline)
   faults.sort_by(fault => (fault.frame, Int(fault.kind), fault.clip?.line else 0))
   faults
 }

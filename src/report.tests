@@ -102,3 +102,31 @@ test "a dissolve's frames are counted at the source's rate" {
   expect faults_of([:dissolve], first + "V1 d at 20 for 20 from 14 dissolve 12")
     == ["20 dissolve: the 12-frame dissolve reaches 1 frame before the start of d"]
 }
+
+fn brief_shots_in(lines: Str) -> List<Text> { faults_of([:flash, :stray], lines) }
+
+test "a buried shot flashes between two cutaways" {
+  expect brief_shots_in("""
+    V1 a at 0 for 60 from 0
+    V2 b at 10 for 20 from 0
+    V3 c at 32 for 27 from 0
+    """)
+    == ["30 flash: buried a shows for 2 frames", "59 flash: buried a shows for 1 frame"]
+}
+
+test "a short clip is a stray up to the limit, unless it's hidden" {
+  clips = "V1 a at 0 for 7 from 0\nV1 b at 7 for 6 from 0\nV1 c at 13 for 20 from 0\n"
+  expect brief_shots_in(clips) == ["7 stray: b lasts only 6 frames"]
+  expect brief_shots_in(clips + "V2 a at 7 for 10 from 500").is_empty()
+}
+
+test "a short clip that carries on the same footage isn't a stray" {
+  first = "V1 a at 0 for 20 from 100\n{each("V1", "V2")} a at 20 for 2 from"
+  expect brief_shots_in(first + " 120").is_empty()
+  expect brief_shots_in(first + " 121") == ["20 stray: a lasts only 2 frames"]
+}
+
+test "a title doesn't break up the shot beneath it, but can be a stray itself" {
+  expect brief_shots_in("V1 a at 0 for 20 from 0\nV2 b at 2 for 3 from 0 overlay")
+    == ["2 stray: b lasts only 3 frames"]
+}
