@@ -172,3 +172,48 @@ pub fn brief_shots(timeline: Timeline, brief: Int) -> List<(Int, Span, Bool)> {
 
   found
 }
+
+// `again` and `before` are each a clip's line and a timeline frame.
+pub data Repeat { footage: Span, again: (Int, Int), before: (Int, Int) }
+
+// Returns the line and the timeline frame at which a sighting gets to a source frame, if it does.
+fn reaches(timeline: Timeline, seen: Sighting, source_frame: Int) -> (Int, Int)? {
+  if frame_shown(timeline, seen.clip, seen.span.start) > source_frame { return none }
+  for frame in seen.span.start..seen.span.end {
+    if frame_shown(timeline, seen.clip, frame) >= source_frame { return (seen.clip.line, frame) }
+  }
+
+  none
+}
+
+pub fn repeats(timeline: Timeline) -> List<Repeat> {
+  all = sightings(timeline)
+  var found = List<Repeat>()
+  for index, seen in all {
+    var open: Int? = none  // The sighting that the previous source frame repeated.
+    for source_frame in seen.clip.source.recorded.start..seen.clip.source.recorded.end {
+      again = reaches(timeline, seen, source_frame) else continue
+      latest = all[..index].find_last_where(other => {
+        other.clip.source.name == seen.clip.source.name
+          and reaches(timeline, other, source_frame) is not none
+      })
+
+      if latest is some(at) and all[at].shot != seen.shot and all[at].clip.line != seen.clip.line {
+        if open == latest {
+          found[found.size - 1].footage.end += 1
+        } else {
+          before = reaches(timeline, all[at], source_frame) else panic("it was found by this")
+          found.push(Repeat {
+            footage: Span { start: source_frame, end: source_frame + 1 },
+            again,
+            before,
+          })
+        }
+      }
+
+      open = latest
+    }
+  }
+
+  found
+}

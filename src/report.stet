@@ -3,10 +3,11 @@ import unicode
 import ./flatten { flatten }
 import ./footage { Overlong, Overrun }
 import ./gaps
+import ./reuse
 import ./shots { Appearance }
 import ./timeline { Clip, Timeline }
 
-type Kind = black | silence | flash | stray | overrun | dissolve
+type Kind = black | silence | flash | stray | reuse | overrun | dissolve
 
 // A gap belongs to no clip.
 pub type Fault { frame: Int, kind: Kind, clip: Clip?, detail: Text }
@@ -44,6 +45,17 @@ fn shot_faults(timeline: Timeline, seen: [Appearance], brief: Int) -> List<Fault
     } else {
       Fault { frame: shot.span.start, kind: :stray, clip, detail: "{name} lasts only {length}" }
     }
+  })
+}
+
+fn reuse_faults(timeline: Timeline, seen: [Appearance]) -> List<Fault> {
+  reuse.reused_footage(timeline, seen).map(found => {
+    clip = timeline.clips[found.again.clip]
+    from = clip.source.timebase.format(found.footage.start)
+    other = "{timeline.timebase.format(found.before.frame)} (line {timeline.clips[found.before.clip].line})"
+    detail =
+      "{frames(found.footage.size())} of {clip.source.name} from {from}, also seen at {other}"
+    Fault { frame: found.again.frame, kind: :reuse, clip, detail }
   })
 }
 
@@ -86,6 +98,7 @@ pub fn find_faults(timeline: Timeline, brief: Int) -> List<Fault> {
   seen = shots.appearances(timeline, flatten(timeline))
   var faults = gap_faults(timeline, brief)
     + shot_faults(timeline, seen, brief)
+    + reuse_faults(timeline, seen)
     + overrun_faults(timeline)
     + dissolve_faults(timeline)
   faults.sort_by(fault => (fault.frame, Int(fault.kind), fault.clip?.line else 0))

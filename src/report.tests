@@ -130,3 +130,43 @@ test "a title doesn't break up the shot beneath it, but can be a stray itself" {
   expect brief_shots_in("V1 a at 0 for 20 from 0\nV2 b at 2 for 3 from 0 overlay")
     == ["2 stray: b lasts only 3 frames"]
 }
+
+test "only the frames that two shots share are reused" {
+  first = "V1 a at 0 for 20 from 100\nV1 a at 20 for 20 from"
+  expect faults_of([:reuse], first + " {each(80, 120)}").is_empty()
+  expect faults_of([:reuse], first + " 83")
+    == ["37 reuse: 3 frames of a from 00:00:04:04, also seen at 00:00:00:00 (line 5)"]
+}
+
+test "buried footage and repeated sound aren't reused" {
+  expect faults_of([:reuse], """
+    V1 a at 0 for 20 from 0
+    V2 b at 10 for 10 from 0
+    V1 a at 20 for 20 from 10
+    A1 c at 0 for 20 from 0
+    A1 c at 20 for 20 from 0
+    """)
+    .is_empty()
+}
+
+test "footage that's seen in a dissolve counts" {
+  expect faults_of([:reuse], """
+    V1 a at 0 for 20 from 0
+    V1 b at 20 for 20 from 50 dissolve 4
+    V1 a at 40 for 20 from 20
+    """)
+    == ["40 reuse: 2 frames of a from 00:00:00:20, also seen at 00:00:00:20 (line 5)"]
+}
+
+test "a copy that's laid over itself in step isn't a second showing" {
+  expect faults_of([:reuse], "V1 a at 0 for 20 from 0\nV2 a at 5 for 9 from 5 overlay").is_empty()
+}
+
+test "a fast source's action is reused even on the frames between" {
+  expect faults_of([:reuse], """
+    source d rate 48 length 100
+    V1 d at 0 for 10 from 0
+    V1 d at 10 for 10 from 1
+    """)
+    == ["10 reuse: 18 frames of d from 00:00:00:01, also seen at 00:00:00:01 (line 6)"]
+}

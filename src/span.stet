@@ -7,6 +7,12 @@ pub fn Span.size(self) -> Int { @end - @start }
 
 pub fn Span.has(self, frame: Int) -> Bool { @start <= frame < @end }
 
+// Returns the frames that both have, or none if there aren't any.
+pub fn Span.overlap(self, other: Span) -> Span? {
+  (start, end) = (max(@start, other.start), min(@end, other.end))
+  if start < end { Span { start, end } } else { none }
+}
+
 // Returns the runs of frames in `whole` that none of the spans has, in order.
 pub fn uncovered(spans: [Span], whole: Span) -> List<Span> {
   var holes = List<Span>(), reached = whole.start

@@ -1,0 +1,78 @@
+// Footage that the audience sees more than once.
+import sorted { SortedMap }
+import ./footage
+import ./shots { Appearance }
+import ./span { Span }
+import ./timeline { Timeline }
+
+// A place where footage is seen: a position in the timeline's `clips`, and a timeline frame.
+pub data Showing { clip: Int, frame: Int }
+
+// `footage` is in the source's frames.
+pub data Reuse { footage: Span, again: Showing, before: Showing }
+
+// Source frames, and the appearance that showed them last.
+type Use { footage: Span, appearance: Appearance }
+
+// One source's uses, which don't overlap, by the end of their footage. Keeping only the last use of
+// each frame means that n showings give n - 1 faults, and not one for each pair.
+type History { uses: SortedMap<Int, Use> = SortedMap.new() }
+
+fn History.put(edit self, start: Int, end: Int, appearance: Appearance) {
+  if start < end {
+    _ = @uses.put(end, Use { footage: Span { start, end }, appearance })
+  }
+}
+
+// Records a use, and returns the parts of earlier ones that it replaces.
+fn History.record(edit self, footage: Span, appearance: Appearance) -> List<Use> {
+  var replaced = List<Use>()
+  while @first_ending_after(footage.start) is some(use)
+      and use.footage.overlap(footage) is some(shared) {
+    _ = @uses.remove(use.footage.end)
+    @put(use.footage.start, shared.start, use.appearance)
+    @put(shared.end, use.footage.end, use.appearance)
+    replaced.push(Use { footage: shared, appearance: use.appearance })
+  }
+
+  @put(footage.start, footage.end, appearance)
+  replaced
+}
+
+fn History.first_ending_after(self, source_frame: Int) -> Use? {
+  var later = @uses.iter().greater_than(source_frame)
+  later.next()?.value
+}
+
+// Returns where an appearance reaches a source frame.
+fn showing(timeline: Timeline, appearance: Appearance, source_frame: Int) -> Showing {
+  clip = timeline.clips[appearance.clip]
+  elapsed = clip.source.timebase.rate.convert_up(source_frame - clip.from, timeline.timebase.rate)
+  Showing { clip: appearance.clip, frame: max(clip.span.start + elapsed, appearance.span.start) }
+}
+
+// A source that's faster than the timeline has frames left out, and those count as seen: the same
+// action is a repeat even if it falls on the frames between.
+pub fn reused_footage(timeline: Timeline, seen: [Appearance]) -> List<Reuse> {
+  var found = List<Reuse>(), histories = Map<Text, History>()
+  for appearance in seen {
+    clip = timeline.clips[appearance.clip]
+    needed = footage.needed(clip, appearance.span, timeline.timebase.rate)
+    shown = needed.overlap(clip.source.recorded) else continue
+
+    for use in histories.get_or_insert(clip.source.name, History {}).record(shown, appearance) {
+      // A slow source holds each frame, even across a cut, and that isn't a second showing.
+      if use.appearance.shot == appearance.shot or use.appearance.clip == appearance.clip {
+        continue
+      }
+
+      found.push(Reuse {
+        footage: use.footage,
+        again: showing(timeline, appearance, use.footage.start),
+        before: showing(timeline, use.appearance, use.footage.start),
+      })
+    }
+  }
+
+  found
+}
