@@ -217,3 +217,45 @@ pub fn repeats(timeline: Timeline) -> List<Repeat> {
 
   found
 }
+
+pub data Verdict { picture_line: Int, is_slip: Bool, is_late: Bool }
+
+// Returns the seconds since the clap that a clip has reached at a frame, as a fraction.
+fn since_clap(timeline: Timeline, clip: Clip, frame: Int) -> (i128, i128) {
+  (above, below) = position(timeline, clip, frame)
+  rate = clip.source.timebase.rate
+  (i128(above - clip.source.clap * below) * rate.seconds, i128(below) * rate.frames)
+}
+
+fn judge(timeline: Timeline, sound: Clip, picture: Clip, frame: Int) -> Verdict {
+  (heard, heard_below) = since_clap(timeline, sound, frame)
+  (seen, seen_below) = since_clap(timeline, picture, frame)
+  behind = seen * heard_below - heard * seen_below
+  rate = timeline.timebase.rate
+  is_slip = behind.abs() * 2 * rate.frames > heard_below * seen_below * rate.seconds
+  Verdict { picture_line: picture.line, is_slip, is_late: behind > 0 }
+}
+
+// Returns a verdict for each frame of each sound, or none where there's nothing to judge it by.
+pub fn sync_verdicts(timeline: Timeline) -> List<Verdict?> {
+  var found = List<Verdict?>()
+  for sound in timeline.clips.filter(clip => clip.track.medium == :sound) {
+    for frame in sound.span.start..sound.span.end {
+      var verdicts = List<Verdict>()
+      for picture in visible(timeline, frame) {
+        is_same_take = match (sound.source.slate, picture.source.slate) {
+          (some(a), some(b)) => a == b
+          else => sound.source.name == picture.source.name
+        }
+
+        if is_same_take and not sound.is_wild {
+          verdicts.push(judge(timeline, sound, picture, frame))
+        }
+      }
+
+      found.push(verdicts.sorted_by(verdict => verdict.is_slip).first())
+    }
+  }
+
+  found
+}

@@ -28,11 +28,19 @@ fn Draft.add_source(edit self, line: Int, name: Str, words: [Text]) {
     fail Invalid { line, message: "there's already a source `{name}`" }
   }
 
-  statement = Statement(line, words, settings: ["rate", "length", "start"], flags: ["drop"])
+  statement =
+    Statement(line, words, settings: ["rate", "length", "start", "slate", "clap"], flags: ["drop"])
   timebase = statement.timebase()
   start = statement.frame_or("start", timebase, default: 0)
   recorded = Span { start, end: start + statement.length("length", timebase) }
-  @sources[name] = Frozen.of(Source { name, timebase, recorded })
+
+  var source = Source { name, timebase, recorded, slate: none, clap: start }
+  if statement.has("slate") or statement.has("clap") {
+    source.slate = statement.text("slate")
+    source.clap = statement.frame("clap", timebase)
+  }
+
+  @sources[name] = Frozen.of(source)
 }
 
 // A dissolve is centered on its cut, unless `lead` says how many of its frames come first.
@@ -51,7 +59,7 @@ fn Draft.add_clip(edit self, line: Int, track: Track, name: Str, words: [Text]) 
 
   flags: List<Str> = match track.medium {
     :picture => ["overlay"]
-    :sound => []
+    :sound => ["wild"]
   }
 
   statement = Statement(line, words, settings: ["at", "for", "from", "dissolve", "lead"], flags)
@@ -64,6 +72,7 @@ fn Draft.add_clip(edit self, line: Int, track: Track, name: Str, words: [Text]) 
     span,
     from: statement.frame("from", source.timebase),
     is_overlay: statement.has("overlay"),
+    is_wild: statement.has("wild"),
     dissolve: parse_dissolve(statement, start, @timebase),
     played: span,
     solid: span,

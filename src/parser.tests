@@ -43,6 +43,8 @@ test "a mistake in a line is named" {
     ("source", "`source` needs a source's name"),
     ("source a rate 24 length 1", "there's already a source `a`"),
     ("source b rate 24 length 0", "`length` has to be at least 1 frame"),
+    ("source b rate 24 length 1 slate 4A", "`clap` is missing"),
+    ("source b rate 24 length 1 clap 0", "`slate` is missing"),
     ("source 'b", "a quote is left open, or the line ends with \\"),
     ("V1 b at 100 for 1 from 0", "no source `b` is declared above this line"),
     ("V1 a at 100 for 1", "`from` is missing"),
@@ -51,7 +53,10 @@ test "a mistake in a line is named" {
     ("V1 a at 100 for 0 from 0", "`for` has to be at least 1 frame"),
     ("V1 a at 100.5 for 1 from 0", "`at 100.5` isn't a number of frames or a timecode"),
     ("V1 a at 99 for 1 from 0", "the clip starts before the timeline does, at 00:00:04:04"),
-    ("A1 a overlay", "`overlay` isn't one of this line's words: at, for, from, dissolve, lead"),
+    (
+      "A1 a overlay",
+      "`overlay` isn't one of this line's words: at, for, from, dissolve, lead, wild",
+    ),
     ("V1 a at 100 for 9 from 0 lead 2", "`dissolve` is missing"),
     ("V1 a at 100 for 9 from 0 dissolve 0", "`dissolve` has to be at least 1 frame"),
     ("V1 a at 100 for 9 from 0 dissolve 2 lead 3", "`lead` is longer than `dissolve`"),

@@ -1,13 +1,14 @@
 // What `check` prints: each fault in words, in the order of the film.
 import unicode
-import ./flatten { flatten }
+import ./flatten { Stretch, flatten }
 import ./footage { Overlong, Overrun }
 import ./gaps
 import ./reuse
 import ./shots { Appearance }
+import ./sync
 import ./timeline { Clip, Timeline }
 
-type Kind = black | silence | flash | stray | reuse | overrun | dissolve
+type Kind = black | silence | flash | stray | reuse | slip | overrun | dissolve
 
 // A gap belongs to no clip.
 pub type Fault { frame: Int, kind: Kind, clip: Clip?, detail: Text }
@@ -59,6 +60,18 @@ fn reuse_faults(timeline: Timeline, seen: [Appearance]) -> List<Fault> {
   })
 }
 
+fn slip_faults(timeline: Timeline, stretches: [Stretch]) -> List<Fault> {
+  sync.line_up(timeline, stretches).filter_map(lineup => {
+    pairing = try lineup.pairing
+    if not pairing.offset.is_slip() { return none }
+
+    (sound, picture) = (timeline.clips[lineup.sound], timeline.clips[pairing.picture])
+    detail = "{sound.source.name} is {pairing.offset.describe()} against {picture.source.name} "
+      + "(line {picture.line}), for {frames(lineup.span.size())}"
+    Fault { frame: lineup.span.start, kind: :slip, clip: sound, detail }
+  })
+}
+
 fn describe_overrun(overrun: Overrun) -> Text {
   name = overrun.clip.source.name
   var parts = List<Text>()
@@ -95,12 +108,15 @@ fn dissolve_faults(timeline: Timeline) -> List<Fault> {
 
 // A gap or a shot is a fault if it lasts at most `brief` frames.
 pub fn find_faults(timeline: Timeline, brief: Int) -> List<Fault> {
-  seen = shots.appearances(timeline, flatten(timeline))
+  stretches = flatten(timeline)
+  seen = shots.appearances(timeline, stretches)
+
   var faults = gap_faults(timeline, brief)
-    + shot_faults(timeline, seen, brief)
-    + reuse_faults(timeline, seen)
-    + overrun_faults(timeline)
-    + dissolve_faults(timeline)
+  faults.append(shot_faults(timeline, seen, brief))
+  faults.append(reuse_faults(timeline, seen))
+  faults.append(slip_faults(timeline, stretches))
+  faults.append(overrun_faults(timeline))
+  faults.append(dissolve_faults(timeline))
   faults.sort_by(fault => (fault.frame, Int(fault.kind), fault.clip?.line else 0))
   faults
 }

@@ -170,3 +170,46 @@ test "a fast source's action is reused even on the frames between" {
     """)
     == ["10 reuse: 18 frames of d from 00:00:00:01, also seen at 00:00:00:01 (line 6)"]
 }
+
+test "sound that's a frame out is a slip, but only while its picture is seen" {
+  picture = "V1 a at 10 for 30 from 100\nV2 b at 20 for 10 from 0\n"
+  expect faults_of([:slip], picture + "A1 a at 0 for 50 from 90").is_empty()
+  expect faults_of([:slip], picture + "A1 a at 0 for 50 from 89 wild").is_empty()
+  expect faults_of([:slip], picture + "A1 a at 0 for 50 from 89") == [
+    "10 slip: a is 1 frame late against a (line 5), for 10 frames",
+    "30 slip: a is 1 frame late against a (line 5), for 10 frames",
+  ]
+}
+
+test "a separate recorder is lined up by its clap, to within half a frame" {
+  take_4a = """
+    source camera rate 24 length 999 slate 4A clap 24
+    source boom rate 48000 length 999999 slate 4A clap 96000
+    V1 camera at 0 for 48 from 48
+    A1 boom at 0 for 48 from
+    """
+
+  expect faults_of([:slip], take_4a + " {each(143_000, 144_000, 145_000)}").is_empty()
+  expect faults_of([:slip], take_4a + " 145001")
+    == ["0 slip: boom is 1001/2000 frame early against camera (line 7), for 48 frames"]
+}
+
+test "taking 23.976 for 24 shows as a slip" {
+  expect faults_of([:slip], """
+    source d rate 23.976 length 9000
+    V1 d at 0 for 3000 from 0
+    A1 d at 0 for 2000 from 0
+    A1 d at 2000 for 1000 from 2000
+    """)
+    == ["2000 slip: d is 2 frames early against d (line 6), for 1,000 frames"]
+}
+
+test "a dissolve across a jump cut isn't a slip" {
+  expect faults_of([:slip], """
+    V1 a at 0 for 20 from 0
+    V1 a at 20 for 20 from 500 dissolve 8
+    A1 a at 0 for 20 from 0
+    A1 a at 20 for 20 from 500 dissolve 12
+    """)
+    .is_empty()
+}

@@ -23,6 +23,7 @@ fn random_track(edit rng: random.Rng, track: Str, start: Int) -> List<Text> {
     from = if rng.chance(0.5) { at } else { rng.below(60) }
     var line = "{track} s{rng.below(3)} at {at} for {length} from {from}"
     if track.starts_with("V") and rng.chance(0.25) { line += " overlay" }
+    if track.starts_with("A") and rng.chance(0.1) { line += " wild" }
     if not has_gap and not lines.is_empty() and rng.chance(0.5) {
       dissolve = rng.between(1, 8)
       line += " dissolve {dissolve} lead {rng.between(0, dissolve)}"
@@ -42,7 +43,10 @@ pub fn random_timeline(seed: Int) -> Timeline {
   var lines: List<Text> = ["timeline rate {rates[rng.below(rates.size)]} start {start}"]
   for number in 0..3 {
     rate = rates[rng.below(rates.size)]
-    lines.push("source s{number} rate {rate} start {rng.below(4)} length {rng.between(20, 80)}")
+    slate = if rng.chance(0.6) { " slate {rng.below(2)} clap {rng.below(4)}" } else { "" }
+    lines.push(
+      "source s{number} rate {rate} start {rng.below(4)} length {rng.between(20, 80)}{slate}"
+    )
   }
 
   var clips = List<Text>()

@@ -7,6 +7,12 @@ pub data Source {
   name: Text,  // No other source has it.
   timebase: Timebase,
   recorded: Span,  // In the source's own frame numbers.
+  slate: Text?,    // Sources with the same slate were recorded together.
+  clap: Frame,     // The same instant in each of those. With no slate, any frame will do.
+}
+
+pub fn Source.is_recorded_with(self, other: Source) -> Bool {
+  @name == other.name or (@slate is not none and @slate == other.slate)
 }
 
 pub table Medium | letter: Str {
@@ -26,6 +32,7 @@ pub data Clip {
   span: Span,  // From cut to cut, in timeline frames.
   from: Frame,  // The source frame at the start of `span`.
   is_overlay: Bool,  // What's beneath shows through, as it does with a title.
+  is_wild: Bool,  // The sound isn't meant to be in sync, as with room tone.
   dissolve: Span?,  // The frames of a dissolve from the clip before.
   played: Span,  // `span`, and the dissolves at its ends.
   solid: Span,  // `played`, less any dissolve with an overlay, which what's beneath shows through.

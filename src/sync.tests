@@ -1,0 +1,26 @@
+import ./flatten { flatten }
+import ./model
+import ./samples
+
+test "an offset is written as an exact fraction" {
+  expect Offset { numerator: 0, denominator: 8 }.describe() == "exact"
+  expect Offset { numerator: 8, denominator: 8 }.describe() == "1 frame late"
+  expect Offset { numerator: -6, denominator: 8 }.describe() == "3/4 frame early"
+  expect Offset { numerator: 18, denominator: 8 }.describe() == "2 1/4 frames late"
+}
+
+test "every frame of every sound matches the model" {
+  timeline = samples.random_timeline(each(0..1000))
+  var found = List<model.Verdict?>()
+  for lineup in line_up(timeline, flatten(timeline)) {
+    verdict = lineup.pairing.map(pairing => model.Verdict {
+      picture_line: timeline.clips[pairing.picture].line,
+      is_slip: pairing.offset.is_slip(),
+      is_late: pairing.offset.numerator > 0,
+    })
+
+    found.grow_by(lineup.span.size(), verdict)
+  }
+
+  expect found == model.sync_verdicts(timeline)
+}
