@@ -1,7 +1,13 @@
 // What `show` prints: the edit as the audience gets it.
 import unicode
 import ./flatten { Stretch, flatten }
+import ./span { Span }
+import ./sync { Lineup, line_up }
 import ./timeline { Clip, Timeline }
+
+fn span_cells(timeline: Timeline, span: Span) -> List<Text> {
+  [timeline.timebase.format(span.start), "{span.size()}"]
+}
 
 // Returns the cells that say what a clip is playing at a frame.
 fn clip_cells(timeline: Timeline, clip: Clip, frame: Int) -> List<Text> {
@@ -24,13 +30,33 @@ fn picture_rows(timeline: Timeline, stretch: Stretch) -> List<List<Text>> {
     layers.push(["", "", "(black)"])
   }
 
-  when: List<Text> = [timeline.timebase.format(stretch.span.start), "{stretch.span.size()}"]
+  when = span_cells(timeline, stretch.span)
   blank: List<Text> = ["", ""]
   List.filled_by(layers.size, depth => (if depth == 0 { when } else { blank }) + layers[depth])
 }
 
+fn sound_row(timeline: Timeline, lineup: Lineup) -> List<Text> {
+  sound = timeline.clips[lineup.sound]
+  sync = match lineup.pairing {
+    some(pairing) =>
+      "{pairing.offset.describe()} against line {timeline.clips[pairing.picture].line}"
+    none => if sound.is_wild { "wild" } else { "off screen" }
+  }
+
+  span_cells(timeline, lineup.span) + clip_cells(timeline, sound, lineup.span.start) + [sync]
+}
+
 pub fn listing(timeline: Timeline) -> Text {
+  stretches = flatten(timeline)
   var rows: List<List<Text>> = [["PICTURE", "FRAMES", "TRACK", "LINE", "SOURCE", "FROM"]]
-  for stretch in flatten(timeline) { rows.append(picture_rows(timeline, stretch)) }
+  for stretch in stretches { rows.append(picture_rows(timeline, stretch)) }
+
+  lineups = line_up(timeline, stretches)
+  if not lineups.is_empty() {
+    rows.push([])
+    rows.push(["SOUND", "FRAMES", "TRACK", "LINE", "SOURCE", "FROM", "SYNC"])
+    for lineup in lineups { rows.push(sound_row(timeline, lineup)) }
+  }
+
   unicode.format_table(rows, [:left, :right, :left, :right])
 }

@@ -10,7 +10,7 @@ import ./timeline { Invalid, Timeline }
 // Finds faults in a film's editing timeline that are too brief to notice while watching.
 type Command =
   | check(timeline: cli.FileOrDash, CheckOptions)  // list the faults by timecode
-  | show(timeline: cli.FileOrDash)                 // list what's visible on every frame
+  | show(timeline: cli.FileOrDash)  // list what's visible, and how each sound lines up
 
 data CheckOptions {
   brief: Size?,  // report gaps and shots of at most this many frames (default: a quarter second)
