@@ -13,7 +13,7 @@ type Command =
   | show(timeline: cli.FileOrDash)  // list what's visible, and how each sound lines up
 
 data CheckOptions {
-  brief: Size?,  // report gaps and shots of at most this many frames (default: a quarter second)
+  brief: Size?,  // the longest gap or shot that's a fault, if not a quarter of a second
 }
 
 Command is cli.Cli

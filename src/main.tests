@@ -46,6 +46,27 @@ test "check exits with 1 if it finds a fault, and --brief sets the limit" with s
   })
 }
 
+const example: Str = embed "../examples/reel1.txt"
+
+test "the example reel has one fault of each kind" with scenarios {
+  stdout = """
+    01:00:00:12  overrun   V2  line 18  the clip reaches 2 frames past the end of title
+    01:00:04:00  dissolve  V1  line 13  the 24-frame dissolve reaches 10 frames before the start of gulls
+    01:00:07:00  black                  no opaque picture for 2 frames
+    01:00:07:00  silence                no sound for 2 frames
+    01:00:11:22  flash     V1  line 14  buried skipper shows for 2 frames
+    01:00:14:00  slip      A1  line 23  boom is 2 frames early against skipper (line 14), for 72 frames
+    01:00:17:00  stray     V1  line 15  nets lasts only 3 frames
+    01:00:17:03  reuse     V1  line 16  36 frames of harbor from 09:15:05:00, also seen at 01:00:03:00 (line 12)
+    8 faults in 480 frames.
+
+    """
+
+  with_tool(() => {
+    expect run_command("check -", input: example) == CommandResult { exit_code: 1, stdout }
+  })
+}
+
 test "input that can't be read or understood exits with 2" with scenarios {
   with_tool(() => {
     expect run_command("show x")
