@@ -3,6 +3,40 @@ import ./rate { Rate }
 import ./span { Span }
 import ./timeline { Clip, Dissolve, Timeline }
 
+// The claims count in ticks, which are short enough that every frame at either rate starts on one.
+spec fn tick_of_source_frame(clip: Clip, source_frame: Int, rate: Rate) -> Int {
+  (source_frame - clip.from) * (rate.frames * clip.source.timebase.rate.seconds)
+}
+
+spec fn tick_of_timeline_frame(clip: Clip, frame: Int, rate: Rate) -> Int {
+  (frame - clip.span.start) * (clip.source.timebase.rate.frames * rate.seconds)
+}
+
+spec fn has_begun(clip: Clip, frame: Int, rate: Rate) -> Bool {
+  tick_of_source_frame(clip, clip.source.recorded.start, rate)
+    <= tick_of_timeline_frame(clip, frame, rate)
+}
+
+spec fn lasts(clip: Clip, frame: Int, rate: Rate) -> Bool {
+  end = tick_of_source_frame(clip, clip.source.recorded.end, rate)
+  match clip.track.medium {
+    :picture => tick_of_timeline_frame(clip, frame, rate) < end
+    :sound => tick_of_timeline_frame(clip, frame + 1, rate) <= end
+  }
+}
+
+// Whether a clip's source holds what it plays on every frame of `span`.
+spec fn has_footage(clip: Clip, span: Span, rate: Rate) -> Bool {
+  every frame in span.start..span.end { has_begun(clip, frame, rate) and lasts(clip, frame, rate) }
+}
+
+// A recording has no holes, so it's enough to look at the two ends.
+proof fn ends_decide(clip: Clip, span: Span, rate: Rate) {
+  require span.start < span.end
+  claim has_footage(clip, span, rate)
+    == (has_begun(clip, span.start, rate) and lasts(clip, span.end - 1, rate))
+}
+
 // Returns the source's frames, from the first to the last, that a clip needs to play during `span`.
 // Picture needs only the frame that's current as each timeline frame starts, but sound has to last
 // until that frame ends.
@@ -22,21 +56,40 @@ pub fn needed(clip: Clip, span: Span, rate: Rate) -> Span {
 pub data Overrun { clip: Clip, before: Int, after: Int }
 
 fn overrun(clip: Clip, span: Span, rate: Rate) -> Overrun? {
+  claim (result is none) == has_footage(clip, span, rate)
+
   wanted = needed(clip, span, rate)
   before = max(clip.source.recorded.start - wanted.start, 0)
   after = max(wanted.end - clip.source.recorded.end, 0)
+  prove (before == 0) == has_begun(clip, span.start, rate)
+  prove (after == 0) == lasts(clip, span.end - 1, rate)
+  proof ends_decide(clip, span, rate)
   if before == 0 and after == 0 { none } else { Overrun { clip, before, after } }
 }
 
 // Buried clips count too, since the next change may uncover them.
 pub fn clip_overruns(timeline: Timeline) -> List<Overrun> {
+  claim result.is_empty()
+    == every clip in timeline.clips { has_footage(clip, clip.span, timeline.timebase.rate) }
+
   timeline.clips.filter_map(clip => overrun(clip, clip.span, timeline.timebase.rate))
 }
 
 // A dissolve that doesn't fit, or that one of its sources can't supply, or both.
 pub data Overlong { dissolve: Dissolve, outgoing: Overrun?, incoming: Overrun? }
 
+spec fn passes(timeline: Timeline, dissolve: Dissolve) -> Bool {
+  dissolve.fits
+    and 0 <= dissolve.outgoing < timeline.clips.size
+    and 0 <= dissolve.incoming < timeline.clips.size
+    and has_footage(timeline.clips[dissolve.outgoing], dissolve.span, timeline.timebase.rate)
+    and has_footage(timeline.clips[dissolve.incoming], dissolve.span, timeline.timebase.rate)
+}
+
 fn check_dissolve(timeline: Timeline, dissolve: Dissolve) -> Overlong? {
+  claim (result is none) == passes(timeline, dissolve)
+  claim if result is some(overlong) { overlong.dissolve == dissolve }
+
   rate = timeline.timebase.rate
   outgoing = overrun(timeline.clips[dissolve.outgoing], dissolve.span, rate)
   incoming = overrun(timeline.clips[dissolve.incoming], dissolve.span, rate)
@@ -45,5 +98,11 @@ fn check_dissolve(timeline: Timeline, dissolve: Dissolve) -> Overlong? {
 }
 
 pub fn overlong_dissolves(timeline: Timeline) -> List<Overlong> {
+  claim every dissolve in timeline.dissolves {
+    passes(timeline, dissolve) or any overlong in result { overlong.dissolve == dissolve }
+  }
+
+  claim every overlong in result { not passes(timeline, overlong.dissolve) }
+
   timeline.dissolves.filter_map(dissolve => check_dissolve(timeline, dissolve))
 }

@@ -1,11 +1,53 @@
 // Brief holes in the picture and the sound. Longer ones are taken to be meant.
-import ./span { Span, uncovered }
+import ./span { Span, is_covered, is_hole, uncovered }
 import ./timeline { Timeline }
+
+spec fn has_picture(timeline: Timeline, frame: Int) -> Bool {
+  any clip in timeline.clips {
+    clip.track.medium == :picture
+      and not clip.is_overlay
+      and clip.played.start <= frame < clip.played.end
+  }
+}
+
+// Whether the screen goes black exactly at the start of `run`, and stays so exactly until its end.
+spec fn is_black_run(timeline: Timeline, run: Span) -> Bool {
+  timeline.span.start <= run.start < run.end <= timeline.span.end
+    and (every frame in run.start..run.end { not has_picture(timeline, frame) })
+    and (run.start == timeline.span.start or has_picture(timeline, run.start - 1))
+    and (run.end == timeline.span.end or has_picture(timeline, run.end))
+}
 
 // Returns the runs of at most `brief` frames on which no track has an opaque clip.
 pub fn black_gaps(timeline: Timeline, brief: Int) -> List<Span> {
+  // A gap that an opaque clip covers, on any track, is never reported as black.
+  claim every gap in result {
+    every clip in timeline.clips {
+      if clip.track.medium == :picture and not clip.is_overlay {
+        clip.span.end <= gap.start or gap.end <= clip.span.start
+      }
+    }
+  }
+
+  claim every gap: Span {
+    result.has(gap) == (is_black_run(timeline, gap) and gap.end - gap.start <= brief)
+  }
+
   covered = timeline.clips.filter(clip => clip.is_opaque()).map(clip => clip.played)
-  uncovered(covered, timeline.span).filter(gap => gap.size() <= brief)
+  prove every frame: Int { is_covered(covered, frame) == has_picture(timeline, frame) }
+  prove every gap: Span {
+    is_hole(covered, timeline.span, gap) == is_black_run(timeline, gap)
+  }
+
+  gaps = uncovered(covered, timeline.span).filter(gap => gap.size() <= brief)
+  prove every gap in gaps { is_black_run(timeline, gap) }
+  prove every gap in gaps {
+    every clip in timeline.clips {
+      not has_picture(timeline, max(gap.start, clip.span.start)) or clip.span.start >= gap.end
+    }
+  }
+
+  gaps
 }
 
 // Returns the runs of at most `brief` frames between two sounds on which no track has any.

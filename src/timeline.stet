@@ -45,6 +45,12 @@ pub fn Clip.is_opaque(self) -> Bool { @is_picture() and not @is_overlay }
 // Returns the source frame that's current as a timeline frame starts. The frame may be outside the
 // clip, and the result may be outside the recording.
 pub fn Clip.source_frame(self, frame: Int, timeline_rate: Rate) -> Int {
+  spec rate = @source.timebase.rate
+  claim result
+    == @from + ((frame - @span.start) * rate.frames * timeline_rate.seconds).floor_div(
+      rate.seconds * timeline_rate.frames
+    )
+
   @from + timeline_rate.convert_down(frame - @span.start, @source.timebase.rate)
 }
 
