@@ -7,10 +7,56 @@ import ./timeline { Clip, Timeline }
 // `clips`, from the top track down. In a dissolve, the outgoing clip is first.
 pub data Stretch { span: Span, visible: List<Int> }
 
+spec fn is_playing(clips: [Clip], index: Int, frame: Int) -> Bool {
+  0 <= index < clips.size
+    and clips[index].track.medium == :picture
+    and clips[index].played.start <= frame < clips[index].played.end
+}
+
+spec fn blocks(clip: Clip, frame: Int) -> Bool {
+  not clip.is_overlay and clip.solid.start <= frame < clip.solid.end
+}
+
+spec fn is_visible(clips: [Clip], index: Int, frame: Int) -> Bool {
+  is_playing(clips, index, frame) and every upper in 0..clips.size {
+    if is_playing(clips, upper, frame) and blocks(clips[upper], frame) {
+      clips[upper].track.number <= clips[index].track.number
+    }
+  }
+}
+
+spec fn is_right(clips: [Clip], stretch: Stretch) -> Bool {
+  every frame in stretch.span.start..stretch.span.end {
+    every index: Int {
+      stretch.visible.has(index) == is_visible(clips, index, frame)
+    }
+  }
+}
+
+// Whether the stretches follow one another from `start` to `end`, and none is empty.
+spec fn tile(stretches: [Stretch], start: Int, end: Int) -> Bool {
+  if stretches.size == 0 { return start == end }
+  stretches[0].span.start == start
+    and stretches[stretches.size - 1].span.end == end
+    and (every stretch in stretches { stretch.span.start < stretch.span.end })
+    and every at in 1..stretches.size { stretches[at - 1].span.end == stretches[at].span.start }
+}
+
 // Returns those of the `present` clips that nothing hides at this frame.
 fn uppermost(clips: [Clip], present: [Int], frame: Int) -> List<Int> {
+  proved require every index: Int { present.has(index) == is_playing(clips, index, frame) }
+  claim every index: Int { result.has(index) == is_visible(clips, index, frame) }
+
   var floor = 0
-  for index in present {
+  for at, index in present {
+    invariant every done in present[..at] {
+      if blocks(clips[done], frame) { clips[done].track.number <= floor }
+    }
+
+    invariant floor == 0 or any upper in present {
+      blocks(clips[upper], frame) and clips[upper].track.number == floor
+    }
+
     if clips[index].is_opaque() and clips[index].solid.has(frame) {
       floor = max(floor, clips[index].track.number)
     }
@@ -29,36 +75,108 @@ fn next_edge(clip: Clip, frame: Int) -> Int {
   edge
 }
 
-// Returns stretches that follow one another from the timeline's first frame to its last.
-pub fn flatten(timeline: Timeline) -> List<Stretch> {
-  clips = timeline.clips
-  by_start = List
+// Returns the positions of the picture clips, in the order that they start to play.
+fn pictures_by_start(clips: [Clip]) -> List<Int> {
+  claim every index: Int {
+    result.has(index) == (0 <= index < clips.size and clips[index].track.medium == :picture)
+  }
+
+  claim every later in 0..result.size {
+    every earlier in 0..later {
+      clips[result[earlier]].played.start <= clips[result[later]].played.start
+    }
+  }
+
+  List
     .filled_by(clips.size, index => index)
     .filter(index => clips[index].is_picture())
     .sorted_by(index => clips[index].played.start)
+}
+
+// Returns what's visible from `start` until one of the `present` clips changes, or until `limit`.
+fn next_stretch(clips: [Clip], present: [Int], start: Int, limit: Int) -> Stretch {
+  proved require start < limit
+  proved require every index: Int { present.has(index) == is_playing(clips, index, start) }
+  proved require every clip in clips {
+    clip.track.medium != :picture or not start < clip.played.start < limit
+  }
+
+  claim result.span.start == start and start < result.span.end <= limit and is_right(clips, result)
+
+  var end = limit
+  for at, index in present {
+    invariant start < end <= limit
+    invariant every done in present[..at] { end <= next_edge(clips[done], start) }
+
+    end = min(end, next_edge(clips[index], start))
+  }
+
+  prove every frame in start..end {
+    every index: Int {
+      is_playing(clips, index, frame) == is_playing(clips, index, start)
+    }
+  }
+
+  prove every frame in start..end {
+    every index in present { blocks(clips[index], frame) == blocks(clips[index], start) }
+  }
+
+  prove every frame in start..end {
+    every index: Int {
+      is_visible(clips, index, frame) == is_visible(clips, index, start)
+    }
+  }
+
+  Stretch { span: Span { start, end }, visible: uppermost(clips, present, start) }
+}
+
+pub fn flatten(timeline: Timeline) -> List<Stretch> {
+  claim tile(result, timeline.span.start, timeline.span.end)
+  claim every stretch in result { is_right(timeline.clips, stretch) }
+
+  clips = timeline.clips
+  by_start = pictures_by_start(clips)
 
   var stretches = List<Stretch>(), present = List<Int>(), started = 0, frame = timeline.span.start
   while frame < timeline.span.end {
+    invariant frame <= timeline.span.end and tile(stretches, timeline.span.start, frame)
+    invariant every stretch in stretches { is_right(clips, stretch) }
+    invariant 0 <= started <= by_start.size
+      and has_started(clips, by_start[..started], present, frame)
+
     while started < by_start.size and clips[by_start[started]].played.start <= frame {
+      invariant 0 <= started <= by_start.size
+        and has_started(clips, by_start[..started], present, frame)
+
       present.push(by_start[started])
       started += 1
     }
 
     present.retain(index => clips[index].played.end > frame)
 
-    var end = timeline.span.end
-    if by_start.get(started) is some(next) { end = min(end, clips[next].played.start) }
-    for index in present { end = min(end, next_edge(clips[index], frame)) }
+    var limit = timeline.span.end
+    if by_start.get(started) is some(next) { limit = min(limit, clips[next].played.start) }
 
-    append(edit stretches, Stretch {
-      span: Span { start: frame, end },
-      visible: uppermost(clips, present, frame),
-    })
-
-    frame = end
+    stretch = next_stretch(clips, present, frame, limit)
+    frame = stretch.span.end
+    append(edit stretches, stretch)
   }
 
   stretches
+}
+
+// Whether `present` has only pictures that have started, and all of `started` that haven't ended.
+spec fn has_started(clips: [Clip], started: [Int], present: [Int], frame: Int) -> Bool {
+  (every index in present {
+    0 <= index < clips.size
+      and clips[index].track.medium == :picture
+      and clips[index].played.start <= frame
+  })
+    and every index in started {
+      0 <= index < clips.size
+        and clips[index].played.start <= frame
+        and (present.has(index) or clips[index].played.end <= frame)
+    }
 }
 
 // A cut between buried clips changes nothing on the screen, so it doesn't start a new stretch.
