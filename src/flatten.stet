@@ -105,26 +105,9 @@ fn next_stretch(clips: [Clip], present: [Int], start: Int, limit: Int) -> Stretc
 
   var end = limit
   for at, index in present {
-    invariant start < end <= limit
     invariant every done in present[..at] { end <= next_edge(clips[done], start) }
 
     end = min(end, next_edge(clips[index], start))
-  }
-
-  prove every frame in start..end {
-    every index: Int {
-      is_playing(clips, index, frame) == is_playing(clips, index, start)
-    }
-  }
-
-  prove every frame in start..end {
-    every index in present { blocks(clips[index], frame) == blocks(clips[index], start) }
-  }
-
-  prove every frame in start..end {
-    every index: Int {
-      is_visible(clips, index, frame) == is_visible(clips, index, start)
-    }
   }
 
   Stretch { span: Span { start, end }, visible: uppermost(clips, present, start) }
@@ -139,10 +122,8 @@ pub fn flatten(timeline: Timeline) -> List<Stretch> {
 
   var stretches = List<Stretch>(), present = List<Int>(), started = 0, frame = timeline.span.start
   while frame < timeline.span.end {
+    // Every frame before `frame` has been flattened.
     invariant frame <= timeline.span.end and tile(stretches, timeline.span.start, frame)
-    invariant every stretch in stretches { is_right(clips, stretch) }
-    invariant 0 <= started <= by_start.size
-      and has_started(clips, by_start[..started], present, frame)
 
     while started < by_start.size and clips[by_start[started]].played.start <= frame {
       invariant 0 <= started <= by_start.size

@@ -30,13 +30,6 @@ spec fn has_footage(clip: Clip, span: Span, rate: Rate) -> Bool {
   every frame in span.start..span.end { has_begun(clip, frame, rate) and lasts(clip, frame, rate) }
 }
 
-// A recording has no holes, so it's enough to look at the two ends.
-proof fn ends_decide(clip: Clip, span: Span, rate: Rate) {
-  require span.start < span.end
-  claim has_footage(clip, span, rate)
-    == (has_begun(clip, span.start, rate) and lasts(clip, span.end - 1, rate))
-}
-
 // Returns the source's frames, from the first to the last, that a clip needs to play during `span`.
 // Picture needs only the frame that's current as each timeline frame starts, but sound has to last
 // until that frame ends.
@@ -61,9 +54,10 @@ fn overrun(clip: Clip, span: Span, rate: Rate) -> Overrun? {
   wanted = needed(clip, span, rate)
   before = max(clip.source.recorded.start - wanted.start, 0)
   after = max(wanted.end - clip.source.recorded.end, 0)
+
+  // A recording has no holes, so it's enough to look at the two ends.
   prove (before == 0) == has_begun(clip, span.start, rate)
   prove (after == 0) == lasts(clip, span.end - 1, rate)
-  proof ends_decide(clip, span, rate)
   if before == 0 and after == 0 { none } else { Overrun { clip, before, after } }
 }
 

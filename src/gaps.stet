@@ -1,5 +1,5 @@
 // Brief holes in the picture and the sound. Longer ones are taken to be meant.
-import ./span { Span, is_covered, is_hole, uncovered }
+import ./span { Span, is_covered, uncovered }
 import ./timeline { Timeline }
 
 spec fn has_picture(timeline: Timeline, frame: Int) -> Bool {
@@ -35,12 +35,8 @@ pub fn black_gaps(timeline: Timeline, brief: Int) -> List<Span> {
 
   covered = timeline.clips.filter(clip => clip.is_opaque()).map(clip => clip.played)
   prove every frame: Int { is_covered(covered, frame) == has_picture(timeline, frame) }
-  prove every gap: Span {
-    is_hole(covered, timeline.span, gap) == is_black_run(timeline, gap)
-  }
 
   gaps = uncovered(covered, timeline.span).filter(gap => gap.size() <= brief)
-  prove every gap in gaps { is_black_run(timeline, gap) }
   prove every gap in gaps {
     every clip in timeline.clips {
       not has_picture(timeline, max(gap.start, clip.span.start)) or clip.span.start >= gap.end

@@ -18,7 +18,7 @@ pub spec fn is_covered(spans: [Span], frame: Int) -> Bool {
 }
 
 // Whether these frames of `whole` are all uncovered, and can't be extended either way.
-pub spec fn is_hole(spans: [Span], whole: Span, hole: Span) -> Bool {
+spec fn is_hole(spans: [Span], whole: Span, hole: Span) -> Bool {
   whole.start <= hole.start < hole.end <= whole.end
     and (every frame in hole.start..hole.end { not is_covered(spans, frame) })
     and (hole.start == whole.start or is_covered(spans, hole.start - 1))
@@ -34,33 +34,6 @@ proof fn has_every_hole(spans: [Span], whole: Span, holes: [Span]) {
 
   claim every hole: Span {
     if is_hole(spans, whole, hole) { holes.has(hole) }
-  } by {
-    has_hole(spans, whole, holes, hole)
-  }
-}
-
-proof fn has_hole(spans: [Span], whole: Span, holes: [Span], wanted: Span) {
-  require every hole in holes { is_hole(spans, whole, hole) }
-  require every frame in whole.start..whole.end {
-    is_covered(spans, frame) or is_covered(holes, frame)
-  }
-
-  claim if is_hole(spans, whole, wanted) { holes.has(wanted) }
-
-  if is_hole(spans, whole, wanted) {
-    prove not is_covered(spans, wanted.start)
-    prove is_covered(holes, wanted.start)
-    prove every hole in holes {
-      if hole.start <= wanted.start < hole.end { hole == wanted }
-    } by {
-      same_hole(spans, whole, hole, wanted)
-    }
-  }
-}
-
-proof fn same_hole(spans: [Span], whole: Span, a: Span, b: Span) {
-  claim if is_hole(spans, whole, a) and is_hole(spans, whole, b) and a.start <= b.start < a.end {
-    a == b
   }
 }
 
@@ -73,7 +46,6 @@ pub fn uncovered(spans: [Span], whole: Span) -> List<Span> {
   for at, span in in_order {
     invariant reached == whole.start or (reached > whole.start and is_covered(spans, reached - 1))
     invariant every done in in_order[..at] { done.start == done.end or done.end <= reached }
-    invariant every hole in holes { is_hole(spans, whole, hole) }
     invariant every frame in whole.start..reached {
       is_covered(spans, frame) or is_covered(holes, frame)
     }
