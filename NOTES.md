@@ -23,3 +23,24 @@ SPEC.md is a brief, so these were decided without its owner.
 5. Sound that's in sync is never called slipped, and sound that's a frame out always is.
 6. A timecode in the report takes me to the very frame, in drop-frame too.
 7. Footage is only called reused if the audience sees it twice.
+
+## Other rules
+- The film runs from the timeline's `start` to the end of its last clip, picture or sound. So a
+  picture that starts a little late, or stops just before the sound does, is a `black` fault.
+- Reading stops at the first mistake, and names its line. Overlapping clips on a track, a clip
+  before `start` and a dissolve with no clip to come from are mistakes, and not faults.
+- There are no fades or speed changes. To stand for a fade, make that part of the clip an `overlay`.
+- A dissolve doesn't fit if it reaches past the far end of either clip, or into the dissolve before
+  it. It's then flattened as a cut. One that only lacks footage is flattened as written.
+- A dissolve is listed at its cut, and an overrun at its clip's start, even if they're buried. The
+  frames that they lack, and reused frames, are counted at the source's rate.
+- Sound needs its source until its last timeline frame ends, and picture only until that starts.
+- What's beneath shows through a dissolve if either of its clips is an overlay.
+- Footage counts as seen in a dissolve or under an overlay. So do the frames that a faster source
+  skips between two that it shows.
+- Reuse is listed against the latest appearance of that footage to have started, and not against
+  every earlier one. A frame that a slower source holds within one shot or one clip isn't reuse.
+- Sync is judged between a sound's cuts, and not in the parts of a crossfade beyond them.
+- `check` lists faults by time, and `show` lists sounds by track and then time.
+- Timecode hours don't wrap at 24. Drop-frame timecode is refused where `drop` wasn't declared, and
+  non-drop where it was.
