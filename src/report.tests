@@ -213,3 +213,12 @@ test "a dissolve across a jump cut isn't a slip" {
     """)
     .is_empty()
 }
+
+// Otherwise the comparisons with the model could pass by finding nothing.
+test "the random timelines often have each kind of fault" {
+  kind = each(Kind.all)
+  with_kind = List
+    .filled_by(200, seed => samples.random_timeline(seed))
+    .count(timeline => find_faults(timeline, brief: 4).any(fault => fault.kind == kind))
+  expect with_kind >= 20
+}
