@@ -3,7 +3,7 @@ import shlex
 import ./span { Span }
 import ./statement { Statement }
 import ./timecode { Frame, Timebase }
-import ./timeline { Clip, Invalid, Medium, Source, Timeline, Track }
+import ./timeline { Clip, Invalid, Medium, Source, Timeline, Track, is_unjoined }
 
 // What the lines so far have declared.
 type Draft {
@@ -12,6 +12,7 @@ type Draft {
   sources: Map<Text, Frozen<Source>> = Map(),
   clips: List<Clip> = [],
 }
+  claim every clip in @clips { is_unjoined(clip) }
 
 fn Draft.new(line: Int, words: [Text]) -> Draft {
   if words[0] != "timeline" {

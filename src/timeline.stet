@@ -54,15 +54,67 @@ pub fn Clip.source_frame(self, frame: Int, timeline_rate: Rate) -> Int {
   @from + timeline_rate.convert_down(frame - @span.start, @source.timebase.rate)
 }
 
+// Whether a clip is just as it was read: any dissolve into it is at its cut, and isn't played yet.
+pub spec fn is_unjoined(clip: Clip) -> Bool {
+  clip.played == clip.span
+    and clip.solid == clip.span
+    and if clip.dissolve is some(span) { span.start <= clip.span.start <= span.end }
+}
+
 // Both clips play on every frame of a dissolve. One that's longer than the clips have room for
 // doesn't fit, and is played as a cut. The clips are given by their positions in `clips`.
 pub data Dissolve { outgoing: Int, incoming: Int, span: Span, fits: Bool }
 
-pub data Timeline {
-  timebase: Timebase,
-  span: Span,  // From its declared start to the end of its last clip.
-  clips: List<Clip>,
-  dissolves: List<Dissolve>,
+// Only `assemble` makes one, so every check can rely on these claims.
+pub type Timeline {
+  pub readonly timebase: Timebase,
+  pub readonly span: Span,  // From its declared start to the end of its last clip.
+  pub readonly clips: List<Clip>,
+  pub readonly dissolves: List<Dissolve>,
+}
+  claim is_in_order(@clips)
+  claim every clip in @clips {
+    @span.start <= clip.span.start and clip.span.end <= @span.end
+  }
+  claim @span.end == @span.start or any clip in @clips { clip.span.end == @span.end }
+
+spec fn is_on_earlier_track(a: Clip, b: Clip) -> Bool {
+  (a.track.medium == :picture and b.track.medium == :sound)
+    or (a.track.medium == b.track.medium and a.track.number < b.track.number)
+}
+
+// Whether the clips go track by track, and each ends before the next on its track starts.
+pub spec fn is_in_order(clips: [Clip]) -> Bool {
+  every later in 0..clips.size {
+    every earlier in 0..later {
+      is_on_earlier_track(clips[earlier], clips[later])
+        or (clips[earlier].track == clips[later].track
+          and clips[earlier].span.end <= clips[later].span.start)
+    }
+  }
+}
+
+// A clip without the frames that are worked out from its dissolves.
+spec fn as_written(clip: Clip) -> Clip { Clip { ..clip, played: clip.span, solid: clip.span } }
+
+spec fn overlaps(a: Clip, b: Clip) -> Bool {
+  a.track == b.track and a.span.start < b.span.end and b.span.start < a.span.end
+}
+
+pub spec fn cuts_to(outgoing: Clip, incoming: Clip) -> Bool {
+  outgoing.track == incoming.track and outgoing.span.end == incoming.span.start
+}
+
+spec fn has_overlap(clips: [Clip]) -> Bool {
+  any later in 0..clips.size {
+    any earlier in 0..later { overlaps(clips[earlier], clips[later]) }
+  }
+}
+
+spec fn has_dissolve_from_nothing(clips: [Clip]) -> Bool {
+  any clip in clips {
+    clip.dissolve is not none and every other in clips { not cuts_to(other, clip) }
+  }
 }
 
 // Why a timeline can't be checked.
@@ -79,10 +131,24 @@ fn play_through(edit outgoing: Clip, edit incoming: Clip, dissolve: Span) {
   incoming.solid.start = if outgoing.is_overlay { dissolve.end } else { dissolve.start }
 }
 
+spec fn is_same_edit(clips: [Clip], written: [Clip]) -> Bool {
+  clips.size == written.size and every at in 0..clips.size { as_written(clips[at]) == written[at] }
+}
+
 // Extends each clip through the dissolves at its ends. The clips are in order along each track.
 fn join_dissolves(edit clips: [Clip]) -> List<Dissolve> {
+  proved require is_in_order(clips) and every clip in clips { is_unjoined(clip) }
+  claim fails == has_dissolve_from_nothing(old clips)
+  claim is_same_edit(clips, old clips)
+
   var dissolves = List<Dissolve>()
   for index in 0..clips.size {
+    invariant is_same_edit(clips, old clips)
+    invariant every done in 0..index {
+      (old clips)[done].dissolve is none
+        or (done > 0 and cuts_to((old clips)[done - 1], (old clips)[done]))
+    }
+
     span = clips[index].dissolve else continue
     if index == 0 or not clips[index - 1].leads_into(clips[index]) {
       message = "there's nothing to dissolve from: no clip on the track ends where this one starts"
@@ -104,12 +170,32 @@ fn join_dissolves(edit clips: [Clip]) -> List<Dissolve> {
   dissolves
 }
 
-// Puts clips together that were written in any order.
-pub fn Timeline.assemble(timebase: Timebase, start: Frame, take clips: List<Clip>) -> Timeline {
-  clips.sort_by(clip => (Int(clip.track.medium), clip.track.number, clip.span.start))
+// Refuses a clip that starts too early or overlaps another, and returns where the last one ends.
+fn check_placement(timebase: Timebase, start: Frame, clips: [Clip]) -> Int {
+  proved require every later in 0..clips.size {
+    every earlier in 0..later {
+      is_on_earlier_track(clips[earlier], clips[later])
+        or (clips[earlier].track == clips[later].track
+          and clips[earlier].span.start <= clips[later].span.start)
+    }
+  }
+
+  claim fails == (has_overlap(clips) or any clip in clips { clip.span.start < start })
+  claim if succeeds { is_in_order(clips) and start <= result }
+  claim if succeeds {
+    every clip in clips { clip.span.end <= result }
+  }
+
+  claim if succeeds {
+    result == start or any clip in clips { clip.span.end == result }
+  }
 
   var end: Int = start
   for index, clip in clips {
+    invariant is_in_order(clips[..index])
+    invariant every done in clips[..index] { start <= done.span.start and done.span.end <= end }
+    invariant start <= end and (end == start or any done in clips { done.span.end == end })
+
     if clip.span.start < start {
       message = "the clip starts before the timeline does, at {timebase.format(start)}"
       fail Invalid { line: clip.line, message }
@@ -125,6 +211,26 @@ pub fn Timeline.assemble(timebase: Timebase, start: Frame, take clips: List<Clip
     end = max(end, clip.span.end)
   }
 
+  end
+}
+
+// Puts clips together that were written in any order.
+pub fn Timeline.assemble(timebase: Timebase, start: Frame, take clips: List<Clip>) -> Timeline {
+  proved require every clip in clips { is_unjoined(clip) }
+  claim fails
+    == (has_overlap(old clips)
+      or has_dissolve_from_nothing(old clips)
+      or any clip in old clips { clip.span.start < start })
+
+  claim if succeeds { result.timebase == timebase and result.span.start == start }
+  claim if succeeds {
+    is_permutation(result.clips.map(clip => as_written(clip)), old clips)
+  }
+
+  clips.sort_by(clip => (Int(clip.track.medium), clip.track.number, clip.span.start))
+  end = check_placement(timebase, start, clips)
+  spec sorted = clips
   dissolves = join_dissolves(edit clips)
+  prove clips.map(clip => as_written(clip)) == sorted
   Timeline { timebase, span: Span { start, end }, clips, dissolves }
 }
