@@ -1,7 +1,7 @@
 // Whether the frames that the edit asks for were recorded.
 import ./rate { Rate }
 import ./span { Span }
-import ./timeline { Clip, Dissolve, Timeline }
+import ./timeline { Clip, Dissolve, Timeline, cuts_to, has_room }
 
 // The claims count in ticks, which are short enough that every frame at either rate starts on one.
 spec fn tick_of_source_frame(clip: Clip, source_frame: Int, rate: Rate) -> Int {
@@ -80,6 +80,18 @@ spec fn passes(timeline: Timeline, dissolve: Dissolve) -> Bool {
     and has_footage(timeline.clips[dissolve.incoming], dissolve.span, timeline.timebase.rate)
 }
 
+// Whether a dissolve into a clip has room, and both that clip and the one that ends at its cut
+// have footage for all of `span`.
+spec fn is_playable(timeline: Timeline, index: Int, span: Span) -> Bool {
+  0 <= index < timeline.clips.size
+    and has_room(timeline.clips, index)
+    and has_footage(timeline.clips[index], span, timeline.timebase.rate)
+    and any outgoing in timeline.clips {
+      cuts_to(outgoing, timeline.clips[index])
+        and has_footage(outgoing, span, timeline.timebase.rate)
+    }
+}
+
 fn check_dissolve(timeline: Timeline, dissolve: Dissolve) -> Overlong? {
   claim (result is none) == passes(timeline, dissolve)
   claim if result is some(overlong) { overlong.dissolve == dissolve }
@@ -98,5 +110,41 @@ pub fn overlong_dissolves(timeline: Timeline) -> List<Overlong> {
 
   claim every overlong in result { not passes(timeline, overlong.dissolve) }
 
+  // The same, of each dissolve as it was written, so that none can be left out or mixed up.
+  claim every index, clip in timeline.clips {
+    (any overlong in result { overlong.dissolve.incoming == index })
+      == (clip.dissolve is some(span) and not is_playable(timeline, index, span))
+  }
+
   timeline.dissolves.filter_map(dissolve => check_dissolve(timeline, dissolve))
+}
+
+// An edit that passes both checks never plays a frame that nobody recorded.
+pub proof fn all_that_plays_was_recorded(timeline: Timeline) {
+  claim if clip_overruns(timeline) returns [] and overlong_dissolves(timeline) returns [] {
+    every clip in timeline.clips { has_footage(clip, clip.played, timeline.timebase.rate) }
+  } by {
+    prove every index in 0..timeline.clips.size {
+      has_footage(timeline.clips[index], timeline.clips[index].played, timeline.timebase.rate)
+    } by {
+      has_footage_through_dissolves(timeline, index)
+    }
+  }
+}
+
+proof fn has_footage_through_dissolves(timeline: Timeline, index: Int) {
+  require 0 <= index < timeline.clips.size
+  require has_footage(timeline.clips[index], timeline.clips[index].span, timeline.timebase.rate)
+  require every dissolve in timeline.dissolves { passes(timeline, dissolve) }
+  claim has_footage(timeline.clips[index], timeline.clips[index].played, timeline.timebase.rate)
+
+  prove if has_room(timeline.clips, index) and timeline.clips[index].dissolve is some(span) {
+    has_footage(timeline.clips[index], span, timeline.timebase.rate)
+  }
+
+  prove if index + 1 < timeline.clips.size
+      and has_room(timeline.clips, index + 1)
+      and timeline.clips[index + 1].dissolve is some(span) {
+    has_footage(timeline.clips[index], span, timeline.timebase.rate)
+  }
 }

@@ -77,6 +77,75 @@ pub type Timeline {
     @span.start <= clip.span.start and clip.span.end <= @span.end
   }
   claim @span.end == @span.start or any clip in @clips { clip.span.end == @span.end }
+  claim lists_dissolves(@clips, @dissolves, @clips.size)
+  claim every index in 0..@clips.size { is_joined(@clips, index) }
+
+// Whether there's a dissolve into a clip that stays within its two clips, and out of any dissolve
+// that's played before it.
+pub spec fn has_room(clips: [Clip], index: Int) -> Bool {
+  if not 0 < index < clips.size { return false }
+  span = clips[index].dissolve else return false
+  cuts_to(clips[index - 1], clips[index])
+    and clips[index - 1].span.start <= span.start
+    and span.end <= clips[index].span.end
+    and if has_room(clips, index - 1) and clips[index - 1].dissolve is some(earlier) {
+      earlier.end <= span.start
+    }
+}
+
+// Whether a frame is in the dissolve into a clip, and that has room to be played.
+pub spec fn is_dissolving(clips: [Clip], index: Int, frame: Int) -> Bool {
+  0 < index < clips.size
+    and has_room(clips, index)
+    and clips[index].dissolve is some(span)
+    and span.start <= frame < span.end
+}
+
+// Whether a clip's `played` and `solid` are what its cuts and the dissolves at its ends make them.
+spec fn is_joined(clips: [Clip], index: Int) -> Bool {
+  0 <= index < clips.size
+    and is_joined_at_start(clips, index, clips[index])
+    and is_joined_at_end(clips, index, clips[index])
+}
+
+spec fn is_joined_at_start(clips: [Clip], index: Int, clip: Clip) -> Bool {
+  if 0 < index < clips.size and has_room(clips, index) and clips[index].dissolve is some(span) {
+    clip.played.start == span.start
+      and clip.solid.start == if clips[index - 1].is_overlay { span.end } else { span.start }
+  } else {
+    clip.played.start == clip.span.start and clip.solid.start == clip.span.start
+  }
+}
+
+spec fn is_joined_at_end(clips: [Clip], index: Int, clip: Clip) -> Bool {
+  if 0 < index + 1 < clips.size
+      and has_room(clips, index + 1)
+      and clips[index + 1].dissolve is some(span) {
+    clip.played.end == span.end
+      and clip.solid.end == if clips[index + 1].is_overlay { span.start } else { span.end }
+  } else {
+    clip.played.end == clip.span.end and clip.solid.end == clip.span.end
+  }
+}
+
+spec fn is_written(clips: [Clip], dissolve: Dissolve) -> Bool {
+  0 < dissolve.incoming < clips.size
+    and dissolve.outgoing == dissolve.incoming - 1
+    and cuts_to(clips[dissolve.outgoing], clips[dissolve.incoming])
+    and clips[dissolve.incoming].dissolve == dissolve.span
+    and dissolve.fits == has_room(clips, dissolve.incoming)
+}
+
+// Whether these are the dissolves that are written on the first `count` clips, once each.
+spec fn lists_dissolves(clips: [Clip], dissolves: [Dissolve], count: Int) -> Bool {
+  (every dissolve in dissolves { dissolve.incoming < count and is_written(clips, dissolve) })
+    and (every later in 0..dissolves.size {
+      every earlier in 0..later { dissolves[earlier].incoming < dissolves[later].incoming }
+    })
+    and every index in 0..min(count, clips.size) {
+      clips[index].dissolve is none or any dissolve in dissolves { dissolve.incoming == index }
+    }
+}
 
 spec fn is_on_earlier_track(a: Clip, b: Clip) -> Bool {
   (a.track.medium == :picture and b.track.medium == :sound)
@@ -135,11 +204,22 @@ spec fn is_same_edit(clips: [Clip], written: [Clip]) -> Bool {
   clips.size == written.size and every at in 0..clips.size { as_written(clips[at]) == written[at] }
 }
 
+proof fn room_is_as_written(clips: [Clip], written: [Clip], index: Int) {
+  require is_same_edit(clips, written)
+  claim has_room(clips, index) == has_room(written, index)
+
+  if index > 0 { room_is_as_written(clips, written, index - 1) }
+}
+
 // Extends each clip through the dissolves at its ends. The clips are in order along each track.
 fn join_dissolves(edit clips: [Clip]) -> List<Dissolve> {
   proved require is_in_order(clips) and every clip in clips { is_unjoined(clip) }
   claim fails == has_dissolve_from_nothing(old clips)
   claim is_same_edit(clips, old clips)
+  claim if succeeds { lists_dissolves(clips, result, clips.size) }
+  claim if succeeds {
+    every index in 0..clips.size { is_joined(clips, index) }
+  }
 
   var dissolves = List<Dissolve>()
   for index in 0..clips.size {
@@ -148,6 +228,14 @@ fn join_dissolves(edit clips: [Clip]) -> List<Dissolve> {
       (old clips)[done].dissolve is none
         or (done > 0 and cuts_to((old clips)[done - 1], (old clips)[done]))
     }
+
+    invariant lists_dissolves(old clips, dissolves, index)
+    invariant every done in 0..index { is_joined_at_start(old clips, done, clips[done]) }
+    invariant every done in 0..index - 1 { is_joined_at_end(old clips, done, clips[done]) }
+    invariant index == 0
+      or (clips[index - 1].played.end == clips[index - 1].span.end
+        and clips[index - 1].solid.end == clips[index - 1].span.end)
+    invariant every later in index..clips.size { clips[later] == (old clips)[later] }
 
     span = clips[index].dissolve else continue
     if index == 0 or not clips[index - 1].leads_into(clips[index]) {
@@ -163,8 +251,13 @@ fn join_dissolves(edit clips: [Clip]) -> List<Dissolve> {
     }
 
     fits = earliest <= span.start and span.end <= clips[index].span.end
+    prove fits == has_room(old clips, index)
     if fits { play_through(edit clips[index - 1], edit clips[index], span) }
     dissolves.push(Dissolve { outgoing: index - 1, incoming: index, span, fits })
+  }
+
+  prove every index in 0..=clips.size { has_room(clips, index) == has_room(old clips, index) } by {
+    room_is_as_written(clips, old clips, index)
   }
 
   dissolves
