@@ -1,12 +1,36 @@
 // Works out what's visible on every frame. It steps from one clip's edge to the next, so its time
 // depends on the number of clips and not on the length of the film.
 import ./span { Span }
-import ./timeline { Clip, Timeline }
+import ./timeline { Clip, Timeline, played_as_written, plays, plays_opaquely }
 
 // Frames on which the same clips are visible. `visible` has their positions in the timeline's
 // `clips`, from the top track down. In a dissolve, the outgoing clip is first.
 pub data Stretch { span: Span, visible: List<Int> }
 
+// Whether the audience sees a clip on a frame, going only by the cuts and dissolves as written.
+pub spec fn is_seen(clips: [Clip], index: Int, frame: Int) -> Bool {
+  plays(clips, index, frame)
+    and clips[index].track.medium == :picture
+    and every upper in 0..clips.size {
+      if clips[upper].track.medium == :picture and plays_opaquely(clips, upper, frame) {
+        clips[upper].track.number <= clips[index].track.number
+      }
+    }
+}
+
+// Whether the stretches cover the whole film, and each has just what's seen on all of its frames.
+pub spec fn is_flattened(timeline: Timeline, stretches: [Stretch]) -> Bool {
+  tile(stretches, timeline.span.start, timeline.span.end)
+    and every stretch in stretches { shows_what_is_seen(timeline.clips, stretch) }
+}
+
+pub spec fn shows_what_is_seen(clips: [Clip], stretch: Stretch) -> Bool {
+  every frame in stretch.span.start..stretch.span.end {
+    every index: Int { stretch.visible.has(index) == is_seen(clips, index, frame) }
+  }
+}
+
+// The same rule in terms of `played` and `solid`, which is how the code works it out.
 spec fn is_playing(clips: [Clip], index: Int, frame: Int) -> Bool {
   0 <= index < clips.size
     and clips[index].track.medium == :picture
@@ -113,8 +137,18 @@ fn next_stretch(clips: [Clip], present: [Int], start: Int, limit: Int) -> Stretc
   Stretch { span: Span { start, end }, visible: uppermost(clips, present, start) }
 }
 
+proof fn visible_as_written(timeline: Timeline) {
+  claim every index: Int {
+    every frame: Int {
+      is_visible(timeline.clips, index, frame) == is_seen(timeline.clips, index, frame)
+    }
+  }
+
+  played_as_written(timeline)
+}
+
 pub fn flatten(timeline: Timeline) -> List<Stretch> {
-  claim tile(result, timeline.span.start, timeline.span.end)
+  claim is_flattened(timeline, result) by { visible_as_written(timeline) }
   claim every stretch in result { is_right(timeline.clips, stretch) }
 
   clips = timeline.clips

@@ -1,12 +1,10 @@
 // Brief holes in the picture and the sound. Longer ones are taken to be meant.
 import ./span { Span, is_covered, uncovered }
-import ./timeline { Timeline }
+import ./timeline { Timeline, played_as_written, plays }
 
 spec fn has_picture(timeline: Timeline, frame: Int) -> Bool {
-  any clip in timeline.clips {
-    clip.track.medium == :picture
-      and not clip.is_overlay
-      and clip.played.start <= frame < clip.played.end
+  any index, clip in timeline.clips {
+    clip.track.medium == :picture and not clip.is_overlay and plays(timeline.clips, index, frame)
   }
 }
 
@@ -34,7 +32,9 @@ pub fn black_gaps(timeline: Timeline, brief: Int) -> List<Span> {
   }
 
   covered = timeline.clips.filter(clip => clip.is_opaque()).map(clip => clip.played)
-  prove every frame: Int { is_covered(covered, frame) == has_picture(timeline, frame) }
+  prove every frame: Int { is_covered(covered, frame) == has_picture(timeline, frame) } by {
+    played_as_written(timeline)
+  }
 
   gaps = uncovered(covered, timeline.span).filter(gap => gap.size() <= brief)
   prove every gap in gaps {
@@ -46,9 +46,31 @@ pub fn black_gaps(timeline: Timeline, brief: Int) -> List<Span> {
   gaps
 }
 
+spec fn has_sound(timeline: Timeline, frame: Int) -> Bool {
+  any index, clip in timeline.clips {
+    clip.track.medium == :sound and plays(timeline.clips, index, frame)
+  }
+}
+
+// Whether the sound stops exactly at the start of `run`, and comes back exactly at its end.
+spec fn is_silent_run(timeline: Timeline, run: Span) -> Bool {
+  timeline.span.start < run.start < run.end < timeline.span.end
+    and (every frame in run.start..run.end { not has_sound(timeline, frame) })
+    and has_sound(timeline, run.start - 1)
+    and has_sound(timeline, run.end)
+}
+
 // Returns the runs of at most `brief` frames between two sounds on which no track has any.
 pub fn silent_gaps(timeline: Timeline, brief: Int) -> List<Span> {
+  claim every gap: Span {
+    result.has(gap) == (is_silent_run(timeline, gap) and gap.end - gap.start <= brief)
+  }
+
   covered = timeline.clips.filter(clip => not clip.is_picture()).map(clip => clip.played)
+  prove every frame: Int { is_covered(covered, frame) == has_sound(timeline, frame) } by {
+    played_as_written(timeline)
+  }
+
   uncovered(covered, timeline.span).filter(gap => {
     gap.size() <= brief and timeline.span.start < gap.start and gap.end < timeline.span.end
   })

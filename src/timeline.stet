@@ -54,11 +54,13 @@ pub fn Clip.source_frame(self, frame: Int, timeline_rate: Rate) -> Int {
   @from + timeline_rate.convert_down(frame - @span.start, @source.timebase.rate)
 }
 
-// Whether a clip is just as it was read: any dissolve into it is at its cut, and isn't played yet.
+spec fn dissolves_at_its_cut(clip: Clip) -> Bool {
+  if clip.dissolve is some(span) { span.start <= clip.span.start <= span.end }
+}
+
+// Whether a clip is just as it was read, so that no dissolve is played yet.
 pub spec fn is_unjoined(clip: Clip) -> Bool {
-  clip.played == clip.span
-    and clip.solid == clip.span
-    and if clip.dissolve is some(span) { span.start <= clip.span.start <= span.end }
+  clip.played == clip.span and clip.solid == clip.span and dissolves_at_its_cut(clip)
 }
 
 // Both clips play on every frame of a dissolve. One that's longer than the clips have room for
@@ -79,6 +81,7 @@ pub type Timeline {
   claim @span.end == @span.start or any clip in @clips { clip.span.end == @span.end }
   claim lists_dissolves(@clips, @dissolves, @clips.size)
   claim every index in 0..@clips.size { is_joined(@clips, index) }
+  claim every clip in @clips { dissolves_at_its_cut(clip) }
 
 // Whether there's a dissolve into a clip that stays within its two clips, and out of any dissolve
 // that's played before it.
@@ -99,6 +102,22 @@ pub spec fn is_dissolving(clips: [Clip], index: Int, frame: Int) -> Bool {
     and has_room(clips, index)
     and clips[index].dissolve is some(span)
     and span.start <= frame < span.end
+}
+
+// Whether a clip plays on a frame: between its cuts, or in a dissolve at either end.
+pub spec fn plays(clips: [Clip], index: Int, frame: Int) -> Bool {
+  0 <= index < clips.size
+    and (clips[index].span.start <= frame < clips[index].span.end
+      or is_dissolving(clips, index, frame)
+      or is_dissolving(clips, index + 1, frame))
+}
+
+// Whether a clip plays on a frame, and neither it nor a clip that it's mixed with is an overlay.
+pub spec fn plays_opaquely(clips: [Clip], index: Int, frame: Int) -> Bool {
+  plays(clips, index, frame)
+    and not clips[index].is_overlay
+    and not (is_dissolving(clips, index, frame) and clips[index - 1].is_overlay)
+    and not (is_dissolving(clips, index + 1, frame) and clips[index + 1].is_overlay)
 }
 
 // Whether a clip's `played` and `solid` are what its cuts and the dissolves at its ends make them.
@@ -326,4 +345,15 @@ pub fn Timeline.assemble(timebase: Timebase, start: Frame, take clips: List<Clip
   dissolves = join_dissolves(edit clips)
   prove clips.map(clip => as_written(clip)) == sorted
   Timeline { timebase, span: Span { start, end }, clips, dissolves }
+}
+
+// The checks read a clip's `played` and `solid`, and their claims speak of what was written.
+pub proof fn played_as_written(timeline: Timeline) {
+  claim every index, clip in timeline.clips {
+    every frame: Int {
+      (clip.played.start <= frame < clip.played.end) == plays(timeline.clips, index, frame)
+        and (not clip.is_overlay and clip.solid.start <= frame < clip.solid.end)
+          == plays_opaquely(timeline.clips, index, frame)
+    }
+  }
 }
