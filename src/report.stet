@@ -1,6 +1,6 @@
 // What `check` prints: each fault in words, in the order of the film.
 import unicode
-import ./flatten { Stretch, flatten }
+import ./flatten { Stretch, flatten, is_flattened }
 import ./footage { Overlong, Overrun }
 import ./gaps
 import ./reuse
@@ -61,6 +61,8 @@ fn reuse_faults(timeline: Timeline, seen: [Appearance]) -> List<Fault> {
 }
 
 fn slip_faults(timeline: Timeline, stretches: [Stretch]) -> List<Fault> {
+  proved require is_flattened(timeline, stretches)
+
   sync.line_up(timeline, stretches).filter_map(lineup => {
     pairing = try lineup.pairing
     if not pairing.offset.is_slip() { return none }

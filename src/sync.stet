@@ -1,5 +1,5 @@
 // How each sound lines up with the picture that was recorded with it.
-import ./flatten { Stretch }
+import ./flatten { Stretch, is_flattened, is_seen, shows_what_is_seen }
 import ./rate { Rate }
 import ./span { Span }
 import ./timeline { Clip, Timeline }
@@ -88,23 +88,38 @@ fn offset(sound: Clip, picture: Clip, rate: Rate) -> Offset {
   Offset { numerator, denominator }
 }
 
+spec fn is_same_take(a: Clip, b: Clip) -> Bool {
+  a.source.name == b.source.name
+    or (a.source.slate is some(slate) and b.source.slate is some(other) and slate == other)
+}
+
 // A picture clip, by its position in the timeline's `clips`, and the sound's offset from it.
 pub data Pairing { picture: Int, offset: Offset }
+
+// Whether the picture is of the sound's take, and the offset is exactly the one between them.
+spec fn is_measured(timeline: Timeline, sound: Clip, pairing: Pairing) -> Bool {
+  picture = timeline.clips.get(pairing.picture) else return false
+  is_same_take(sound, picture)
+    and pairing.offset.numerator == lag(sound, picture, sound.span.start, timeline.timebase.rate)
+    and pairing.offset.denominator == parts_per_frame(sound, picture, timeline.timebase.rate)
+}
 
 // Returns the visible picture that a sound is judged by, of those that were recorded with it. One
 // that's in sync comes first, since a dissolve or a split screen can show two moments of a take.
 fn pair(timeline: Timeline, sound: Clip, visible: [Int]) -> Pairing? {
   require every index in visible { 0 <= index < timeline.clips.size }
   claim (result is none)
-    == (sound.is_wild or every index in visible {
-      not sound.source.is_recorded_with(timeline.clips[index].source)
-    })
+    == (sound.is_wild or every index in visible { not is_same_take(sound, timeline.clips[index]) })
 
   claim if result is some(pairing) {
     pairing.offset.is_slip() == every index in visible {
-      not (sound.source.is_recorded_with(timeline.clips[index].source)
+      not (is_same_take(sound, timeline.clips[index])
         and is_in_sync(sound, timeline.clips[index], timeline.timebase.rate))
     }
+  }
+
+  claim if result is some(pairing) {
+    visible.has(pairing.picture) and is_measured(timeline, sound, pairing)
   }
 
   if sound.is_wild { return none }
@@ -125,19 +140,104 @@ fn pair(timeline: Timeline, sound: Clip, visible: [Int]) -> Pairing? {
 // Frames of a sound clip, between its cuts, on which it's judged by the same picture or by none.
 pub data Lineup { sound: Int, span: Span, pairing: Pairing? }
 
+spec fn is_take_seen(timeline: Timeline, sound: Clip, picture: Int, frame: Int) -> Bool {
+  is_seen(timeline.clips, picture, frame) and is_same_take(sound, timeline.clips[picture])
+}
+
+// Whether there's a picture that a sound should be in sync with on a frame.
+spec fn is_on_screen(timeline: Timeline, sound: Clip, frame: Int) -> Bool {
+  not sound.is_wild
+    and any picture in 0..timeline.clips.size { is_take_seen(timeline, sound, picture, frame) }
+}
+
+spec fn has_slipped(timeline: Timeline, sound: Clip, frame: Int) -> Bool {
+  is_on_screen(timeline, sound, frame) and every picture in 0..timeline.clips.size {
+    if is_take_seen(timeline, sound, picture, frame) {
+      not is_in_sync(sound, timeline.clips[picture], timeline.timebase.rate)
+    }
+  }
+}
+
+spec fn is_judged(timeline: Timeline, sound: Clip, frame: Int, verdict: Pairing?) -> Bool {
+  pairing = verdict else return not is_on_screen(timeline, sound, frame)
+  is_on_screen(timeline, sound, frame)
+    and is_seen(timeline.clips, pairing.picture, frame)
+    and is_measured(timeline, sound, pairing)
+    and pairing.offset.is_slip() == has_slipped(timeline, sound, frame)
+}
+
+// Whether a lineup lies between its sound's cuts, and is right on every one of its frames.
+spec fn is_right(timeline: Timeline, lineup: Lineup) -> Bool {
+  sound = timeline.clips.get(lineup.sound) else return false
+  sound.track.medium == :sound
+    and sound.span.start <= lineup.span.start < lineup.span.end <= sound.span.end
+    and every frame in lineup.span.start..lineup.span.end {
+      is_judged(timeline, sound, frame, lineup.pairing)
+    }
+}
+
+// Whether each frame of a sound that comes before `end` is in one of the lineups.
+spec fn reach(lineups: [Lineup], index: Int, start: Int, end: Int) -> Bool {
+  every frame in start..end {
+    any lineup in lineups {
+      lineup.sound == index and lineup.span.start <= frame < lineup.span.end
+    }
+  }
+}
+
+// Whether the lineups go by sound and then by time, so that no frame is in two of them.
+spec fn are_in_order(lineups: [Lineup]) -> Bool {
+  every later in 0..lineups.size {
+    every earlier in 0..later {
+      lineups[earlier].sound < lineups[later].sound
+        or (lineups[earlier].sound == lineups[later].sound
+          and lineups[earlier].span.end <= lineups[later].span.start)
+    }
+  }
+}
+
 fn line_up_clip(timeline: Timeline, stretches: [Stretch], index: Int) -> List<Lineup> {
+  proved require is_flattened(timeline, stretches)
+  proved require 0 <= index < timeline.clips.size and timeline.clips[index].track.medium == :sound
+  claim every lineup in result { lineup.sound == index and is_right(timeline, lineup) }
+  claim reach(result, index, timeline.clips[index].span.start, timeline.clips[index].span.end)
+  claim are_in_order(result)
+
   sound = timeline.clips[index]
   first = stretches.partition_point(stretch => stretch.span.end <= sound.span.start)
+  prove first < stretches.size
+    and stretches[first].span.start <= sound.span.start < stretches[first].span.end
 
   var lineups = List<Lineup>()
-  for stretch in stretches[first..] {
+  spec var reached = sound.span.start
+  for at, stretch in stretches[first..] {
+    invariant sound.span.start <= reached <= sound.span.end
+    invariant if at == 0 {
+      reached == sound.span.start
+    } else {
+      reached == min(stretches[first + at - 1].span.end, sound.span.end)
+        and reached > sound.span.start
+    }
+
+    invariant every lineup in lineups {
+      lineup.sound == index and lineup.span.end <= reached and is_right(timeline, lineup)
+    }
+
+    invariant if lineups.last() is some(last) { last.span.end == reached }
+    invariant reach(lineups, index, sound.span.start, reached)
+    invariant are_in_order(lineups)
+
     span = stretch.span.overlap(sound.span) else break
+    prove span.start == reached and shows_what_is_seen(timeline.clips, stretch)
     pairing = pair(timeline, sound, stretch.visible)
+    prove every frame in span.start..span.end { is_judged(timeline, sound, frame, pairing) }
     if edit lineups.last() is some(last) and last.pairing == pairing {
       last.span.end = span.end
     } else {
       lineups.push(Lineup { sound: index, span, pairing })
     }
+
+    spec reached = span.end
   }
 
   lineups
@@ -145,8 +245,24 @@ fn line_up_clip(timeline: Timeline, stretches: [Stretch], index: Int) -> List<Li
 
 // Covers every sound clip, track by track.
 pub fn line_up(timeline: Timeline, stretches: [Stretch]) -> List<Lineup> {
+  proved require is_flattened(timeline, stretches)
+  claim every lineup in result { is_right(timeline, lineup) }
+  claim every index, clip in timeline.clips {
+    if clip.track.medium == :sound { reach(result, index, clip.span.start, clip.span.end) }
+  }
+
+  claim are_in_order(result)
+
   var lineups = List<Lineup>()
   for index, clip in timeline.clips {
+    invariant every lineup in lineups { lineup.sound < index and is_right(timeline, lineup) }
+    invariant are_in_order(lineups)
+    invariant every done in 0..index {
+      if timeline.clips[done].track.medium == :sound {
+        reach(lineups, done, timeline.clips[done].span.start, timeline.clips[done].span.end)
+      }
+    }
+
     if not clip.is_picture() { lineups.append(line_up_clip(timeline, stretches, index)) }
   }
 
