@@ -63,14 +63,12 @@ fn reuse_faults(timeline: Timeline, seen: [Appearance]) -> List<Fault> {
 fn slip_faults(timeline: Timeline, stretches: [Stretch]) -> List<Fault> {
   proved require is_flattened(timeline, stretches)
 
-  sync.line_up(timeline, stretches).filter_map(lineup => {
-    pairing = try lineup.pairing
-    if not pairing.offset.is_slip() { return none }
-
-    (sound, picture) = (timeline.clips[lineup.sound], timeline.clips[pairing.picture])
-    detail = "{sound.source.name} is {pairing.offset.describe()} against {picture.source.name} "
-      + "(line {picture.line}), for {frames(lineup.span.size())}"
-    Fault { frame: lineup.span.start, kind: :slip, clip: sound, detail }
+  sync.slips(timeline, stretches).map(slip => {
+    (sound, picture) = (timeline.clips[slip.sound], timeline.clips[slip.pairing.picture])
+    detail =
+      "{sound.source.name} is {slip.pairing.offset.describe()} against {picture.source.name} "
+        + "(line {picture.line}), for {frames(slip.span.size())}"
+    Fault { frame: slip.span.start, kind: :slip, clip: sound, detail }
   })
 }
 

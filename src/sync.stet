@@ -268,3 +268,58 @@ pub fn line_up(timeline: Timeline, stretches: [Stretch]) -> List<Lineup> {
 
   lineups
 }
+
+// Frames of a sound clip that are out of sync with one picture.
+pub data Slip { sound: Int, span: Span, pairing: Pairing }
+
+fn Lineup.slip(self) -> Slip? {
+  pairing = try @pairing
+  if pairing.offset.is_slip() { Slip { sound: @sound, span: @span, pairing } } else { none }
+}
+
+spec fn is_listed(found: [Slip], sound: Int, frame: Int) -> Bool {
+  any slip in found {
+    slip.sound == sound and slip.span.start <= frame < slip.span.end
+  }
+}
+
+pub fn slips(timeline: Timeline, stretches: [Stretch]) -> List<Slip> {
+  proved require is_flattened(timeline, stretches)
+  claim every index, clip in timeline.clips {
+    every frame: Int {
+      is_listed(result, index, frame)
+        == (clip.track.medium == :sound
+          and clip.span.start <= frame < clip.span.end
+          and has_slipped(timeline, clip, frame))
+    }
+  }
+
+  claim every slip in result {
+    0 <= slip.sound < timeline.clips.size
+      and slip.span.start < slip.span.end
+      and every frame in slip.span.start..slip.span.end {
+        is_judged(timeline, timeline.clips[slip.sound], frame, slip.pairing)
+      }
+  }
+
+  line_up(timeline, stretches).filter_map(lineup => lineup.slip())
+}
+
+// The harm, in an editor's terms. When a camera's own sound plays under its picture, and nothing
+// else is seen, there's a slip exactly if the two are on different frames of the recording.
+pub proof fn a_frame_out_is_a_slip(timeline: Timeline, sound: Clip, picture: Int, frame: Int) {
+  require 0 <= picture < timeline.clips.size and not sound.is_wild
+  require every index: Int { is_seen(timeline.clips, index, frame) == (index == picture) }
+  require timeline.clips[picture].source == sound.source
+  require sound.source.timebase.rate == timeline.timebase.rate
+
+  spec seen = timeline.clips[picture]
+  claim has_slipped(timeline, sound, frame)
+    == (sound.from + (frame - sound.span.start) != seen.from + (frame - seen.span.start))
+
+  spec rate = timeline.timebase.rate
+  prove lag(sound, seen, sound.span.start, rate)
+    == ((sound.span.start - sound.from) - (seen.span.start - seen.from))
+      * parts_per_frame(sound, seen, rate)
+  prove is_take_seen(timeline, sound, picture, frame)
+}
