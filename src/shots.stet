@@ -1,15 +1,39 @@
 // Shots as the audience sees them. A cut that carries on with the same footage can't be seen, so
 // one shot may be made of several clips, even on different tracks.
 import graph
-import ./flatten { Stretch }
+import ./flatten { Stretch, is_flattened, is_seen, shows_what_is_seen }
 import ./span { Span }
-import ./timeline { Timeline }
+import ./timeline { Clip, Timeline }
 
 // An unbroken run of frames on which a clip is visible.
 pub data Appearance {
   clip: Int,  // Its position in the timeline's `clips`.
   span: Span,
   shot: Int,  // The position of the first appearance in the same shot.
+}
+
+// Whether each appearance has some frames, and its clip is seen on all of them.
+pub spec fn are_seen(clips: [Clip], found: [Appearance]) -> Bool {
+  every appearance in found {
+    0 <= appearance.clip < clips.size
+      and appearance.span.start < appearance.span.end
+      and every frame in appearance.span.start..appearance.span.end {
+        is_seen(clips, appearance.clip, frame)
+      }
+  }
+}
+
+pub spec fn appears(found: [Appearance], clip: Int, frame: Int) -> Bool {
+  any appearance in found {
+    appearance.clip == clip and appearance.span.start <= frame < appearance.span.end
+  }
+}
+
+// Whether each clip's entry is the position of one of its appearances that reaches `frame`.
+spec fn are_open(by_clip: Map<Int, Int>, found: [Appearance], frame: Int) -> Bool {
+  every clip, index in by_clip {
+    0 <= index < found.size and found[index].clip == clip and found[index].span.end >= frame
+  }
 }
 
 // Joins each appearance that starts at this frame to any that would show the same source frame
@@ -36,10 +60,46 @@ fn join_seamless(
 
 // Returns the appearances in the order that they start, and then from the top track down.
 pub fn appearances(timeline: Timeline, stretches: [Stretch]) -> List<Appearance> {
+  proved require is_flattened(timeline, stretches)
+  claim are_seen(timeline.clips, result)
+  claim every clip in 0..timeline.clips.size {
+    every frame in timeline.span.start..timeline.span.end {
+      if is_seen(timeline.clips, clip, frame) { appears(result, clip, frame) }
+    }
+  }
+
   var found = List<Appearance>(), shots = graph.UnionFind.new(), earlier_by_clip = Map<Int, Int>()
-  for stretch in stretches {
+  spec var reached = timeline.span.start
+  for at, stretch in stretches {
+    invariant reached == if at == 0 { timeline.span.start } else { stretches[at - 1].span.end }
+    invariant are_seen(timeline.clips, found) and are_open(earlier_by_clip, found, reached)
+    invariant every appearance in found { appearance.span.end <= reached }
+    invariant every clip in 0..timeline.clips.size {
+      every frame in timeline.span.start..reached {
+        if is_seen(timeline.clips, clip, frame) { appears(found, clip, frame) }
+      }
+    }
+
+    prove stretch.span.start == reached
+      and reached < stretch.span.end
+      and shows_what_is_seen(timeline.clips, stretch)
     var current_by_clip = Map<Int, Int>(), starting = List<Int>()
-    for clip in stretch.visible {
+    for layer, clip in stretch.visible {
+      invariant are_seen(timeline.clips, found) and are_open(earlier_by_clip, found, reached)
+      invariant are_open(current_by_clip, found, stretch.span.end)
+      invariant every appearance in found { appearance.span.end <= stretch.span.end }
+      invariant every _, index in earlier_by_clip { found[index].span.start <= reached }
+      invariant every done in 0..timeline.clips.size {
+        every frame in timeline.span.start..reached {
+          if is_seen(timeline.clips, done, frame) { appears(found, done, frame) }
+        }
+      }
+
+      invariant every done in stretch.visible[..layer] {
+        every frame in reached..stretch.span.end { appears(found, done, frame) }
+      }
+
+      prove stretch.visible.has(clip) and is_seen(timeline.clips, clip, reached)
       if earlier_by_clip.get(clip) is some(index) {
         found[index].span.end = stretch.span.end
         current_by_clip[clip] = index
@@ -59,9 +119,18 @@ pub fn appearances(timeline: Timeline, stretches: [Stretch]) -> List<Appearance>
       stretch.span.start,
     )
     earlier_by_clip = current_by_clip
+    spec reached = stretch.span.end
   }
 
-  for edit appearance in found { appearance.shot = shots.find(appearance.shot) }
+  spec unlabeled = found
+  for edit appearance in found {
+    invariant found.size == unlabeled.size and every index in 0..found.size {
+      found[index].clip == unlabeled[index].clip and found[index].span == unlabeled[index].span
+    }
+
+    appearance.shot = shots.find(appearance.shot)
+  }
+
   found
 }
 
