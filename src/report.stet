@@ -4,7 +4,7 @@ import ./flatten { Stretch, flatten, is_flattened }
 import ./footage { Overlong, Overrun }
 import ./gaps
 import ./reuse
-import ./shots { Appearance }
+import ./shots { Appearance, are_seen }
 import ./sync
 import ./timeline { Clip, Timeline }
 
@@ -50,6 +50,8 @@ fn shot_faults(timeline: Timeline, seen: [Appearance], brief: Int) -> List<Fault
 }
 
 fn reuse_faults(timeline: Timeline, seen: [Appearance]) -> List<Fault> {
+  proved require are_seen(timeline.clips, seen)
+
   reuse.reused_footage(timeline, seen).map(found => {
     clip = timeline.clips[found.again.clip]
     from = clip.source.timebase.format(found.footage.start)

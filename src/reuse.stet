@@ -1,9 +1,13 @@
 // Footage that the audience sees more than once.
-import sorted { SortedMap }
+part proofs/reuse
+
+import ./flatten { is_seen }
 import ./footage
-import ./shots { Appearance }
+import ./history { History }
+import ./rate { Rate }
+import ./shots { Appearance, are_seen, is_on_screen }
 import ./span { Span }
-import ./timeline { Timeline }
+import ./timeline { Clip, Timeline }
 
 // A place where footage is seen: a position in the timeline's `clips`, and a timeline frame.
 pub data Showing { clip: Int, frame: Int }
@@ -11,146 +15,198 @@ pub data Showing { clip: Int, frame: Int }
 // `footage` is in the source's frames.
 pub data Reuse { footage: Span, again: Showing, before: Showing }
 
-// Source frames, and the appearance that showed them last.
-type Use { footage: Span, appearance: Appearance }
-
-// One source's uses, which don't overlap, by the end of their footage. Keeping only the last use of
-// each frame means that n showings give n - 1 faults, and not one for each pair.
-type History { uses: SortedMap<Int, Use> = SortedMap.new() }
-  claim @uses.is_valid()
-  claim every entry in @uses.entries() {
-    entry.value.footage.start < entry.value.footage.end and entry.value.footage.end == entry.key
-  }
-
-  claim every a in @uses.entries() {
-    every b in @uses.entries() { a.key >= b.key or a.key <= b.value.footage.start }
-  }
-
-spec fn Use.is_of(self, source_frame: Int, appearance: Appearance) -> Bool {
-  @footage.start <= source_frame < @footage.end and @appearance == appearance
+// The source frame that a clip shows at a timeline frame.
+spec fn frame_shown(clip: Clip, frame: Int, rate: Rate) -> Int {
+  source_rate = clip.source.timebase.rate
+  elapsed = (frame - clip.span.start) * (source_rate.frames * rate.seconds)
+  clip.from + elapsed.floor_div(rate.frames * source_rate.seconds)
 }
 
-// Whether this is the appearance that showed a source frame last.
-spec fn History.credits(self, source_frame: Int, appearance: Appearance) -> Bool {
-  any entry in @uses.entries() { entry.value.is_of(source_frame, appearance) }
+// Whether the audience sees a recorded frame in this clip at this timeline frame, or has just seen
+// the clip skip over it.
+spec fn sees(timeline: Timeline, index: Int, frame: Int, source_frame: Int) -> Bool {
+  clip = timeline.clips.get(index) else return false
+  now = frame_shown(clip, frame, timeline.timebase.rate)
+  just_before = frame_shown(clip, frame - 1, timeline.timebase.rate)
+  is_seen(timeline.clips, index, frame)
+    and clip.source.recorded.start <= source_frame < clip.source.recorded.end
+    and (now == source_frame
+      or (is_seen(timeline.clips, index, frame - 1) and just_before < source_frame < now))
 }
 
-spec fn History.is_free(self, start: Int, end: Int) -> Bool {
-  every entry in @uses.entries() { entry.key <= start or end <= entry.value.footage.start }
+// Whether the audience sees all of some footage in one clip, starting at just this place.
+spec fn shows_all(timeline: Timeline, place: Showing, footage: Span) -> Bool {
+  sees(timeline, place.clip, place.frame, footage.start)
+    and every source_frame in footage.start..footage.end {
+      any frame: Int { sees(timeline, place.clip, frame, source_frame) }
+    }
 }
 
-fn History.put(edit self, start: Int, end: Int, appearance: Appearance) {
-  proved require start >= end or @is_free(start, end)
-  claim every entry in @uses.entries() {
-    (old self).uses.entries().has(entry)
-      or (start < end
-        and entry.value.footage.start == start
-        and entry.key == end
-        and entry.value.appearance == appearance)
-  }
+spec fn is_seen_twice(timeline: Timeline, reuse: Reuse) -> Bool {
+  reuse.footage.start < reuse.footage.end
+    and shows_all(timeline, reuse.before, reuse.footage)
+    and shows_all(timeline, reuse.again, reuse.footage)
+    and reuse.before.clip != reuse.again.clip
+    and timeline.clips[reuse.before.clip].source.name
+      == timeline.clips[reuse.again.clip].source.name
+}
 
-  claim every source_frame: Int {
-    every other: Appearance {
-      @credits(source_frame, other)
-        == ((old self).credits(source_frame, other)
-          or (start <= source_frame < end and other == appearance))
-    }
-  }
+// Whether an appearance runs over a recorded frame of the source with this name.
+spec fn runs_over(
+  timeline: Timeline,
+  appearance: Appearance,
+  name: Str,
+  source_frame: Int,
+) -> Bool {
+  clip = timeline.clips.get(appearance.clip) else return false
+  clip.source.name == name
+    and clip.source.recorded.start <= source_frame < clip.source.recorded.end
+    and frame_shown(clip, appearance.span.start, timeline.timebase.rate) <= source_frame
+    and source_frame <= frame_shown(clip, appearance.span.end - 1, timeline.timebase.rate)
+}
 
-  if start < end {
-    _ = @uses.put(end, Use { footage: Span { start, end }, appearance })
+// Whether, of the appearances before `end`, the one at `index` is the last to run over a frame.
+spec fn is_latest(
+  timeline: Timeline,
+  seen: [Appearance],
+  index: Int,
+  end: Int,
+  name: Str,
+  source_frame: Int,
+) -> Bool {
+  0 <= index < end <= seen.size
+    and runs_over(timeline, seen[index], name, source_frame)
+    and every later in index + 1..end { not runs_over(timeline, seen[later], name, source_frame) }
+}
+
+// Whether the appearance at `again` is the next to run over a frame after the one at `before`, and
+// is another clip in another shot.
+spec fn repeats(
+  timeline: Timeline,
+  seen: [Appearance],
+  before: Int,
+  again: Int,
+  source_frame: Int,
+) -> Bool {
+  if not 0 <= before < again < seen.size { return false }
+  clip = timeline.clips.get(seen[again].clip) else return false
+  runs_over(timeline, seen[again], clip.source.name, source_frame)
+    and is_latest(timeline, seen, before, again, clip.source.name, source_frame)
+    and seen[before].shot != seen[again].shot
+    and seen[before].clip != seen[again].clip
+}
+
+spec fn is_listed(found: [Reuse], before: Int, again: Int, source_frame: Int) -> Bool {
+  any reuse in found {
+    reuse.before.clip == before
+      and reuse.again.clip == again
+      and reuse.footage.start <= source_frame < reuse.footage.end
   }
 }
 
-// Records a use, and returns the parts of earlier ones that it replaces.
-fn History.record(edit self, footage: Span, appearance: Appearance) -> List<Use> {
-  proved require footage.start < footage.end
-  claim every source_frame: Int {
-    every other: Appearance {
-      @credits(source_frame, other)
-        == if footage.has(source_frame) {
-          other == appearance
-        } else {
-          (old self).credits(source_frame, other)
-        }
-    }
-  }
-
-  claim every source_frame: Int {
-    every other: Appearance {
-      (any use in result { use.is_of(source_frame, other) })
-        == (footage.has(source_frame) and (old self).credits(source_frame, other))
-    }
-  }
-
-  claim every use in result { use.footage.start < use.footage.end }
-
-  var replaced = List<Use>()
-  while @first_ending_after(footage.start) is some(use)
-      and use.footage.overlap(footage) is some(shared) {
-    invariant every done in replaced {
-      footage.start <= done.footage.start < done.footage.end <= footage.end
-    }
-
-    invariant every source_frame: Int {
-      every other: Appearance {
-        (old self).credits(source_frame, other)
-          == (@credits(source_frame, other)
-            or any done in replaced { done.is_of(source_frame, other) })
+// Whether all that the appearance at `again` repeats is listed.
+spec fn lists_repeats(found: [Reuse], timeline: Timeline, seen: [Appearance], again: Int) -> Bool {
+  every before in 0..again {
+    every source_frame: Int {
+      if repeats(timeline, seen, before, again, source_frame) {
+        is_listed(found, seen[before].clip, seen[again].clip, source_frame)
       }
     }
-
-    _ = @uses.remove(use.footage.end)
-    @put(use.footage.start, shared.start, use.appearance)
-    @put(shared.end, use.footage.end, use.appearance)
-    replaced.push(Use { footage: shared, appearance: use.appearance })
   }
-
-  @put(footage.start, footage.end, appearance)
-  replaced
 }
 
-fn History.first_ending_after(self, source_frame: Int) -> Use? {
-  claim if result is some(use) {
-    use.footage.end > source_frame and any entry in @uses.entries() { entry.value == use }
+// Returns the recorded frames from the first that an appearance shows to the last.
+fn footage_shown(timeline: Timeline, appearance: Appearance) -> Span? {
+  proved require is_on_screen(timeline.clips, appearance)
+  spec name = timeline.clips[appearance.clip].source.name
+  claim if result is some(shown) { shown.start < shown.end }
+  claim every source_frame: Int {
+    (result is some(shown) and shown.has(source_frame))
+      == runs_over(timeline, appearance, name, source_frame)
   }
 
-  claim every entry in @uses.entries() {
-    entry.key <= source_frame or (result is some(use) and use.footage.end <= entry.key)
-  }
-
-  var later = @uses.iter().greater_than(source_frame)
-  later.next()?.value
-}
-
-// Returns where an appearance reaches a source frame.
-fn showing(timeline: Timeline, appearance: Appearance, source_frame: Int) -> Showing {
   clip = timeline.clips[appearance.clip]
-  elapsed = clip.source.timebase.rate.convert_up(source_frame - clip.from, timeline.timebase.rate)
+  prove is_seen(timeline.clips, appearance.clip, appearance.span.start)
+  footage.needed(clip, appearance.span, timeline.timebase.rate).overlap(clip.source.recorded)
+}
+
+// Returns where an appearance reaches some footage.
+fn showing(timeline: Timeline, appearance: Appearance, footage: Span) -> Showing {
+  proved require runs_over_all(timeline, appearance, footage)
+  claim result.clip == appearance.clip and shows_all(timeline, result, footage)
+
+  clip = timeline.clips[appearance.clip]
+  elapsed = clip.source.timebase.rate.convert_up(footage.start - clip.from, timeline.timebase.rate)
+  proof sees_all(timeline, appearance, footage)
+  prove runs_over(timeline, appearance, clip.source.name, footage.start)
+  prove every frame in appearance.span.start - 1..appearance.span.end {
+    (frame_shown(clip, frame, timeline.timebase.rate) >= footage.start)
+      == (frame >= clip.span.start + elapsed)
+  }
+
   Showing { clip: appearance.clip, frame: max(clip.span.start + elapsed, appearance.span.start) }
+}
+
+// Adds the appearance at `at` to its source's history, and returns what it repeats.
+fn add_appearance(
+  edit past: History,
+  timeline: Timeline,
+  seen: [Appearance],
+  at: Int,
+) -> List<Reuse> {
+  proved require 0 <= at < seen.size and is_on_screen(timeline.clips, seen[at])
+  spec name = timeline.clips[seen[at].clip].source.name
+  proved require is_up_to_date(past, timeline, seen, name, at)
+  claim is_up_to_date(past, timeline, seen, name, at + 1)
+  claim every reuse in result { is_seen_twice(timeline, reuse) }
+  claim lists_repeats(result, timeline, seen, at)
+
+  appearance = seen[at]
+  shown = footage_shown(timeline, appearance) else return []
+  replaced = past.record(shown, appearance)
+  prove every use in replaced {
+    every source_frame in use.footage.start..use.footage.end {
+      use.is_of(source_frame, use.appearance)
+        and shown.has(source_frame)
+        and (old past).credits(source_frame, use.appearance)
+    }
+  }
+
+  prove every use in replaced { (old past).credits(use.footage.start, use.appearance) }
+  prove every use in replaced {
+    runs_over_all(timeline, appearance, use.footage)
+      and runs_over_all(timeline, use.appearance, use.footage)
+      and timeline.clips[use.appearance.clip].source.name == name
+  }
+
+  // A slow source holds each frame, even across a cut, and that isn't a second showing.
+  replaced
+    .filter(
+      use => use.appearance.shot != appearance.shot and use.appearance.clip != appearance.clip
+    )
+    .map(use => Reuse {
+      footage: use.footage,
+      again: showing(timeline, appearance, use.footage),
+      before: showing(timeline, use.appearance, use.footage),
+    })
 }
 
 // A source that's faster than the timeline has frames left out, and those count as seen: the same
 // action is a repeat even if it falls on the frames between.
 pub fn reused_footage(timeline: Timeline, seen: [Appearance]) -> List<Reuse> {
+  proved require are_seen(timeline.clips, seen)
+  claim every reuse in result { is_seen_twice(timeline, reuse) }
+  claim every again in 0..seen.size { lists_repeats(result, timeline, seen, again) }
+
   var found = List<Reuse>(), histories = Map<Text, History>()
-  for appearance in seen {
-    clip = timeline.clips[appearance.clip]
-    needed = footage.needed(clip, appearance.span, timeline.timebase.rate)
-    shown = needed.overlap(clip.source.recorded) else continue
+  for at, appearance in seen {
+    invariant every reuse in found { is_seen_twice(timeline, reuse) }
+    invariant every again in 0..at { lists_repeats(found, timeline, seen, again) }
+    invariant every done in seen[..at] { histories.has(timeline.clips[done.clip].source.name) }
+    invariant every name, past in histories { is_up_to_date(past, timeline, seen, name, at) }
 
-    for use in histories.get_or_insert(clip.source.name, History {}).record(shown, appearance) {
-      // A slow source holds each frame, even across a cut, and that isn't a second showing.
-      if use.appearance.shot == appearance.shot or use.appearance.clip == appearance.clip {
-        continue
-      }
-
-      found.push(Reuse {
-        footage: use.footage,
-        again: showing(timeline, appearance, use.footage.start),
-        before: showing(timeline, use.appearance, use.footage.start),
-      })
-    }
+    edit past = histories.get_or_insert(timeline.clips[appearance.clip].source.name, History())
+    found.append(add_appearance(edit past, timeline, seen, at))
   }
 
   found

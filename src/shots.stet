@@ -12,15 +12,17 @@ pub data Appearance {
   shot: Int,  // The position of the first appearance in the same shot.
 }
 
-// Whether each appearance has some frames, and its clip is seen on all of them.
+// Whether an appearance has some frames, and its clip is seen on all of them.
+pub spec fn is_on_screen(clips: [Clip], appearance: Appearance) -> Bool {
+  0 <= appearance.clip < clips.size
+    and appearance.span.start < appearance.span.end
+    and every frame in appearance.span.start..appearance.span.end {
+      is_seen(clips, appearance.clip, frame)
+    }
+}
+
 pub spec fn are_seen(clips: [Clip], found: [Appearance]) -> Bool {
-  every appearance in found {
-    0 <= appearance.clip < clips.size
-      and appearance.span.start < appearance.span.end
-      and every frame in appearance.span.start..appearance.span.end {
-        is_seen(clips, appearance.clip, frame)
-      }
-  }
+  every appearance in found { is_on_screen(clips, appearance) }
 }
 
 pub spec fn appears(found: [Appearance], clip: Int, frame: Int) -> Bool {
