@@ -58,16 +58,16 @@ test "sound lengthens the timeline, but isn't seen and hides nothing" {
 }
 
 test "every frame matches the model" {
-  timeline = samples.random_timeline(each(0..1000))
-  var frame = timeline.span.start
+  (film, timeline) = samples.random_timeline(each(0..1000))
+  var frame = film.start
   for stretch in flatten(timeline) {
     expect stretch.span.start == frame and stretch.span.end > frame
     while frame < stretch.span.end {
       expect stretch.visible.map(index => timeline.clips[index].line)
-        == model.visible(timeline, frame).map(clip => clip.line)
+        == model.visible(film, frame).map(clip => clip.line)
       frame += 1
     }
   }
 
-  expect frame == timeline.span.end
+  expect frame == film.end()
 }

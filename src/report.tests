@@ -218,7 +218,7 @@ test "a dissolve across a jump cut isn't a slip" {
 test "the random timelines often have each kind of fault" {
   kind = each(Kind.all)
   with_kind = List
-    .filled_by(200, seed => samples.random_timeline(seed))
+    .filled_by(200, seed => samples.random_timeline(seed).1)
     .count(timeline => find_faults(timeline, brief: 4).any(fault => fault.kind == kind))
   expect with_kind >= 20
 }

@@ -10,7 +10,7 @@ test "an offset is written as an exact fraction" {
 }
 
 test "every frame of every sound matches the model" {
-  timeline = samples.random_timeline(each(0..1000))
+  (film, timeline) = samples.random_timeline(each(0..1000))
   var found = List<model.Verdict?>()
   for lineup in line_up(timeline, flatten(timeline)) {
     verdict = lineup.pairing.map(pairing => model.Verdict {
@@ -22,5 +22,5 @@ test "every frame of every sound matches the model" {
     found.grow_by(lineup.span.size(), verdict)
   }
 
-  expect found == model.sync_verdicts(timeline)
+  expect found == model.sync_verdicts(film)
 }
