@@ -1,5 +1,7 @@
 // These tests run the real main on a simulated machine.
 import server/scenarios { CommandResult, run_command, start_command }
+import ./printout
+import ./samples
 
 const reel = """
   timeline rate 24 start 01:00:00:00
@@ -64,6 +66,25 @@ test "the example reel has one fault of each kind" with scenarios {
 
   with_tool(() => {
     expect run_command("check -", input: example) == CommandResult { exit_code: 1, stdout }
+  })
+}
+
+test "check prints just what the model does, with or without --brief" with scenarios {
+  seed = each(0..1000)
+  (film, input) = samples.random_film(seed)
+  limit = if seed % 2 == 0 { none } else { some(seed / 2 % 10) }
+  (stdout, exit_code) = printout.check(film, limit)
+  command = if limit is some(frames) { "check - --brief {frames}" } else { "check -" }
+  with_tool(() => {
+    expect run_command(command, input) == CommandResult { exit_code, stdout }
+  })
+}
+
+test "show prints just what the model does" with scenarios {
+  (film, input) = samples.random_film(each(0..1000))
+  stdout = printout.show(film)
+  with_tool(() => {
+    expect run_command("show -", input) == CommandResult { stdout }
   })
 }
 

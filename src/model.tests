@@ -6,6 +6,14 @@ import ./span { Span }
 // So many frames take so many seconds.
 pub data Rate { frames: Int, seconds: Int }
 
+pub fn Rate.per_second(self) -> Int { @frames.ceil_div(@seconds) }
+
+pub fn Rate.timecode(self, frame: Int) -> Text {
+  (seconds, frames) = (frame / @per_second(), frame % @per_second())
+  width = if @per_second() > 100 { "{@per_second() - 1}".size } else { 2 }
+  "{(seconds / 3600).zero_pad(2)}:{(seconds / 60 % 60).zero_pad(2)}:{(seconds % 60).zero_pad(2)}:{frames.zero_pad(width)}"
+}
+
 pub data Source { name: Text, rate: Rate, recorded: Span, slate: Text?, clap: Int }
 
 // `lead` is none if it isn't written.
@@ -27,22 +35,22 @@ pub data Film { rate: Rate, start: Int, clips: List<Clip> }
 
 pub fn Film.end(self) -> Int { @clips.map(clip => clip.span.end).max() else @start }
 
-fn Clip.is_sound(self) -> Bool { @track.starts_with("A") }
+pub fn Clip.is_sound(self) -> Bool { @track.starts_with("A") }
 
-fn Clip.dissolve_frames(self) -> Span? {
+pub fn Clip.dissolve_frames(self) -> Span? {
   dissolve = try @dissolve
   start = @span.start - (dissolve.lead else dissolve.length / 2)
   Span { start, end: start + dissolve.length }
 }
 
-fn is_in(span: Span, frame: Int) -> Bool { span.start <= frame < span.end }
+pub fn is_in(span: Span, frame: Int) -> Bool { span.start <= frame < span.end }
 
-fn clip_before(film: Film, clip: Clip) -> Clip? {
+pub fn clip_before(film: Film, clip: Clip) -> Clip? {
   film.clips.first_where(other => other.track == clip.track and other.span.end == clip.span.start)
 }
 
 // Returns the frames of the dissolve into a clip, if it has one that fits.
-fn fitting_dissolve(film: Film, clip: Clip) -> Span? {
+pub fn fitting_dissolve(film: Film, clip: Clip) -> Span? {
   span = try clip.dissolve_frames()
   before = try clip_before(film, clip)
   if span.start < before.span.start or span.end > clip.span.end { return none }
@@ -116,7 +124,7 @@ fn position(film: Film, clip: Clip, frame: Int) -> (Int, Int) {
   (clip.from * below + (frame - clip.span.start) * edit_rate.seconds * source_rate.frames, below)
 }
 
-fn frame_shown(film: Film, clip: Clip, frame: Int) -> Int {
+pub fn frame_shown(film: Film, clip: Clip, frame: Int) -> Int {
   (above, below) = position(film, clip, frame)
   above.floor_div(below)
 }
@@ -131,6 +139,21 @@ pub fn has_footage(film: Film, clip: Clip, span: Span) -> Bool {
   }
 
   true
+}
+
+// Returns how many source frames a clip reaches before the start of its recording, and past the
+// end.
+pub fn lacks(film: Film, clip: Clip, span: Span) -> (Int, Int) {
+  var before = 0, after = 0
+  for frame in span.start..span.end {
+    shown = frame_shown(film, clip, frame)
+    (above, below) = position(film, clip, frame + 1)
+    end = if clip.is_sound() { above.ceil_div(below) } else { shown + 1 }
+    before = max(before, clip.source.recorded.start - shown)
+    after = max(after, end - clip.source.recorded.end)
+  }
+
+  (before, after)
 }
 
 pub fn has_overlong_dissolve(film: Film, clip: Clip) -> Bool {
@@ -244,7 +267,14 @@ pub fn repeats(film: Film) -> List<Repeat> {
   found
 }
 
-pub data Verdict { picture_line: Int, is_slip: Bool, is_late: Bool }
+// The sound is late by a fraction of timeline frames, which is in its lowest terms.
+pub data Verdict { picture_line: Int, is_slip: Bool, frames_late: (Int, Int) }
+
+pub fn lowest_terms(above: i128, below: i128) -> (Int, Int) {
+  var common = below, rest = above.abs()
+  while rest != 0 { (common, rest) = (rest, common % rest) }
+  (Int(above / common), Int(below / common))
+}
 
 // Returns the seconds since the clap that a clip has reached at a frame, as a fraction.
 fn since_clap(film: Film, clip: Clip, frame: Int) -> (i128, i128) {
@@ -259,25 +289,44 @@ fn judge(film: Film, sound: Clip, picture: Clip, frame: Int) -> Verdict {
   behind = seen * heard_below - heard * seen_below
   rate = film.rate
   is_slip = behind.abs() * 2 * rate.frames > heard_below * seen_below * rate.seconds
-  Verdict { picture_line: picture.line, is_slip, is_late: behind > 0 }
+  frames_late = lowest_terms(behind * rate.frames, heard_below * seen_below * rate.seconds)
+  Verdict { picture_line: picture.line, is_slip, frames_late }
 }
 
-// Returns a verdict for each frame of each sound, or none where there's nothing to judge it by.
+// Returns none if there's nothing to judge a sound by at this frame.
+fn verdict_at(film: Film, sound: Clip, frame: Int) -> Verdict? {
+  var verdicts = List<Verdict>()
+  for picture in visible(film, frame) {
+    is_same_take = match (sound.source.slate, picture.source.slate) {
+      (some(a), some(b)) => a == b
+      else => sound.source.name == picture.source.name
+    }
+
+    if is_same_take and not sound.is_wild { verdicts.push(judge(film, sound, picture, frame)) }
+  }
+
+  verdicts.sorted_by(verdict => verdict.is_slip).first()
+}
+
+// Returns a verdict for each frame of each sound.
 pub fn sync_verdicts(film: Film) -> List<Verdict?> {
   var found = List<Verdict?>()
   for sound in film.clips.filter(clip => clip.is_sound()) {
-    for frame in sound.span.start..sound.span.end {
-      var verdicts = List<Verdict>()
-      for picture in visible(film, frame) {
-        is_same_take = match (sound.source.slate, picture.source.slate) {
-          (some(a), some(b)) => a == b
-          else => sound.source.name == picture.source.name
-        }
+    for frame in sound.span.start..sound.span.end { found.push(verdict_at(film, sound, frame)) }
+  }
 
-        if is_same_take and not sound.is_wild { verdicts.push(judge(film, sound, picture, frame)) }
-      }
+  found
+}
 
-      found.push(verdicts.sorted_by(verdict => verdict.is_slip).first())
+// Returns the longest runs of a sound's frames that have the same verdict.
+pub fn verdict_runs(film: Film, sound: Clip) -> List<(Span, Verdict?)> {
+  var found = List<(Span, Verdict?)>()
+  for frame in sound.span.start..sound.span.end {
+    verdict = verdict_at(film, sound, frame)
+    if edit found.last() is some(last) and last.1 == verdict {
+      last.0.end += 1
+    } else {
+      found.push((Span { start: frame, end: frame + 1 }, verdict))
     }
   }
 

@@ -16,7 +16,7 @@ test "every frame of every sound matches the model" {
     verdict = lineup.pairing.map(pairing => model.Verdict {
       picture_line: timeline.clips[pairing.picture].line,
       is_slip: pairing.offset.is_slip(),
-      is_late: pairing.offset.numerator > 0,
+      frames_late: model.lowest_terms(pairing.offset.numerator, pairing.offset.denominator),
     })
 
     found.grow_by(lineup.span.size(), verdict)
