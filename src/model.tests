@@ -4,14 +4,38 @@
 import ./span { Span }
 
 // So many frames take so many seconds.
-pub data Rate { frames: Int, seconds: Int }
+pub data Rate { frames: Int, seconds: Int, is_drop: Bool = false }
 
 pub fn Rate.per_second(self) -> Int { @frames.ceil_div(@seconds) }
 
+// Drop-frame leaves out the first two numbers in 30 of a second, nine minutes in every ten.
+fn Rate.left_out(self, minute: Int) -> Int {
+  if @is_drop and minute % 10 != 0 { @per_second() / 30 * 2 } else { 0 }
+}
+
+fn Rate.frames_in(self, minute: Int) -> Int { 60 * @per_second() - @left_out(minute) }
+
+// Counts off the hours, and then one minute at a time.
 pub fn Rate.timecode(self, frame: Int) -> Text {
-  (seconds, frames) = (frame / @per_second(), frame % @per_second())
+  in_hour = 6 * @frames_in(0) + 54 * @frames_in(1)
+  var minutes = 0, rest = frame % in_hour
+  while rest >= @frames_in(minutes) {
+    rest -= @frames_in(minutes)
+    minutes += 1
+  }
+
+  rest += @left_out(minutes)
   width = if @per_second() > 100 { "{@per_second() - 1}".size } else { 2 }
-  "{(seconds / 3600).zero_pad(2)}:{(seconds / 60 % 60).zero_pad(2)}:{(seconds % 60).zero_pad(2)}:{frames.zero_pad(width)}"
+  clock =
+    "{(frame / in_hour).zero_pad(2)}:{minutes.zero_pad(2)}:{(rest / @per_second()).zero_pad(2)}"
+  "{clock}{if @is_drop { ";" } else { ":" }}{(rest % @per_second()).zero_pad(width)}"
+}
+
+// Returns the first frame of a minute.
+pub fn Rate.start_of(self, minute: Int) -> Int {
+  var frame = 0
+  for earlier in 0..minute { frame += @frames_in(earlier) }
+  frame
 }
 
 pub data Source { name: Text, rate: Rate, recorded: Span, slate: Text?, clap: Int }

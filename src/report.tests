@@ -1,3 +1,4 @@
+import ./listing { listing }
 import ./samples
 
 // Returns the faults of the given kinds, as in "10 black: no opaque picture for 2 frames".
@@ -221,4 +222,27 @@ test "the random timelines often have each kind of fault" {
     .filled_by(200, seed => samples.random_timeline(seed).1)
     .count(timeline => find_faults(timeline, brief: 4).any(fault => fault.kind == kind))
   expect with_kind >= 20
+}
+
+// Otherwise the comparisons could pass without meeting the cases that are easiest to get wrong.
+test "the random timelines often have drop-frame, a sample rate and each wording" {
+  words = each(
+    ";02 ",
+    "boom is ",
+    "1/2 frame",
+    " frames late",
+    " frames early",
+    "before the start",
+    "past the end",
+    "longer than its clips",
+    ", and reaches",
+  )
+  with_words = List
+    .filled_by(500, seed => samples.random_timeline(seed).1)
+    .count(
+      timeline => (report(timeline, find_faults(timeline, brief: 4)) + listing(timeline)).contains(
+        words
+      )
+    )
+  expect with_words >= 5
 }

@@ -4,6 +4,7 @@ import ./model { Clip, Dissolve, Film, Rate, Source }
 import ./parser
 import ./span { Span }
 import ./timeline { Timeline }
+import ./writer
 
 // Returns a timeline at 24 frames a second with these lines, the first of which is line 5. The
 // sources a, b and c each have 1,000 frames at that rate.
@@ -12,44 +13,68 @@ pub fn with_lines(lines: Str) -> Timeline {
   parser.parse("timeline rate 24\n{sources}{lines}") catch e { panic("{e.line}: {e.message}") }
 }
 
-// Each rate as it's written, and what that stands for.
-const rates: List<(Text, Rate)> = [
-  ("24", Rate { frames: 24, seconds: 1 }),
-  ("24", Rate { frames: 24, seconds: 1 }),
-  ("24", Rate { frames: 24, seconds: 1 }),
-  ("23.976", Rate { frames: 24_000, seconds: 1001 }),
-  ("25", Rate { frames: 25, seconds: 1 }),
-  ("29.97", Rate { frames: 30_000, seconds: 1001 }),
-  ("12", Rate { frames: 12, seconds: 1 }),
-  ("60", Rate { frames: 60, seconds: 1 }),
-  ("1", Rate { frames: 1, seconds: 1 }),
+const film_rate = Rate { frames: 24, seconds: 1 }
+
+const rates: List<(Int, Int)> = [
+  (1, 1),
+  (12, 1),
+  (25, 2),
+  (24_000, 1001),
+  (24, 1),
+  (25, 1),
+  (30_000, 1001),
+  (30_000, 1001),
+  (30, 1),
+  (48_000, 1001),
+  (60_000, 1001),
+  (60, 1),
+  (120_000, 1001),
 ]
 
-// Returns a source, and the line that declares it.
-fn random_source(edit rng: random.Rng, name: Str) -> (Source, Text) {
-  (rate_text, rate) = rates[rng.below(rates.size)]
-  (start, length) = (rng.below(4), rng.between(20, 80))
-  var source = Source {
-    name,
-    rate,
-    recorded: Span { start, end: start + length },
-    slate: none,
-    clap: 0,
-  }
+// It's often the usual one, so that sources match the timeline and one another.
+fn random_rate(edit rng: random.Rng, usual: Rate) -> Rate {
+  if rng.chance(0.4) { return usual }
+  (frames, seconds) = rng.choice(rates) else panic("there are rates")
+  can_drop = seconds == 1001 and frames % 30_000 == 0
+  Rate { frames, seconds, is_drop: can_drop and rng.chance(0.7) }
+}
 
-  var line = "source {name} rate {rate_text} start {start} length {length}"
-  if rng.chance(0.6) {
-    slate = "{rng.below(2)}"
-    source.slate = slate
-    source.clap = rng.below(4)
-    line += " slate {slate} clap {source.clap}"
-  }
+// Returns 0, or a frame shortly before a minute starts, where drop-frame may skip some numbers.
+fn random_origin(edit rng: random.Rng, rate: Rate) -> Int {
+  if rng.chance(0.3) { return 0 }
+  minute = rng.choice([1, 2, 9, 10, 11, 60, 61, 25 * 60]) else panic("there are minutes")
+  rate.start_of(minute) - rng.below(40)
+}
 
-  (source, line)
+// A source, and the frame of it that goes with the timeline's origin in a clip that keeps step.
+// Such a clip starts `step` source frames later for each timeline frame.
+data Take { source: Source, origin: Int, step: Int }
+
+fn random_take(edit rng: random.Rng, name: Str, rate: Rate, step: Int) -> Take {
+  origin = random_origin(edit rng, rate)
+  start = origin + rng.below(4) * step
+  recorded = Span { start, end: start + rng.between(20 * step, 80 * step) }
+  slate: Text? = if step > 1 or rng.chance(0.6) { "{rng.below(2)}" } else { none }
+  clap = origin + rng.below(4) * step
+  Take { source: Source { name, rate, recorded, slate, clap }, origin, step }
+}
+
+// Half of the clips keep step with the timeline, so that many continue or match one another. One
+// from a sound recorder is then often right at the half frame that it may be out, or just past it.
+fn random_from(edit rng: random.Rng, from: Take, elapsed: Int) -> Int {
+  if rng.chance(0.5) { return from.origin + rng.below(60 * from.step) }
+  if from.step == 1 { return from.origin + elapsed }
+  from.origin + elapsed * from.step + rng.below(3) * from.step / 2 + rng.below(2)
 }
 
 // The clips aren't on any line yet.
-fn random_track(edit rng: random.Rng, track: Str, start: Int, sources: [Source]) -> List<Clip> {
+fn random_track(
+  edit rng: random.Rng,
+  track: Str,
+  origin: Int,
+  start: Int,
+  takes: [Take],
+) -> List<Clip> {
   var clips = List<Clip>(), at = start
   for _ in 0..rng.below(6) {
     has_gap = rng.chance(0.4)
@@ -59,17 +84,17 @@ fn random_track(edit rng: random.Rng, track: Str, start: Int, sources: [Source])
     var dissolve: Dissolve? = none
     if not has_gap and not clips.is_empty() and rng.chance(0.5) {
       frames = rng.between(1, 8)
-      dissolve = Dissolve { length: frames, lead: rng.between(0, frames) }
+      lead: Int? = if rng.chance(0.7) { rng.between(0, frames) } else { none }
+      dissolve = Dissolve { length: frames, lead }
     }
 
-    // Half of the clips keep step with the timeline, so that many continue or match one another.
-    from = if rng.chance(0.5) { at } else { rng.below(60) }
+    chosen = takes[rng.below(takes.size)]
     clips.push(Clip {
       line: 0,
       track,
-      source: sources[rng.below(sources.size)],
+      source: chosen.source,
       span: Span { start: at, end: at + length },
-      from,
+      from: random_from(edit rng, chosen, at - origin),
       is_overlay: track.starts_with("V") and rng.chance(0.25),
       is_wild: track.starts_with("A") and rng.chance(0.1),
       dissolve,
@@ -81,43 +106,30 @@ fn random_track(edit rng: random.Rng, track: Str, start: Int, sources: [Source])
   clips
 }
 
-fn clip_line(clip: Clip) -> Text {
-  var line = "{clip.track} {clip.source.name} at {clip.span.start} "
-    + "for {clip.span.end - clip.span.start} from {clip.from}"
-  if clip.is_overlay { line += " overlay" }
-  if clip.is_wild { line += " wild" }
-  if clip.dissolve is some(dissolve) {
-    line += " dissolve {dissolve.length}"
-    if dissolve.lead is some(lead) { line += " lead {lead}" }
-  }
-
-  line
-}
-
 // Returns a short, crowded film with few sources, so that its clips often meet, and its text.
 pub fn random_film(seed: Int) -> (Film, Text) {
   var rng = random.new(seed)
-  (rate_text, rate) = rates[rng.below(rates.size)]
-  var film = Film { rate, start: rng.below(4), clips: [] }, sources = List<Source>()
-  var lines: List<Text> = ["timeline rate {rate_text} start {film.start}"]
-  for number in 0..3 {
-    (source, line) = random_source(edit rng, "s{number}")
-    sources.push(source)
-    lines.push(line)
+  rate = random_rate(edit rng, usual: film_rate)
+  origin = random_origin(edit rng, rate)
+  var film = Film { rate, start: origin + rng.below(4), clips: [] }, takes = List<Take>()
+  for name in ["s0", "wide shot", "#2"] {
+    source_rate = random_rate(edit rng, usual: if rng.chance(0.6) { rate } else { film_rate })
+    takes.push(random_take(edit rng, name, source_rate, step: 1))
   }
 
-  for track in ["V1", "V2", "V3", "V10", "A1", "A2"] {
-    film.clips.append(random_track(edit rng, track, film.start, sources))
+  for track in ["V1", "V2", "V3", "V10"] {
+    film.clips.append(random_track(edit rng, track, origin, film.start, takes))
   }
 
-  var order = List.filled_by(film.clips.size, index => index)
-  rng.shuffle(edit order)
-  for index in order {
-    lines.push(clip_line(film.clips[index]))
-    film.clips[index].line = lines.size
+  samples = rng.choice([44_100, 48_000, 96_000]) else panic("there are sample rates")
+  step = samples * rate.seconds / rate.frames
+  takes.push(random_take(edit rng, "boom", Rate { frames: samples, seconds: 1 }, step))
+  for track in ["A1", "A2"] {
+    film.clips.append(random_track(edit rng, track, origin, film.start, takes))
   }
 
-  (film, lines.join("\n"))
+  text = writer.write(edit rng, edit film)
+  (film, text)
 }
 
 // Returns a random film, and the timeline that the program reads from its text.
