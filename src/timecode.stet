@@ -14,6 +14,7 @@ pub type Timebase {
   pub readonly per_second: Term,  // The rate rounded up, which is 30 for 29.97.
   skipped: Size,  // Drop-frame skips this many timecodes in each minute that isn't a tenth.
 } where skipped == 0 or (per_second, skipped) is (30, 2) | (60, 4) | (120, 8)
+  claim (@per_second - 1) * @rate.seconds < @rate.frames <= @per_second * @rate.seconds
 
 pub fn Timebase.non_drop(rate: Rate) -> Timebase {
   Timebase { rate, per_second: rate.frames.ceil_div(rate.seconds), skipped: 0 }
@@ -60,6 +61,27 @@ fn Timebase.timecode(self, frame: Size) -> Timecode {
     seconds: in_minute / @per_second,
     frames: in_minute % @per_second,
   }
+}
+
+// Whether a counter goes from one timecode to the other in a single frame.
+spec fn Timebase.ticks(self, from: Timecode, to: Timecode) -> Bool {
+  (minute, next_minute) = (from.hours * 60 + from.minutes, to.hours * 60 + to.minutes)
+  if from.frames + 1 < @per_second {
+    next_minute == minute and to.seconds == from.seconds and to.frames == from.frames + 1
+  } else if from.seconds < 59 {
+    next_minute == minute and to.seconds == from.seconds + 1 and to.frames == 0
+  } else {
+    first = if @skipped == 0 or next_minute % 10 == 0 { 0 } else { @per_second / 15 }
+    next_minute == minute + 1 and to.seconds == 0 and to.frames == first
+  }
+}
+
+// Someone who steps through the film on an editing system's counter is at the very frame when it
+// shows that frame's timecode. This doesn't rest on `frames_before` being right.
+pub proof fn timecodes_follow_the_counter(timebase: Timebase, frame: Size, next: Size) {
+  require next == frame + 1
+  claim timebase.timecode(0) == Timecode { hours: 0, minutes: 0, seconds: 0, frames: 0 }
+  claim timebase.ticks(timebase.timecode(frame), timebase.timecode(next))
 }
 
 fn Timebase.separator(self) -> Str {
