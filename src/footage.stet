@@ -82,7 +82,7 @@ spec fn passes(timeline: Timeline, dissolve: Dissolve) -> Bool {
 
 // Whether a dissolve into a clip has room, and both that clip and the one that ends at its cut
 // have footage for all of `span`.
-spec fn is_playable(timeline: Timeline, index: Int, span: Span) -> Bool {
+pub spec fn is_playable(timeline: Timeline, index: Int, span: Span) -> Bool {
   0 <= index < timeline.clips.size
     and has_room(timeline.clips, index)
     and has_footage(timeline.clips[index], span, timeline.timebase.rate)

@@ -9,7 +9,7 @@ spec fn has_picture(timeline: Timeline, frame: Int) -> Bool {
 }
 
 // Whether the screen goes black exactly at the start of `run`, and stays so exactly until its end.
-spec fn is_black_run(timeline: Timeline, run: Span) -> Bool {
+pub spec fn is_black_run(timeline: Timeline, run: Span) -> Bool {
   timeline.span.start <= run.start < run.end <= timeline.span.end
     and (every frame in run.start..run.end { not has_picture(timeline, frame) })
     and (run.start == timeline.span.start or has_picture(timeline, run.start - 1))

@@ -3,8 +3,9 @@ import unicode
 import ./flatten { Stretch, flatten, is_flattened }
 import ./footage { Overlong, Overrun }
 import ./gaps
-import ./reuse
+import ./reuse { Reuse }
 import ./shots { Appearance, are_seen }
+import ./span { Span }
 import ./sync
 import ./timeline { Clip, Timeline }
 
@@ -13,12 +14,66 @@ type Kind = black | silence | flash | stray | reuse | slip | overrun | dissolve
 // A gap belongs to no clip.
 pub type Fault { frame: Int, kind: Kind, clip: Clip?, detail: Text }
 
+// Whether black is listed at the start of each brief run with no opaque picture, and nowhere else.
+spec fn lists_black(faults: [Fault], timeline: Timeline, brief: Int) -> Bool {
+  (every fault in faults {
+    fault.kind != :black or any gap: Span {
+      gap.start == fault.frame and gaps.is_black_run(timeline, gap) and gap.end - gap.start <= brief
+    }
+  })
+    and every gap: Span {
+      if gaps.is_black_run(timeline, gap) and gap.end - gap.start <= brief {
+        any fault in faults { fault.kind == :black and fault.frame == gap.start }
+      }
+    }
+}
+
+// Whether each dissolve that can't be played as written is listed at its cut, and no other.
+spec fn lists_dissolves(faults: [Fault], timeline: Timeline) -> Bool {
+  every index, clip in timeline.clips {
+    (any fault in faults {
+      fault.kind == :dissolve and fault.clip == clip and fault.frame == clip.span.start
+    }) == (clip.dissolve is some(span) and not footage.is_playable(timeline, index, span))
+  }
+}
+
+// Whether a slip is only listed where a sound has slipped, and is listed by each such frame.
+spec fn lists_slips(faults: [Fault], timeline: Timeline) -> Bool {
+  (every fault in faults {
+    fault.kind != :slip
+      or (fault.clip is some(sound) and sync.has_slipped(timeline, sound, fault.frame))
+  })
+    and every sound in timeline.clips {
+      every frame in sound.span.start..sound.span.end {
+        if sound.track.medium == :sound and sync.has_slipped(timeline, sound, frame) {
+          any fault in faults {
+            fault.kind == :slip and fault.clip == sound and fault.frame <= frame
+          }
+        }
+      }
+    }
+}
+
+// Whether reuse is only listed where the audience sees footage that it also sees in another clip.
+spec fn lists_only_real_reuse(faults: [Fault], timeline: Timeline) -> Bool {
+  every fault in faults {
+    fault.kind != :reuse or any found: Reuse {
+      found.again.frame == fault.frame
+        and reuse.is_seen_twice(timeline, found)
+        and fault.clip == timeline.clips[found.again.clip]
+    }
+  }
+}
+
 // Returns a quarter of a second, rounded up to whole frames.
 pub fn default_brief(timeline: Timeline) -> Int { timeline.timebase.per_second.ceil_div(4) }
 
 fn frames(count: Int) -> Text { count.with_noun("frame") }
 
 fn gap_faults(timeline: Timeline, brief: Int) -> List<Fault> {
+  claim lists_black(result, timeline, brief)
+  claim every fault in result { fault.kind is :black | :silence }
+
   black = gaps.black_gaps(timeline, brief).map(gap => {
     detail = "no opaque picture for {frames(gap.size())}"
     Fault { frame: gap.start, kind: :black, clip: none, detail }
@@ -33,6 +88,8 @@ fn gap_faults(timeline: Timeline, brief: Int) -> List<Fault> {
 }
 
 fn shot_faults(timeline: Timeline, seen: [Appearance], brief: Int) -> List<Fault> {
+  claim every fault in result { fault.kind is :flash | :stray }
+
   shots.brief_shots(timeline, seen, brief).map(shot => {
     clip = timeline.clips[shot.clip]
     (name, length) = (clip.source.name, frames(shot.span.size()))
@@ -51,6 +108,8 @@ fn shot_faults(timeline: Timeline, seen: [Appearance], brief: Int) -> List<Fault
 
 fn reuse_faults(timeline: Timeline, seen: [Appearance]) -> List<Fault> {
   proved require are_seen(timeline.clips, seen)
+  claim lists_only_real_reuse(result, timeline)
+  claim every fault in result { fault.kind == :reuse }
 
   reuse.reused_footage(timeline, seen).map(found => {
     clip = timeline.clips[found.again.clip]
@@ -64,6 +123,8 @@ fn reuse_faults(timeline: Timeline, seen: [Appearance]) -> List<Fault> {
 
 fn slip_faults(timeline: Timeline, stretches: [Stretch]) -> List<Fault> {
   proved require is_flattened(timeline, stretches)
+  claim lists_slips(result, timeline)
+  claim every fault in result { fault.kind == :slip }
 
   sync.slips(timeline, stretches).map(slip => {
     (sound, picture) = (timeline.clips[slip.sound], timeline.clips[slip.pairing.picture])
@@ -86,6 +147,8 @@ fn describe_overrun(overrun: Overrun) -> Text {
 }
 
 fn overrun_faults(timeline: Timeline) -> List<Fault> {
+  claim every fault in result { fault.kind == :overrun }
+
   footage.clip_overruns(timeline).map(overrun => {
     detail = "the clip {describe_overrun(overrun)}"
     Fault { frame: overrun.clip.span.start, kind: :overrun, clip: overrun.clip, detail }
@@ -102,6 +165,9 @@ fn describe_overlong(overlong: Overlong) -> Text {
 
 // A dissolve is listed at its cut, since one that doesn't fit may start before the timeline does.
 fn dissolve_faults(timeline: Timeline) -> List<Fault> {
+  claim lists_dissolves(result, timeline)
+  claim every fault in result { fault.kind == :dissolve }
+
   footage.overlong_dissolves(timeline).map(overlong => {
     clip = timeline.clips[overlong.dissolve.incoming]
     Fault { frame: clip.span.start, kind: :dissolve, clip, detail: describe_overlong(overlong) }
@@ -110,6 +176,12 @@ fn dissolve_faults(timeline: Timeline) -> List<Fault> {
 
 // A gap or a shot is a fault if it lasts at most `brief` frames.
 pub fn find_faults(timeline: Timeline, brief: Int) -> List<Fault> {
+  claim lists_black(result, timeline, brief)
+  claim lists_dissolves(result, timeline)
+  claim lists_slips(result, timeline)
+  claim lists_only_real_reuse(result, timeline)
+  claim every at in 1..result.size { result[at - 1].frame <= result[at].frame }
+
   stretches = flatten(timeline)
   seen = shots.appearances(timeline, stretches)
 

@@ -42,7 +42,7 @@ spec fn shows_all(timeline: Timeline, place: Showing, footage: Span) -> Bool {
     }
 }
 
-spec fn is_seen_twice(timeline: Timeline, reuse: Reuse) -> Bool {
+pub spec fn is_seen_twice(timeline: Timeline, reuse: Reuse) -> Bool {
   reuse.footage.start < reuse.footage.end
     and shows_all(timeline, reuse.before, reuse.footage)
     and shows_all(timeline, reuse.again, reuse.footage)

@@ -150,7 +150,7 @@ spec fn is_on_screen(timeline: Timeline, sound: Clip, frame: Int) -> Bool {
     and any picture in 0..timeline.clips.size { is_take_seen(timeline, sound, picture, frame) }
 }
 
-spec fn has_slipped(timeline: Timeline, sound: Clip, frame: Int) -> Bool {
+pub spec fn has_slipped(timeline: Timeline, sound: Clip, frame: Int) -> Bool {
   is_on_screen(timeline, sound, frame) and every picture in 0..timeline.clips.size {
     if is_take_seen(timeline, sound, picture, frame) {
       not is_in_sync(sound, timeline.clips[picture], timeline.timebase.rate)
