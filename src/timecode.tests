@@ -32,8 +32,8 @@ test "drop-frame agrees with a counter that ticks through 21 minutes" {
   }
 }
 
-test "what's printed reads back as the same frame" (timebase: Timebase, frame: Frame) {
-  for tried in [timebase, drop("29.97"), drop("59.94"), drop("119.88")] {
+test "what's printed reads back as the same frame" (rate: Rate, frame: Frame) {
+  for tried in [Timebase.non_drop(rate), drop("29.97"), drop("59.94"), drop("119.88")] {
     expect tried.parse(tried.format(frame)) == frame
     expect tried.parse("{frame}") == frame
   }
@@ -59,6 +59,11 @@ test "anything but whole frames is refused" {
 }
 
 test "a frame past the bound is refused" {
-  text = each("1000000000001", "99999999999999999999", "72057594037927935:00:00:00")
+  text = each(
+    "1000000000001",
+    "99999999999999999999",
+    "72057594037927935:00:00:00",
+    "72057594037927937:00:00:00",
+  )
   expect non_drop("1000000").parse(text) fails :too_large
 }
