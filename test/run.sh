@@ -31,5 +31,11 @@ expect_text out 'No faults in 50 frames.'
 expect_exit 2 "$PROGRAM" show missing
 expect_text err 'no such file or folder'
 
+# A report that was lost mustn't look like one with no faults.
+if [ -w /dev/full ]; then
+  expect_exit 3 sh -c '"$PROGRAM" check --brief 1 reel > /dev/full'
+  expect_text err 'the output is incomplete'
+fi
+
 expect_exit 0 "$PROGRAM" --help
 expect_text out usage
