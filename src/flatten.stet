@@ -144,6 +144,7 @@ proof fn visible_as_written(timeline: Timeline) {
     }
   }
 
+  // The two rules differ only in how they say that a clip is playing, or is opaque.
   played_as_written(timeline)
 }
 

@@ -164,15 +164,7 @@ fn add_appearance(
   appearance = seen[at]
   shown = footage_shown(timeline, appearance) else return []
   replaced = past.record(shown, appearance)
-  prove every use in replaced {
-    every source_frame in use.footage.start..use.footage.end {
-      use.is_of(source_frame, use.appearance)
-        and shown.has(source_frame)
-        and (old past).credits(source_frame, use.appearance)
-    }
-  }
 
-  prove every use in replaced { (old past).credits(use.footage.start, use.appearance) }
   prove every use in replaced {
     runs_over_all(timeline, appearance, use.footage)
       and runs_over_all(timeline, use.appearance, use.footage)

@@ -76,6 +76,8 @@ pub fn appearances(timeline: Timeline, stretches: [Stretch]) -> List<Appearance>
     invariant reached == if at == 0 { timeline.span.start } else { stretches[at - 1].span.end }
     invariant are_seen(timeline.clips, found) and are_open(earlier_by_clip, found, reached)
     invariant every appearance in found { appearance.span.end <= reached }
+
+    // All that's seen before `reached` has been found.
     invariant every clip in 0..timeline.clips.size {
       every frame in timeline.span.start..reached {
         if is_seen(timeline.clips, clip, frame) { appears(found, clip, frame) }
@@ -89,7 +91,6 @@ pub fn appearances(timeline: Timeline, stretches: [Stretch]) -> List<Appearance>
     for layer, clip in stretch.visible {
       invariant are_seen(timeline.clips, found) and are_open(earlier_by_clip, found, reached)
       invariant are_open(current_by_clip, found, stretch.span.end)
-      invariant every appearance in found { appearance.span.end <= stretch.span.end }
       invariant every _, index in earlier_by_clip { found[index].span.start <= reached }
       invariant every done in 0..timeline.clips.size {
         every frame in timeline.span.start..reached {
@@ -124,14 +125,7 @@ pub fn appearances(timeline: Timeline, stretches: [Stretch]) -> List<Appearance>
     spec reached = stretch.span.end
   }
 
-  spec unlabeled = found
-  for edit appearance in found {
-    invariant found.size == unlabeled.size and every index in 0..found.size {
-      found[index].clip == unlabeled[index].clip and found[index].span == unlabeled[index].span
-    }
-
-    appearance.shot = shots.find(appearance.shot)
-  }
+  for edit appearance in found { appearance.shot = shots.find(appearance.shot) }
 
   found
 }

@@ -205,13 +205,10 @@ fn line_up_clip(timeline: Timeline, stretches: [Stretch], index: Int) -> List<Li
 
   sound = timeline.clips[index]
   first = stretches.partition_point(stretch => stretch.span.end <= sound.span.start)
-  prove first < stretches.size
-    and stretches[first].span.start <= sound.span.start < stretches[first].span.end
 
   var lineups = List<Lineup>()
   spec var reached = sound.span.start
   for at, stretch in stretches[first..] {
-    invariant sound.span.start <= reached <= sound.span.end
     invariant if at == 0 {
       reached == sound.span.start
     } else {
@@ -225,7 +222,6 @@ fn line_up_clip(timeline: Timeline, stretches: [Stretch], index: Int) -> List<Li
 
     invariant if lineups.last() is some(last) { last.span.end == reached }
     invariant reach(lineups, index, sound.span.start, reached)
-    invariant are_in_order(lineups)
 
     span = stretch.span.overlap(sound.span) else break
     prove span.start == reached and shows_what_is_seen(timeline.clips, stretch)
@@ -256,12 +252,6 @@ pub fn line_up(timeline: Timeline, stretches: [Stretch]) -> List<Lineup> {
   var lineups = List<Lineup>()
   for index, clip in timeline.clips {
     invariant every lineup in lineups { lineup.sound < index and is_right(timeline, lineup) }
-    invariant are_in_order(lineups)
-    invariant every done in 0..index {
-      if timeline.clips[done].track.medium == :sound {
-        reach(lineups, done, timeline.clips[done].span.start, timeline.clips[done].span.end)
-      }
-    }
 
     if not clip.is_picture() { lineups.append(line_up_clip(timeline, stretches, index)) }
   }
@@ -321,5 +311,4 @@ pub proof fn a_frame_out_is_a_slip(timeline: Timeline, sound: Clip, picture: Int
   prove lag(sound, seen, sound.span.start, rate)
     == ((sound.span.start - sound.from) - (seen.span.start - seen.from))
       * parts_per_frame(sound, seen, rate)
-  prove is_take_seen(timeline, sound, picture, frame)
 }

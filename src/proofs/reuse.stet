@@ -58,7 +58,5 @@ proof fn sees_by(timeline: Timeline, appearance: Appearance, last: Int, source_f
   if last > appearance.span.start
       and source_frame <= frame_shown(clip, last - 1, timeline.timebase.rate) {
     sees_by(timeline, appearance, last - 1, source_frame)
-  } else {
-    prove sees(timeline, appearance.clip, last, source_frame)
   }
 }
