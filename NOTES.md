@@ -28,7 +28,8 @@ SPEC.md is a brief, so these were decided without its owner.
 - The film runs from the timeline's `start` to the end of its last clip, picture or sound. So a
   picture that starts a little late, or stops just before the sound does, is a `black` fault.
 - Reading stops at the first mistake, and names its line. Overlapping clips on a track, a clip
-  before `start` and a dissolve with no clip to come from are mistakes, and not faults.
+  before `start` and a dissolve with no clip to come from are mistakes, and not faults. Those three
+  are looked for once every line has been read, track by track.
 - There are no fades or speed changes. To stand for a fade, make that part of the clip an `overlay`.
 - A dissolve doesn't fit if it reaches past the far end of either clip, or into the dissolve before
   it. It's then flattened as a cut. One that only lacks footage is flattened as written.
@@ -41,6 +42,7 @@ SPEC.md is a brief, so these were decided without its owner.
 - Reuse is listed against the latest appearance of that footage to have started, and not against
   every earlier one. A frame that a slower source holds within one shot or one clip isn't reuse.
 - Sync is judged between a sound's cuts, and not in the parts of a crossfade beyond them.
-- `check` lists faults by time, and `show` lists sounds by track and then time.
+- `check` lists faults by time, then by kind in the order of README.md's table, and then by line.
+  `show` lists sounds by track and then time.
 - Timecode hours don't wrap at 24. Drop-frame timecode is refused where `drop` wasn't declared, and
   non-drop where it was.

@@ -75,23 +75,45 @@ So that the arithmetic stays exact, a frame number is at most 1,000,000,000,000,
 least 1 and has no number over 1,000,000.
 
 ## What's proved and what's tested
-These are proved for every timeline, once it has been read:
-- On every frame, flattening gives exactly the clips that are playing and that no opaque clip on a
-  higher track hides.
+The proofs start from the clips as they were read, and stop before anything is put into words. They
+cover every run that doesn't panic. These are proved:
+- The timeline has exactly the clips that were read. They're refused exactly when two overlap on a
+  track, one starts before the timeline, or a dissolve has no clip to come from.
+- On every frame, flattening gives exactly the clips that are playing, between their cuts or in a
+  dissolve that fits, and that no opaque clip on a higher track hides.
 - A gap that an opaque clip covers is never found as black. Every brief run of frames with no opaque
-  clip is found, at its exact length, and nothing else is.
-- A dissolve passes exactly when it fits its clips and both sources contain every frame it needs.
+  clip is found, at its exact length, and nothing else is. The same goes for silence between sounds.
+- Every dissolve that's written is checked, against its own two clips and on its own frames. It
+  passes exactly when it fits them and both sources contain every frame it needs.
+- If no overrun and no dissolve is found, no clip ever plays a frame that nobody recorded.
 - The source frame under a timeline frame is the exact fraction, rounded down once.
-- A sound's offset from a picture is exact. Given what's visible, the sound has slipped exactly when
-  there's a picture of its take, none is within half a frame, and it isn't `wild`.
-- The hours, minutes, seconds and frames worked out for a frame are a valid timecode, and count back
-  to that frame, in drop-frame too.
+- Every frame between a sound's cuts is judged once, by what's visible on that frame. It's found as
+  slipped exactly when a picture of its take is visible, none of those is within half a frame, and
+  the sound isn't `wild`. The offset that's found is exact, and is from one of those pictures.
+- Footage is only found as reused if every frame of it was recorded, and is seen in two different
+  clips of its source. It starts at just the two places that are given. A frame that a faster source
+  skips between two that it shows counts as seen.
+- If an appearance of a clip repeats a frame, that's found against the last appearance to have had
+  it, unless they're one clip or one shot. The appearances cover exactly what's visible. Where they
+  divide, their order and which of them make one shot are only tested. So it's only tested that a
+  frame that's held across a seamless cut, or laid over itself in step, isn't called reused.
+- The hours, minutes, seconds and frames worked out for a frame are what a counter shows after
+  stepping there from 00:00:00:00, in drop-frame too. Writing them as text is only tested.
+- The list of faults is in the order of the film. It has every black gap and failed dissolve, and no
+  others, at their frames. It has a slip or a reuse only on a frame where there is one, and a slip
+  for every sound that has slipped, no later than its first such frame.
 
-The rest is only tested. These are compared with a frame-by-frame model on 1,000 random timelines:
-which frames a dissolve covers, whether it fits and what shows through it; flashes, strays, reuse,
-silence and which clips overrun; and which sources make a take, and which pictures a sound is held
-against. Examples test the reading of the text, and the way from what's found to the printed report.
-That nothing panics is tested on damaged input and the largest numbers, and isn't proved.
+The rest is only tested. On 1,000 random films, all that `check` and `show` print, and their exit
+codes, are compared with a frame-by-frame model that shares no logic with the program. The films are
+written as text, with timecodes, drop-frame, sample rates and default leads. That covers:
+- reading the text, and the wording, numbers and timecodes that are printed;
+- flashes and strays, which clips overrun, and how many frames an overrun or a dissolve lacks;
+- which picture a slip names if there are several, and where one slip ends and the next starts;
+- the default for `--brief`, and the order of layers and of faults on the same frame.
+
+Examples test the messages for mistakes. That nothing panics is tested on damaged input and the
+largest numbers, and isn't proved: indexes, overflow and that a span doesn't end before it starts are
+checked at run time.
 
 The time taken grows with the number of clips and with how many play at once, and not with their
 length. A test runs 200,000 clips on three tracks, which take about half a second.
