@@ -91,8 +91,8 @@ cover every run that doesn't panic. These are proved:
   slipped exactly when a picture of its take is visible, none of those is within half a frame, and
   the sound isn't `wild`. The offset that's found is exact, and is from one of those pictures.
 - Footage is only found as reused if every frame of it was recorded, and is seen in two different
-  clips of its source. It starts at just the two places that are given. A frame that a faster source
-  skips between two that it shows counts as seen.
+  clips of its source. Its first frame is seen at both of the places that are given. A frame that a
+  faster source skips between two that it shows counts as seen.
 - If an appearance of a clip repeats a frame, that's found against the last appearance to have had
   it, unless they're one clip or one shot. The appearances cover exactly what's visible. Where they
   divide, their order and which of them make one shot are only tested. So it's only tested that a

@@ -30,11 +30,15 @@ spec fn lists_black(faults: [Fault], timeline: Timeline, brief: Int) -> Bool {
 
 // Whether each dissolve that can't be played as written is listed at its cut, and no other.
 spec fn lists_dissolves(faults: [Fault], timeline: Timeline) -> Bool {
-  every index, clip in timeline.clips {
-    (any fault in faults {
-      fault.kind == :dissolve and fault.clip == clip and fault.frame == clip.span.start
-    }) == (clip.dissolve is some(span) and not footage.is_playable(timeline, index, span))
-  }
+  (every fault in faults {
+    fault.kind != :dissolve
+      or any clip in timeline.clips { fault.clip == clip and fault.frame == clip.span.start }
+  })
+    and every index, clip in timeline.clips {
+      (any fault in faults {
+        fault.kind == :dissolve and fault.clip == clip and fault.frame == clip.span.start
+      }) == (clip.dissolve is some(span) and not footage.is_playable(timeline, index, span))
+    }
 }
 
 // Whether a slip is only listed where a sound has slipped, and is listed by each such frame.
