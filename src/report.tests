@@ -132,6 +132,16 @@ test "a title doesn't break up the shot beneath it, but can be a stray itself" {
     == ["2 stray: b lasts only 3 frames"]
 }
 
+test "a buried shot flashes even if an inset of it is on screen, or has only just gone" {
+  expect brief_shots_in("""
+    V1 a at 0 for 100 from 0
+    V2 b at 10 for 30 from 0
+    V2 c at 42 for 30 from 0
+    V3 a at 10 for {each(62, 30)} from 10 overlay
+    """)
+    == ["40 flash: buried a shows for 2 frames"]
+}
+
 test "only the frames that two shots share are reused" {
   first = "V1 a at 0 for 20 from 100\nV1 a at 20 for 20 from"
   expect faults_of([:reuse], first + " {each(80, 120)}").is_empty()
