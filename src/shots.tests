@@ -1,10 +1,35 @@
+import random
 import ./flatten { flatten }
 import ./model
+import ./parser
 import ./samples
+import ./writer
+
+// Returns each brief shot's first line, its frames, and whether any of it is buried.
+fn outline(timeline: Timeline) -> List<(Int, Span, Bool)> {
+  brief_shots(timeline, appearances(timeline, flatten(timeline)), 4)
+    .map(shot => (timeline.clips[shot.clip].line, shot.span, shot.is_buried))
+}
 
 test "the brief shots match the model's" {
   (film, timeline) = samples.random_timeline(each(0..1000))
-  found = brief_shots(timeline, appearances(timeline, flatten(timeline)), 4)
-  expect found.map(shot => (timeline.clips[shot.clip].line, shot.span, shot.is_buried))
-    == model.brief_shots(film, 4)
+  expect outline(timeline) == model.brief_shots(film, 4)
+}
+
+// The overlays copy parts of the film's own clips, in step, as insets do.
+test "tracks of overlays change no flash or stray in the opaque picture beneath them" {
+  seed = each(0..1000)
+  var rng = random.new(seed), film = samples.random_film(seed).0, insets = ""
+  for edit clip in film.clips { clip.is_overlay = false }
+
+  text = writer.write(edit rng, edit film)
+  for index, clip in film.clips.filter(clip => not clip.is_sound()) {
+    at = rng.between(clip.span.start, clip.span.end - 1)
+    insets += "\nV{11 + index} '{clip.source.name}' at {at} for {rng.between(1, 12)} "
+      + "from {model.frame_shown(film, clip, at)} overlay"
+  }
+
+  last_line = text.lines().size
+  expect outline(parser.parse(text + insets)).filter(shot => shot.0 <= last_line)
+    == outline(parser.parse(text))
 }
