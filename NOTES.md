@@ -23,6 +23,7 @@ SPEC.md is a brief, so these were decided without its owner.
 5. Sound that's in sync is never called slipped, and sound that's a frame out always is.
 6. A timecode in the report takes me to the very frame, in drop-frame too.
 7. Footage is only called reused if the audience sees it twice.
+8. A title or an inset never hides a flash in the opaque picture beneath it.
 
 ## Other rules
 - The film runs from the timeline's `start` to the end of its last clip, picture or sound. So a
@@ -30,7 +31,8 @@ SPEC.md is a brief, so these were decided without its owner.
 - Reading stops at the first mistake, and names its line. Overlapping clips on a track, a clip
   before `start` and a dissolve with no clip to come from are mistakes, and not faults. Those three
   are looked for once every line has been read, track by track.
-- There are no fades or speed changes. To stand for a fade, make that part of the clip an `overlay`.
+- There are no fades or speed changes. To stand for a fade, make that part of the clip an `overlay`,
+  on the same track.
 - A dissolve doesn't fit if it reaches past the far end of either clip, or into the dissolve before
   it. It's then flattened as a cut. One that only lacks footage is flattened as written.
 - A dissolve is listed at its cut, and an overrun at its clip's start, even if they're buried. The

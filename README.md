@@ -38,6 +38,7 @@ the command line or the timeline can't be read, and 3 if the output was lost.
 | `dissolve` | A dissolve needs frames that a source doesn't have, or more room than its clips give. |
 
 A cut that carries on with the same footage can't be seen, so the clips on its two sides are one shot.
+But an overlay and an opaque clip on different tracks never are, since the overlay may be an inset.
 
 ## Writing a timeline
     timeline rate 24 start 01:00:00:00

@@ -187,8 +187,8 @@ pub fn has_overlong_dissolve(film: Film, clip: Clip) -> Bool {
   not has_footage(film, before, span) or not has_footage(film, clip, span)
 }
 
-// A run of frames on which a clip is visible. Those in one shot have the same `shot`.
-type Sighting { clip: Clip, span: Span, shot: Int }
+// A run of frames on which a clip is visible. Those that go together have the same `group`.
+type Sighting { clip: Clip, span: Span, group: Int }
 
 fn carries_on(film: Film, earlier: Sighting, later: Sighting) -> Bool {
   cut = later.span.start
@@ -197,7 +197,8 @@ fn carries_on(film: Film, earlier: Sighting, later: Sighting) -> Bool {
     and frame_shown(film, earlier.clip, cut) == frame_shown(film, later.clip, cut)
 }
 
-fn sightings(film: Film) -> List<Sighting> {
+// Groups the sightings whose footage carries on, if their clips also pass a test.
+fn sightings(film: Film, may_join: fn(Clip, Clip) -> Bool) -> List<Sighting> {
   var found = List<Sighting>()
   for frame in film.start..film.end() {
     for clip in visible(film, frame) {
@@ -206,7 +207,7 @@ fn sightings(film: Film) -> List<Sighting> {
         none => found.push(Sighting {
           clip,
           span: Span { start: frame, end: frame + 1 },
-          shot: found.size,
+          group: found.size,
         })
       }
     }
@@ -215,9 +216,10 @@ fn sightings(film: Film) -> List<Sighting> {
   for later in 0..found.size {
     for earlier in 0..later {
       if not carries_on(film, found[earlier], found[later]) { continue }
-      (a, b) = (found[earlier].shot, found[later].shot)
+      if not may_join(found[earlier].clip, found[later].clip) { continue }
+      (a, b) = (found[earlier].group, found[later].group)
       for edit seen in found {
-        if seen.shot == max(a, b) { seen.shot = min(a, b) }
+        if seen.group == max(a, b) { seen.group = min(a, b) }
       }
     }
   }
@@ -227,10 +229,10 @@ fn sightings(film: Film) -> List<Sighting> {
 
 // Returns each brief shot's first line, its frames, and whether any of it is buried.
 pub fn brief_shots(film: Film, brief: Int) -> List<(Int, Span, Bool)> {
-  all = sightings(film)
+  all = sightings(film, (a, b) => not (a.track != b.track and a.is_overlay != b.is_overlay))
   var found = List<(Int, Span, Bool)>()
   for shot, first in all {
-    parts = all.filter(seen => seen.shot == shot)
+    parts = all.filter(seen => seen.group == shot)
     [span] = runs(film, frame => parts.any(seen => is_in(seen.span, frame))) else continue
     if span.end - span.start > brief { continue }
 
@@ -260,7 +262,7 @@ fn reaches(film: Film, seen: Sighting, source_frame: Int) -> (Int, Int)? {
 }
 
 pub fn repeats(film: Film) -> List<Repeat> {
-  all = sightings(film)
+  all = sightings(film, (_, _) => true)
   var found = List<Repeat>()
   for index, seen in all {
     var open: Int? = none  // The sighting that the previous source frame repeated.
@@ -271,7 +273,9 @@ pub fn repeats(film: Film) -> List<Repeat> {
           and reaches(film, other, source_frame) is not none
       })
 
-      if latest is some(at) and all[at].shot != seen.shot and all[at].clip.line != seen.clip.line {
+      if latest is some(at)
+          and all[at].group != seen.group
+          and all[at].clip.line != seen.clip.line {
         if open == latest {
           found[found.size - 1].footage.end += 1
         } else {

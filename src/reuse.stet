@@ -80,7 +80,7 @@ spec fn is_latest(
 }
 
 // Whether the appearance at `again` is the next to run over a frame after the one at `before`, and
-// is another clip in another shot.
+// is another clip in another pass.
 spec fn repeats(
   timeline: Timeline,
   seen: [Appearance],
@@ -92,7 +92,7 @@ spec fn repeats(
   clip = timeline.clips.get(seen[again].clip) else return false
   runs_over(timeline, seen[again], clip.source.name, source_frame)
     and is_latest(timeline, seen, before, again, clip.source.name, source_frame)
-    and seen[before].shot != seen[again].shot
+    and seen[before].pass != seen[again].pass
     and seen[before].clip != seen[again].clip
 }
 
@@ -174,7 +174,7 @@ fn add_appearance(
   // A slow source holds each frame, even across a cut, and that isn't a second showing.
   replaced
     .filter(
-      use => use.appearance.shot != appearance.shot and use.appearance.clip != appearance.clip
+      use => use.appearance.pass != appearance.pass and use.appearance.clip != appearance.clip
     )
     .map(use => Reuse {
       footage: use.footage,

@@ -1,5 +1,6 @@
 // Shots as the audience sees them. A cut that carries on with the same footage can't be seen, so
-// one shot may be made of several clips, even on different tracks.
+// one shot may be made of several clips, even on different tracks. A pass is one run through some
+// footage: a shot, along with any insets of it that keep step.
 import graph
 import ./flatten { Stretch, is_flattened, is_seen, shows_what_is_seen }
 import ./span { Span }
@@ -10,6 +11,7 @@ pub data Appearance {
   clip: Int,  // Its position in the timeline's `clips`.
   span: Span,
   shot: Int,  // The position of the first appearance in the same shot.
+  pass: Int,  // The position of the first appearance in the same pass.
 }
 
 // Whether an appearance has some frames, and its clip is seen on all of them.
@@ -38,24 +40,32 @@ spec fn are_open(by_clip: Map<Int, Int>, found: [Appearance], frame: Int) -> Boo
   }
 }
 
-// Joins each appearance that starts at this frame to any that would show the same source frame
-// there. `earlier` are those that were visible on the frame before.
-fn join_seamless(
-  edit shots: graph.UnionFind,
-  timeline: Timeline,
-  found: [Appearance],
-  starting: [Int],
-  earlier: [Int],
-  frame: Int,
-) {
-  var starter_by_footage = Map<(Text, Int), Int>()
-  for position, index in starting + earlier {
-    clip = timeline.clips[found[index].clip]
-    footage: (Text, Int) = (clip.source.name, clip.source_frame(frame, timeline.timebase.rate))
-    if starter_by_footage.get(footage) is some(starter) {
-      _ = shots.union(starter, index)
-    } else if position < starting.size {
-      starter_by_footage[footage] = index
+// Whether one appearance goes on with the same footage as another, as it starts.
+fn carries_on(timeline: Timeline, earlier: Appearance, later: Appearance) -> Bool {
+  (outgoing, incoming) = (timeline.clips[earlier.clip], timeline.clips[later.clip])
+  (cut, rate) = (later.span.start, timeline.timebase.rate)
+  outgoing.source.name == incoming.source.name
+    and outgoing.source_frame(cut, rate) == incoming.source_frame(cut, rate)
+}
+
+// An overlay on another track may be an inset, so the same footage can look quite different there.
+// On the same track it stands for a fade.
+fn looks_the_same(a: Clip, b: Clip) -> Bool { a.track == b.track or a.is_overlay == b.is_overlay }
+
+// Which appearances go together, by their positions.
+type Joins { shots: graph.UnionFind, passes: graph.UnionFind }
+
+// Joins the appearances that are `starting` on a frame to one another, and to the `earlier` ones
+// that were visible on the frame before, wherever the footage carries on.
+fn Joins.add(edit self, timeline: Timeline, found: [Appearance], starting: [Int], earlier: [Int]) {
+  for position, index in starting {
+    for other in earlier + starting[..position] {
+      if not carries_on(timeline, found[other], found[index]) { continue }
+
+      _ = @passes.union(other, index)
+      if looks_the_same(timeline.clips[found[other].clip], timeline.clips[found[index].clip]) {
+        _ = @shots.union(other, index)
+      }
     }
   }
 }
@@ -70,7 +80,8 @@ pub fn appearances(timeline: Timeline, stretches: [Stretch]) -> List<Appearance>
     }
   }
 
-  var found = List<Appearance>(), shots = graph.UnionFind.new(), earlier_by_clip = Map<Int, Int>()
+  var found = List<Appearance>(), earlier_by_clip = Map<Int, Int>()
+  var joins = Joins { shots: graph.UnionFind.new(), passes: graph.UnionFind.new() }
   spec var reached = timeline.span.start
   for at, stretch in stretches {
     invariant reached == if at == 0 { timeline.span.start } else { stretches[at - 1].span.end }
@@ -109,23 +120,19 @@ pub fn appearances(timeline: Timeline, stretches: [Stretch]) -> List<Appearance>
       } else {
         current_by_clip[clip] = found.size
         starting.push(found.size)
-        found.push(Appearance { clip, span: stretch.span, shot: found.size })
+        found.push(Appearance { clip, span: stretch.span, shot: found.size, pass: found.size })
       }
     }
 
-    join_seamless(
-      edit shots,
-      timeline,
-      found,
-      starting,
-      earlier_by_clip.values(),
-      stretch.span.start,
-    )
+    joins.add(timeline, found, starting, earlier_by_clip.values())
     earlier_by_clip = current_by_clip
     spec reached = stretch.span.end
   }
 
-  for edit appearance in found { appearance.shot = shots.find(appearance.shot) }
+  for edit appearance in found {
+    appearance.shot = joins.shots.find(appearance.shot)
+    appearance.pass = joins.passes.find(appearance.pass)
+  }
 
   found
 }
