@@ -28,6 +28,13 @@ test "a file saved on Windows is read" {
   expect parse(concat([byte_order_mark, text])).span == Span { start: 0, end: 5 }
 }
 
+const stray_break = "there's a line break that isn't LF or CR LF"
+
+test "a file with the old Mac line ends isn't taken for an empty timeline" {
+  expect refusal("timeline rate 24 # reel 1\rsource a rate 24 length 9\rV1 a at 2 for 48 from 0\r")
+    == "1: {stray_break}"
+}
+
 test "the timeline line comes first" {
   expect refusal("") == "1: there's no `timeline` line"
   expect refusal("\nsource a") == "2: expected a line such as `timeline rate 24` first"
