@@ -35,6 +35,14 @@ test "a file with the old Mac line ends isn't taken for an empty timeline" {
     == "1: {stray_break}"
 }
 
+// These are all of Unicode's other line breaks. An editor may show any of them as a new line.
+test "a comment never swallows what looks like the next line" {
+  line_break = each("\r", "\u{b}", "\u{c}", "\u{85}", "\u{2028}", "\u{2029}")
+  commented = header + each("# a note", "V1 a at 100 for 9 from 0 # a note") + line_break
+  expect refusal(commented + "V2 a at 100 for 9 from 0") == "3: {stray_break}"
+  expect refusal(commented + "\nV2 a at 100 for 9 from 0") == "accepted"
+}
+
 test "the timeline line comes first" {
   expect refusal("") == "1: there's no `timeline` line"
   expect refusal("\nsource a") == "2: expected a line such as `timeline rate 24` first"
