@@ -31,6 +31,8 @@ SPEC.md is a brief, so these were decided without its owner.
 - Reading stops at the first mistake, and names its line. Overlapping clips on a track, a clip
   before `start` and a dissolve with no clip to come from are mistakes, and not faults. Those three
   are looked for once every line has been read, track by track.
+- Lines end with LF or CR LF. Any other line break within a line, such as a lone CR, is a mistake,
+  even in a comment.
 - There are no fades or speed changes. To stand for a fade, make that part of the clip an `overlay`,
   on the same track.
 - A dissolve doesn't fit if it reaches past the far end of either clip, or into the dissolve before

@@ -1,5 +1,6 @@
 // Reads the text of a timeline, which README.md describes.
 import shlex
+import unicode
 import ./span { Span }
 import ./statement { Statement }
 import ./timecode { Frame, Timebase }
@@ -101,6 +102,11 @@ fn Draft.add(edit self, line: Int, words: [Text]) {
   }
 }
 
+// An editor may show these as starting a new line, but a comment would run on past them.
+fn is_other_line_break(char: Char) -> Bool {
+  char is '\r' | '\u{b}' | '\u{c}' | '\u{85}' | '\u{2028}' | '\u{2029}'
+}
+
 const byte_order_mark: [u8] = [0xef, 0xbb, 0xbf]
 
 pub fn parse(input: [u8]) -> Timeline {
@@ -108,6 +114,10 @@ pub fn parse(input: [u8]) -> Timeline {
   for bytes in (input.strip_prefix(byte_order_mark) else input).split('\n') {
     line += 1
     text = bytes.utf8() else fail Invalid { line, message: "the line isn't UTF-8" }
+    if unicode.trim(text).chars.any(is_other_line_break) {
+      fail Invalid { line, message: "there's a line break that isn't LF or CR LF" }
+    }
+
     words = shlex.split(text.trim(), skip_comments: true)
       else fail Invalid { line, message: "a quote is left open, or the line ends with \\" }
     if words.is_empty() { continue }
