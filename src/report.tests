@@ -127,6 +127,16 @@ test "a short clip that carries on the same footage isn't a stray" {
   expect brief_shots_in(first + " 121") == ["20 stray: a lasts only 2 frames"]
 }
 
+test "a short clip that starts with the very next frame isn't a stray, at another rate" {
+  (rate, length, next) = each((12, 21, 11), (25, 24, 24), (60, 20, 48))
+  expect brief_shots_in("""
+    source d rate {rate} length 999
+    V1 d at 0 for {length} from 0
+    V1 d at {length} for 3 from {next}
+    """)
+    .is_empty()
+}
+
 test "a title doesn't break up the shot beneath it, but can be a stray itself" {
   expect brief_shots_in("V1 a at 0 for 20 from 0\nV2 b at 2 for 3 from 0 overlay")
     == ["2 stray: b lasts only 3 frames"]
