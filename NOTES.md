@@ -41,6 +41,8 @@ SPEC.md is a brief, so these were decided without its owner.
   frames that they lack, and reused frames, are counted at the source's rate.
 - Sound needs its source until its last timeline frame ends, and picture only until that starts.
 - What's beneath shows through a dissolve if either of its clips is an overlay.
+- A cut carries on with the same footage if it goes to the source frame after the last one shown, to
+  the one that playing on would have shown, or to any between those.
 - Footage counts as seen in a dissolve or under an overlay. So do the frames that a faster source
   skips between two that it shows.
 - Reuse is listed against the latest appearance of that footage to have started, and not against

@@ -192,9 +192,13 @@ type Sighting { clip: Clip, span: Span, group: Int }
 
 fn carries_on(film: Film, earlier: Sighting, later: Sighting) -> Bool {
   cut = later.span.start
-  earlier.span.start <= cut <= earlier.span.end
-    and earlier.clip.source.name == later.clip.source.name
-    and frame_shown(film, earlier.clip, cut) == frame_shown(film, later.clip, cut)
+  if earlier.clip.source.name != later.clip.source.name { return false }
+
+  (due, shown) = (frame_shown(film, earlier.clip, cut), frame_shown(film, later.clip, cut))
+  if earlier.span.start <= cut < earlier.span.end { return shown == due }
+
+  last = frame_shown(film, earlier.clip, cut - 1)
+  earlier.span.end == cut and (shown == due or shown == last + 1 or last < shown < due)
 }
 
 // Groups the sightings whose footage carries on, if their clips also pass a test.

@@ -3,6 +3,7 @@
 // footage: a shot, along with any insets of it that keep step.
 import graph
 import ./flatten { Stretch, is_flattened, is_seen, shows_what_is_seen }
+import ./rate { Rate }
 import ./span { Span }
 import ./timeline { Clip, Timeline }
 
@@ -40,10 +41,19 @@ spec fn are_open(by_clip: Map<Int, Int>, found: [Appearance], frame: Int) -> Boo
   }
 }
 
+// Whether a cut leaves the footage running. Where the rates differ, the frame that follows the last
+// one shown needn't be the one that's due, and either will do, or any between them.
+fn is_seamless(outgoing: Clip, incoming: Clip, cut: Int, rate: Rate) -> Bool {
+  (following, due) = (outgoing.source_frame(cut - 1, rate) + 1, outgoing.source_frame(cut, rate))
+  outgoing.source.name == incoming.source.name
+    and min(following, due) <= incoming.source_frame(cut, rate) <= max(following, due)
+}
+
 // Whether one appearance goes on with the same footage as another, as it starts.
 fn carries_on(timeline: Timeline, earlier: Appearance, later: Appearance) -> Bool {
   (outgoing, incoming) = (timeline.clips[earlier.clip], timeline.clips[later.clip])
   (cut, rate) = (later.span.start, timeline.timebase.rate)
+  if earlier.span.end == cut { return is_seamless(outgoing, incoming, cut, rate) }
   outgoing.source.name == incoming.source.name
     and outgoing.source_frame(cut, rate) == incoming.source_frame(cut, rate)
 }
