@@ -190,6 +190,22 @@ test "a copy that's laid over itself in step isn't a second showing" {
   expect faults_of([:reuse], "V1 a at 0 for 20 from 0\nV2 a at 5 for 9 from 5 overlay").is_empty()
 }
 
+test "a copy in step isn't a second showing at another rate, after a cutaway or in a dissolve" {
+  first = "source d rate 25 length 999\n"
+  expect faults_of(
+    [:reuse],
+    first + """
+      V1 d at 0 for 500 from 0
+      V2 d at 20 for 480 from 20 overlay
+      V3 b at 50 for 50 from 0
+      """,
+  ).is_empty()
+  expect faults_of(
+    [:reuse],
+    first + "V1 d at 0 for 20 from 0\nV1 d at 20 for 20 from 20 dissolve 8",
+  ).is_empty()
+}
+
 test "a fast source's action is reused even on the frames between" {
   expect faults_of([:reuse], """
     source d rate 48 length 100
