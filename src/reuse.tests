@@ -3,6 +3,10 @@ import ./model
 import ./samples
 import ./shots
 
+fn has_reuse(timeline: Timeline) -> Bool {
+  not reused_footage(timeline, shots.appearances(timeline, flatten(timeline))).is_empty()
+}
+
 test "the reused footage matches the model's" {
   (film, timeline) = samples.random_timeline(each(0..1000))
   found = reused_footage(timeline, shots.appearances(timeline, flatten(timeline)))
@@ -11,4 +15,31 @@ test "the reused footage matches the model's" {
     again: (timeline.clips[reuse.again.clip].line, reuse.again.frame),
     before: (timeline.clips[reuse.before.clip].line, reuse.before.frame),
   }) == model.repeats(film)
+}
+
+// A shot is copied from its `cut` on, starting with the source frame that it has reached there.
+test "footage that plays once isn't reused, wherever a dissolve or a cutaway falls" {
+  (timeline_rate, source_rate) = (each(samples.usual_rates), each(samples.usual_rates))
+  cut = each(20..26)
+  whole = "source b rate 24 length 999\nV1 a at 0 for 90 from 0\n"
+  uncut = samples.at_rates(timeline_rate, source_rate, whole)
+  from = uncut.clips[0].source_frame(cut, uncut.timebase.rate)
+
+  for length in 6..18 {
+    edits = [
+      "V1 a at 0 for {cut} from 0\nV1 a at {cut} for 40 from {from} dissolve {length}",
+      whole + "V2 a at {cut} for 60 from {from} overlay\nV3 b at 40 for {length} from 0",
+    ]
+
+    for lines in edits {
+      expect not has_reuse(samples.at_rates(timeline_rate, source_rate, lines))
+    }
+  }
+}
+
+test "a copy that's out by a whole frame of the slower rate is reused" {
+  (timeline_rate, source_rate, at, from) =
+    each(("24", "24", 1, 0), ("24", "24", 0, 1), ("24", "60", 1, 0), ("60", "24", 0, 1))
+  lines = "V1 a at 0 for 60 from 0\nV2 a at {at} for 60 from {from} overlay"
+  expect has_reuse(samples.at_rates(timeline_rate, source_rate, lines))
 }

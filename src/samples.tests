@@ -13,6 +13,13 @@ pub fn with_lines(lines: Str) -> Timeline {
   parser.parse("timeline rate 24\n{sources}{lines}") catch e { panic("{e.line}: {e.message}") }
 }
 
+pub const usual_rates: List<Text> = ["12", "23.976", "24", "25", "29.97", "59.94", "60"]
+
+// Returns a timeline with these lines, in which the source `a` may have another rate.
+pub fn at_rates(timeline_rate: Str, source_rate: Str, lines: Str) -> Timeline {
+  parser.parse("timeline rate {timeline_rate}\nsource a rate {source_rate} length 999\n{lines}")
+}
+
 const film_rate = Rate { frames: 24, seconds: 1 }
 
 const rates: List<(Int, Int)> = [

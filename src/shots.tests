@@ -34,22 +34,15 @@ test "tracks of overlays change no flash or stray in the opaque picture beneath 
     == outline(parser.parse(text))
 }
 
-const rates: List<Text> = ["12", "23.976", "24", "25", "29.97", "59.94", "60"]
-
-// Returns a timeline with these lines, in which the source `a` may have another rate.
-fn at_rates(timeline_rate: Str, source_rate: Str, lines: Str) -> Timeline {
-  parser.parse("timeline rate {timeline_rate}\nsource a rate {source_rate} length 999\n{lines}")
-}
-
 test "a cut can be seen just if it goes back, stalls or skips more than playing on would" {
-  (timeline_rate, source_rate, cut) = (each(rates), each(rates), each(20..32))
+  (timeline_rate, source_rate, cut) = (each(samples.usual_rates), each(samples.usual_rates), each(20..32))
   first = "V1 a at 0 for {cut} from 0\n"
-  uncut = at_rates(timeline_rate, source_rate, first)
+  uncut = samples.at_rates(timeline_rate, source_rate, first)
   last = uncut.clips[0].source_frame(cut - 1, uncut.timebase.rate)
   playing_on = uncut.clips[0].source_frame(cut, uncut.timebase.rate) - last
   for step in -2..8 {
     second = "V1 a at {cut} for 3 from {last + step}"
-    is_stray = not outline(at_rates(timeline_rate, source_rate, first + second)).is_empty()
+    is_stray = not outline(samples.at_rates(timeline_rate, source_rate, first + second)).is_empty()
     expect is_stray == (step < 0 or (step == 0 and playing_on > 0) or step > max(playing_on, 1))
   }
 }
