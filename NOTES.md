@@ -43,6 +43,8 @@ SPEC.md is a brief, so these were decided without its owner.
 - What's beneath shows through a dissolve if either of its clips is an overlay.
 - A cut carries on with the same footage if it goes to the source frame after the last one shown, to
   the one that playing on would have shown, or to any between those.
+- Two clips of a source that are seen together are in step, and so aren't reuse, if they're less
+  than a frame apart at the slower of the source's rate and the timeline's.
 - Footage counts as seen in a dissolve or under an overlay. So do the frames that a faster source
   skips between two that it shows.
 - Reuse is listed against the latest appearance of that footage to have started, and not against

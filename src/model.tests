@@ -190,13 +190,22 @@ pub fn has_overlong_dissolve(film: Film, clip: Clip) -> Bool {
 // A run of frames on which a clip is visible. Those that go together have the same `group`.
 type Sighting { clip: Clip, span: Span, group: Int }
 
+// Whether a clip leads another of its source by both a source frame and a timeline frame.
+fn is_a_frame_ahead(film: Film, clip: Clip, other: Clip, frame: Int) -> Bool {
+  (here, below) = position(film, clip, frame)
+  here >= position(film, other, frame).0 + below and here >= position(film, other, frame + 1).0
+}
+
 fn carries_on(film: Film, earlier: Sighting, later: Sighting) -> Bool {
   cut = later.span.start
   if earlier.clip.source.name != later.clip.source.name { return false }
 
-  (due, shown) = (frame_shown(film, earlier.clip, cut), frame_shown(film, later.clip, cut))
-  if earlier.span.start <= cut < earlier.span.end { return shown == due }
+  if is_in(earlier.span, cut) {
+    return not is_a_frame_ahead(film, earlier.clip, later.clip, cut)
+      and not is_a_frame_ahead(film, later.clip, earlier.clip, cut)
+  }
 
+  (due, shown) = (frame_shown(film, earlier.clip, cut), frame_shown(film, later.clip, cut))
   last = frame_shown(film, earlier.clip, cut - 1)
   earlier.span.end == cut and (shown == due or shown == last + 1 or last < shown < due)
 }

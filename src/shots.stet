@@ -49,13 +49,25 @@ fn is_seamless(outgoing: Clip, incoming: Clip, cut: Int, rate: Rate) -> Bool {
     and min(following, due) <= incoming.source_frame(cut, rate) <= max(following, due)
 }
 
+// Whether two clips that play together are less than a frame apart, at the slower of their source's
+// rate and the timeline's. That's the same on every frame, however each is rounded.
+fn is_in_step(a: Clip, b: Clip, rate: Rate) -> Bool {
+  // These count in ticks, which are short enough that every frame at either rate starts on one.
+  source_frame = rate.frames * a.source.timebase.rate.seconds
+  timeline_frame = a.source.timebase.rate.frames * rate.seconds
+  apart = i128(a.from - b.from) * source_frame - i128(a.span.start - b.span.start) * timeline_frame
+  a.source.name == b.source.name and apart.abs() < max(source_frame, timeline_frame)
+}
+
 // Whether one appearance goes on with the same footage as another, as it starts.
 fn carries_on(timeline: Timeline, earlier: Appearance, later: Appearance) -> Bool {
   (outgoing, incoming) = (timeline.clips[earlier.clip], timeline.clips[later.clip])
   (cut, rate) = (later.span.start, timeline.timebase.rate)
-  if earlier.span.end == cut { return is_seamless(outgoing, incoming, cut, rate) }
-  outgoing.source.name == incoming.source.name
-    and outgoing.source_frame(cut, rate) == incoming.source_frame(cut, rate)
+  if earlier.span.end == cut {
+    is_seamless(outgoing, incoming, cut, rate)
+  } else {
+    is_in_step(outgoing, incoming, rate)
+  }
 }
 
 // An overlay on another track may be an inset, so the same footage can look quite different there.

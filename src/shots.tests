@@ -35,7 +35,8 @@ test "tracks of overlays change no flash or stray in the opaque picture beneath 
 }
 
 test "a cut can be seen just if it goes back, stalls or skips more than playing on would" {
-  (timeline_rate, source_rate, cut) = (each(samples.usual_rates), each(samples.usual_rates), each(20..32))
+  (timeline_rate, source_rate, cut) =
+    (each(samples.usual_rates), each(samples.usual_rates), each(20..32))
   first = "V1 a at 0 for {cut} from 0\n"
   uncut = samples.at_rates(timeline_rate, source_rate, first)
   last = uncut.clips[0].source_frame(cut - 1, uncut.timebase.rate)
