@@ -115,6 +115,17 @@ test "a buried shot flashes between two cutaways" {
     == ["30 flash: buried a shows for 2 frames", "59 flash: buried a shows for 1 frame"]
 }
 
+test "a buried shot is a flash even if it's cut where the cutaways are" {
+  expect brief_shots_in("""
+    V1 a at 0 for 30 from 0
+    V1 a at 30 for 2 from 30
+    V1 a at 32 for 28 from 32
+    V2 b at 0 for 30 from 0
+    V2 c at 32 for 28 from 0
+    """)
+    == ["30 flash: buried a shows for 2 frames"]
+}
+
 test "a short clip is a stray up to the limit, unless it's hidden" {
   clips = "V1 a at 0 for 7 from 0\nV1 b at 7 for 6 from 0\nV1 c at 13 for 20 from 0\n"
   expect brief_shots_in(clips) == ["7 stray: b lasts only 6 frames"]
