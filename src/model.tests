@@ -240,6 +240,19 @@ fn sightings(film: Film, may_join: fn(Clip, Clip) -> Bool) -> List<Sighting> {
   found
 }
 
+// Whether a sighting's footage is on its track, but hidden, on the frame before it or the one
+// after.
+fn goes_on_unseen(film: Film, seen: Sighting) -> Bool {
+  [seen.span.start - 1, seen.span.end].any(frame => {
+    playing(film, seen.clip.track, frame).any(clip => {
+      hidden = Sighting { clip, span: clip.span, group: 0 }
+      is_next = clip.span.start == seen.span.end and carries_on(film, seen, hidden)
+      is_previous = clip.span.end == seen.span.start and carries_on(film, hidden, seen)
+      not visible(film, frame).has(clip) and (clip == seen.clip or is_next or is_previous)
+    })
+  })
+}
+
 // Returns each brief shot's first line, its frames, and whether any of it is buried.
 pub fn brief_shots(film: Film, brief: Int) -> List<(Int, Span, Bool)> {
   all = sightings(film, (a, b) => not (a.track != b.track and a.is_overlay != b.is_overlay))
@@ -249,13 +262,7 @@ pub fn brief_shots(film: Film, brief: Int) -> List<(Int, Span, Bool)> {
     [span] = runs(film, frame => parts.any(seen => is_in(seen.span, frame))) else continue
     if span.end - span.start > brief { continue }
 
-    is_buried = parts.any(seen => {
-      [seen.span.start - 1, seen.span.end].any(frame => {
-        playing(film, seen.clip.track, frame).any(clip => clip.line == seen.clip.line)
-      })
-    })
-
-    found.push((first.clip.line, span, is_buried))
+    found.push((first.clip.line, span, parts.any(seen => goes_on_unseen(film, seen))))
   }
 
   found

@@ -162,17 +162,37 @@ pub fn appearances(timeline: Timeline, stretches: [Stretch]) -> List<Appearance>
 pub data Shot {
   clip: Int,  // The first that it shows.
   span: Span,
-  is_buried: Bool,  // One of its clips is partly hidden, so this is only a glimpse of it.
+  is_buried: Bool,  // Some of it is hidden, so this is only a glimpse of it.
+}
+
+// Whether the clip at `index` follows the one before it on its track with a seamless cut.
+fn continues(timeline: Timeline, index: Int) -> Bool {
+  outgoing = timeline.clips.get(index - 1) else return false
+  incoming = timeline.clips.get(index) else return false
+  outgoing.leads_into(incoming)
+    and is_seamless(outgoing, incoming, incoming.span.start, timeline.timebase.rate)
+}
+
+// Whether any of a clip is hidden, or of one that it runs on with along its track.
+fn is_buried(timeline: Timeline, is_seen_whole: [Bool], index: Int) -> Bool {
+  not is_seen_whole[index]
+    or (continues(timeline, index) and not is_seen_whole[index - 1])
+    or (continues(timeline, index + 1) and not is_seen_whole[index + 1])
 }
 
 // Returns the shots that are on screen for at most `brief` frames.
 pub fn brief_shots(timeline: Timeline, seen: [Appearance], brief: Int) -> List<Shot> {
+  var is_seen_whole = List.filled(timeline.clips.size, false)
+  for appearance in seen {
+    is_seen_whole[appearance.clip] = appearance.span == timeline.clips[appearance.clip].played
+  }
+
   var shots = Map<Int, Shot>()
   for appearance in seen {
     first = Shot { clip: appearance.clip, span: appearance.span, is_buried: false }
     edit shot = shots.get_or_insert(appearance.shot, first)
     shot.span.end = max(shot.span.end, appearance.span.end)
-    if appearance.span != timeline.clips[appearance.clip].played { shot.is_buried = true }
+    if is_buried(timeline, is_seen_whole, appearance.clip) { shot.is_buried = true }
   }
 
   shots.values().filter(shot => shot.span.size() <= brief)

@@ -208,7 +208,7 @@ spec fn has_dissolve_from_nothing(clips: [Clip]) -> Bool {
 // Why a timeline can't be checked.
 pub data Invalid { line: Int, message: Text }
 
-fn Clip.leads_into(self, next: Clip) -> Bool {
+pub fn Clip.leads_into(self, next: Clip) -> Bool {
   @track == next.track and @span.end == next.span.start
 }
 
