@@ -9,8 +9,21 @@ SPEC.md is a brief, so these were decided without its owner.
   Longer black and longer shots are taken to be meant.
 - **How far may sound be off?** Half a timeline frame, since moving a clip by whole frames can't
   always get closer than that. Anything more is a slip, however large, unless the clip is `wild`.
-- **Is a hole in the sound a gap?** Yes, if it's brief and no sound track plays in it.
+- **Is a hole in the sound a gap?** Yes, if it's brief and no sound track plays in it. So a hole in
+  the dialogue under music isn't listed. Each track could be checked by itself.
 - **Is repeated sound "reused footage"?** No. Music and room tone are repeated on purpose.
+- **Is a hole in a title a gap?** No. A title that blinks off for 2 frames isn't listed, even over
+  black, while a fade of 4 frames from black is listed as `black`. Overlays could count as picture.
+- **What does a sound recorder's timecode count?** Its own frames, so at `rate 48000` the 12 in
+  `00:00:01:12` is 12 samples. A timecode from a sound report is then up to a second out, with no
+  warning. It could be refused, or count the timeline's frames.
+- **Should a slate that matches no other be a mistake?** It isn't. A sound with slate `4a` is never
+  checked against a picture with `4A`, and only `show` says that it's "off screen".
+- **May a clip start partway through a source frame?** No. So cutting 23.976 picture in a 29.97
+  timeline can move it by a frame, and its uncut sound is then a slip. `from` could take a fraction.
+- **Does a source's timecode wrap at midnight?** No. After `start 23:59:50:00`, `from 00:00:05:00` is
+  an overrun, and has to be written as `24:00:05:00`.
+- **Is a timeline with no clips a mistake?** No. It passes, with "No faults in 0 frames".
 
 ## Rules that must always hold
 1. The checker sees what the audience sees: on every frame, each clip that no opaque clip hides,

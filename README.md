@@ -95,9 +95,10 @@ cover every run that doesn't panic. These are proved:
   clips of its source. Its first frame is seen at both of the places that are given. A frame that a
   faster source skips between two that it shows counts as seen.
 - If an appearance of a clip repeats a frame, that's found against the last appearance to have had
-  it, unless they're one clip or one shot. The appearances cover exactly what's visible. Where they
-  divide, their order and which of them make one shot are only tested. So it's only tested that a
-  frame that's held across a seamless cut, or laid over itself in step, isn't called reused.
+  it, unless they're one clip, one shot or in step. The appearances cover exactly what's visible.
+  Where they divide, their order and which are one shot or in step are only tested. So it's only
+  tested that a frame that's held across a seamless cut, or laid over itself in step, isn't called
+  reused, and that a real repeat isn't mistaken for one of those.
 - The hours, minutes, seconds and frames worked out for a frame are what a counter shows after
   stepping there from 00:00:00:00, in drop-frame too. Writing them as text is only tested.
 - The list of faults is in the order of the film. It has every black gap and failed dissolve, and no
@@ -109,8 +110,13 @@ codes, are compared with a frame-by-frame model that shares no logic with the pr
 written as text, with timecodes, drop-frame, sample rates and default leads. That covers:
 - reading the text, and the wording, numbers and timecodes that are printed;
 - flashes and strays, which clips overrun, and how many frames an overrun or a dissolve lacks;
+- that each silence, overrun and reuse that's found reaches the list of faults;
 - which picture a slip names if there are several, and where one slip ends and the next starts;
 - the default for `--brief`, and the order of layers and of faults on the same frame.
+
+Other tests don't rest on the model. Overlays on tracks of their own, and cuts that can't be seen,
+change no flash or stray in the opaque picture. Footage that plays once isn't called reused, at any
+pair of seven usual rates.
 
 Examples test the messages for mistakes. That nothing panics is tested on damaged input and the
 largest numbers, and isn't proved: indexes, overflow and that a span doesn't end before it starts are
