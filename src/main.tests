@@ -98,6 +98,37 @@ test "input that can't be read or understood exits with 2" with scenarios {
   })
 }
 
+test "a sound report's timecode is refused at a sample rate, and one in samples is read"
+    with scenarios {
+  from_a_report = """
+    timeline rate 24 start 01:00:00:00
+    source cam rate 24 start 14:02:00:00 length 1440 slate 4A clap 14:02:01:00
+    source boom rate 48000 start 14:01:50:00 length 5760000 slate 4A clap 14:02:01:00
+    V1 cam at 01:00:00:00 for 96 from 14:02:05:00
+    A1 boom at 01:00:00:00 for 96 from 14:02:05:12
+    """
+  stderr = "cutcheck: line 3: `start 14:01:50:00` has too few digits in its last field, which "
+    + "counts samples at this rate. The source can be declared at its timecode's rate instead\n"
+
+  in_samples = """
+    timeline rate 24 start 01:00:00:00
+    source cam rate 24 start 14:02:00:00 length 1440 slate 4A clap 14:02:01:00
+    source boom rate 48000 start 14:01:50:00000 length 5760000 slate 4A clap 14:02:01:00000
+    V1 cam at 01:00:00:00 for 96 from 14:02:05:00
+    A1 boom at 01:00:00:00 for 96 from 14:02:05:24000
+    """
+  stdout = """
+    01:00:00:00  slip  A1  line 5  boom is 12 frames early against cam (line 4), for 96 frames
+    1 fault in 96 frames.
+
+    """
+
+  with_tool(() => {
+    expect run_command("check -", input: from_a_report) == CommandResult { exit_code: 2, stderr }
+    expect run_command("check -", input: in_samples) == CommandResult { exit_code: 1, stdout }
+  })
+}
+
 test "a name can't send control characters to the terminal" with scenarios {
   declared = "timeline rate 24\nsource a\u{1b}b rate 24 length 9\n"
   with_tool(() => {
