@@ -102,3 +102,36 @@ test "a dissolve needs a clip that ends at its cut, on its own track" {
   expect refusal(header + before + "\nV2 a at 110 for 10 from 20 dissolve 4")
     == "4: there's nothing to dissolve from: no clip on the track ends where this one starts"
 }
+
+// Such a field may be the frames of a sound report, and only a whole one is sure to be samples.
+test "over 1,000 a second, a timecode is read just if its last field is as wide as show's" {
+  (rate, needed) = each(
+    ("24", 1),
+    ("119.88", 1),
+    ("1000", 1),
+    ("2001/2", 4),
+    ("1001", 4),
+    ("10000", 4),
+    ("10001", 5),
+    ("48000", 5),
+    ("192000", 6),
+    ("1000000", 6),
+  )
+  (digits, last_digit) = (each(1..8), each(0, 7))
+  code = "00:00:01:{last_digit.zero_pad(digits)}"
+  line = each(
+    "source b rate {rate} length {code}",
+    "source b rate {rate} length 9 start {code}",
+    "source b rate {rate} length 9 slate 1 clap {code}",
+    "A2 a at 0 for 9 from {code}",
+    "V2 a at {code} for 9 from 0",
+  )
+
+  answer =
+    refusal("timeline rate {rate}\nsource a rate {rate} length 9\nV1 a at 0 for 9 from 0\n{line}")
+  if digits >= needed {
+    expect answer == "accepted"
+  } else {
+    expect answer.starts_with("4: ") and answer.contains("counts samples")
+  }
+}
