@@ -14,9 +14,6 @@ SPEC.md is a brief, so these were decided without its owner.
 - **Is repeated sound "reused footage"?** No. Music and room tone are repeated on purpose.
 - **Is a hole in a title a gap?** No. A title that blinks off for 2 frames isn't listed, even over
   black, while a fade of 4 frames from black is listed as `black`. Overlays could count as picture.
-- **What does a sound recorder's timecode count?** Its own frames, so at `rate 48000` the 12 in
-  `00:00:01:12` is 12 samples. A timecode from a sound report is then up to a second out, with no
-  warning. It could be refused, or count the timeline's frames.
 - **Should a slate that matches no other be a mistake?** It isn't. A sound with slate `4a` is never
   checked against a picture with `4A`, and only `show` says that it's "off screen".
 - **May a clip start partway through a source frame?** No. So cutting 23.976 picture in a 29.97
@@ -37,6 +34,7 @@ SPEC.md is a brief, so these were decided without its owner.
 6. A timecode in the report takes me to the very frame, in drop-frame too.
 7. Footage is only called reused if the audience sees it twice.
 8. A title or an inset never hides a flash in the opaque picture beneath it.
+9. A timecode's frames are never taken for samples.
 
 ## Other rules
 - The film runs from the timeline's `start` to the end of its last clip, picture or sound. So a

@@ -72,6 +72,10 @@ Every position and length is a whole number of frames or a timecode, and frame 0
 `from` and a source's line count in that source's frames, and the rest in the timeline's. Clips play
 at their true speed, and each timeline frame shows the source frame that's current as it starts.
 
+At a rate over 1,000, a timecode's last field counts samples, and needs at least as many digits as
+`show` prints there, as in `14:02:05:24000` at `rate 48000`. A shorter one is refused, even if it's
+zeros. To use the timecodes of a sound report, declare the source at their rate.
+
 So that the arithmetic stays exact, a frame number is at most 1,000,000,000,000, and a rate is at
 least 1 and has no number over 1,000,000.
 

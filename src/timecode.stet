@@ -88,17 +88,20 @@ fn Timebase.separator(self) -> Str {
   if @is_drop_frame() { ";" } else { ":" }
 }
 
+// Returns how many digits are printed in a timecode's last field.
+fn Timebase.frame_digits(self) -> Int { max("{@per_second - 1}".size, 2) }
+
 pub fn Timebase.format(self, frame: Size) -> Text {
   code = @timecode(frame)
   clock = [code.hours, code.minutes, code.seconds].map(field => field.zero_pad(2)).join(":")
-  width = max("{@per_second - 1}".size, 2)
-  "{clock}{@separator()}{code.frames.zero_pad(width)}"
+  "{clock}{@separator()}{code.frames.zero_pad(@frame_digits())}"
 }
 
 pub table FrameError | message: Str {
   malformed          | "isn't a number of frames or a timecode"
   needs_drop_frame   | "needs a ; before its frames, since this rate is drop-frame"
   is_not_drop_frame  | "is drop-frame, but this rate wasn't declared with `drop`"
+  may_not_be_samples | "has too few digits in its last field, which counts samples at this rate. The source can be declared at its timecode's rate instead"
   unused             | "isn't the timecode of any frame at this rate"
   too_large          | "is more than 1,000,000,000,000 frames"
 }
@@ -112,8 +115,12 @@ fn parse_field(digits: Str) -> Size {
   Size.of(number) else fail FrameError.too_large
 }
 
+// Any rate over this is taken to be a sample rate.
+const max_picture_rate = 1000
+
 // Reads a plain number of frames, or a timecode. The other kind of timecode is refused and not
-// guessed at, since drop-frame and non-drop differ by 108 frames an hour.
+// guessed at, since drop-frame and non-drop differ by 108 frames an hour. So is a short last field
+// at a sample rate, which may be counting frames at a rate that we aren't told.
 pub fn Timebase.parse(self, text: Str) -> Frame {
   (clock, after_semicolon) = text.cut(';')
   var fields = clock.split(':').map(digits => parse_field(digits))
@@ -124,6 +131,11 @@ pub fn Timebase.parse(self, text: Str) -> Frame {
   }
 
   [hours, minutes, seconds, frames] = fields else fail FrameError.malformed
+  last_field = after_semicolon else clock.cut_last(':').1 else panic("there are four fields")
+  if @per_second > max_picture_rate and last_field.size < @frame_digits() {
+    fail FrameError.may_not_be_samples
+  }
+
   if @is_drop_frame() and after_semicolon is none { fail FrameError.needs_drop_frame }
   if not @is_drop_frame() and after_semicolon is not none { fail FrameError.is_not_drop_frame }
 

@@ -62,8 +62,12 @@ test "a frame past the bound is refused" {
   text = each(
     "1000000000001",
     "99999999999999999999",
-    "72057594037927935:00:00:00",
-    "72057594037927937:00:00:00",
+    "72057594037927935:00:00:000000",
+    "72057594037927937:00:00:000000",
   )
   expect non_drop("1000000").parse(text) fails :too_large
+}
+
+test "a drop-frame timecode at a sample rate gets the advice about samples" {
+  expect non_drop("48000").parse("14:02:05;12") fails :may_not_be_samples
 }
