@@ -249,6 +249,42 @@ test "a separate recorder is lined up by its clap, to within half a frame" {
     == ["0 slip: boom is 1001/2000 frame early against camera (line 7), for 48 frames"]
 }
 
+// Each take is a slate, however its letters A to Z are written.
+const takes: List<List<Text>> = [
+  ["4A", "4a"],
+  ["4-a", "4-A"],
+  ["4 A"],
+  ["04A"],
+  ["Pickup z", "pICKUP Z"],
+  ["4É"],
+  ["4é"],
+  ["4["],
+  ["4\{"],
+  [""],
+]
+
+test "sound that's out is never passed, however the two slates are spelled" {
+  (camera_take, boom_take) = (each(takes), each(takes))
+  (camera_slate, boom_slate) = (each(camera_take), each(boom_take))
+  faults = find_faults(
+    samples.with_lines("""
+      source camera rate 24 length 999 slate '{camera_slate}' clap 24
+      source boom rate 24 length 999 slate '{boom_slate}' clap 24
+      V1 camera at 0 for 48 from 100
+      A1 boom at 0 for 48 from 103
+      """),
+    brief: 6,
+  )
+
+  expected = if camera_take == boom_take {
+    "boom is 3 frames early against camera (line 7), for 48 frames"
+  } else {
+    "no other source has slate {boom_slate}, so boom can't be checked"
+  }
+
+  expect faults.map(fault => fault.detail) == [expected]
+}
+
 test "taking 23.976 for 24 shows as a slip" {
   expect faults_of([:slip], """
     source d rate 23.976 length 9000
