@@ -14,8 +14,6 @@ SPEC.md is a brief, so these were decided without its owner.
 - **Is repeated sound "reused footage"?** No. Music and room tone are repeated on purpose.
 - **Is a hole in a title a gap?** No. A title that blinks off for 2 frames isn't listed, even over
   black, while a fade of 4 frames from black is listed as `black`. Overlays could count as picture.
-- **Should a slate that matches no other be a mistake?** It isn't. A sound with slate `4a` is never
-  checked against a picture with `4A`, and only `show` says that it's "off screen".
 - **May a clip start partway through a source frame?** No. So cutting 23.976 picture in a 29.97
   timeline can move it by a frame, and its uncut sound is then a slip. `from` could take a fraction.
 - **Does a source's timecode wrap at midnight?** No. After `start 23:59:50:00`, `from 00:00:05:00` is
@@ -35,6 +33,7 @@ SPEC.md is a brief, so these were decided without its owner.
 7. Footage is only called reused if the audience sees it twice.
 8. A title or an inset never hides a flash in the opaque picture beneath it.
 9. A timecode's frames are never taken for samples.
+10. A sound is never passed unchecked just because no other source has its slate.
 
 ## Other rules
 - The film runs from the timeline's `start` to the end of its last clip, picture or sound. So a
@@ -61,6 +60,8 @@ SPEC.md is a brief, so these were decided without its owner.
 - Reuse is listed against the latest appearance of that footage to have started, and not against
   every earlier one. A frame that a slower source holds within one shot or one clip isn't reuse.
 - Sync is judged between a sound's cuts, and not in the parts of a crossfade beyond them.
+- `slate` is listed at the start of each such sound clip, with the slate as written. Any declared
+  source can match a slate, even if no clip uses it. `show` says that the sound is "off screen".
 - `check` lists faults by time, then by kind in the order of README.md's table, and then by line.
   `show` lists sounds by track and then time.
 - Timecode hours don't wrap at 24. Drop-frame timecode is refused where `drop` wasn't declared, and

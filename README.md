@@ -36,6 +36,7 @@ the command line or the timeline can't be read, and 3 if the output was lost.
 | `slip` | A sound is over half a frame out from the visible picture that was recorded with it. |
 | `overrun` | A clip needs frames that its source doesn't have. |
 | `dissolve` | A dissolve needs frames that a source doesn't have, or more room than its clips give. |
+| `slate` | A sound that isn't `wild` can't be checked: no other source has its slate, and its own is in no picture clip. |
 
 A cut that carries on with the same footage can't be seen, so the clips on its two sides are one shot.
 But an overlay and an opaque clip on different tracks never are, since the overlay may be an inset.
@@ -60,7 +61,7 @@ name, may be in any order. Quotes and `#` work as they do in a shell.
 | | `drop` | Optional. Its timecodes are drop-frame, and have a `;` before the frames. |
 | | `start` | Optional. Its first frame, if that isn't 0. |
 | `source NAME` | `length` | How many frames were recorded. |
-| | `slate`, `clap` | Optional. Sources with the same slate were recorded together, and `clap` is the frame of the clap in this one. A source's own sound and picture need no slate. |
+| | `slate`, `clap` | Optional. Sources with the same slate were recorded together, and `clap` is the frame of the clap in this one. The case of the letters A to Z doesn't matter. A source's own sound and picture need no slate. |
 | `V1 NAME`, `A1 NAME` … | `at`, `for` | The clip's first frame in the timeline, and how many it lasts. Clips on one track can't overlap, and V2 lies over V1. |
 | | `from` | The source frame that it starts with. |
 | | `dissolve` | Optional. The length of a dissolve or a crossfade from the clip that ends where this one starts. |

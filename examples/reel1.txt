@@ -1,4 +1,4 @@
-# Reel 1 of "The Harbor", with one fault of each kind left in.
+# Reel 1 of "The Harbor", with one fault of each kind but `slate` left in.
 timeline rate 24 start 01:00:00:00
 
 source harbor  rate 24     start 09:15:00:00  length 00:00:30:00

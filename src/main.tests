@@ -50,7 +50,7 @@ test "check exits with 1 if it finds a fault, and --brief sets the limit" with s
 
 const example: Str = embed "../examples/reel1.txt"
 
-test "the example reel has one fault of each kind" with scenarios {
+test "the example reel has one fault of each kind but slate" with scenarios {
   stdout = """
     01:00:00:12  overrun   V2  line 18  the clip reaches 2 frames past the end of title
     01:00:04:00  dissolve  V1  line 13  the 24-frame dissolve reaches 10 frames before the start of gulls

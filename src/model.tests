@@ -55,7 +55,7 @@ pub data Clip {
 }
 
 // The clips go by track and then by time.
-pub data Film { rate: Rate, start: Int, clips: List<Clip> }
+pub data Film { rate: Rate, start: Int, sources: List<Source>, clips: List<Clip> }
 
 pub fn Film.end(self) -> Int { @clips.map(clip => clip.span.end).max() else @start }
 
@@ -341,15 +341,25 @@ fn judge(film: Film, sound: Clip, picture: Clip, frame: Int) -> Verdict {
   Verdict { picture_line: picture.line, is_slip, frames_late }
 }
 
+fn share_a_slate(a: Source, b: Source) -> Bool {
+  a.slate is some(ours) and b.slate is some(theirs) and ours.equals_no_case_ascii(theirs)
+}
+
+// Returns the slate of a sound that can't be checked because no other source has it.
+pub fn lone_slate(film: Film, sound: Clip) -> Text? {
+  if sound.is_wild or film.clips.any(clip => not clip.is_sound() and clip.source == sound.source) {
+    return none
+  }
+
+  if film.sources.count(source => share_a_slate(source, sound.source)) > 1 { return none }
+  sound.source.slate
+}
+
 // Returns none if there's nothing to judge a sound by at this frame.
 fn verdict_at(film: Film, sound: Clip, frame: Int) -> Verdict? {
   var verdicts = List<Verdict>()
   for picture in visible(film, frame) {
-    is_same_take = match (sound.source.slate, picture.source.slate) {
-      (some(a), some(b)) => a == b
-      else => sound.source.name == picture.source.name
-    }
-
+    is_same_take = sound.source == picture.source or share_a_slate(sound.source, picture.source)
     if is_same_take and not sound.is_wild { verdicts.push(judge(film, sound, picture, frame)) }
   }
 

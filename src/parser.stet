@@ -4,7 +4,7 @@ import unicode
 import ./span { Span }
 import ./statement { Statement }
 import ./timecode { Frame, Timebase }
-import ./timeline { Clip, Invalid, Medium, Source, Timeline, Track, is_unjoined }
+import ./timeline { Clip, Invalid, Medium, Slate, Source, Timeline, Track, is_unjoined }
 
 // What the lines so far have declared.
 type Draft {
@@ -38,7 +38,7 @@ fn Draft.add_source(edit self, line: Int, name: Str, words: [Text]) {
 
   var source = Source { name, timebase, recorded, slate: none, clap: start }
   if statement.has("slate") or statement.has("clap") {
-    source.slate = statement.text("slate")
+    source.slate = Slate(statement.text("slate"))
     source.clap = statement.frame("clap", timebase)
   }
 
@@ -126,5 +126,5 @@ pub fn parse(input: [u8]) -> Timeline {
   }
 
   finished = draft else fail Invalid { line: 1, message: "there's no `timeline` line" }
-  Timeline.assemble(finished.timebase, finished.start, finished.clips)
+  Timeline.assemble(finished.timebase, finished.start, finished.sources.values(), finished.clips)
 }

@@ -89,6 +89,11 @@ fn sound_faults(film: Film, brief: Int) -> List<Row> {
   })
 
   for sound in film.clips.filter(clip => clip.is_sound()) {
+    if model.lone_slate(film, sound) is some(slate) {
+      detail = "no other source has slate {slate}, so {sound.source.name} can't be checked"
+      rows.push(Row { frame: sound.span.start, kind: "slate", line: sound.line, detail })
+    }
+
     for (span, judged) in model.verdict_runs(film, sound) {
       verdict = judged else continue
       if not verdict.is_slip { continue }
@@ -127,7 +132,7 @@ fn footage_faults(film: Film) -> List<Row> {
 }
 
 const kinds: List<Text> = [
-  "black", "silence", "flash", "stray", "reuse", "slip", "overrun", "dissolve",
+  "black", "silence", "flash", "stray", "reuse", "slip", "overrun", "dissolve", "slate",
 ]
 
 // Returns what `check` prints, and its exit code. `limit` is what --brief was given.

@@ -5,11 +5,12 @@ import ./footage { Overlong, Overrun }
 import ./gaps
 import ./reuse { Reuse }
 import ./shots { Appearance, are_seen }
+import ./slates
 import ./span { Span }
 import ./sync
 import ./timeline { Clip, Timeline }
 
-type Kind = black | silence | flash | stray | reuse | slip | overrun | dissolve
+type Kind = black | silence | flash | stray | reuse | slip | overrun | dissolve | slate
 
 // A gap belongs to no clip.
 pub type Fault { frame: Int, kind: Kind, clip: Clip?, detail: Text }
@@ -67,6 +68,21 @@ spec fn lists_only_real_reuse(faults: [Fault], timeline: Timeline) -> Bool {
         and fault.clip == timeline.clips[found.again.clip]
     }
   }
+}
+
+// Whether each sound that its slate leaves unchecked is listed at its start, and no other.
+spec fn lists_slates(faults: [Fault], timeline: Timeline) -> Bool {
+  (every fault in faults {
+    fault.kind != :slate
+      or (fault.clip is some(sound)
+        and slates.is_unmatched(timeline, sound)
+        and fault.frame == sound.span.start)
+  })
+    and every sound in timeline.clips {
+      if slates.is_unmatched(timeline, sound) {
+        any fault in faults { fault.kind == :slate and fault.clip == sound }
+      }
+    }
 }
 
 // Returns a quarter of a second, rounded up to whole frames.
@@ -178,12 +194,24 @@ fn dissolve_faults(timeline: Timeline) -> List<Fault> {
   })
 }
 
+fn slate_faults(timeline: Timeline) -> List<Fault> {
+  claim lists_slates(result, timeline)
+  claim every fault in result { fault.kind == :slate }
+
+  slates.unmatched_sounds(timeline).map(sound => {
+    slate = sound.source.slate else panic("only a sound with a slate is unmatched")
+    detail = "no other source has slate {slate.written}, so {sound.source.name} can't be checked"
+    Fault { frame: sound.span.start, kind: :slate, clip: sound, detail }
+  })
+}
+
 // A gap or a shot is a fault if it lasts at most `brief` frames.
 pub fn find_faults(timeline: Timeline, brief: Int) -> List<Fault> {
   claim lists_black(result, timeline, brief)
   claim lists_dissolves(result, timeline)
   claim lists_slips(result, timeline)
   claim lists_only_real_reuse(result, timeline)
+  claim lists_slates(result, timeline)
   claim every at in 1..result.size { result[at - 1].frame <= result[at].frame }
 
   stretches = flatten(timeline)
@@ -195,6 +223,7 @@ pub fn find_faults(timeline: Timeline, brief: Int) -> List<Fault> {
   faults.append(slip_faults(timeline, stretches))
   faults.append(overrun_faults(timeline))
   faults.append(dissolve_faults(timeline))
+  faults.append(slate_faults(timeline))
   faults.sort_by(fault => (fault.frame, Int(fault.kind), fault.clip?.line else 0))
   faults
 }

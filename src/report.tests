@@ -285,6 +285,13 @@ test "sound that's out is never passed, however the two slates are spelled" {
   expect faults.map(fault => fault.detail) == [expected]
 }
 
+test "a slate is matched by any source that's declared, and a buried picture clip counts" {
+  boom = "source boom rate 24 length 99 slate 4a clap 0\nA1 boom at 0 for 9 from 0\n"
+  expect faults_of([:slate], boom).size == 1
+  expect faults_of([:slate], boom + "source unused rate 24 length 9 slate 4A clap 0").is_empty()
+  expect faults_of([:slate], boom + "V1 boom at 0 for 9 from 0\nV2 a at 0 for 9 from 0").is_empty()
+}
+
 test "taking 23.976 for 24 shows as a slip" {
   expect faults_of([:slip], """
     source d rate 23.976 length 9000

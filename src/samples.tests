@@ -57,11 +57,13 @@ fn random_origin(edit rng: random.Rng, rate: Rate) -> Int {
 // Such a clip starts `step` source frames later for each timeline frame.
 data Take { source: Source, origin: Int, step: Int }
 
+const slates: List<Text> = ["4A", "4a", "4B", "4b"]
+
 fn random_take(edit rng: random.Rng, name: Str, rate: Rate, step: Int) -> Take {
   origin = random_origin(edit rng, rate)
   start = origin + rng.below(4) * step
   recorded = Span { start, end: start + rng.between(20 * step, 80 * step) }
-  slate: Text? = if step > 1 or rng.chance(0.6) { "{rng.below(2)}" } else { none }
+  slate: Text? = if step > 1 or rng.chance(0.6) { rng.choice(slates) } else { none }
   clap = origin + rng.below(4) * step
   Take { source: Source { name, rate, recorded, slate, clap }, origin, step }
 }
@@ -118,7 +120,8 @@ pub fn random_film(seed: Int) -> (Film, Text) {
   var rng = random.new(seed)
   rate = random_rate(edit rng, usual: film_rate)
   origin = random_origin(edit rng, rate)
-  var film = Film { rate, start: origin + rng.below(4), clips: [] }, takes = List<Take>()
+  var film = Film { rate, start: origin + rng.below(4), sources: [], clips: [] }
+  var takes = List<Take>()
   for name in ["s0", "wide shot", "#2"] {
     source_rate = random_rate(edit rng, usual: if rng.chance(0.6) { rate } else { film_rate })
     takes.push(random_take(edit rng, name, source_rate, step: 1))
@@ -135,6 +138,7 @@ pub fn random_film(seed: Int) -> (Film, Text) {
     film.clips.append(random_track(edit rng, track, origin, film.start, takes))
   }
 
+  film.sources = takes.map(each_take => each_take.source)
   text = writer.write(edit rng, edit film)
   (film, text)
 }

@@ -90,7 +90,7 @@ fn offset(sound: Clip, picture: Clip, rate: Rate) -> Offset {
 
 spec fn is_same_take(a: Clip, b: Clip) -> Bool {
   a.source.name == b.source.name
-    or (a.source.slate is some(slate) and b.source.slate is some(other) and slate == other)
+    or (a.source.slate is some(slate) and b.source.slate is some(other) and slate.key == other.key)
 }
 
 // A picture clip, by its position in the timeline's `clips`, and the sound's offset from it.

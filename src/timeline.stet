@@ -3,16 +3,23 @@ import ./rate { Rate }
 import ./span { Span }
 import ./timecode { Frame, Timebase }
 
+// Slates that differ only in the case of the letters A to Z are the same, and have the same `key`.
+pub type Slate { pub readonly written: Text, pub readonly key: Text }
+  claim @key == @written.lower_ascii()
+
+pub fn Slate.new(written: Str) -> Slate { Slate { written, key: written.lower_ascii() } }
+
 pub data Source {
   name: Text,  // No other source has it.
   timebase: Timebase,
   recorded: Span,  // In the source's own frame numbers.
-  slate: Text?,    // Sources with the same slate were recorded together.
+  slate: Slate?,   // Sources with the same slate were recorded together.
   clap: Frame,     // The same instant in each of those. With no slate, any frame will do.
 }
 
 pub fn Source.is_recorded_with(self, other: Source) -> Bool {
-  @name == other.name or (@slate is not none and @slate == other.slate)
+  @name == other.name
+    or (@slate is some(ours) and other.slate is some(theirs) and ours.key == theirs.key)
 }
 
 pub table Medium | letter: Str {
@@ -71,6 +78,7 @@ pub data Dissolve { outgoing: Int, incoming: Int, span: Span, fits: Bool }
 pub type Timeline {
   pub readonly timebase: Timebase,
   pub readonly span: Span,  // From its declared start to the end of its last clip.
+  pub readonly sources: List<Frozen<Source>>,  // All that were declared, even if no clip uses them.
   pub readonly clips: List<Clip>,
   pub readonly dissolves: List<Dissolve>,
 }
@@ -320,7 +328,12 @@ fn check_placement(timebase: Timebase, start: Frame, clips: [Clip]) -> Int {
 }
 
 // Puts clips together that were written in any order.
-pub fn Timeline.assemble(timebase: Timebase, start: Frame, take clips: List<Clip>) -> Timeline {
+pub fn Timeline.assemble(
+  timebase: Timebase,
+  start: Frame,
+  take sources: List<Frozen<Source>>,
+  take clips: List<Clip>,
+) -> Timeline {
   proved require every clip in clips { is_unjoined(clip) }
   claim fails
     == (has_overlap(old clips)
@@ -328,6 +341,7 @@ pub fn Timeline.assemble(timebase: Timebase, start: Frame, take clips: List<Clip
       or any clip in old clips { clip.span.start < start })
 
   claim if succeeds { result.timebase == timebase and result.span.start == start }
+  claim if succeeds { result.sources == old sources }
   claim if succeeds {
     is_permutation(result.clips.map(clip => as_written(clip)), old clips)
   }
@@ -335,7 +349,7 @@ pub fn Timeline.assemble(timebase: Timebase, start: Frame, take clips: List<Clip
   clips.sort_by(clip => (Int(clip.track.medium), clip.track.number, clip.span.start))
   end = check_placement(timebase, start, clips)
   dissolves = join_dissolves(edit clips)
-  Timeline { timebase, span: Span { start, end }, clips, dissolves }
+  Timeline { timebase, span: Span { start, end }, sources, clips, dissolves }
 }
 
 // The checks read a clip's `played` and `solid`, and their claims speak of what was written.

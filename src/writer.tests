@@ -88,5 +88,9 @@ pub fn write(edit rng: random.Rng, edit film: Film) -> Text {
     film.clips[index].line = lines.size
   }
 
+  for source in film.sources {
+    if declared.add(source.name) { lines.push(source_line(edit rng, source)) }
+  }
+
   lines.join(if rng.chance(0.9) { "\n" } else { "\r\n" })
 }
