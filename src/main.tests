@@ -174,6 +174,38 @@ test "a sound whose slate no other source has is listed" with scenarios {
   })
 }
 
+test "a razor cut at mixed rates makes no slip, and a real one after it is exact" with scenarios {
+  cut_once = """
+    timeline rate 29.97
+    source a rate 23.976 length 1000
+    V1 a at 0 for 21 from 0
+    V1 a at 21 for 40 from 16
+    A1 a at 0 for 61 from 0
+    """
+
+  cut_and_moved = """
+    timeline rate 29.97
+    source a rate 23.976 length 1000
+    V1 a at 0 for 21 from 0
+    V1 a at 21 for 21 from 16
+    V1 a at 42 for 18 from 33
+    V1 a at 60 for 30 from 52
+    A1 a at 0 for 11 from 0
+    A1 a at 11 for 79 from 8
+    """
+  stdout = """
+    00:00:02:00  slip  A1  line 8  a is 5 frames late against a (line 6), for 30 frames
+    1 fault in 90 frames.
+
+    """
+
+  with_tool(() => {
+    expect run_command("check -", input: cut_once)
+      == CommandResult { stdout: "No faults in 61 frames.\n" }
+    expect run_command("check -", input: cut_and_moved) == CommandResult { exit_code: 1, stdout }
+  })
+}
+
 test "a name can't send control characters to the terminal" with scenarios {
   declared = "timeline rate 24\nsource a\u{1b}b rate 24 length 9\n"
   with_tool(() => {
