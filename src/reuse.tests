@@ -43,3 +43,31 @@ test "a copy that's out by a whole frame of the slower rate is reused" {
   lines = "V1 a at 0 for 60 from 0\nV2 a at {at} for 60 from {from} overlay"
   expect has_reuse(samples.at_rates(timeline_rate, source_rate, lines))
 }
+
+// The copy is in step, or out by a little, and a cutaway hides both for two frames.
+test "a razor cut through every track makes no reuse, and hides none" {
+  (timeline_rate, source_rate) = (each(samples.usual_rates), each(samples.usual_rates))
+  (cut, copy_at, copy_from) = (each(18..26), each(0..4), each(0..3))
+  cutaway = each("", "source b rate 24 length 999\nV3 b at 20 for 2 from 0\n")
+  whole = samples.at_rates(
+    timeline_rate,
+    source_rate,
+    cutaway + """
+      V1 a at 0 for 60 from 0
+      V2 a at {copy_at} for 50 from {copy_from} overlay
+      """,
+  )
+
+  reached = whole.clips.map(clip => clip.source_frame(cut, whole.timebase.rate))
+  in_pieces = samples.at_rates(
+    timeline_rate,
+    source_rate,
+    cutaway + """
+      V1 a at 0 for {cut} from 0
+      V1 a at {cut} for {60 - cut} from {reached[0]}
+      V2 a at {copy_at} for {cut - copy_at} from {copy_from} overlay
+      V2 a at {cut} for {50 + copy_at - cut} from {reached[1]} overlay
+      """,
+  )
+  expect has_reuse(in_pieces) == has_reuse(whole)
+}

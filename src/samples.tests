@@ -148,3 +148,31 @@ pub fn random_timeline(seed: Int) -> (Film, Timeline) {
   (film, text) = random_film(seed)
   (film, parser.parse(text) catch e { panic("{e.line}: {e.message}") })
 }
+
+// Returns a random timeline, and the same one with razor cuts, which move nothing. Each frame has
+// this chance of a cut, unless that would take away a dissolve's room.
+pub fn whole_and_cut(seed: Int, chance: F64) -> (Timeline, Timeline) {
+  var rng = random.new(seed), pieces = List<Clip>()
+  (film, whole) = random_timeline(seed)
+  for index, clip in film.clips {
+    next = film.clips.first_where(other => model.clip_before(film, other) == clip)
+    first = max(clip.dissolve_frames()?.end else 0, clip.span.start + 1)
+    last = min(next?.dissolve_frames()?.start else clip.span.end, clip.span.end - 1)
+
+    pieces.push(clip)
+    for at in first..=last {
+      if not rng.chance(chance) { continue }
+      pieces[pieces.size - 1].span.end = at
+      from = whole.clips[index].source_frame(at, whole.timebase.rate)
+      pieces.push(Clip {
+        ..clip,
+        span: Span { start: at, end: clip.span.end },
+        from,
+        dissolve: none,
+      })
+    }
+  }
+
+  var cut = Film { ..film, clips: pieces }
+  (whole, parser.parse(writer.write(edit rng, edit cut)))
+}

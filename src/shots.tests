@@ -48,24 +48,7 @@ test "a cut can be seen just if it goes back, stalls or skips more than playing 
   }
 }
 
-// Cuts a clip at every frame, where that can be done exactly and no dissolve is in the way.
-fn cut_up(film: model.Film, clip: model.Clip) -> List<model.Clip> {
-  has_dissolve = clip.dissolve is not none
-    or film.clips.any(next => next.dissolve is not none and model.clip_before(film, next) == clip)
-  if has_dissolve or clip.source.rate != film.rate { return [clip] }
-
-  List.filled_by(clip.span.size(), offset => {
-    start = clip.span.start + offset
-    model.Clip { ..clip, span: Span { start, end: start + 1 }, from: clip.from + offset }
-  })
-}
-
 test "cuts that can't be seen change no flash or stray" {
-  seed = each(0..1000)
-  var rng = random.new(seed)
-  (film, timeline) = samples.random_timeline(seed)
-  var pieces = model.Film { ..film, clips: film.clips.flat_map(clip => cut_up(film, clip)) }
-  text = writer.write(edit rng, edit pieces)
-  expect outline(parser.parse(text)).map(shot => (shot.1, shot.2))
-    == outline(timeline).map(shot => (shot.1, shot.2))
+  (whole, cut) = samples.whole_and_cut(each(0..1000), chance: each(0.3, 1.0))
+  expect outline(cut).map(shot => (shot.1, shot.2)) == outline(whole).map(shot => (shot.1, shot.2))
 }

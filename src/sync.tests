@@ -24,3 +24,14 @@ test "every frame of every sound matches the model" {
 
   expect found == model.sync_verdicts(film)
 }
+
+// Returns how far out each frame of each sound is, if it's judged.
+fn offsets(timeline: Timeline) -> List<Offset?> {
+  line_up(timeline, flatten(timeline))
+    .flat_map(lineup => List.filled(lineup.span.size(), lineup.pairing?.offset))
+}
+
+test "razor cuts make no slip, hide none, and change no offset" {
+  (whole, cut) = samples.whole_and_cut(each(0..1000), chance: each(0.3, 1.0))
+  expect offsets(cut) == offsets(whole)
+}
