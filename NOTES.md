@@ -14,8 +14,6 @@ SPEC.md is a brief, so these were decided without its owner.
 - **Is repeated sound "reused footage"?** No. Music and room tone are repeated on purpose.
 - **Is a hole in a title a gap?** No. A title that blinks off for 2 frames isn't listed, even over
   black, while a fade of 4 frames from black is listed as `black`. Overlays could count as picture.
-- **May a clip start partway through a source frame?** No. So cutting 23.976 picture in a 29.97
-  timeline can move it by a frame, and its uncut sound is then a slip. `from` could take a fraction.
 - **Does a source's timecode wrap at midnight?** No. After `start 23:59:50:00`, `from 00:00:05:00` is
   an overrun, and has to be written as `24:00:05:00`.
 - **Is a timeline with no clips a mistake?** No. It passes, with "No faults in 0 frames".
@@ -34,6 +32,7 @@ SPEC.md is a brief, so these were decided without its owner.
 8. A title or an inset never hides a flash in the opaque picture beneath it.
 9. A timecode's frames are never taken for samples.
 10. A sound is never passed unchecked just because no other source has its slate.
+11. Cutting a clip in two, and moving nothing, never makes a slip or hides one.
 
 ## Other rules
 - The film runs from the timeline's `start` to the end of its last clip, picture or sound. So a
@@ -51,14 +50,17 @@ SPEC.md is a brief, so these were decided without its owner.
   frames that they lack, and reused frames, are counted at the source's rate.
 - Sound needs its source until its last timeline frame ends, and picture only until that starts.
 - What's beneath shows through a dissolve if either of its clips is an overlay.
+- `dissolve`, `overlay` and `wild` don't stop a cut from being a razor cut. Its two sides are still
+  two clips, each with its own line in what's printed, and its own room for dissolves.
 - A cut carries on with the same footage if it goes to the source frame after the last one shown, to
   the one that playing on would have shown, or to any between those.
 - Two clips of a source that are seen together are in step, and so aren't reuse, if they're less
   than a frame apart at the slower of the source's rate and the timeline's.
 - Footage counts as seen in a dissolve or under an overlay. So do the frames that a faster source
-  skips between two that it shows.
+  skips between two that one clip shows.
 - Reuse is listed against the latest appearance of that footage to have started, and not against
-  every earlier one. A frame that a slower source holds within one shot or one clip isn't reuse.
+  every earlier one. A razor cut doesn't start a new one. A frame that a slower source holds within
+  one shot or one clip, or across a razor cut, isn't reuse.
 - Sync is judged between a sound's cuts, and not in the parts of a crossfade beyond them.
 - `slate` is listed at the start of each such sound clip, with the slate as written. Any declared
   source can match a slate, even if no clip uses it. `show` says that the sound is "off screen".

@@ -73,6 +73,11 @@ Every position and length is a whole number of frames or a timecode, and frame 0
 `from` and a source's line count in that source's frames, and the rest in the timeline's. Clips play
 at their true speed, and each timeline frame shows the source frame that's current as it starts.
 
+A clip starts at the beginning of its `from` frame, unless it follows a *razor cut*: it starts where
+the clip before it on its track ends, has the same source, and its `from` is the very frame that
+playing on would have reached. It then plays on exactly as if there were no cut, through any number
+of them.
+
 At a rate over 1,000, a timecode's last field counts samples, and needs at least as many digits as
 `show` prints there, as in `14:02:05:24000` at `rate 48000`. A shorter one is refused, even if it's
 zeros. To use the timecodes of a sound report, declare the source at their rate.

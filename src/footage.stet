@@ -5,11 +5,11 @@ import ./timeline { Clip, Dissolve, Timeline, cuts_to, has_room }
 
 // The claims count in ticks, which are short enough that every frame at either rate starts on one.
 spec fn tick_of_source_frame(clip: Clip, source_frame: Int, rate: Rate) -> Int {
-  (source_frame - clip.from) * (rate.frames * clip.source.timebase.rate.seconds)
+  (source_frame - clip.anchor.from) * (rate.frames * clip.source.timebase.rate.seconds)
 }
 
 spec fn tick_of_timeline_frame(clip: Clip, frame: Int, rate: Rate) -> Int {
-  (frame - clip.span.start) * (clip.source.timebase.rate.frames * rate.seconds)
+  (frame - clip.anchor.at) * (clip.source.timebase.rate.frames * rate.seconds)
 }
 
 spec fn has_begun(clip: Clip, frame: Int, rate: Rate) -> Bool {
@@ -39,7 +39,7 @@ pub fn needed(clip: Clip, span: Span, rate: Rate) -> Span {
   end = if clip.is_picture() {
     clip.source_frame(span.end - 1, rate) + 1
   } else {
-    clip.from + rate.convert_up(span.end - clip.span.start, clip.source.timebase.rate)
+    clip.anchor.from + rate.convert_up(span.end - clip.anchor.at, clip.source.timebase.rate)
   }
 
   Span { start: clip.source_frame(span.start, rate), end }

@@ -145,7 +145,21 @@ pub fn silent_gaps(film: Film, brief: Int) -> List<Span> {
 fn position(film: Film, clip: Clip, frame: Int) -> (Int, Int) {
   (edit_rate, source_rate) = (film.rate, clip.source.rate)
   below = edit_rate.frames * source_rate.seconds
-  (clip.from * below + (frame - clip.span.start) * edit_rate.seconds * source_rate.frames, below)
+  var start = clip.from * below
+  if clip_before(film, clip) is some(before) and before.source == clip.source {
+    reached = position(film, before, clip.span.start).0
+    if start <= reached < start + below { start = reached }
+  }
+
+  (start + (frame - clip.span.start) * edit_rate.seconds * source_rate.frames, below)
+}
+
+// Returns the line of the clip that this one would be part of, but for razor cuts.
+fn uncut_line(film: Film, clip: Clip) -> Int {
+  before = clip_before(film, clip) else return clip.line
+  plays_on =
+    before.source == clip.source and frame_shown(film, before, clip.span.start) == clip.from
+  if plays_on { uncut_line(film, before) } else { clip.line }
 }
 
 pub fn frame_shown(film: Film, clip: Clip, frame: Int) -> Int {
@@ -196,14 +210,28 @@ fn is_a_frame_ahead(film: Film, clip: Clip, other: Clip, frame: Int) -> Bool {
   here >= position(film, other, frame).0 + below and here >= position(film, other, frame + 1).0
 }
 
+// Whether a clip would be visible on a frame, if there were no razor cuts.
+fn is_seen_uncut(film: Film, clip: Clip, frame: Int) -> Bool {
+  visible(film, frame).any(other => uncut_line(film, other) == uncut_line(film, clip))
+}
+
 fn carries_on(film: Film, earlier: Sighting, later: Sighting) -> Bool {
   cut = later.span.start
   if earlier.clip.source.name != later.clip.source.name { return false }
 
-  if is_in(earlier.span, cut) {
+  would_overlap = earlier.span.end == cut
+    and (is_seen_uncut(film, earlier.clip, cut) or is_seen_uncut(film, later.clip, cut - 1))
+  if is_in(earlier.span, cut) or would_overlap {
     return not is_a_frame_ahead(film, earlier.clip, later.clip, cut)
       and not is_a_frame_ahead(film, later.clip, earlier.clip, cut)
   }
+
+  cuts_unseen(film, earlier, later)
+}
+
+fn cuts_unseen(film: Film, earlier: Sighting, later: Sighting) -> Bool {
+  cut = later.span.start
+  if earlier.clip.source.name != later.clip.source.name { return false }
 
   (due, shown) = (frame_shown(film, earlier.clip, cut), frame_shown(film, later.clip, cut))
   last = frame_shown(film, earlier.clip, cut - 1)
@@ -246,8 +274,8 @@ fn goes_on_unseen(film: Film, seen: Sighting) -> Bool {
   [seen.span.start - 1, seen.span.end].any(frame => {
     playing(film, seen.clip.track, frame).any(clip => {
       hidden = Sighting { clip, span: clip.span, group: 0 }
-      is_next = clip.span.start == seen.span.end and carries_on(film, seen, hidden)
-      is_previous = clip.span.end == seen.span.start and carries_on(film, hidden, seen)
+      is_next = clip.span.start == seen.span.end and cuts_unseen(film, seen, hidden)
+      is_previous = clip.span.end == seen.span.start and cuts_unseen(film, hidden, seen)
       not visible(film, frame).has(clip) and (clip == seen.clip or is_next or is_previous)
     })
   })
@@ -281,8 +309,22 @@ fn reaches(film: Film, seen: Sighting, source_frame: Int) -> (Int, Int)? {
   none
 }
 
+// Returns the position of the sighting that this one would be part of, but for razor cuts.
+fn uncut_position(film: Film, all: [Sighting], index: Int) -> Int {
+  earlier = all[..index].find_where(other => {
+    other.span.end >= all[index].span.start
+      and uncut_line(film, other.clip) == uncut_line(film, all[index].clip)
+  })
+
+  if earlier is some(at) { uncut_position(film, all, at) } else { index }
+}
+
 pub fn repeats(film: Film) -> List<Repeat> {
-  all = sightings(film, (_, _) => true)
+  by_start = sightings(film, (_, _) => true)
+  all = List
+    .filled_by(by_start.size, index => index)
+    .sorted_by(index => uncut_position(film, by_start, index))
+    .map(index => by_start[index])
   var found = List<Repeat>()
   for index, seen in all {
     var open: Int? = none  // The sighting that the previous source frame repeated.
@@ -295,7 +337,7 @@ pub fn repeats(film: Film) -> List<Repeat> {
 
       if latest is some(at)
           and all[at].group != seen.group
-          and all[at].clip.line != seen.clip.line {
+          and uncut_line(film, all[at].clip) != uncut_line(film, seen.clip) {
         if open == latest {
           found[found.size - 1].footage.end += 1
         } else {

@@ -4,7 +4,7 @@ import unicode
 import ./span { Span }
 import ./statement { Statement }
 import ./timecode { Frame, Timebase }
-import ./timeline { Clip, Invalid, Medium, Slate, Source, Timeline, Track, is_unjoined }
+import ./timeline { Anchor, Clip, Invalid, Medium, Slate, Source, Timeline, Track, is_unjoined }
 
 // What the lines so far have declared.
 type Draft {
@@ -67,12 +67,14 @@ fn Draft.add_clip(edit self, line: Int, track: Track, name: Str, words: [Text]) 
   statement = Statement(line, words, settings: ["at", "for", "from", "dissolve", "lead"], flags)
   start = statement.frame("at", @timebase)
   span = Span { start, end: start + statement.length("for", @timebase) }
+  from = statement.frame("from", source.timebase)
   @clips.push(Clip {
     line,
     track,
     source,
     span,
-    from: statement.frame("from", source.timebase),
+    from,
+    anchor: Anchor { at: start, from },
     is_overlay: statement.has("overlay"),
     is_wild: statement.has("wild"),
     dissolve: parse_dissolve(statement, start, @timebase),

@@ -217,6 +217,14 @@ test "a copy in step isn't a second showing at another rate, after a cutaway or 
   ).is_empty()
 }
 
+test "a razor cut doesn't change which of two showings is listed" {
+  inset = "V2 a at 20 for 10 from 60 overlay\n"
+  expect faults_of([:reuse], inset + "V1 a at 0 for 100 from 0")
+    == ["20 reuse: 10 frames of a from 00:00:02:12, also seen at 00:00:02:12 (line 6)"]
+  expect faults_of([:reuse], inset + "V1 a at 0 for 50 from 0\nV1 a at 50 for 50 from 50")
+    == ["20 reuse: 10 frames of a from 00:00:02:12, also seen at 00:00:02:12 (line 7)"]
+}
+
 test "a fast source's action is reused even on the frames between" {
   expect faults_of([:reuse], """
     source d rate 48 length 100

@@ -18,8 +18,8 @@ pub data Reuse { footage: Span, again: Showing, before: Showing }
 // The source frame that a clip shows at a timeline frame.
 spec fn frame_shown(clip: Clip, frame: Int, rate: Rate) -> Int {
   source_rate = clip.source.timebase.rate
-  elapsed = (frame - clip.span.start) * (source_rate.frames * rate.seconds)
-  clip.from + elapsed.floor_div(rate.frames * source_rate.seconds)
+  elapsed = (frame - clip.anchor.at) * (source_rate.frames * rate.seconds)
+  clip.anchor.from + elapsed.floor_div(rate.frames * source_rate.seconds)
 }
 
 // Whether the audience sees a recorded frame in this clip at this timeline frame, or has just seen
@@ -80,7 +80,7 @@ spec fn is_latest(
 }
 
 // Whether the appearance at `again` is the next to run over a frame after the one at `before`, and
-// is another clip in another pass.
+// is another clip in another pass, and not just another piece of one that a razor has cut.
 spec fn repeats(
   timeline: Timeline,
   seen: [Appearance],
@@ -93,7 +93,7 @@ spec fn repeats(
   runs_over(timeline, seen[again], clip.source.name, source_frame)
     and is_latest(timeline, seen, before, again, clip.source.name, source_frame)
     and seen[before].pass != seen[again].pass
-    and seen[before].clip != seen[again].clip
+    and not timeline.clips[seen[before].clip].is_one_with(clip)
 }
 
 spec fn is_listed(found: [Reuse], before: Int, again: Int, source_frame: Int) -> Bool {
@@ -136,15 +136,16 @@ fn showing(timeline: Timeline, appearance: Appearance, footage: Span) -> Showing
   claim result.clip == appearance.clip and shows_all(timeline, result, footage)
 
   clip = timeline.clips[appearance.clip]
-  elapsed = clip.source.timebase.rate.convert_up(footage.start - clip.from, timeline.timebase.rate)
+  elapsed =
+    clip.source.timebase.rate.convert_up(footage.start - clip.anchor.from, timeline.timebase.rate)
   proof sees_all(timeline, appearance, footage)
   prove runs_over(timeline, appearance, clip.source.name, footage.start)
   prove every frame in appearance.span.start - 1..appearance.span.end {
     (frame_shown(clip, frame, timeline.timebase.rate) >= footage.start)
-      == (frame >= clip.span.start + elapsed)
+      == (frame >= clip.anchor.at + elapsed)
   }
 
-  Showing { clip: appearance.clip, frame: max(clip.span.start + elapsed, appearance.span.start) }
+  Showing { clip: appearance.clip, frame: max(clip.anchor.at + elapsed, appearance.span.start) }
 }
 
 // Adds the appearance at `at` to its source's history, and returns what it repeats.
@@ -174,7 +175,8 @@ fn add_appearance(
   // A slow source holds each frame, even across a cut, and that isn't a second showing.
   replaced
     .filter(
-      use => use.appearance.pass != appearance.pass and use.appearance.clip != appearance.clip
+      use => use.appearance.pass != appearance.pass
+        and not timeline.clips[use.appearance.clip].is_one_with(timeline.clips[appearance.clip])
     )
     .map(use => Reuse {
       footage: use.footage,

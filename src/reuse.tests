@@ -71,3 +71,13 @@ test "a razor cut through every track makes no reuse, and hides none" {
   )
   expect has_reuse(in_pieces) == has_reuse(whole)
 }
+
+test "a frame that's held across a hidden razor cut isn't reused" {
+  (timeline_rate, source_rate) = (each(samples.usual_rates), each(samples.usual_rates + ["1"]))
+  (cut, cutaway) = (each(18..26), each(1..5))
+  first =
+    "source b rate 24 length 999\nV1 a at 0 for {cut} from 0\nV2 b at 20 for {cutaway} from 0\n"
+  uncut = samples.at_rates(timeline_rate, source_rate, first)
+  second = "V1 a at {cut} for 40 from {uncut.clips[0].source_frame(cut, uncut.timebase.rate)}"
+  expect not has_reuse(samples.at_rates(timeline_rate, source_rate, first + second))
+}

@@ -81,10 +81,10 @@ fn random_track(
   edit rng: random.Rng,
   track: Str,
   origin: Int,
-  start: Int,
+  film: Film,
   takes: [Take],
 ) -> List<Clip> {
-  var clips = List<Clip>(), at = start
+  var clips = List<Clip>(), at = film.start
   for _ in 0..rng.below(6) {
     has_gap = rng.chance(0.4)
     if has_gap { at += rng.between(1, 9) }
@@ -98,12 +98,20 @@ fn random_track(
     }
 
     chosen = takes[rng.below(takes.size)]
+    var source = chosen.source, from = random_from(edit rng, chosen, at - origin)
+
+    // This is often a razor cut, and otherwise misses being one by a gap or a frame.
+    if clips.last() is some(last) and rng.chance(0.2) {
+      source = last.source
+      from = model.frame_shown(Film { ..film, clips }, last, at) + rng.below(5) / 4
+    }
+
     clips.push(Clip {
       line: 0,
       track,
-      source: chosen.source,
+      source,
       span: Span { start: at, end: at + length },
-      from: random_from(edit rng, chosen, at - origin),
+      from,
       is_overlay: track.starts_with("V") and rng.chance(0.25),
       is_wild: track.starts_with("A") and rng.chance(0.1),
       dissolve,
@@ -128,14 +136,14 @@ pub fn random_film(seed: Int) -> (Film, Text) {
   }
 
   for track in ["V1", "V2", "V3", "V10"] {
-    film.clips.append(random_track(edit rng, track, origin, film.start, takes))
+    film.clips.append(random_track(edit rng, track, origin, film, takes))
   }
 
   samples = rng.choice([44_100, 48_000, 96_000]) else panic("there are sample rates")
   step = samples * rate.seconds / rate.frames
   takes.push(random_take(edit rng, "boom", Rate { frames: samples, seconds: 1 }, step))
   for track in ["A1", "A2"] {
-    film.clips.append(random_track(edit rng, track, origin, film.start, takes))
+    film.clips.append(random_track(edit rng, track, origin, film, takes))
   }
 
   film.sources = takes.map(each_take => each_take.source)

@@ -11,8 +11,11 @@ import ./timeline { Clip, Timeline }
 pub data Appearance {
   clip: Int,  // Its position in the timeline's `clips`.
   span: Span,
-  shot: Int,  // The position of the first appearance in the same shot.
-  pass: Int,  // The position of the first appearance in the same pass.
+
+  // Appearances are numbered as they start, and these are the numbers of others.
+  uncut: Int,  // The first of those that would be one with it, but for razor cuts.
+  shot: Int,   // The first in the same shot.
+  pass: Int,   // The first in the same pass.
 }
 
 // Whether an appearance has some frames, and its clip is seen on all of them.
@@ -55,19 +58,9 @@ fn is_in_step(a: Clip, b: Clip, rate: Rate) -> Bool {
   // These count in ticks, which are short enough that every frame at either rate starts on one.
   source_frame = rate.frames * a.source.timebase.rate.seconds
   timeline_frame = a.source.timebase.rate.frames * rate.seconds
-  apart = i128(a.from - b.from) * source_frame - i128(a.span.start - b.span.start) * timeline_frame
+  apart = i128(a.anchor.from - b.anchor.from) * source_frame
+    - i128(a.anchor.at - b.anchor.at) * timeline_frame
   a.source.name == b.source.name and apart.abs() < max(source_frame, timeline_frame)
-}
-
-// Whether one appearance goes on with the same footage as another, as it starts.
-fn carries_on(timeline: Timeline, earlier: Appearance, later: Appearance) -> Bool {
-  (outgoing, incoming) = (timeline.clips[earlier.clip], timeline.clips[later.clip])
-  (cut, rate) = (later.span.start, timeline.timebase.rate)
-  if earlier.span.end == cut {
-    is_seamless(outgoing, incoming, cut, rate)
-  } else {
-    is_in_step(outgoing, incoming, rate)
-  }
 }
 
 // An overlay on another track may be an inset, so the same footage can look quite different there.
@@ -75,24 +68,47 @@ fn carries_on(timeline: Timeline, earlier: Appearance, later: Appearance) -> Boo
 fn looks_the_same(a: Clip, b: Clip) -> Bool { a.track == b.track or a.is_overlay == b.is_overlay }
 
 // Which appearances go together, by their positions.
-type Joins { shots: graph.UnionFind, passes: graph.UnionFind }
+type Joins { uncut: graph.UnionFind, shots: graph.UnionFind, passes: graph.UnionFind }
 
 // Joins the appearances that are `starting` on a frame to one another, and to the `earlier` ones
 // that were visible on the frame before, wherever the footage carries on.
 fn Joins.add(edit self, timeline: Timeline, found: [Appearance], starting: [Int], earlier: [Int]) {
-  for position, index in starting {
-    for other in earlier + starting[..position] {
-      if not carries_on(timeline, found[other], found[index]) { continue }
-
-      _ = @passes.union(other, index)
-      if looks_the_same(timeline.clips[found[other].clip], timeline.clips[found[index].clip]) {
-        _ = @shots.union(other, index)
+  cut = found[starting.first() else return].span.start
+  (clips, rate) = (timeline.clips, timeline.timebase.rate)
+  around = earlier + starting
+  for index in starting {
+    for other in around {
+      if clips[found[other].clip].is_one_with(clips[found[index].clip]) {
+        _ = @uncut.union(other, index)
       }
+    }
+  }
+
+  // No footage stops or starts at a razor cut, so clips that play through one have to be in step.
+  var going_on = Set<Int>()
+  for index in around {
+    if found[index].span.end > cut { going_on.add(@uncut.find(index)) }
+  }
+
+  for position, index in starting {
+    is_new = @uncut.find(index) == index
+    for other in around[..earlier.size + position] {
+      (outgoing, incoming) = (clips[found[other].clip], clips[found[index].clip])
+      carries_on = if is_new and not going_on.has(@uncut.find(other)) {
+        is_seamless(outgoing, incoming, cut, rate)
+      } else {
+        is_in_step(outgoing, incoming, rate)
+      }
+
+      if not carries_on { continue }
+      _ = @passes.union(other, index)
+      if looks_the_same(outgoing, incoming) { _ = @shots.union(other, index) }
     }
   }
 }
 
-// Returns the appearances in the order that they start, and then from the top track down.
+// Returns the appearances in the order that they start, and then from the top track down. One that
+// only follows a razor cut comes right after the one that it continues.
 pub fn appearances(timeline: Timeline, stretches: [Stretch]) -> List<Appearance> {
   proved require is_flattened(timeline, stretches)
   claim are_seen(timeline.clips, result)
@@ -103,7 +119,12 @@ pub fn appearances(timeline: Timeline, stretches: [Stretch]) -> List<Appearance>
   }
 
   var found = List<Appearance>(), earlier_by_clip = Map<Int, Int>()
-  var joins = Joins { shots: graph.UnionFind.new(), passes: graph.UnionFind.new() }
+  var joins = Joins {
+    uncut: graph.UnionFind.new(),
+    shots: graph.UnionFind.new(),
+    passes: graph.UnionFind.new(),
+  }
+
   spec var reached = timeline.span.start
   for at, stretch in stretches {
     invariant reached == if at == 0 { timeline.span.start } else { stretches[at - 1].span.end }
@@ -140,9 +161,16 @@ pub fn appearances(timeline: Timeline, stretches: [Stretch]) -> List<Appearance>
         found[index].span.end = stretch.span.end
         current_by_clip[clip] = index
       } else {
-        current_by_clip[clip] = found.size
-        starting.push(found.size)
-        found.push(Appearance { clip, span: stretch.span, shot: found.size, pass: found.size })
+        number = found.size
+        current_by_clip[clip] = number
+        starting.push(number)
+        found.push(Appearance {
+          clip,
+          span: stretch.span,
+          uncut: number,
+          shot: number,
+          pass: number,
+        })
       }
     }
 
@@ -152,10 +180,12 @@ pub fn appearances(timeline: Timeline, stretches: [Stretch]) -> List<Appearance>
   }
 
   for edit appearance in found {
+    appearance.uncut = joins.uncut.find(appearance.uncut)
     appearance.shot = joins.shots.find(appearance.shot)
     appearance.pass = joins.passes.find(appearance.pass)
   }
 
+  found.sort_by(appearance => appearance.uncut)
   found
 }
 

@@ -2,7 +2,7 @@
 import ./flatten { Stretch, is_flattened, is_seen, shows_what_is_seen }
 import ./rate { Rate }
 import ./span { Span }
-import ./timeline { Clip, Timeline }
+import ./timeline { Clip, Timeline, is_razor_cut, starts_as_written }
 
 // How late a sound is, in timeline frames, as an exact fraction. It's negative if the sound is
 // early.
@@ -37,16 +37,16 @@ pub fn Offset.describe(self) -> Text {
 // `rate.seconds` and the source rate's `frames` to make it whole.
 fn scaled_clap(clip: Clip, rate: Rate) -> i128 {
   source_rate = clip.source.timebase.rate
-  i128(clip.span.start) * rate.seconds * source_rate.frames
-    + i128(clip.source.clap - clip.from) * rate.frames * source_rate.seconds
+  i128(clip.anchor.at) * rate.seconds * source_rate.frames
+    + i128(clip.source.clap - clip.anchor.from) * rate.frames * source_rate.seconds
 }
 
 // How long after its clap is the moment that a clip plays at a frame. It's in timeline frames,
 // multiplied as in `scaled_clap`.
 spec fn since_clap(clip: Clip, frame: Int, rate: Rate) -> Int {
   source_rate = clip.source.timebase.rate
-  (clip.from - clip.source.clap) * source_rate.seconds * rate.frames
-    + (frame - clip.span.start) * rate.seconds * source_rate.frames
+  (clip.anchor.from - clip.source.clap) * source_rate.seconds * rate.frames
+    + (frame - clip.anchor.at) * rate.seconds * source_rate.frames
 }
 
 // How far the sound is behind the picture at a frame, in parts of a timeline frame.
@@ -71,7 +71,8 @@ fn offset(sound: Clip, picture: Clip, rate: Rate) -> Offset {
 
   // With no rates to convert, sound slips exactly when it plays another frame than its picture.
   claim if sound.source == picture.source and sound.source.timebase.rate == rate {
-    result.is_slip() == (sound.from - sound.span.start != picture.from - picture.span.start)
+    result.is_slip()
+      == (sound.anchor.from - sound.anchor.at != picture.anchor.from - picture.anchor.at)
   }
 
   (sound_rate, picture_rate) = (sound.source.timebase.rate, picture.source.timebase.rate)
@@ -82,7 +83,8 @@ fn offset(sound: Clip, picture: Clip, rate: Rate) -> Offset {
   // With no rates to convert, the offset is a whole number of frames.
   prove if sound.source == picture.source and sound_rate == rate {
     numerator
-      == ((sound.span.start - sound.from) - (picture.span.start - picture.from)) * denominator
+      == ((sound.anchor.at - sound.anchor.from) - (picture.anchor.at - picture.anchor.from))
+        * denominator
   }
 
   Offset { numerator, denominator }
@@ -297,8 +299,12 @@ pub fn slips(timeline: Timeline, stretches: [Stretch]) -> List<Slip> {
 
 // The harm, in an editor's terms. When a camera's own sound plays under its picture, and nothing
 // else is seen, there's a slip exactly if the two are on different frames of the recording.
-pub proof fn a_frame_out_is_a_slip(timeline: Timeline, sound: Clip, picture: Int, frame: Int) {
-  require 0 <= picture < timeline.clips.size and not sound.is_wild
+pub proof fn a_frame_out_is_a_slip(timeline: Timeline, heard: Int, picture: Int, frame: Int) {
+  require 0 <= heard < timeline.clips.size and 0 <= picture < timeline.clips.size
+
+  spec sound = timeline.clips[heard]
+
+  require not sound.is_wild
   require every index: Int { is_seen(timeline.clips, index, frame) == (index == picture) }
   require timeline.clips[picture].source == sound.source
   require sound.source.timebase.rate == timeline.timebase.rate
@@ -307,8 +313,25 @@ pub proof fn a_frame_out_is_a_slip(timeline: Timeline, sound: Clip, picture: Int
   claim has_slipped(timeline, sound, frame)
     == (sound.from + (frame - sound.span.start) != seen.from + (frame - seen.span.start))
 
+  starts_as_written(timeline, heard)
+  starts_as_written(timeline, picture)
   spec rate = timeline.timebase.rate
   prove lag(sound, seen, sound.span.start, rate)
     == ((sound.span.start - sound.from) - (seen.span.start - seen.from))
       * parts_per_frame(sound, seen, rate)
+}
+
+// The two sides of a razor cut are exactly as far from any other clip, so the cut can neither make
+// a slip nor hide one.
+pub proof fn a_razor_cut_moves_nothing(timeline: Timeline, index: Int, other: Clip, frame: Int) {
+  spec rate = timeline.timebase.rate
+
+  require is_razor_cut(timeline.clips, index, rate)
+
+  spec before = timeline.clips[index - 1]
+  spec after = timeline.clips[index]
+  claim lag(after, other, frame, rate) == lag(before, other, frame, rate)
+  claim lag(other, after, frame, rate) == lag(other, before, frame, rate)
+  claim is_in_sync(after, other, rate) == is_in_sync(before, other, rate)
+  claim is_in_sync(other, after, rate) == is_in_sync(other, before, rate)
 }

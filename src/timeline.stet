@@ -32,12 +32,16 @@ pub data Track { medium: Medium, number: Int } where number >= 1
 
 pub fn Track.name(self) -> Text { "{@medium.letter}{@number}" }
 
+// A timeline frame and a source frame that start at the very same instant.
+pub data Anchor { at: Int, from: Frame }
+
 pub data Clip {
   line: Int,  // Where the clip is written, which also identifies it.
   track: Track,
   source: Frozen<Source>,
   span: Span,  // From cut to cut, in timeline frames.
-  from: Frame,  // The source frame at the start of `span`.
+  from: Frame,  // The source frame at the start of `span`, which may be partway through it.
+  anchor: Anchor,  // The clip's own start, or after a razor cut, the anchor of the clip before.
   is_overlay: Bool,  // What's beneath shows through, as it does with a title.
   is_wild: Bool,  // The sound isn't meant to be in sync, as with room tone.
   dissolve: Span?,  // The frames of a dissolve from the clip before.
@@ -54,20 +58,52 @@ pub fn Clip.is_opaque(self) -> Bool { @is_picture() and not @is_overlay }
 pub fn Clip.source_frame(self, frame: Int, timeline_rate: Rate) -> Int {
   spec rate = @source.timebase.rate
   claim result
-    == @from + ((frame - @span.start) * rate.frames * timeline_rate.seconds).floor_div(
+    == @anchor.from + ((frame - @anchor.at) * rate.frames * timeline_rate.seconds).floor_div(
       rate.seconds * timeline_rate.frames
     )
 
-  @from + timeline_rate.convert_down(frame - @span.start, @source.timebase.rate)
+  @anchor.from + timeline_rate.convert_down(frame - @anchor.at, @source.timebase.rate)
+}
+
+// Whether two clips are the same, or have nothing but razor cuts between them.
+pub fn Clip.is_one_with(self, other: Clip) -> Bool {
+  @track == other.track and @anchor == other.anchor
+}
+
+spec fn frame_reached(clip: Clip, frame: Int, rate: Rate) -> Int {
+  source_rate = clip.source.timebase.rate
+  elapsed = (frame - clip.anchor.at) * (source_rate.frames * rate.seconds)
+  clip.anchor.from + elapsed.floor_div(rate.frames * source_rate.seconds)
+}
+
+// Whether the cut into a clip moves nothing: it goes to the very frame that playing on would reach.
+pub spec fn is_razor_cut(clips: [Clip], index: Int, rate: Rate) -> Bool {
+  0 < index < clips.size
+    and cuts_to(clips[index - 1], clips[index])
+    and clips[index - 1].source == clips[index].source
+    and clips[index].from == frame_reached(clips[index - 1], clips[index].span.start, rate)
+}
+
+spec fn own_anchor(clip: Clip) -> Anchor { Anchor { at: clip.span.start, from: clip.from } }
+
+// Whether a clip plays on from a razor cut, or else starts at the beginning of its `from` frame.
+spec fn is_anchored(clips: [Clip], index: Int, rate: Rate) -> Bool {
+  0 <= index < clips.size
+    and clips[index].anchor
+      == if is_razor_cut(clips, index, rate) {
+        clips[index - 1].anchor
+      } else {
+        own_anchor(clips[index])
+      }
 }
 
 spec fn dissolves_at_its_cut(clip: Clip) -> Bool {
   if clip.dissolve is some(span) { span.start <= clip.span.start <= span.end }
 }
 
-// Whether a clip is just as it was read, so that no dissolve is played yet.
+// Whether a clip is just as it was read, and isn't joined to its neighbors yet.
 pub spec fn is_unjoined(clip: Clip) -> Bool {
-  clip.played == clip.span and clip.solid == clip.span and dissolves_at_its_cut(clip)
+  clip == as_written(clip) and dissolves_at_its_cut(clip)
 }
 
 // Both clips play on every frame of a dissolve. One that's longer than the clips have room for
@@ -89,6 +125,7 @@ pub type Timeline {
   claim @span.end == @span.start or any clip in @clips { clip.span.end == @span.end }
   claim lists_dissolves(@clips, @dissolves, @clips.size)
   claim every index in 0..@clips.size { is_joined(@clips, index) }
+  claim every index in 0..@clips.size { is_anchored(@clips, index, @timebase.rate) }
   claim every clip in @clips { dissolves_at_its_cut(clip) }
 
 // Whether there's a dissolve into a clip that stays within its two clips, and out of any dissolve
@@ -190,8 +227,10 @@ pub spec fn is_in_order(clips: [Clip]) -> Bool {
   }
 }
 
-// A clip without the frames that are worked out from its dissolves.
-spec fn as_written(clip: Clip) -> Clip { Clip { ..clip, played: clip.span, solid: clip.span } }
+// A clip without what's worked out from its neighbors.
+spec fn as_written(clip: Clip) -> Clip {
+  Clip { ..clip, anchor: own_anchor(clip), played: clip.span, solid: clip.span }
+}
 
 spec fn overlaps(a: Clip, b: Clip) -> Bool {
   a.track == b.track and a.span.start < b.span.end and b.span.start < a.span.end
@@ -284,6 +323,30 @@ fn join_dissolves(edit clips: [Clip]) -> List<Dissolve> {
   dissolves
 }
 
+// Lets each clip that follows a razor cut play on from partway through its first source frame.
+fn join_razor_cuts(edit clips: [Clip], rate: Rate) {
+  proved require every clip in clips { clip.anchor == own_anchor(clip) }
+  claim every index in 0..clips.size { is_anchored(clips, index, rate) }
+  claim every index in 0..clips.size {
+    clips[index] == Clip { ..(old clips)[index], anchor: clips[index].anchor }
+  }
+
+  for index in 1..clips.size {
+    invariant every done in 0..min(index, clips.size) { is_anchored(clips, done, rate) }
+    invariant every later in index..clips.size { clips[later] == (old clips)[later] }
+    invariant every at in 0..clips.size {
+      clips[at] == Clip { ..(old clips)[at], anchor: clips[at].anchor }
+    }
+
+    (outgoing, incoming) = (clips[index - 1], clips[index])
+    if outgoing.leads_into(incoming)
+        and outgoing.source == incoming.source
+        and outgoing.source_frame(incoming.span.start, rate) == incoming.from {
+      clips[index].anchor = outgoing.anchor
+    }
+  }
+}
+
 // Refuses a clip that starts too early or overlaps another, and returns where the last one ends.
 fn check_placement(timebase: Timebase, start: Frame, clips: [Clip]) -> Int {
   proved require every later in 0..clips.size {
@@ -348,7 +411,19 @@ pub fn Timeline.assemble(
 
   clips.sort_by(clip => (Int(clip.track.medium), clip.track.number, clip.span.start))
   end = check_placement(timebase, start, clips)
+  spec written = clips
   dissolves = join_dissolves(edit clips)
+  spec dissolved = clips
+  join_razor_cuts(edit clips, timebase.rate)
+  prove is_same_edit(clips, written)
+  prove every index in 0..=clips.size { has_room(clips, index) == has_room(dissolved, index) } by {
+    room_is_as_written(clips, written, index)
+    room_is_as_written(dissolved, written, index)
+  }
+
+  prove is_in_order(clips)
+  prove lists_dissolves(clips, dissolves, clips.size)
+  prove every index in 0..clips.size { is_joined(clips, index) }
   Timeline { timebase, span: Span { start, end }, sources, clips, dissolves }
 }
 
@@ -361,4 +436,17 @@ pub proof fn played_as_written(timeline: Timeline) {
           == plays_opaquely(timeline.clips, index, frame)
     }
   }
+}
+
+// Whatever its anchor, a clip's first frame is the one that was written.
+pub proof fn starts_as_written(timeline: Timeline, index: Int) {
+  require 0 <= index < timeline.clips.size
+
+  spec clip = timeline.clips[index]
+  claim frame_reached(clip, clip.span.start, timeline.timebase.rate) == clip.from
+  claim if clip.source.timebase.rate == timeline.timebase.rate {
+    clip.anchor.from - clip.anchor.at == clip.from - clip.span.start
+  }
+
+  prove is_anchored(timeline.clips, index, timeline.timebase.rate)
 }
