@@ -206,6 +206,28 @@ test "a razor cut at mixed rates makes no slip, and a real one after it is exact
   })
 }
 
+test "a take may run past midnight, and a clip that starts just before it still overruns"
+    with scenarios {
+  input = """
+    timeline rate 24
+    source cam rate 24 start 23:59:50:00 length 1000 slate 9 clap 00:00:01:00
+    source boom rate 24 length 2000 slate 9 clap 100
+    V1 cam at 0 for 96 from 00:00:05:00
+    V1 cam at 96 for 48 from 23:59:49:22
+    A1 boom at 0 for 96 from 196
+    """
+  stdout = """
+    00:00:04:00  overrun  V1  line 5  the clip reaches 2 frames before the start of cam
+    1 fault in 144 frames.
+
+    """
+
+  with_tool(() => {
+    expect run_command("check -", input) == CommandResult { exit_code: 1, stdout }
+    expect run_command("show -", input).stdout.contains("cam     24:00:05:00")
+  })
+}
+
 test "a name can't send control characters to the terminal" with scenarios {
   declared = "timeline rate 24\nsource a\u{1b}b rate 24 length 9\n"
   with_tool(() => {
