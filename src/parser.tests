@@ -1,3 +1,5 @@
+import ./model
+
 const header = "timeline rate 24 start 100\nsource a rate 25 length 50\n"
 
 // Returns why the text is refused.
@@ -134,4 +136,40 @@ test "over 1,000 a second, a timecode is read just if its last field is as wide 
   } else {
     expect answer.starts_with("4: ") and answer.contains("counts samples")
   }
+}
+
+// Returns the frames that a text stands for as a `from` and as a `clap`.
+fn from_and_clap(source_words: Str, text: Str) -> (Int, Int) {
+  clip = parse("""
+    timeline rate 24
+    source a {source_words} slate 1 clap {text}
+    V1 a at 0 for 1 from {text}
+    """).clips[0]
+  (clip.from, clip.source.clap)
+}
+
+test "each frame of a take across midnight is found by its time of day, and no other frame is" {
+  rate = each(
+    model.Rate { frames: 24, seconds: 1 },
+    model.Rate { frames: 24_000, seconds: 1001 },
+    model.Rate { frames: 30_000, seconds: 1001, is_drop: true },
+    model.Rate { frames: 60_000, seconds: 1001, is_drop: true },
+    model.Rate { frames: 48_000, seconds: 1 },
+  )
+  midnight = rate.start_of(24 * 60)
+  (start, length) = (midnight + each(-3, 0, 2), each(3, 6, 5000))
+  words = "rate {rate.frames}/{rate.seconds} {if rate.is_drop { "drop" } else { "" }} start {start} length {length}"
+
+  frame = each(start, start + length, midnight) + each(-2..3)
+  time_of_day = frame % midnight
+  meant = if start <= frame < start + length { frame } else { time_of_day }
+  expect from_and_clap(words, rate.timecode(time_of_day)) == (meant, meant)
+  expect from_and_clap(words, rate.timecode(frame)) == (frame, frame)
+  expect from_and_clap(words, "{time_of_day}") == (time_of_day, time_of_day)
+}
+
+test "in a take of over a day, only a timecode before its start is the next day's" {
+  words = "rate 1 start 00:00:10:00 length 48:00:00:00"
+  expect from_and_clap(words, "00:00:10:00") == (10, 10)
+  expect from_and_clap(words, "00:00:09:00") == (86_409, 86_409)
 }
