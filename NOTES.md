@@ -14,8 +14,6 @@ SPEC.md is a brief, so these were decided without its owner.
 - **Is repeated sound "reused footage"?** No. Music and room tone are repeated on purpose.
 - **Is a hole in a title a gap?** No. A title that blinks off for 2 frames isn't listed, even over
   black, while a fade of 4 frames from black is listed as `black`. Overlays could count as picture.
-- **Does a source's timecode wrap at midnight?** No. After `start 23:59:50:00`, `from 00:00:05:00` is
-  an overrun, and has to be written as `24:00:05:00`.
 - **Is a timeline with no clips a mistake?** No. It passes, with "No faults in 0 frames".
 
 ## Rules that must always hold
@@ -66,5 +64,5 @@ SPEC.md is a brief, so these were decided without its owner.
   source can match a slate, even if no clip uses it. `show` says that the sound is "off screen".
 - `check` lists faults by time, then by kind in the order of README.md's table, and then by line.
   `show` lists sounds by track and then time.
-- Timecode hours don't wrap at 24. Drop-frame timecode is refused where `drop` wasn't declared, and
-  non-drop where it was.
+- The timeline's own timecodes don't wrap at midnight.
+- Drop-frame timecode is refused where `drop` wasn't declared, and non-drop where it was.

@@ -78,6 +78,10 @@ the clip before it on its track ends, has the same source, and its `from` is the
 playing on would have reached. It then plays on exactly as if there were no cut, through any number
 of them.
 
+A take may run past midnight. A `from` or `clap` timecode that's before its source's `start` is the
+next day's, if it's inside the recording with 24 added to its hours. Plain numbers don't wrap, and
+nor do the timecodes that are printed, so that frame is shown as `24:00:05:00` and not `00:00:05:00`.
+
 At a rate over 1,000, a timecode's last field counts samples, and needs at least as many digits as
 `show` prints there, as in `14:02:05:24000` at `rate 48000`. A shorter one is refused, even if it's
 zeros. To use the timecodes of a sound report, declare the source at their rate.

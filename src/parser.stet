@@ -39,7 +39,7 @@ fn Draft.add_source(edit self, line: Int, name: Str, words: [Text]) {
   var source = Source { name, timebase, recorded, slate: none, clap: start }
   if statement.has("slate") or statement.has("clap") {
     source.slate = Slate(statement.text("slate"))
-    source.clap = statement.frame("clap", timebase)
+    source.clap = statement.frame_within("clap", timebase, recorded)
   }
 
   @sources[name] = Frozen.of(source)
@@ -67,7 +67,7 @@ fn Draft.add_clip(edit self, line: Int, track: Track, name: Str, words: [Text]) 
   statement = Statement(line, words, settings: ["at", "for", "from", "dissolve", "lead"], flags)
   start = statement.frame("at", @timebase)
   span = Span { start, end: start + statement.length("for", @timebase) }
-  from = statement.frame("from", source.timebase)
+  from = statement.frame_within("from", source.timebase, source.recorded)
   @clips.push(Clip {
     line,
     track,

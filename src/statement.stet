@@ -1,6 +1,7 @@
 // The words that follow a line's subject: settings such as `for 48` and flags such as `overlay`,
 // in any order.
 import ./rate { Rate, max_term }
+import ./span { Span }
 import ./timecode { Frame, Timebase }
 import ./timeline { Invalid }
 
@@ -39,6 +40,11 @@ pub fn Statement.text(self, setting: Str) -> Str {
 pub fn Statement.frame(self, setting: Str, timebase: Timebase) -> Frame {
   text = @text(setting)
   timebase.parse(text) catch e { fail @invalid("`{setting} {text}` {e.message}") }
+}
+
+pub fn Statement.frame_within(self, setting: Str, timebase: Timebase, recorded: Span) -> Frame {
+  text = @text(setting)
+  timebase.parse_within(text, recorded) catch e { fail @invalid("`{setting} {text}` {e.message}") }
 }
 
 pub fn Statement.frame_or(self, setting: Str, timebase: Timebase, default: Frame) -> Frame {

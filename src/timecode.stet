@@ -1,5 +1,6 @@
 // Timecodes, which name frames. Frame 0 is 00:00:00:00, and the hours don't wrap at 24.
 import ./rate { Rate, Term }
+import ./span { Span }
 
 // With this bound and the one on rates, every conversion fits in 64 bits.
 pub const max_frame = 1_000_000_000_000
@@ -142,4 +143,14 @@ pub fn Timebase.parse(self, text: Str) -> Frame {
   code = Timecode { hours, minutes, seconds, frames }
   if not @uses(code) { fail FrameError.unused }
   Frame.of(@frames_before(code)) else fail FrameError.too_large
+}
+
+// Reads a place in a recording. A recorder's clock starts again at midnight, so a timecode from
+// before the recording is the next day's, if that was recorded.
+pub fn Timebase.parse_within(self, text: Str, recorded: Span) -> Frame {
+  frame = @parse(text)
+  next_day = frame + Int(@frames_before(Timecode { hours: 24, minutes: 0, seconds: 0, frames: 0 }))
+  is_timecode = text.has(':')
+  if not (is_timecode and frame < recorded.start and recorded.has(next_day)) { return frame }
+  Frame.of(next_day) else fail FrameError.too_large
 }

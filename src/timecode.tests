@@ -71,3 +71,9 @@ test "a frame past the bound is refused" {
 test "a drop-frame timecode at a sample rate gets the advice about samples" {
   expect non_drop("48000").parse("14:02:05;12") fails :may_not_be_samples
 }
+
+test "the next day's frame can't be past the bound either" {
+  film = non_drop("24")
+  recorded = Span { start: max_frame, end: 2 * max_frame }
+  expect film.parse_within(film.format(max_frame - 1), recorded) fails :too_large
+}
