@@ -228,6 +228,15 @@ test "a take may run past midnight, and a clip that starts just before it still 
   })
 }
 
+test "a timeline with no clips is a mistake, for both commands" with scenarios {
+  command = each("check -", "show -")
+  input = each("timeline rate 24\nsource cam rate 24 length 1000\n", "timeline rate 24")
+  with_tool(() => {
+    expect run_command(command, input)
+      == CommandResult { exit_code: 2, stderr: "cutcheck: line 1: the timeline has no clips\n" }
+  })
+}
+
 test "a name can't send control characters to the terminal" with scenarios {
   declared = "timeline rate 24\nsource a\u{1b}b rate 24 length 9\n"
   with_tool(() => {
