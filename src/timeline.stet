@@ -118,6 +118,7 @@ pub type Timeline {
   pub readonly clips: List<Clip>,
   pub readonly dissolves: List<Dissolve>,
 }
+  claim @clips.size > 0 and @span.start < @span.end  // So no verdict is about nothing.
   claim is_in_order(@clips)
   claim every clip in @clips {
     @span.start <= clip.span.start and clip.span.end <= @span.end
