@@ -14,7 +14,6 @@ SPEC.md is a brief, so these were decided without its owner.
 - **Is repeated sound "reused footage"?** No. Music and room tone are repeated on purpose.
 - **Is a hole in a title a gap?** No. A title that blinks off for 2 frames isn't listed, even over
   black, while a fade of 4 frames from black is listed as `black`. Overlays could count as picture.
-- **Is a timeline with no clips a mistake?** No. It passes, with "No faults in 0 frames".
 
 ## Rules that must always hold
 1. The checker sees what the audience sees: on every frame, each clip that no opaque clip hides,
@@ -38,6 +37,7 @@ SPEC.md is a brief, so these were decided without its owner.
 - Reading stops at the first mistake, and names its line. Overlapping clips on a track, a clip
   before `start` and a dissolve with no clip to come from are mistakes, and not faults. Those three
   are looked for once every line has been read, track by track.
+- A timeline with no clips is a mistake for both commands, and is put down to line 1.
 - Lines end with LF or CR LF. Any other line break within a line, such as a lone CR, is a mistake,
   even in a comment.
 - There are no fades or speed changes. To stand for a fade, make that part of the clip an `overlay`,

@@ -52,8 +52,9 @@ But an overlay and an opaque clip on different tracks never are, since the overl
     V1 "gulls, wide" at 01:00:04:00 for 48 from 10:00:02;00 dissolve 12
     A1 boom          at 01:00:00:00 for 144 from 210
 
-The `timeline` line comes first, and a source comes before its clips. Clips, and the words after a
-name, may be in any order. Quotes and `#` work as they do in a shell.
+The `timeline` line comes first, and a source comes before its clips. There has to be at least one
+clip. Clips, and the words after a name, may be in any order. Quotes and `#` work as they do in a
+shell.
 
 | Line | Word | Meaning |
 |-|-|-|
@@ -92,8 +93,8 @@ least 1 and has no number over 1,000,000.
 ## What's proved and what's tested
 The proofs start from the clips as they were read, and stop before anything is put into words. They
 cover every run that doesn't panic. These are proved:
-- The timeline has exactly the clips that were read. They're refused exactly when two overlap on a
-  track, one starts before the timeline, or a dissolve has no clip to come from.
+- The timeline has exactly the clips that were read. They're refused exactly when there are none,
+  two overlap on a track, one starts before the timeline, or a dissolve has no clip to come from.
 - On every frame, flattening gives exactly the clips that are playing, between their cuts or in a
   dissolve that fits, and that no opaque clip on a higher track hides.
 - A gap that an opaque clip covers is never found as black. Every brief run of frames with no opaque

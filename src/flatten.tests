@@ -10,8 +10,6 @@ fn outline(lines: Str) -> List<Text> {
   })
 }
 
-expect outline("").is_empty()
-
 test "an opaque clip hides what's beneath it, and an overlay doesn't" {
   expect outline("""
     V1 a at 0 for 40 from 0

@@ -8,7 +8,9 @@ fn faults_of(kinds: [Kind], lines: Str) -> List<Text> {
     .map(fault => "{fault.frame} {fault.kind.name}: {fault.detail}")
 }
 
-test "brief is a quarter of a second" { expect default_brief(samples.with_lines("")) == 6 }
+test "brief is a quarter of a second" {
+  expect default_brief(samples.with_lines("V1 a at 0 for 1 from 0")) == 6
+}
 
 test "a gap is a fault up to the limit, at the head and the tail too" {
   expect faults_of([:black], """

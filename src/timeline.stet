@@ -123,7 +123,7 @@ pub type Timeline {
   claim every clip in @clips {
     @span.start <= clip.span.start and clip.span.end <= @span.end
   }
-  claim @span.end == @span.start or any clip in @clips { clip.span.end == @span.end }
+  claim any clip in @clips { clip.span.end == @span.end }
   claim lists_dissolves(@clips, @dissolves, @clips.size)
   claim every index in 0..@clips.size { is_joined(@clips, index) }
   claim every index in 0..@clips.size { is_anchored(@clips, index, @timebase.rate) }
@@ -400,7 +400,8 @@ pub fn Timeline.assemble(
 ) -> Timeline {
   proved require every clip in clips { is_unjoined(clip) }
   claim fails
-    == (has_overlap(old clips)
+    == ((old clips).size == 0
+      or has_overlap(old clips)
       or has_dissolve_from_nothing(old clips)
       or any clip in old clips { clip.span.start < start })
 
@@ -408,6 +409,10 @@ pub fn Timeline.assemble(
   claim if succeeds { result.sources == old sources }
   claim if succeeds {
     is_permutation(result.clips.map(clip => as_written(clip)), old clips)
+  }
+
+  if clips.is_empty() {
+    fail Invalid { line: 1, message: "the timeline has no clips" }
   }
 
   clips.sort_by(clip => (Int(clip.track.medium), clip.track.number, clip.span.start))
