@@ -29,3 +29,27 @@ test "$(tail -n 1 faults)" = '149,999 faults in 5,000,000 frames.'
 
 "$PROGRAM" show film > listing
 test "$(grep -c '1 frame late' listing)" = 50000
+
+# One take has 100,000 razor cuts at mixed rates, which mustn't drift from its uncut sound. Each of
+# 50,000 other sounds has its own source, and every second one has a slate that matches none.
+awk 'BEGIN {
+  print "timeline rate 29.97"
+  print "source take rate 23.976 length 9000000"
+  print "A1 take at 0 for 2100000 from 0"
+  for (cut = 0; cut < 100000; cut++) {
+    print "V1 take at", cut * 21, "for 21 from", int(cut * 21 * 4 / 5)
+  }
+  for (n = 0; n < 50000; n++) {
+    print "source boom" n, "rate 48000 length 48000 clap 0 slate", (n % 2 ? "lone" n : "shared")
+    print "A2 boom" n, "at", n * 21, "for 21 from 0"
+  }
+}' > film
+
+code=0
+"$PROGRAM" check film > faults || code=$?
+test "$code" = 1
+test "$(grep -c ' slate ' faults)" = 25000
+test "$(tail -n 1 faults)" = '25,000 faults in 2,100,000 frames.'
+
+"$PROGRAM" show film > listing
+test "$(grep -c ' exact ' listing)" = 100000
