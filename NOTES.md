@@ -1,19 +1,11 @@
 # Notes
 
 ## Open questions
-SPEC.md is a brief, so these were decided without its owner.
-
-- **Which text format?** SPEC.md names none, so the program has its own, which README.md describes.
-  It doesn't read EDL, AAF or XML.
-- **How brief is "tiny"?** A quarter of a second, rounded up to whole frames. `--brief` changes it.
-  Longer black and longer shots are taken to be meant.
-- **How far may sound be off?** Half a timeline frame, since moving a clip by whole frames can't
-  always get closer than that. Anything more is a slip, however large, unless the clip is `wild`.
-- **Is a hole in the sound a gap?** Yes, if it's brief and no sound track plays in it. So a hole in
-  the dialogue under music isn't listed. Each track could be checked by itself.
-- **Is repeated sound "reused footage"?** No. Music and room tone are repeated on purpose.
-- **Is a hole in a title a gap?** No. A title that blinks off for 2 frames isn't listed, even over
-  black, while a fade of 4 frames from black is listed as `black`. Overlays could count as picture.
+- **May a dissolve reach past a razor cut?** No. A razor cut inside a dissolve leaves it too little
+  room, so it's listed as a `dissolve` fault and flattened as a cut. Sync is then judged by what that
+  cut shows, which is the one way that a razor cut can make or hide a slip.
+- **Do two sound sources match each other's slate?** Yes. So if a boom and a radio mic have the same
+  misspelling, neither is checked or listed. A match could have to be in a picture clip.
 
 ## Rules that must always hold
 1. The checker sees what the audience sees: on every frame, each clip that no opaque clip hides,
@@ -29,9 +21,17 @@ SPEC.md is a brief, so these were decided without its owner.
 8. A title or an inset never hides a flash in the opaque picture beneath it.
 9. A timecode's frames are never taken for samples.
 10. A sound is never passed unchecked just because no other source has its slate.
-11. Cutting a clip in two, and moving nothing, never makes a slip or hides one.
+11. Cutting a clip in two, and moving nothing, never makes a slip or hides one. For a cut inside a
+    dissolve, see the first question.
 
 ## Other rules
+- The only format is the one in README.md, and not EDL, AAF or XML.
+- Black and shots that are longer than brief are taken to be meant.
+- Sound may be off by half a timeline frame, since moving a clip by whole frames can't always get
+  closer. Anything more is a slip, however large, unless the clip is `wild`.
+- It's only silence where no sound track plays, so a hole in the dialogue under music isn't listed.
+- Repeated sound isn't reuse. Music and room tone are repeated on purpose.
+- A hole in a title isn't a gap, even over black. A fade of 4 frames from black is listed as `black`.
 - The film runs from the timeline's `start` to the end of its last clip, picture or sound. So a
   picture that starts a little late, or stops just before the sound does, is a `black` fault.
 - Reading stops at the first mistake, and names its line. Overlapping clips on a track, a clip

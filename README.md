@@ -102,27 +102,33 @@ cover every run that doesn't panic. These are proved:
 - Every dissolve that's written is checked, against its own two clips and on its own frames. It
   passes exactly when it fits them and both sources contain every frame it needs.
 - If no overrun and no dissolve is found, no clip ever plays a frame that nobody recorded.
-- The source frame under a timeline frame is the exact fraction, rounded down once.
+- The source frame under a timeline frame is the exact fraction, rounded down once. It's counted on
+  through each razor cut, and from the beginning of the `from` frame after any other.
+- The two sides of a razor cut are exactly as far out from any other clip, so one is in sync with it
+  just when the other is.
 - Every frame between a sound's cuts is judged once, by what's visible on that frame. It's found as
   slipped exactly when a picture of its take is visible, none of those is within half a frame, and
   the sound isn't `wild`. The offset that's found is exact, and is from one of those pictures.
+  Slates are compared with the letters A to Z in lower case.
 - Footage is only found as reused if every frame of it was recorded, and is seen in two different
   clips of its source. Its first frame is seen at both of the places that are given. A frame that a
   faster source skips between two that it shows counts as seen.
 - If an appearance of a clip repeats a frame, that's found against the last appearance to have had
-  it, unless they're one clip, one shot or in step. The appearances cover exactly what's visible.
-  Where they divide, their order and which are one shot or in step are only tested. So it's only
-  tested that a frame that's held across a seamless cut, or laid over itself in step, isn't called
-  reused, and that a real repeat isn't mistaken for one of those.
+  it, unless they're one clip (but for razor cuts), one shot or in step. The appearances cover
+  exactly what's visible. Where they divide, their order and which are one clip, one shot or in step
+  are only tested. So it's only tested that a frame that's held across a seamless cut, or laid over
+  itself in step, isn't called reused, and that a real repeat isn't mistaken for one of those.
 - The hours, minutes, seconds and frames worked out for a frame are what a counter shows after
   stepping there from 00:00:00:00, in drop-frame too. Writing them as text is only tested.
 - The list of faults is in the order of the film. It has every black gap and failed dissolve, and no
   others, at their frames. It has a slip or a reuse only on a frame where there is one, and a slip
   for every sound that has slipped, no later than its first such frame.
+- `slate` is listed at the start of just those sounds that aren't `wild`, whose slate no other
+  declared source has, and whose source is in no picture clip.
 
 The rest is only tested. On 1,000 random films, all that `check` and `show` print, and their exit
 codes, are compared with a frame-by-frame model that shares no logic with the program. The films are
-written as text, with timecodes, drop-frame, sample rates and default leads. That covers:
+written as text, with timecodes, drop-frame, sample rates, razor cuts and default leads. That covers:
 - reading the text, and the wording, numbers and timecodes that are printed;
 - flashes and strays, which clips overrun, and how many frames an overrun or a dissolve lacks;
 - that each silence, overrun and reuse that's found reaches the list of faults;
@@ -131,7 +137,8 @@ written as text, with timecodes, drop-frame, sample rates and default leads. Tha
 
 Other tests don't rest on the model. Overlays on tracks of their own, and cuts that can't be seen,
 change no flash or stray in the opaque picture. Footage that plays once isn't called reused, at any
-pair of seven usual rates.
+pair of seven usual rates. Razor cuts outside dissolves change no source frame and no offset in the
+random films. Timecodes around midnight, and short ones at sample rates, have tests of their own.
 
 Examples test the messages for mistakes. That nothing panics is tested on damaged input and the
 largest numbers, and isn't proved: indexes, overflow and that a span doesn't end before it starts are
