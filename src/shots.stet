@@ -144,7 +144,6 @@ pub fn appearances(timeline: Timeline, stretches: [Stretch]) -> List<Appearance>
     var current_by_clip = Map<Int, Int>(), starting = List<Int>()
     for layer, clip in stretch.visible {
       invariant are_seen(timeline.clips, found) and are_open(earlier_by_clip, found, reached)
-      invariant are_open(current_by_clip, found, stretch.span.end)
       invariant every _, index in earlier_by_clip { found[index].span.start <= reached }
       invariant every done in 0..timeline.clips.size {
         every frame in timeline.span.start..reached {

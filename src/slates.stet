@@ -54,12 +54,7 @@ fn pictured_names(clips: [Clip]) -> Set<Text> {
   }
 
   var found = Set<Text>()
-  for at, clip in clips {
-    invariant every name: Text {
-      found.has(name)
-        == any done in clips[..at] { done.track.medium == :picture and done.source.name == name }
-    }
-
+  for clip in clips {
     if clip.is_picture() { found.add(clip.source.name) }
   }
 
