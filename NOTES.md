@@ -1,11 +1,10 @@
 # Notes
 
 ## Open questions
-- **May a dissolve reach past a razor cut?** No. A razor cut inside a dissolve leaves it too little
-  room, so it's listed as a `dissolve` fault and flattened as a cut. Sync is then judged by what that
-  cut shows, which is the one way that a razor cut can make or hide a slip.
-- **Do two sound sources match each other's slate?** Yes. So if a boom and a radio mic have the same
-  misspelling, neither is checked or listed. A match could have to be in a picture clip.
+- **May a timeline name an EDL outside its own folder?** Yes, by `..` or by a path that starts with
+  `/`, since the ticket sets no limit. So the program may now read any file that its user can.
+- **Is a `C` line that repeats the number before it part of that event?** No. Every `C` line starts
+  an event, so a `FROM CLIP NAME` comment below two such lines names only the second one's source.
 
 ## Rules that must always hold
 1. The checker sees what the audience sees: on every frame, each clip that no opaque clip hides,
@@ -21,35 +20,43 @@
 8. A title or an inset never hides a flash in the opaque picture beneath it.
 9. A timecode's frames are never taken for samples.
 10. A sound is never passed unchecked just because no other source has its slate.
-11. Cutting a clip in two, and moving nothing, never makes a slip or hides one. For a cut inside a
-    dissolve, see the first question.
+11. Cutting a clip in two, and moving nothing, never makes a slip or hides one. The one exception
+    is a cut inside a dissolve, which is listed as a `dissolve` fault.
+12. An edit gets the same faults from EDLs as when it's typed by hand.
+13. No event is ever dropped or guessed at: it's checked, or the run is refused.
+14. A fade is never called black, unless its clip is an overlay.
 
 ## Other rules
-- The only format is the one in README.md, and not EDL, AAF or XML.
+- The only formats are the two in README.md, and not AAF or XML.
 - Black and shots that are longer than brief are taken to be meant.
 - Sound may be off by half a timeline frame, since moving a clip by whole frames can't always get
   closer. Anything more is a slip, however large, unless the clip is `wild`.
 - It's only silence where no sound track plays, so a hole in the dialogue under music isn't listed.
 - Repeated sound isn't reuse. Music and room tone are repeated on purpose.
-- A hole in a title isn't a gap, even over black. A fade of 4 frames from black is listed as `black`.
+- A hole in a title isn't a gap, even over black. An overlay's fade doesn't cover black either.
 - The film runs from the timeline's `start` to the end of its last clip, picture or sound. So a
   picture that starts a little late, or stops just before the sound does, is a `black` fault.
 - Reading stops at the first mistake, and names its line. Overlapping clips on a track, a clip
-  before `start` and a dissolve with no clip to come from are mistakes, and not faults. Those three
-  are looked for once every line has been read, track by track.
+  before `start`, a dissolve with no clip to come from and a fade that meets a dissolve are
+  mistakes, and not faults. Those are looked for once every line has been read, and so is the clip
+  that an EDL's transition goes out of.
 - A timeline with no clips is a mistake for both commands, and is put down to line 1.
 - Lines end with LF or CR LF. Any other line break within a line, such as a lone CR, is a mistake,
   even in a comment.
-- There are no fades or speed changes. To stand for a fade, make that part of the clip an `overlay`,
-  on the same track.
+- There are no speed changes.
+- A fade is refused if it shares a frame with a dissolve as that's written, even one that doesn't
+  fit. A fade in's cut is its clip's start, and a fade out's is its end, however long the fade is.
+- A fading sound counts as any other does, for silence and for sync.
 - A dissolve doesn't fit if it reaches past the far end of either clip, or into the dissolve before
   it. It's then flattened as a cut. One that only lacks footage is flattened as written.
+- A dissolve may not reach past a razor cut. One inside it leaves it too little room, so it's listed
+  as a `dissolve` fault and flattened as a cut. Sync is then judged by what that cut shows.
 - A dissolve is listed at its cut, and an overrun at its clip's start, even if they're buried. The
   frames that they lack, and reused frames, are counted at the source's rate.
 - Sound needs its source until its last timeline frame ends, and picture only until that starts.
 - What's beneath shows through a dissolve if either of its clips is an overlay.
-- `dissolve`, `overlay` and `wild` don't stop a cut from being a razor cut. Its two sides are still
-  two clips, each with its own line in what's printed, and its own room for dissolves.
+- Fades, `dissolve`, `overlay` and `wild` don't stop a cut from being a razor cut. Its two sides are
+  still two clips, each with its own line in what's printed, and its own room for dissolves.
 - A cut carries on with the same footage if it goes to the source frame after the last one shown, to
   the one that playing on would have shown, or to any between those.
 - Two clips of a source that are seen together are in step, and so aren't reuse, if they're less
@@ -62,7 +69,22 @@
 - Sync is judged between a sound's cuts, and not in the parts of a crossfade beyond them.
 - `slate` is listed at the start of each such sound clip, with the slate as written. Any declared
   source can match a slate, even if no clip uses it. `show` says that the sound is "off screen".
-- `check` lists faults by time, then by kind in the order of README.md's table, and then by line.
+- Two sound sources match each other's slate. So if a boom and a radio mic have the same
+  misspelling, neither is checked or listed.
+- `check` lists faults by time, then by kind in the order of README.md's table, then by line, as if
+  each EDL were typed at its `edl` line, and then by track, with picture before sound.
   `show` lists sounds by track and then time.
 - The timeline's own timecodes don't wrap at midnight.
-- Drop-frame timecode is refused where `drop` wasn't declared, and non-drop where it was.
+- Drop-frame timecode is refused where `drop` wasn't declared, and non-drop where it was. Only an
+  EDL may have `:` for `;`.
+- An EDL's lines are UTF-8 and end as a timeline's do, even those that are skipped. They may be
+  indented. Its positions have to be timecodes, and not numbers of frames.
+- Source out, and the source in of `BL`, only have to look like timecodes.
+- Every line but `BL` needs a declared source, even if it has no length. A clip name that's only
+  declared below the `edl` line is a mistake, and so are two different names for one line.
+- An event's second line has its first line's number. It needs some record length, unless it's `BL`.
+  A transition from `BL` to `BL` makes nothing. One of 0 frames is a mistake.
+- The clip that a transition goes out of may be typed, or in another list. If it has to fade out and
+  already does, that's a mistake. A first line with no length may give its source in by the time of
+  day, even where the clip has run past both midnight and the end of its recording.
+- An EDL that can't be read is put down to its `edl` line, and one with no events to its own line 1.
