@@ -42,6 +42,11 @@ test "a dissolve that doesn't fit is played as a cut" {
     == ["0-10 a", "10-13 b"]
 }
 
+test "what's beneath shows through a fade" {
+  expect outline("V1 a at 0 for 20 from 0\nV2 b at 0 for 20 from 0 fadein 3 fadeout 5")
+    == ["0-3 b a", "3-15 b", "15-20 b a"]
+}
+
 test "a buried cut isn't seen" {
   expect outline("""
     V1 a at 0 for 10 from 0

@@ -237,6 +237,28 @@ test "a timeline with no clips is a mistake, for both commands" with scenarios {
   })
 }
 
+test "a buried shot flashes through two fades" with scenarios {
+  input = """
+    timeline rate 24
+    source harbor rate 24 length 500
+    source nets rate 24 length 500
+    source gulls rate 24 length 500
+    V1 harbor at 0 for 144 from 0 fadein 4 fadeout 4
+    V2 nets at 24 for 48 from 0 fadeout 3
+    V2 gulls at 72 for 48 from 0 fadein 2
+    A1 harbor at 0 for 144 from 0 fadein 12 fadeout 12
+    """
+  stdout = """
+    00:00:02:21  flash  V1  line 5  buried harbor shows for 5 frames
+    1 fault in 144 frames.
+
+    """
+
+  with_tool(() => {
+    expect run_command("check -", input) == CommandResult { exit_code: 1, stdout }
+  })
+}
+
 test "a name can't send control characters to the terminal" with scenarios {
   declared = "timeline rate 24\nsource a\u{1b}b rate 24 length 9\n"
   with_tool(() => {

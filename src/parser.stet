@@ -64,11 +64,12 @@ fn Draft.add_clip(edit self, line: Int, track: Track, name: Str, words: [Text]) 
     :sound => ["wild"]
   }
 
-  statement = Statement(line, words, settings: ["at", "for", "from", "dissolve", "lead"], flags)
+  settings = ["at", "for", "from", "dissolve", "lead", "fadein", "fadeout"]
+  statement = Statement(line, words, settings, flags)
   start = statement.frame("at", @timebase)
   span = Span { start, end: start + statement.length("for", @timebase) }
   from = statement.frame_within("from", source.timebase, source.recorded)
-  @clips.push(Clip {
+  var clip = Clip {
     line,
     track,
     source,
@@ -80,7 +81,11 @@ fn Draft.add_clip(edit self, line: Int, track: Track, name: Str, words: [Text]) 
     dissolve: parse_dissolve(statement, start, @timebase),
     played: span,
     solid: span,
-  })
+  }
+
+  fade_in = statement.length_or_zero("fadein", @timebase)
+  clip.set_fades(fade_in, fade_out: statement.length_or_zero("fadeout", @timebase))
+  @clips.push(clip)
 }
 
 fn parse_track(word: Str) -> Track? {

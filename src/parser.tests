@@ -72,11 +72,15 @@ test "a mistake in a line is named" {
     ("V1 a at 99 for 1 from 0", "the clip starts before the timeline does, at 00:00:04:04"),
     (
       "A1 a overlay",
-      "`overlay` isn't one of this line's words: at, for, from, dissolve, lead, wild",
+      "`overlay` isn't one of this line's words: at, for, from, dissolve, lead, fadein, fadeout, wild",
     ),
     ("V1 a at 100 for 9 from 0 lead 2", "`dissolve` is missing"),
     ("V1 a at 100 for 9 from 0 dissolve 0", "`dissolve` has to be at least 1 frame"),
     ("V1 a at 100 for 9 from 0 dissolve 2 lead 3", "`lead` is longer than `dissolve`"),
+    ("V1 a at 100 for 9 from 0 fadein 0", "`fadein` has to be at least 1 frame"),
+    ("V1 a at 100 for 9 from 0 fadein 10", "the fade is longer than its clip"),
+    ("A1 a at 100 for 9 from 0 fadeout 10", "the fade is longer than its clip"),
+    ("V1 a at 100 for 9 from 0 fadein 5 fadeout 5", "the clip's fade in overlaps its fade out"),
   )
 
   expect refusal(header + line) == "3: {message}"
@@ -103,6 +107,51 @@ test "a dissolve needs a clip that ends at its cut, on its own track" {
   before = each("", "V1 a at 100 for 10 from 0", "V2 a at 100 for 9 from 0")
   expect refusal(header + before + "\nV2 a at 110 for 10 from 20 dissolve 4")
     == "4: there's nothing to dissolve from: no clip on the track ends where this one starts"
+}
+
+test "fades may fill their clip" {
+  words = each("fadein 24", "fadeout 00:00:01:00", "fadein 20 fadeout 4")
+  expect refusal(header + "{each("V1", "A1")} a at 100 for 24 from 0 {words}") == "accepted"
+}
+
+test "a fade may touch a dissolve, but not share a frame or a cut with it" {
+  (outgoing, incoming, refused_line) = each(
+    ("fadein 8", "dissolve 4 fadeout 8", 0),
+    ("fadein 10", "dissolve 4 lead 0", 0),
+    ("", "dissolve 4 lead 4 fadeout 10", 0),
+    ("fadein 9", "dissolve 4", 3),
+    ("", "dissolve 4 fadeout 9", 4),
+    ("fadeout 1", "dissolve 4 lead 0", 3),
+    ("", "dissolve 4 lead 4 fadein 1", 4),
+  )
+  track = each("V1", "A1")
+  answer = refusal(
+    header + """
+      {track} a at 100 for 10 from 0 {outgoing}
+      {track} a at 110 for 10 from 20 {incoming}
+      V2 a at 108 for 4 from 0 fadein 2 fadeout 2
+      """
+  )
+
+  clash = "{refused_line}: the clip's fade shares a frame or a cut with the dissolve on line 4"
+  expect answer == if refused_line == 0 { "accepted" } else { clash }
+}
+
+test "a dissolve that doesn't fit can meet a fade that's several clips away" {
+  (words, expected) = each(
+    ("20 lead 6", "accepted"),
+    ("20 lead 7", "3: the clip's fade shares a frame or a cut with the dissolve on line 5"),
+    ("21 lead 6", "7: the clip's fade shares a frame or a cut with the dissolve on line 5"),
+  )
+  expect refusal(
+    header + """
+      V1 a at 100 for 4 from 0 fadeout 2
+      V1 a at 106 for 4 from 0
+      V1 a at 110 for 4 from 0 dissolve {words}
+      V1 a at 114 for 4 from 0 dissolve 2
+      V1 a at 124 for 4 from 0 fadein 2
+      """
+  ) == expected
 }
 
 // Such a field may be the frames of a sound report, and only a whole one is sure to be samples.

@@ -35,6 +35,13 @@ test "an opaque clip above or below covers a gap, and a title or a sound doesn't
     == ["10 black: no opaque picture for 3 frames"]
 }
 
+test "a fade isn't black, unless its clip is an overlay" {
+  fades = "V1 a at 0 for 6 from 0 fadein 3 fadeout 3"
+  expect faults_of([:black], fades).is_empty()
+  expect not listing(samples.with_lines(fades)).contains("(black)")
+  expect faults_of([:black], fades + " overlay") == ["0 black: no opaque picture for 6 frames"]
+}
+
 test "silence is a fault only between sounds, and if no track fills it" {
   expect faults_of([:silence], """
     V1 a at 0 for 42 from 0

@@ -59,6 +59,10 @@ pub fn Statement.length(self, setting: Str, timebase: Timebase) -> Frame {
   frames
 }
 
+pub fn Statement.length_or_zero(self, setting: Str, timebase: Timebase) -> Frame {
+  if @has(setting) { @length(setting, timebase) } else { 0 }
+}
+
 // Reads `rate` and `drop`.
 pub fn Statement.timebase(self) -> Timebase {
   text = @text("rate")

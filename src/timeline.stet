@@ -45,9 +45,28 @@ pub data Clip {
   is_overlay: Bool,  // What's beneath shows through, as it does with a title.
   is_wild: Bool,  // The sound isn't meant to be in sync, as with room tone.
   dissolve: Span?,  // The frames of a dissolve from the clip before.
+  fade_in: Frame = 0,  // How many of the first frames of `span` are a fade.
+  fade_out: Frame = 0,  // How many of the last are.
   played: Span,  // `span`, and the dissolves at its ends.
-  solid: Span,  // `played`, less any dissolve with an overlay, which what's beneath shows through.
-} where played.start <= span.start < span.end <= played.end
+  solid: Span,  // `played`, less where what's beneath shows: fades, and dissolves with overlays.
+}
+  where played.start <= span.start < span.end <= played.end
+    and span.start + fade_in <= span.end - fade_out
+
+// Gives fades to a clip that isn't joined to its neighbors yet.
+pub fn Clip.set_fades(edit self, fade_in: Frame, fade_out: Frame) {
+  if max(fade_in, fade_out) > @span.size() {
+    fail Invalid { line: @line, message: "the fade is longer than its clip" }
+  }
+
+  if fade_in + fade_out > @span.size() {
+    fail Invalid { line: @line, message: "the clip's fade in overlaps its fade out" }
+  }
+
+  @fade_in = fade_in
+  @fade_out = fade_out
+  @solid = Span { start: @span.start + fade_in, end: @span.end - fade_out }
+}
 
 pub fn Clip.is_picture(self) -> Bool { @track.medium == :picture }
 
@@ -158,15 +177,22 @@ pub spec fn plays(clips: [Clip], index: Int, frame: Int) -> Bool {
       or is_dissolving(clips, index + 1, frame))
 }
 
-// Whether a clip plays on a frame, and neither it nor a clip that it's mixed with is an overlay.
+pub spec fn is_fading(clip: Clip, frame: Int) -> Bool {
+  clip.span.start <= frame < clip.span.start + clip.fade_in
+    or clip.span.end - clip.fade_out <= frame < clip.span.end
+}
+
+// Whether a clip plays on a frame and isn't fading, and neither it nor a clip that it's mixed with
+// is an overlay.
 pub spec fn plays_opaquely(clips: [Clip], index: Int, frame: Int) -> Bool {
   plays(clips, index, frame)
+    and not is_fading(clips[index], frame)
     and not clips[index].is_overlay
     and not (is_dissolving(clips, index, frame) and clips[index - 1].is_overlay)
     and not (is_dissolving(clips, index + 1, frame) and clips[index + 1].is_overlay)
 }
 
-// Whether a clip's `played` and `solid` are what its cuts and the dissolves at its ends make them.
+// Whether a clip's `played` and `solid` are what its cuts, fades and dissolves make them.
 spec fn is_joined(clips: [Clip], index: Int) -> Bool {
   0 <= index < clips.size
     and is_joined_at_start(clips, index, clips[index])
@@ -178,7 +204,7 @@ spec fn is_joined_at_start(clips: [Clip], index: Int, clip: Clip) -> Bool {
     clip.played.start == span.start
       and clip.solid.start == if clips[index - 1].is_overlay { span.end } else { span.start }
   } else {
-    clip.played.start == clip.span.start and clip.solid.start == clip.span.start
+    clip.played.start == clip.span.start and clip.solid.start == clip.span.start + clip.fade_in
   }
 }
 
@@ -189,7 +215,7 @@ spec fn is_joined_at_end(clips: [Clip], index: Int, clip: Clip) -> Bool {
     clip.played.end == span.end
       and clip.solid.end == if clips[index + 1].is_overlay { span.start } else { span.end }
   } else {
-    clip.played.end == clip.span.end and clip.solid.end == clip.span.end
+    clip.played.end == clip.span.end and clip.solid.end == clip.span.end - clip.fade_out
   }
 }
 
@@ -230,7 +256,8 @@ pub spec fn is_in_order(clips: [Clip]) -> Bool {
 
 // A clip without what's worked out from its neighbors.
 spec fn as_written(clip: Clip) -> Clip {
-  Clip { ..clip, anchor: own_anchor(clip), played: clip.span, solid: clip.span }
+  solid = Span { start: clip.span.start + clip.fade_in, end: clip.span.end - clip.fade_out }
+  Clip { ..clip, anchor: own_anchor(clip), played: clip.span, solid }
 }
 
 spec fn overlaps(a: Clip, b: Clip) -> Bool {
@@ -250,6 +277,22 @@ spec fn has_overlap(clips: [Clip]) -> Bool {
 spec fn has_dissolve_from_nothing(clips: [Clip]) -> Bool {
   any clip in clips {
     clip.dissolve is not none and every other in clips { not cuts_to(other, clip) }
+  }
+}
+
+// Whether one clip's fade shares a cut or a frame with the dissolve that's written on another, or
+// on the same one.
+spec fn clashes(fading: Clip, dissolving: Clip) -> Bool {
+  dissolve = dissolving.dissolve else return false
+  fading.track == dissolving.track
+    and ((fading.fade_in > 0 and fading.span.start == dissolving.span.start)
+      or (fading.fade_out > 0 and fading.span.end == dissolving.span.start)
+      or any frame in dissolve.start..dissolve.end { is_fading(fading, frame) })
+}
+
+spec fn has_fade_in_dissolve(clips: [Clip]) -> Bool {
+  any fading in clips {
+    any dissolving in clips { clashes(fading, dissolving) }
   }
 }
 
@@ -295,7 +338,7 @@ fn join_dissolves(edit clips: [Clip]) -> List<Dissolve> {
     invariant every done in 0..index - 1 { is_joined_at_end(old clips, done, clips[done]) }
     invariant index == 0
       or (clips[index - 1].played.end == clips[index - 1].span.end
-        and clips[index - 1].solid.end == clips[index - 1].span.end)
+        and clips[index - 1].solid.end == clips[index - 1].span.end - clips[index - 1].fade_out)
     invariant every later in index..clips.size { clips[later] == (old clips)[later] }
 
     span = clips[index].dissolve else continue
@@ -388,6 +431,50 @@ fn check_placement(timebase: Timebase, start: Frame, clips: [Clip]) -> Int {
   end
 }
 
+fn fade_clash(fading: Clip, dissolving: Clip) -> Invalid {
+  message = "the clip's fade shares a frame or a cut with the dissolve on line {dissolving.line}"
+  Invalid { line: fading.line, message }
+}
+
+// Whether a dissolve into a clip reaches a fade of the same clip, or of another on its track.
+fn fade_meets_dissolve(fading: Clip, dissolving: Clip) -> Bool {
+  dissolve = dissolving.dissolve else return false
+  (span, cut) = (fading.span, dissolving.span.start)
+  fade_in = Span { start: span.start, end: span.start + fading.fade_in }
+  fade_out = Span { start: span.end - fading.fade_out, end: span.end }
+  fading.track == dissolving.track
+    and ((fading.fade_in > 0 and (cut == span.start or fade_in.overlap(dissolve) is not none))
+      or (fading.fade_out > 0 and (cut == span.end or fade_out.overlap(dissolve) is not none)))
+}
+
+// Refuses a fade that meets a dissolve. One that doesn't fit may reach over many clips, so each
+// clip is compared with the last to fade on its track, and with the dissolve that has reached
+// furthest.
+fn check_fades(clips: [Clip]) {
+  var last_fading: Int? = none, furthest: Int? = none
+  for index, clip in clips {
+    if clip.dissolve is some(dissolve) {
+      if last_fading is some(at) and fade_meets_dissolve(clips[at], clip) {
+        fail fade_clash(clips[at], clip)
+      }
+
+      is_passed = furthest is some(at)
+        and clips[at].track == clip.track
+        and clips[at].dissolve is some(earlier)
+        and earlier.end > dissolve.end
+      if not is_passed { furthest = index }
+    }
+
+    if clip.fade_in > 0 or clip.fade_out > 0 {
+      if furthest is some(at) and fade_meets_dissolve(clip, clips[at]) {
+        fail fade_clash(clip, clips[at])
+      }
+
+      last_fading = index
+    }
+  }
+}
+
 // Puts clips together that were written in any order.
 pub fn Timeline.assemble(
   timebase: Timebase,
@@ -400,6 +487,7 @@ pub fn Timeline.assemble(
     == ((old clips).size == 0
       or has_overlap(old clips)
       or has_dissolve_from_nothing(old clips)
+      or has_fade_in_dissolve(old clips)
       or any clip in old clips { clip.span.start < start })
 
   claim if succeeds { result.timebase == timebase and result.span.start == start }
@@ -414,6 +502,7 @@ pub fn Timeline.assemble(
 
   clips.sort_by(clip => (Int(clip.track.medium), clip.track.number, clip.span.start))
   end = check_placement(timebase, start, clips)
+  check_fades(clips)
   dissolves = join_dissolves(edit clips)
   spec dissolved = clips
   join_razor_cuts(edit clips, timebase.rate)
