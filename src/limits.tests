@@ -28,6 +28,7 @@ test "the largest numbers and the most different rates don't overflow" {
     source b rate {each(rates)} length {most} slate 1 clap 0
     V1 a at 0 for {most} from {picture_from}
     V1 a at {most} for {most} from {sound_from} dissolve {most} lead {lead}
+    V2 a at {most} for {most} from {picture_from} fadein {most - 1} fadeout 1
     A1 b at 0 for {most} from {sound_from}
     A1 b at {most} for {most} from {picture_from} dissolve {most} lead {lead}
     """)

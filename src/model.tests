@@ -52,6 +52,8 @@ pub data Clip {
   is_overlay: Bool,
   is_wild: Bool,
   dissolve: Dissolve?,
+  fade_in: Int = 0,
+  fade_out: Int = 0,
 }
 
 // The clips go by track and then by time.
@@ -83,6 +85,27 @@ pub fn fitting_dissolve(film: Film, clip: Clip) -> Span? {
   span
 }
 
+pub fn is_fading(clip: Clip, frame: Int) -> Bool {
+  is_in(clip.span, frame)
+    and (frame - clip.span.start < clip.fade_in or clip.span.end - frame <= clip.fade_out)
+}
+
+// Whether a clip's fades are too long for it, or share a frame or a cut with a dissolve.
+pub fn has_bad_fade(film: Film, clip: Clip) -> Bool {
+  if clip.fade_in + clip.fade_out > clip.span.end - clip.span.start { return true }
+  for other in film.clips {
+    dissolve = other.dissolve_frames() else continue
+    if other.track != clip.track { continue }
+    if clip.fade_in > 0 and other.span == clip.span { return true }
+    if clip.fade_out > 0 and other.span.start == clip.span.end { return true }
+    for frame in dissolve.start..dissolve.end {
+      if is_fading(clip, frame) { return true }
+    }
+  }
+
+  false
+}
+
 // Returns what a track plays at a frame: nothing, a clip, or the two clips of a dissolve.
 fn playing(film: Film, track: Str, frame: Int) -> List<Clip> {
   on_track = film.clips.filter(clip => clip.track == track)
@@ -101,7 +124,7 @@ pub fn visible(film: Film, frame: Int) -> List<Clip> {
   for number in 1..=10 {
     layer = playing(film, "V{number}", frame)
 
-    screen = if layer.is_empty() or layer.any(clip => clip.is_overlay) {
+    screen = if layer.is_empty() or layer.any(clip => clip.is_overlay or is_fading(clip, frame)) {
       layer + screen
     } else {
       layer

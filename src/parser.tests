@@ -1,4 +1,7 @@
+import random
 import ./model
+import ./samples
+import ./writer
 
 const header = "timeline rate 24 start 100\nsource a rate 25 length 50\n"
 
@@ -152,6 +155,25 @@ test "a dissolve that doesn't fit can meet a fade that's several clips away" {
       V1 a at 124 for 4 from 0 fadein 2
       """
   ) == expected
+}
+
+test "a random fade is refused at its line just if the model says that it's a mistake" {
+  seed = each(0..1000)
+  var rng = random.new(seed), film = samples.random_film(seed).0
+  for index in 0..film.clips.size {
+    clip = film.clips[index]
+    fading = samples.with_random_fades(edit rng, clip)
+    if fading == clip { continue }
+
+    film.clips[index] = fading
+    answer = refusal(writer.write(edit rng, edit film))
+    if model.has_bad_fade(film, fading) {
+      expect answer.starts_with("{film.clips[index].line}: ") and answer.contains("fade")
+      film.clips[index] = clip
+    } else {
+      expect answer == "accepted"
+    }
+  }
 }
 
 // Such a field may be the frames of a sound report, and only a whole one is sure to be samples.

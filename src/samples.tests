@@ -123,6 +123,13 @@ fn random_track(
   clips
 }
 
+// Returns a clip with random fades, which may be mistakes.
+pub fn with_random_fades(edit rng: random.Rng, clip: Clip) -> Clip {
+  fade_in = if rng.chance(0.25) { rng.between(1, 5) } else { 0 }
+  fade_out = if rng.chance(0.25) { rng.between(1, 5) } else { 0 }
+  Clip { ..clip, fade_in, fade_out }
+}
+
 // Returns a short, crowded film with few sources, so that its clips often meet, and its text.
 pub fn random_film(seed: Int) -> (Film, Text) {
   var rng = random.new(seed)
@@ -146,6 +153,11 @@ pub fn random_film(seed: Int) -> (Film, Text) {
     film.clips.append(random_track(edit rng, track, origin, film, takes))
   }
 
+  for index in 0..film.clips.size {
+    fading = with_random_fades(edit rng, film.clips[index])
+    if not model.has_bad_fade(film, fading) { film.clips[index] = fading }
+  }
+
   film.sources = takes.map(each_take => each_take.source)
   text = writer.write(edit rng, edit film)
   (film, text)
@@ -155,6 +167,14 @@ pub fn random_film(seed: Int) -> (Film, Text) {
 pub fn random_timeline(seed: Int) -> (Film, Timeline) {
   (film, text) = random_film(seed)
   (film, parser.parse(text) catch e { panic("{e.line}: {e.message}") })
+}
+
+// Cuts a clip short, or starts it late, so that the frames that are left fade as they did.
+fn trim(edit clip: Clip, span: Span) {
+  length = span.end - span.start
+  clip.fade_in = (clip.span.start + clip.fade_in - span.start).clamp(0, length)
+  clip.fade_out = (span.end - (clip.span.end - clip.fade_out)).clamp(0, length)
+  clip.span = span
 }
 
 // Returns a random timeline, and the same one with razor cuts, which move nothing. Each frame has
@@ -170,14 +190,12 @@ pub fn whole_and_cut(seed: Int, chance: F64) -> (Timeline, Timeline) {
     pieces.push(clip)
     for at in first..=last {
       if not rng.chance(chance) { continue }
-      pieces[pieces.size - 1].span.end = at
+      edit piece = pieces[pieces.size - 1]
+      trim(edit piece, Span { start: piece.span.start, end: at })
       from = whole.clips[index].source_frame(at, whole.timebase.rate)
-      pieces.push(Clip {
-        ..clip,
-        span: Span { start: at, end: clip.span.end },
-        from,
-        dissolve: none,
-      })
+      var rest = Clip { ..clip, from, dissolve: none }
+      trim(edit rest, Span { start: at, end: clip.span.end })
+      pieces.push(rest)
     }
   }
 

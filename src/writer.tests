@@ -62,6 +62,11 @@ fn clip_line(edit rng: random.Rng, rate: Rate, clip: Clip) -> Text {
   words.push("from {frames(edit rng, clip.source.rate, clip.from)}")
   if clip.is_overlay { words.push("overlay") }
   if clip.is_wild { words.push("wild") }
+  if clip.fade_in > 0 { words.push("fadein {frames(edit rng, rate, clip.fade_in)}") }
+  if clip.fade_out > 0 {
+    words.push("fadeout {frames(edit rng, rate, clip.fade_out)}")
+  }
+
   if clip.dissolve is some(dissolve) {
     words.push("dissolve {frames(edit rng, rate, dissolve.length)}")
     if dissolve.lead is some(lead) { words.push("lead {frames(edit rng, rate, lead)}") }
