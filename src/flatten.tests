@@ -66,7 +66,7 @@ test "every frame matches the model" {
   for stretch in flatten(timeline) {
     expect stretch.span.start == frame and stretch.span.end > frame
     while frame < stretch.span.end {
-      expect stretch.visible.map(index => timeline.clips[index].line)
+      expect stretch.visible.map(index => timeline.clips[index].place.line)
         == model.visible(film, frame).map(clip => clip.line)
       frame += 1
     }

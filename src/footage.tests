@@ -3,7 +3,7 @@ import ./samples
 
 test "the clips that overrun match the model's" {
   (film, timeline) = samples.random_timeline(each(0..1000))
-  expect clip_overruns(timeline).map(found => found.clip.line)
+  expect clip_overruns(timeline).map(found => found.clip.place.line)
     == film.clips
       .filter(clip => not model.has_footage(film, clip, clip.span))
       .map(clip => clip.line)
@@ -11,7 +11,8 @@ test "the clips that overrun match the model's" {
 
 test "the overlong dissolves match the model's" {
   (film, timeline) = samples.random_timeline(each(0..1000))
-  expect overlong_dissolves(timeline).map(found => timeline.clips[found.dissolve.incoming].line)
+  expect overlong_dissolves(timeline)
+      .map(found => timeline.clips[found.dissolve.incoming].place.line)
     == film.clips.filter(clip => model.has_overlong_dissolve(film, clip)).map(clip => clip.line)
 }
 

@@ -15,7 +15,7 @@ test "damaged input is refused at one of its lines, or checked" (position: u16, 
   var input = copy example
   index = Int(position) % input.size
   if new_byte is some(byte) { input[index] = byte } else { input.truncate(index) }
-  check_and_show(input) catch e { expect 1 <= e.line <= input.split('\n').count() }
+  check_and_show(input) catch e { expect 1 <= e.place.line <= input.split('\n').count() }
 }
 
 test "the largest numbers and the most different rates don't overflow" {

@@ -18,7 +18,7 @@ fn clip_cells(timeline: Timeline, clip: Clip, frame: Int) -> List<Text> {
     "unrecorded"
   }
 
-  [clip.track.name(), "{clip.line}", clip.source.name, from]
+  [clip.track.name(), clip.place.short_name(), clip.source.name, from]
 }
 
 fn picture_rows(timeline: Timeline, stretch: Stretch) -> List<List<Text>> {
@@ -39,7 +39,7 @@ fn sound_row(timeline: Timeline, lineup: Lineup) -> List<Text> {
   sound = timeline.clips[lineup.sound]
   sync = match lineup.pairing {
     some(pairing) =>
-      "{pairing.offset.describe()} against line {timeline.clips[pairing.picture].line}"
+      "{pairing.offset.describe()} against {timeline.clips[pairing.picture].place.name()}"
     none => if sound.is_wild { "wild" } else { "off screen" }
   }
 

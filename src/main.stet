@@ -44,7 +44,7 @@ fn main() -> u8 {
   (output, exit_code) = run(command) catch e {
     message = match e {
       io.Error(error) => "{error}"
-      Invalid(invalid) => "line {invalid.line}: {invalid.message}"
+      Invalid(invalid) => "{invalid.place.name()}: {invalid.message}"
     }
 
     io.print_error("cutcheck: {printf.replace_control_chars(message)}")

@@ -1,6 +1,7 @@
 // Reads the text of a timeline, which README.md describes.
 import shlex
 import unicode
+import ./place { Place }
 import ./span { Span }
 import ./statement { Statement }
 import ./timecode { Frame, Timebase }
@@ -15,23 +16,23 @@ type Draft {
 }
   claim every clip in @clips { is_unjoined(clip) }
 
-fn Draft.new(line: Int, words: [Text]) -> Draft {
+fn Draft.new(place: Place, words: [Text]) -> Draft {
   if words[0] != "timeline" {
-    fail Invalid { line, message: "expected a line such as `timeline rate 24` first" }
+    fail Invalid { place, message: "expected a line such as `timeline rate 24` first" }
   }
 
-  statement = Statement(line, words[1..], settings: ["rate", "start"], flags: ["drop"])
+  statement = Statement(place, words[1..], settings: ["rate", "start"], flags: ["drop"])
   timebase = statement.timebase()
   Draft { timebase, start: statement.frame_or("start", timebase, default: 0) }
 }
 
-fn Draft.add_source(edit self, line: Int, name: Str, words: [Text]) {
+fn Draft.add_source(edit self, place: Place, name: Str, words: [Text]) {
   if @sources.has(name) {
-    fail Invalid { line, message: "there's already a source `{name}`" }
+    fail Invalid { place, message: "there's already a source `{name}`" }
   }
 
   statement =
-    Statement(line, words, settings: ["rate", "length", "start", "slate", "clap"], flags: ["drop"])
+    Statement(place, words, settings: ["rate", "length", "start", "slate", "clap"], flags: ["drop"])
   timebase = statement.timebase()
   start = statement.frame_or("start", timebase, default: 0)
   recorded = Span { start, end: start + statement.length("length", timebase) }
@@ -55,9 +56,9 @@ fn parse_dissolve(statement: Statement, cut: Frame, timebase: Timebase) -> Span?
   Span { start: cut - lead, end: cut - lead + length }
 }
 
-fn Draft.add_clip(edit self, line: Int, track: Track, name: Str, words: [Text]) {
+fn Draft.add_clip(edit self, place: Place, track: Track, name: Str, words: [Text]) {
   source = @sources.get(name)
-    else fail Invalid { line, message: "no source `{name}` is declared above this line" }
+    else fail Invalid { place, message: "no source `{name}` is declared above this line" }
 
   flags: List<Str> = match track.medium {
     :picture => ["overlay"]
@@ -65,12 +66,12 @@ fn Draft.add_clip(edit self, line: Int, track: Track, name: Str, words: [Text]) 
   }
 
   settings = ["at", "for", "from", "dissolve", "lead", "fadein", "fadeout"]
-  statement = Statement(line, words, settings, flags)
+  statement = Statement(place, words, settings, flags)
   start = statement.frame("at", @timebase)
   span = Span { start, end: start + statement.length("for", @timebase) }
   from = statement.frame_within("from", source.timebase, source.recorded)
   var clip = Clip {
-    line,
+    place,
     track,
     source,
     span,
@@ -95,17 +96,20 @@ fn parse_track(word: Str) -> Track? {
   Track { medium, number }
 }
 
-fn Draft.add(edit self, line: Int, words: [Text]) {
+fn Draft.add(edit self, place: Place, words: [Text]) {
   keyword = words[0]
   track = parse_track(keyword)
   if keyword != "source" and track is none {
-    fail Invalid { line, message: "expected `source` or a track such as V1 or A1, not `{keyword}`" }
+    fail Invalid {
+      place,
+      message: "expected `source` or a track such as V1 or A1, not `{keyword}`",
+    }
   }
 
-  name = words.get(1) else fail Invalid { line, message: "`{keyword}` needs a source's name" }
+  name = words.get(1) else fail Invalid { place, message: "`{keyword}` needs a source's name" }
   match track {
-    some(clip_track) => @add_clip(line, clip_track, name, words[2..])
-    none => @add_source(line, name, words[2..])
+    some(clip_track) => @add_clip(place, clip_track, name, words[2..])
+    none => @add_source(place, name, words[2..])
   }
 }
 
@@ -120,18 +124,20 @@ pub fn parse(input: [u8]) -> Timeline {
   var draft: Draft? = none, line = 0
   for bytes in (input.strip_prefix(byte_order_mark) else input).split('\n') {
     line += 1
-    text = bytes.utf8() else fail Invalid { line, message: "the line isn't UTF-8" }
+    place = Place { line }
+    text = bytes.utf8() else fail Invalid { place, message: "the line isn't UTF-8" }
     if unicode.trim(text).chars.any(is_other_line_break) {
-      fail Invalid { line, message: "there's a line break that isn't LF or CR LF" }
+      fail Invalid { place, message: "there's a line break that isn't LF or CR LF" }
     }
 
     words = shlex.split(text.trim(), skip_comments: true)
-      else fail Invalid { line, message: "a quote is left open, or the line ends with \\" }
+      else fail Invalid { place, message: "a quote is left open, or the line ends with \\" }
     if words.is_empty() { continue }
 
-    if edit draft is some(begun) { begun.add(line, words) } else { draft = Draft(line, words) }
+    if edit draft is some(begun) { begun.add(place, words) } else { draft = Draft(place, words) }
   }
 
-  finished = draft else fail Invalid { line: 1, message: "there's no `timeline` line" }
+  finished = draft
+    else fail Invalid { place: Place { line: 1 }, message: "there's no `timeline` line" }
   Timeline.assemble(finished.timebase, finished.start, finished.sources.values(), finished.clips)
 }

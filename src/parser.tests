@@ -7,7 +7,7 @@ const header = "timeline rate 24 start 100\nsource a rate 25 length 50\n"
 
 // Returns why the text is refused.
 fn refusal(text: [u8]) -> Text {
-  _ = parse(text) catch e { return "{e.line}: {e.message}" }
+  _ = parse(text) catch e { return "{e.place.line}: {e.message}" }
   "accepted"
 }
 
@@ -22,7 +22,7 @@ test "positions count at the timeline's rate, and `from` at the source's" {
 
   [clip] = timeline.clips else panic("one clip")
   expect timeline.span == Span { start: 86_400, end: 86_472 }
-  expect clip.line == 5 and clip.track.name() == "V2" and clip.is_overlay
+  expect clip.place.line == 5 and clip.track.name() == "V2" and clip.is_overlay
   expect clip.span == Span { start: 86_424, end: 86_472 } and clip.from == 18_012
   expect clip.source.name == "wide shot"
   expect clip.source.recorded == Span { start: 17_982, end: 18_282 }

@@ -134,7 +134,7 @@ fn reuse_faults(timeline: Timeline, seen: [Appearance]) -> List<Fault> {
   reuse.reused_footage(timeline, seen).map(found => {
     clip = timeline.clips[found.again.clip]
     from = clip.source.timebase.format(found.footage.start)
-    other = "{timeline.timebase.format(found.before.frame)} (line {timeline.clips[found.before.clip].line})"
+    other = "{timeline.timebase.format(found.before.frame)} ({timeline.clips[found.before.clip].place.name()})"
     detail =
       "{frames(found.footage.size())} of {clip.source.name} from {from}, also seen at {other}"
     Fault { frame: found.again.frame, kind: :reuse, clip, detail }
@@ -150,7 +150,7 @@ fn slip_faults(timeline: Timeline, stretches: [Stretch]) -> List<Fault> {
     (sound, picture) = (timeline.clips[slip.sound], timeline.clips[slip.pairing.picture])
     detail =
       "{sound.source.name} is {slip.pairing.offset.describe()} against {picture.source.name} "
-        + "(line {picture.line}), for {frames(slip.span.size())}"
+        + "({picture.place.name()}), for {frames(slip.span.size())}"
     Fault { frame: slip.span.start, kind: :slip, clip: sound, detail }
   })
 }
@@ -205,6 +205,12 @@ fn slate_faults(timeline: Timeline) -> List<Fault> {
   })
 }
 
+// Sorts faults by where their clips are written, and then by track.
+fn Fault.clip_order(self) -> ((Int, Int), (Int, Int)) {
+  clip = @clip else return ((0, 0), (0, 0))
+  (clip.place.order(), clip.track.order())
+}
+
 // A gap or a shot is a fault if it lasts at most `brief` frames.
 pub fn find_faults(timeline: Timeline, brief: Int) -> List<Fault> {
   claim lists_black(result, timeline, brief)
@@ -224,13 +230,13 @@ pub fn find_faults(timeline: Timeline, brief: Int) -> List<Fault> {
   faults.append(overrun_faults(timeline))
   faults.append(dissolve_faults(timeline))
   faults.append(slate_faults(timeline))
-  faults.sort_by(fault => (fault.frame, Int(fault.kind), fault.clip?.line else 0))
+  faults.sort_by(fault => (fault.frame, Int(fault.kind), fault.clip_order()))
   faults
 }
 
 fn Fault.cells(self, timeline: Timeline) -> List<Text> {
   (track, line) = match @clip {
-    some(clip) => (clip.track.name(), "line {clip.line}")
+    some(clip) => (clip.track.name(), clip.place.name())
     none => ("", "")
   }
 

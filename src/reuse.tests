@@ -12,8 +12,8 @@ test "the reused footage matches the model's" {
   found = reused_footage(timeline, shots.appearances(timeline, flatten(timeline)))
   expect found.map(reuse => model.Repeat {
     footage: reuse.footage,
-    again: (timeline.clips[reuse.again.clip].line, reuse.again.frame),
-    before: (timeline.clips[reuse.before.clip].line, reuse.before.frame),
+    again: (timeline.clips[reuse.again.clip].place.line, reuse.again.frame),
+    before: (timeline.clips[reuse.before.clip].place.line, reuse.before.frame),
   }) == model.repeats(film)
 }
 

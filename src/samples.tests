@@ -10,7 +10,9 @@ import ./writer
 // sources a, b and c each have 1,000 frames at that rate.
 pub fn with_lines(lines: Str) -> Timeline {
   sources = ["a", "b", "c"].map(name => "source {name} rate 24 length 1000\n").join("")
-  parser.parse("timeline rate 24\n{sources}{lines}") catch e { panic("{e.line}: {e.message}") }
+  parser.parse("timeline rate 24\n{sources}{lines}") catch e {
+    panic("{e.place.line}: {e.message}")
+  }
 }
 
 pub const usual_rates: List<Text> = ["12", "23.976", "24", "25", "29.97", "59.94", "60"]
@@ -166,7 +168,7 @@ pub fn random_film(seed: Int) -> (Film, Text) {
 // Returns a random film, and the timeline that the program reads from its text.
 pub fn random_timeline(seed: Int) -> (Film, Timeline) {
   (film, text) = random_film(seed)
-  (film, parser.parse(text) catch e { panic("{e.line}: {e.message}") })
+  (film, parser.parse(text) catch e { panic("{e.place.line}: {e.message}") })
 }
 
 // Cuts a clip short, or starts it late, so that the frames that are left fade as they did.

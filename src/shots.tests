@@ -8,7 +8,7 @@ import ./writer
 // Returns each brief shot's first line, its frames, and whether any of it is buried.
 fn outline(timeline: Timeline) -> List<(Int, Span, Bool)> {
   brief_shots(timeline, appearances(timeline, flatten(timeline)), 4)
-    .map(shot => (timeline.clips[shot.clip].line, shot.span, shot.is_buried))
+    .map(shot => (timeline.clips[shot.clip].place.line, shot.span, shot.is_buried))
 }
 
 test "the brief shots match the model's" {

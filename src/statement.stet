@@ -1,15 +1,16 @@
 // The words that follow a line's subject: settings such as `for 48` and flags such as `overlay`,
 // in any order.
+import ./place { Place }
 import ./rate { Rate, max_term }
 import ./span { Span }
 import ./timecode { Frame, Timebase }
 import ./timeline { Invalid }
 
-pub type Statement { pub readonly line: Int, values: Map<Text, Text>, flags: Set<Text> }
+pub type Statement { pub readonly place: Place, values: Map<Text, Text>, flags: Set<Text> }
 
 // Reads words that may only be the given settings and flags, each at most once.
-pub fn Statement.new(line: Int, words: [Text], settings: [Str], flags: [Str]) -> Statement {
-  var statement = Statement { line, values: Map(), flags: Set() }, at = 0
+pub fn Statement.new(place: Place, words: [Text], settings: [Str], flags: [Str]) -> Statement {
+  var statement = Statement { place, values: Map(), flags: Set() }, at = 0
   while words.get(at) is some(word) {
     if statement.has(word) { fail statement.invalid("`{word}` is given twice") }
 
@@ -29,7 +30,7 @@ pub fn Statement.new(line: Int, words: [Text], settings: [Str], flags: [Str]) ->
   statement
 }
 
-pub fn Statement.invalid(self, message: Str) -> Invalid { Invalid { line: @line, message } }
+pub fn Statement.invalid(self, message: Str) -> Invalid { Invalid { place: @place, message } }
 
 pub fn Statement.has(self, word: Str) -> Bool { @values.has(word) or @flags.has(word) }
 

@@ -14,7 +14,7 @@ test "every frame of every sound matches the model" {
   var found = List<model.Verdict?>()
   for lineup in line_up(timeline, flatten(timeline)) {
     verdict = lineup.pairing.map(pairing => model.Verdict {
-      picture_line: timeline.clips[pairing.picture].line,
+      picture_line: timeline.clips[pairing.picture].place.line,
       is_slip: pairing.offset.is_slip(),
       frames_late: model.lowest_terms(pairing.offset.numerator, pairing.offset.denominator),
     })

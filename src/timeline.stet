@@ -1,4 +1,5 @@
 // An edit: its recordings, and the clips that place parts of them on tracks.
+import ./place { Place }
 import ./rate { Rate }
 import ./span { Span }
 import ./timecode { Frame, Timebase }
@@ -30,13 +31,16 @@ pub table Medium | letter: Str {
 // A picture track lies over those with lower numbers.
 pub data Track { medium: Medium, number: Int } where number >= 1
 
+// Sorts picture before sound, and then by number.
+pub fn Track.order(self) -> (Int, Int) { (Int(@medium), @number) }
+
 pub fn Track.name(self) -> Text { "{@medium.letter}{@number}" }
 
 // A timeline frame and a source frame that start at the very same instant.
 pub data Anchor { at: Int, from: Frame }
 
 pub data Clip {
-  line: Int,  // Where the clip is written, which also identifies it.
+  place: Place,  // Where the clip is written. With its track, that identifies it.
   track: Track,
   source: Frozen<Source>,
   span: Span,  // From cut to cut, in timeline frames.
@@ -56,11 +60,11 @@ pub data Clip {
 // Gives fades to a clip that isn't joined to its neighbors yet.
 pub fn Clip.set_fades(edit self, fade_in: Frame, fade_out: Frame) {
   if max(fade_in, fade_out) > @span.size() {
-    fail Invalid { line: @line, message: "the fade is longer than its clip" }
+    fail Invalid { place: @place, message: "the fade is longer than its clip" }
   }
 
   if fade_in + fade_out > @span.size() {
-    fail Invalid { line: @line, message: "the clip's fade in overlaps its fade out" }
+    fail Invalid { place: @place, message: "the clip's fade in overlaps its fade out" }
   }
 
   @fade_in = fade_in
@@ -297,7 +301,7 @@ spec fn has_fade_in_dissolve(clips: [Clip]) -> Bool {
 }
 
 // Why a timeline can't be checked.
-pub data Invalid { line: Int, message: Text }
+pub data Invalid { place: Place, message: Text }
 
 pub fn Clip.leads_into(self, next: Clip) -> Bool {
   @track == next.track and @span.end == next.span.start
@@ -344,7 +348,7 @@ fn join_dissolves(edit clips: [Clip]) -> List<Dissolve> {
     span = clips[index].dissolve else continue
     if index == 0 or not clips[index - 1].leads_into(clips[index]) {
       message = "there's nothing to dissolve from: no clip on the track ends where this one starts"
-      fail Invalid { line: clips[index].line, message }
+      fail Invalid { place: clips[index].place, message }
     }
 
     // Two dissolves can't share a frame, and the earlier one has it first.
@@ -415,14 +419,14 @@ fn check_placement(timebase: Timebase, start: Frame, clips: [Clip]) -> Int {
 
     if clip.span.start < start {
       message = "the clip starts before the timeline does, at {timebase.format(start)}"
-      fail Invalid { line: clip.line, message }
+      fail Invalid { place: clip.place, message }
     }
 
     if clips.get(index - 1) is some(previous)
         and previous.track == clip.track
         and previous.span.end > clip.span.start {
-      message = "the clip overlaps the one on line {previous.line}, on {clip.track.name()}"
-      fail Invalid { line: clip.line, message }
+      message = "the clip overlaps the one on {previous.place.name()}, on {clip.track.name()}"
+      fail Invalid { place: clip.place, message }
     }
 
     end = max(end, clip.span.end)
@@ -432,8 +436,8 @@ fn check_placement(timebase: Timebase, start: Frame, clips: [Clip]) -> Int {
 }
 
 fn fade_clash(fading: Clip, dissolving: Clip) -> Invalid {
-  message = "the clip's fade shares a frame or a cut with the dissolve on line {dissolving.line}"
-  Invalid { line: fading.line, message }
+  message = "the clip's fade shares a frame or a cut with the dissolve on {dissolving.place.name()}"
+  Invalid { place: fading.place, message }
 }
 
 // Whether a dissolve into a clip reaches a fade of the same clip, or of another on its track.
@@ -497,7 +501,7 @@ pub fn Timeline.assemble(
   }
 
   if clips.is_empty() {
-    fail Invalid { line: 1, message: "the timeline has no clips" }
+    fail Invalid { place: Place { line: 1 }, message: "the timeline has no clips" }
   }
 
   clips.sort_by(clip => (Int(clip.track.medium), clip.track.number, clip.span.start))
