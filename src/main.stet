@@ -2,6 +2,7 @@
 import cli
 import io
 import printf
+import system
 import ./listing { listing }
 import ./parser
 import ./report
@@ -23,8 +24,19 @@ const exit_faults_found: u8 = 1
 const exit_bad_input: u8 = 2
 const exit_lost_output: u8 = 3
 
+// A timeline may name an EDL anywhere, as in ../lists/v1.edl.
+fn edl_path(timeline: cli.FileOrDash, name: Str) -> Path {
+  path = if timeline.file() is some(file) and not name.starts_with("/") {
+    "{file.setting().parent_folder()}/{name}"
+  } else {
+    copy name
+  }
+
+  system.any_path(path)
+}
+
 fn read_timeline(file: cli.FileOrDash) -> Timeline {
-  parser.parse(io.reader_or_stdin(file.path()).read_all())
+  parser.parse(io.reader_or_stdin(file.path()).read_all(), name => io.read(edl_path(file, name)))
 }
 
 // Returns what to print, and the exit code.

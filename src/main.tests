@@ -15,6 +15,10 @@ fn with_tool(scene: fn()) {
   scenarios.run(main, autostart: false, files: [("reel", reel)], scene)
 }
 
+fn with_files(files: [(Str, [u8])], scene: fn()) {
+  scenarios.run(main, autostart: false, files: files, scene)
+}
+
 test "show lists each stretch's layers from the top down" with scenarios {
   stdout = """
     PICTURE      FRAMES  TRACK  LINE  SOURCE   FROM
@@ -273,5 +277,95 @@ test "a reader that goes away ends the tool with 141" with scenarios {
     process = start_command("show reel")
     process.close_output()
     expect process.wait_for_exit(1m) == 141
+  })
+}
+
+test "lists are found from the timeline's folder, and join its typed clips" with scenarios {
+  timeline = """
+    timeline rate 25 start 10:00:00:00
+    source A001 rate 25 length 1000
+    source B001 rate 25 length 1000
+    source TITLE rate 25 length 250
+    edl lists/v1.edl wild
+    edl lists/v2.edl V2
+    edl lists/titles.edl overlay V3
+    V4 A001 at 10:00:07:00 for 25 from 100
+    """
+  v1 = """
+    001  A001  V  C  00:00:04:00 00:00:12:00 10:00:00:00 10:00:08:00
+    002  A001  A  C  00:00:30:00 00:00:38:00 10:00:00:00 10:00:08:00
+    """
+  v2 = """
+    001  B001  V  C  00:00:01:00 00:00:03:00 10:00:01:00 10:00:03:00
+    002  BL    V  C  00:00:00:00 00:00:00:02 10:00:03:00 10:00:03:02
+    003  B001  V  C  00:00:10:00 00:00:12:00 10:00:03:02 10:00:05:02
+    """
+  titles = """
+    001  TITLE  V  C  00:00:00:00 00:00:04:00 10:00:02:00 10:00:06:00
+    """
+  stdout = """
+    10:00:03:00  flash  V1  lists/v1.edl:1  buried A001 shows for 2 frames
+    10:00:07:00  reuse  V4  line 8          25 frames of A001 from 00:00:04:00, also seen at 10:00:00:00 (lists/v1.edl:1)
+    2 faults in 200 frames.
+
+    """
+
+  with_files(
+    [
+      ("r1/reel.txt", timeline),
+      ("r1/lists/v1.edl", v1),
+      ("r1/lists/v2.edl", v2),
+      ("r1/lists/titles.edl", titles),
+    ],
+    () => {
+      expect run_command("check r1/reel.txt") == CommandResult { exit_code: 1, stdout }
+    },
+  )
+}
+
+test "a list's timecodes count as their timeline or source was declared" with scenarios {
+  timeline = """
+    timeline rate 29.97 drop start 01:00:59;00
+    source A001 rate 29.97 drop start 23:59:50;00 length 1800
+    source B001 rate 29.97 start 02:00:00:00 length 9000
+    edl cut.edl
+    """
+  list = """
+    TITLE: Promo
+    FCM: DROP FRAME
+    001  A001  V  C  00:00:05:00 00:00:07:00 01:00:59:00 01:01:01:02
+    FCM: NON-DROP FRAME
+    002  B001  V  C  02:01:00:00 02:01:01:00 01:01:01;02 01:01:02;02
+    """
+  stdout = """
+    PICTURE      FRAMES  TRACK       LINE  SOURCE  FROM
+    01:00:59;00      60  V1     cut.edl:3  A001    24:00:05;00
+    01:01:01;02      30  V1     cut.edl:5  B001    02:01:00:00
+
+    """
+
+  with_files([("reel.txt", timeline), ("cut.edl", list)], () => {
+    expect run_command("show reel.txt") == CommandResult { stdout }
+  })
+}
+
+test "a speed change is refused at its line" with scenarios {
+  timeline = """
+    timeline rate 24 start 01:00:00:00
+    source A001 rate 24 start 09:15:00:00 length 720
+    source A002 rate 24 start 14:02:00:00 length 1440
+    edl cut.edl
+    """
+  list = """
+    TITLE: Reel 1
+    001  A001  V  C  09:15:02:00 09:15:06:00 01:00:00:00 01:00:04:00
+    002  A002  V  C  14:02:05:00 14:02:07:00 01:00:04:00 01:00:06:00
+    M2   A002     048.0    14:02:05:00
+    """
+
+  with_files([("reel.txt", timeline), ("cut.edl", list)], () => {
+    answer = run_command("check reel.txt")
+    expect answer.exit_code == 2 and answer.stdout == ""
+    expect answer.stderr.starts_with("cutcheck: cut.edl:4: ")
   })
 }

@@ -1,11 +1,14 @@
 // Reads the text of a timeline, which README.md describes.
+import io
 import shlex
-import unicode
+import ./edl
+import ./events { Routing }
+import ./lines
 import ./place { Place }
 import ./span { Span }
 import ./statement { Statement }
 import ./timecode { Frame, Timebase }
-import ./timeline { Anchor, Clip, Invalid, Medium, Slate, Source, Timeline, Track, is_unjoined }
+import ./timeline { Clip, Invalid, Medium, Slate, Source, Timeline, Track, is_unjoined }
 
 // What the lines so far have declared.
 type Draft {
@@ -71,17 +74,10 @@ fn Draft.add_clip(edit self, place: Place, track: Track, name: Str, words: [Text
   span = Span { start, end: start + statement.length("for", @timebase) }
   from = statement.frame_within("from", source.timebase, source.recorded)
   var clip = Clip {
-    place,
-    track,
-    source,
-    span,
-    from,
-    anchor: Anchor { at: start, from },
+    ..Clip(place, track, source, span, from),
     is_overlay: statement.has("overlay"),
     is_wild: statement.has("wild"),
     dissolve: parse_dissolve(statement, start, @timebase),
-    played: span,
-    solid: span,
   }
 
   fade_in = statement.length_or_zero("fadein", @timebase)
@@ -96,14 +92,62 @@ fn parse_track(word: Str) -> Track? {
   Track { medium, number }
 }
 
-fn Draft.add(edit self, place: Place, words: [Text]) {
+// Reads the words that follow an EDL's name.
+fn parse_routing(place: Place, words: [Text]) -> Routing {
+  var tracks = Map<Medium, Track>(), flags = List<Text>()
+  for word in words {
+    if word == "overlay" or word == "wild" {
+      flags.push(word)
+    } else {
+      track = parse_track(word)
+        else fail Invalid { place, message: "`{word}` isn't a track, `overlay` or `wild`" }
+      if tracks.has(track.medium) {
+        fail Invalid { place, message: "there are two {track.medium.name} tracks" }
+      }
+
+      tracks[track.medium] = track
+    }
+  }
+
+  statement = Statement(place, flags, settings: [], flags: ["overlay", "wild"])
+  Routing {
+    picture: tracks.get(:picture) else Track { medium: :picture, number: 1 },
+    first_sound: tracks.get(:sound) else Track { medium: :sound, number: 1 },
+    is_overlay: statement.has("overlay"),
+    is_wild: statement.has("wild"),
+  }
+}
+
+fn Draft.add_edl(
+  edit self,
+  place: Place,
+  words: [Text],
+  read_file: fn(Str) -> List<u8> fails io.Error,
+) {
+  file = words.first() else fail Invalid { place, message: "`edl` needs a file's name" }
+  routing = parse_routing(place, words[1..])
+  input = read_file(file) catch e {
+    fail Invalid { place, message: "can't read {file}: {e.reason}" }
+  }
+
+  for event in edl.read(input, file, place.line, @timebase, @sources) {
+    @clips.append(event.clips(routing))
+  }
+}
+
+fn Draft.add(
+  edit self,
+  place: Place,
+  words: [Text],
+  read_file: fn(Str) -> List<u8> fails io.Error,
+) {
   keyword = words[0]
+  if keyword == "edl" { return @add_edl(place, words[1..], read_file) }
+
   track = parse_track(keyword)
   if keyword != "source" and track is none {
-    fail Invalid {
-      place,
-      message: "expected `source` or a track such as V1 or A1, not `{keyword}`",
-    }
+    message = "expected `source`, `edl` or a track such as V1 or A1, not `{keyword}`"
+    fail Invalid { place, message }
   }
 
   name = words.get(1) else fail Invalid { place, message: "`{keyword}` needs a source's name" }
@@ -113,28 +157,23 @@ fn Draft.add(edit self, place: Place, words: [Text]) {
   }
 }
 
-// An editor may show these as starting a new line, but a comment would run on past them.
-fn is_other_line_break(char: Char) -> Bool {
-  char is '\r' | '\u{b}' | '\u{c}' | '\u{85}' | '\u{2028}' | '\u{2029}'
-}
+// For a timeline that is read by itself, with no folder.
+pub fn no_file(_name: Str) -> List<u8> { fail io.error(".", :missing) }
 
-const byte_order_mark: [u8] = [0xef, 0xbb, 0xbf]
-
-pub fn parse(input: [u8]) -> Timeline {
-  var draft: Draft? = none, line = 0
-  for bytes in (input.strip_prefix(byte_order_mark) else input).split('\n') {
-    line += 1
-    place = Place { line }
-    text = bytes.utf8() else fail Invalid { place, message: "the line isn't UTF-8" }
-    if unicode.trim(text).chars.any(is_other_line_break) {
-      fail Invalid { place, message: "there's a line break that isn't LF or CR LF" }
-    }
-
-    words = shlex.split(text.trim(), skip_comments: true)
+// `read_file` is given the name on each `edl` line.
+pub fn parse(input: [u8], read_file: fn(Str) -> List<u8> fails io.Error = no_file) -> Timeline {
+  var draft: Draft? = none
+  for index, bytes in lines.split(input) {
+    place = Place { line: index + 1 }
+    words = shlex.split(lines.text(place, bytes), skip_comments: true)
       else fail Invalid { place, message: "a quote is left open, or the line ends with \\" }
     if words.is_empty() { continue }
 
-    if edit draft is some(begun) { begun.add(place, words) } else { draft = Draft(place, words) }
+    if edit draft is some(begun) {
+      begun.add(place, words, read_file)
+    } else {
+      draft = Draft(place, words)
+    }
   }
 
   finished = draft

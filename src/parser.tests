@@ -30,7 +30,7 @@ test "positions count at the timeline's rate, and `from` at the source's" {
 
 test "a file saved on Windows is read" {
   text = "timeline rate 24\r\nsource a rate 24 length 5\r\nA1\ta at 0 for 5 from 0\r\n"
-  expect parse(concat([byte_order_mark, text])).span == Span { start: 0, end: 5 }
+  expect parse(concat([[0xef, 0xbb, 0xbf], text])).span == Span { start: 0, end: 5 }
 }
 
 const stray_break = "there's a line break that isn't LF or CR LF"
@@ -58,8 +58,8 @@ test "the timeline line comes first" {
 
 test "a mistake in a line is named" {
   (line, message) = each(
-    ("timeline rate 24", "expected `source` or a track such as V1 or A1, not `timeline`"),
-    ("V0 a", "expected `source` or a track such as V1 or A1, not `V0`"),
+    ("timeline rate 24", "expected `source`, `edl` or a track such as V1 or A1, not `timeline`"),
+    ("V0 a", "expected `source`, `edl` or a track such as V1 or A1, not `V0`"),
     ("source", "`source` needs a source's name"),
     ("source a rate 24 length 1", "there's already a source `a`"),
     ("source b rate 24 length 0", "`length` has to be at least 1 frame"),

@@ -107,10 +107,12 @@ pub table FrameError | message: Str {
   too_large          | "is more than 1,000,000,000,000 frames"
 }
 
+fn is_number(text: Str) -> Bool {
+  not text.is_empty() and text.bytes.all(byte => byte.is_digit())
+}
+
 fn parse_field(digits: Str) -> Size {
-  if digits.is_empty() or not digits.bytes.all(byte => byte.is_digit()) {
-    fail FrameError.malformed
-  }
+  if not is_number(digits) { fail FrameError.malformed }
 
   number = digits.parse_digits(10) else fail FrameError.too_large
   Size.of(number) else fail FrameError.too_large
@@ -145,12 +147,28 @@ pub fn Timebase.parse(self, text: Str) -> Frame {
   Frame.of(@frames_before(code)) else fail FrameError.too_large
 }
 
+// Whether a text has a timecode's four fields, whatever their values.
+pub fn is_timecode(text: Str) -> Bool {
+  (clock, after_semicolon) = text.cut(';')
+  var fields = clock.split(':').list()
+  if after_semicolon is some(digits) { fields.push(digits) }
+  fields.size == 4 and fields.all(digits => is_number(digits))
+}
+
+// Returns a timecode as it would be typed. An EDL may have a : where drop-frame has a ;.
+pub fn Timebase.respell(self, code: Str) -> Text {
+  if @is_drop_frame() and not code.has(';') and code.cut_last(':') is (clock, some(frames)) {
+    "{clock};{frames}"
+  } else {
+    code
+  }
+}
+
 // Reads a place in a recording. A recorder's clock starts again at midnight, so a timecode from
 // before the recording is the next day's, if that was recorded.
 pub fn Timebase.parse_within(self, text: Str, recorded: Span) -> Frame {
   frame = @parse(text)
   next_day = frame + Int(@frames_before(Timecode { hours: 24, minutes: 0, seconds: 0, frames: 0 }))
-  is_timecode = text.has(':')
-  if not (is_timecode and frame < recorded.start and recorded.has(next_day)) { return frame }
+  if not (text.has(':') and frame < recorded.start and recorded.has(next_day)) { return frame }
   Frame.of(next_day) else fail FrameError.too_large
 }

@@ -57,6 +57,29 @@ pub data Clip {
   where played.start <= span.start < span.end <= played.end
     and span.start + fade_in <= span.end - fade_out
 
+// Returns a plain clip between two cuts, which isn't joined to its neighbors yet.
+pub fn Clip.new(
+  place: Place,
+  track: Track,
+  source: Frozen<Source>,
+  span: Span,
+  from: Frame,
+) -> Clip {
+  Clip {
+    place,
+    track,
+    source,
+    span,
+    from,
+    anchor: Anchor { at: span.start, from },
+    is_overlay: false,
+    is_wild: false,
+    dissolve: none,
+    played: span,
+    solid: span,
+  }
+}
+
 // Gives fades to a clip that isn't joined to its neighbors yet.
 pub fn Clip.set_fades(edit self, fade_in: Frame, fade_out: Frame) {
   if max(fade_in, fade_out) > @span.size() {

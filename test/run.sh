@@ -31,6 +31,25 @@ expect_text out 'No faults in 50 frames.'
 expect_exit 2 "$PROGRAM" show missing
 expect_text err 'no such file or folder'
 
+# An EDL is found from the timeline's folder, or from the current one for standard input.
+mkdir r1 lists
+echo '001 a V C 00:00:00:00 00:00:02:00 00:00:00:00 00:00:02:00' > 'lists/v 1.edl'
+ln -s ../lists r1/linked
+for name in '../lists/v 1.edl' './linked/v 1.edl' "$PWD/lists/v 1.edl"; do
+  printf 'timeline rate 24\nsource a rate 24 length 99\nedl "%s"\n' "$name" > r1/reel
+  for timeline in r1/reel "$PWD/r1/reel"; do
+    expect_exit 0 "$PROGRAM" show "$timeline"
+    expect_text out "$name:1"
+  done
+  (cd r1 && expect_exit 0 "$PROGRAM" check reel && expect_exit 0 "$PROGRAM" check - < reel)
+done
+
+printf 'timeline rate 24\nedl lists\n' > r1/reel
+expect_exit 2 "$PROGRAM" check r1/reel
+expect_text err "line 2: can't read lists: no such file or folder"
+expect_exit 2 "$PROGRAM" check - < r1/reel
+expect_text err "line 2: can't read lists: "
+
 # A report that was lost mustn't look like one with no faults.
 if [ -w /dev/full ]; then
   expect_exit 3 sh -c '"$PROGRAM" check --brief 1 reel > /dev/full'

@@ -1,0 +1,154 @@
+// Reads the text of a CMX 3600 edit decision list, as far as README.md describes it.
+import ./events { Channel, Event, Footage, Row }
+import ./lines
+import ./place { EdlLine, Place }
+import ./span { Span }
+import ./timecode { Timebase, is_timecode }
+import ./timeline { Invalid, Source }
+
+fn parse_channels(word: Str) -> List<Channel>? {
+  match word {
+    "V" => [:picture]
+    "B" => [:picture, :sound_1]
+    else => if word.strip_suffix("/V") is some(sound) {
+      [Channel.picture] + try parse_sound_channels(sound)
+    } else {
+      parse_sound_channels(word)
+    }
+  }
+}
+
+fn parse_sound_channels(word: Str) -> List<Channel>? {
+  match word {
+    "A" => [:sound_1]
+    "A2" => [:sound_2]
+    "A3" => [:sound_3]
+    "A4" => [:sound_4]
+    "AA" => [:sound_1, :sound_2]
+    else => none
+  }
+}
+
+// A line of an event, as far as it can be read without knowing its source.
+type Line { place: Place, reel: Text, channels: List<Channel>, source_in: Text, record: Span }
+
+fn Line.new(place: Place, words: [Str], timebase: Timebase) -> Line {
+  [_, reel, channel_word, transition, source_in, source_out, record_in, record_out] = words else {
+    message = "expected an event's number, reel, channels, transition and four timecodes"
+    fail Invalid { place, message }
+  }
+
+  if transition != "C" {
+    fail Invalid { place, message: "`{transition}` isn't a cut" }
+  }
+
+  channels = parse_channels(channel_word) else fail Invalid {
+    place,
+    message: "`{channel_word}` isn't one of the channels V, A, A2 to A4, AA, B or a sound with /V",
+  }
+
+  if [source_in, source_out, record_in, record_out].first_where(code => not is_timecode(code))
+      is some(other) {
+    fail Invalid { place, message: "`{other}` isn't a timecode" }
+  }
+
+  start = timebase.parse(timebase.respell(record_in)) catch e {
+    fail Invalid { place, message: "record in `{record_in}` {e.message}" }
+  }
+
+  end = timebase.parse(timebase.respell(record_out)) catch e {
+    fail Invalid { place, message: "record out `{record_out}` {e.message}" }
+  }
+
+  if end < start {
+    fail Invalid { place, message: "record out is before record in" }
+  }
+
+  Line { place, reel, channels, source_in, record: Span { start, end } }
+}
+
+// Returns none for black.
+fn Line.footage(self, sources: Map<Text, Frozen<Source>>) -> Footage? {
+  if @reel == "BL" { return none }
+
+  source = sources.get(@reel) else fail Invalid {
+    place: @place,
+    message: "no source `{@reel}` is declared above the `edl` line",
+  }
+
+  from = source.timebase.parse_within(
+    source.timebase.respell(@source_in),
+    source.recorded,
+  ) catch e {
+    fail Invalid { place: @place, message: "source in `{@source_in}` {e.message}" }
+  }
+
+  Footage { source, from }
+}
+
+fn is_skipped(text: Str) -> Bool {
+  text.is_empty() or ["*", ">>>", "TITLE:", "EFFECTS NAME IS"].any(start => text.starts_with(start))
+}
+
+// `mode` is what follows `FCM:`.
+fn check_frame_code_mode(place: Place, mode: Str, timebase: Timebase) {
+  is_drop_frame = match mode.words().list() {
+    ["DROP", "FRAME"] => true
+    ["NON-DROP", "FRAME"] | ["NON", "DROP", "FRAME"] => false
+    else => fail Invalid { place, message: "`FCM:` has to be DROP FRAME or NON-DROP FRAME" }
+  }
+
+  if is_drop_frame != timebase.is_drop_frame() {
+    message =
+      "the list is {mode}, but the timeline {if is_drop_frame { "isn't" } else { "is" }} `drop`"
+    fail Invalid { place, message }
+  }
+}
+
+// Reads the list that the timeline calls `file` on line `named_at`.
+pub fn read(
+  input: [u8],
+  file: Str,
+  named_at: Int,
+  timebase: Timebase,
+  sources: Map<Text, Frozen<Source>>,
+) -> List<Event> {
+  shared_name = Frozen.of(copy file)
+  var found = List<Event>(), has_mode = false
+  for index, bytes in lines.split(input) {
+    place = Place { line: named_at, in_edl: EdlLine { file: shared_name, line: index + 1 } }
+    text = lines.text(place, bytes)
+    if is_skipped(text) { continue }
+    if text.strip_prefix("FCM:") is some(mode) {
+      if not has_mode { check_frame_code_mode(place, mode.trim(), timebase) }
+      has_mode = true
+      continue
+    }
+
+    words = text.words().list()
+    if words[0] == "M2" {
+      fail Invalid { place, message: "a speed change can't be checked" }
+    }
+
+    if words[0].parse_digits(10) is none {
+      fail Invalid { place, message: "the line isn't an event, a comment or a heading" }
+    }
+
+    line = Line(place, words, timebase)
+    row = Row {
+      place,
+      channels: line.channels,
+      footage: line.footage(sources),
+      record: line.record,
+    }
+
+    found.push(Event { first: row })
+  }
+
+  if found.is_empty() {
+    place = Place { line: named_at, in_edl: EdlLine { file: shared_name, line: 1 } }
+    fail Invalid { place, message: "the list that line {named_at} names has no events" }
+  }
+
+  found
+}

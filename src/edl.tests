@@ -1,0 +1,160 @@
+import ./parser
+import ./timeline { Clip, Timeline }
+
+const header = """
+  timeline rate 24
+  source a rate 24 length 999
+  source b rate 24 length 999
+
+  """
+
+// Reads a timeline in which every `edl` line finds this list.
+fn with_list(timeline: Str, list: [u8]) -> Timeline { parser.parse(timeline, _ => copy list) }
+
+// Returns a clip as it would be typed, after its place.
+fn typed(clip: Clip) -> Text {
+  var text = "{clip.place.name()} {clip.track.name()} {clip.source.name} at {clip.span.start} "
+    + "for {clip.span.size()} from {clip.from}"
+  if clip.is_overlay { text += " overlay" }
+  if clip.is_wild { text += " wild" }
+  text
+}
+
+// Returns the clips that are read, or else why they're refused.
+fn outcome(timeline: Str, list: [u8]) -> List<Text> {
+  parsed = with_list(timeline, list) catch e { return ["{e.place.name()}: {e.message}"] }
+  parsed.clips.map(clip => typed(clip))
+}
+
+fn outcome_of(list: [u8]) -> List<Text> { outcome(header + "edl x", list) }
+
+// Returns a line's four timecodes at 24 frames a second. Source out is never right.
+fn times(from: Int, start: Int, end: Int) -> Text {
+  [from, 0, start, end]
+    .map(frame => "00:00:{(frame / 24).zero_pad(2)}:{(frame % 24).zero_pad(2)}")
+    .join(" ")
+}
+
+test "each channel gets a clip, on the track that the edl line gives it" {
+  (channels, usual, moved) = each(
+    ("V", "V1", "V2"),
+    ("A", "A1", "A5"),
+    ("A2", "A2", "A6"),
+    ("A3", "A3", "A7"),
+    ("A4", "A4", "A8"),
+    ("AA", "A1 A2", "A5 A6"),
+    ("B", "V1 A1", "V2 A5"),
+    ("A/V", "V1 A1", "V2 A5"),
+    ("A2/V", "V1 A2", "V2 A6"),
+    ("A3/V", "V1 A3", "V2 A7"),
+    ("A4/V", "V1 A4", "V2 A8"),
+    ("AA/V", "V1 A1 A2", "V2 A5 A6"),
+  )
+  list = "001 a {channels} C {times(50, 10, 40)}"
+  expect outcome_of(list) == usual.words().map(track => "x:1 {track} a at 10 for 30 from 50")
+  expect outcome(header + "edl x wild A5 overlay V2", list) == moved.words().map(track => {
+    flag = if track.starts_with("V") { "overlay" } else { "wild" }
+    "x:1 {track} a at 10 for 30 from 50 {flag}"
+  })
+}
+
+test "black and a line with no length make no clip, and other lines are skipped" {
+  list = """
+    TITLE: it's #1
+    FCM: NON-DROP FRAME
+
+    001 a V C {times(0, 0, 10)}
+    * 002 a V C {times(0, 10, 20)}
+    >>> SOURCE a
+    EFFECTS NAME IS NONE
+    FCM: whatever
+    002 BL V C 00:00:00;00 99:99:99:99 00:00:00:10 00:00:00:20
+    003 b V C {times(0, 20, 20)}
+      003\tb V C {times(5, 20, 30)}
+    """
+  expect outcome(header + "source BL rate 24 length 9\nedl x", concat([[0xef, 0xbb, 0xbf], list]))
+    == ["x:4 V1 a at 0 for 10 from 0", "x:11 V1 b at 20 for 10 from 5"]
+}
+
+test "any other line is a mistake, which is named" {
+  good = times(0, 10, 20)
+  shape = "expected an event's number, reel, channels, transition and four timecodes"
+  (line, message) = each(
+    ("M2 a 048.0 00:00:00:00", "a speed change can't be checked"),
+    ("SPLIT: AUDIO DELAY= 00:00:00:05", "the line isn't an event, a comment or a heading"),
+    ("# a note", "the line isn't an event, a comment or a heading"),
+    ("-2 a V C {good}", "the line isn't an event, a comment or a heading"),
+    ("002 a V C", shape),
+    ("002 a V C {good} 1", shape),
+    ("002 c V C {good}", "no source `c` is declared above the `edl` line"),
+    ("002 c V C {times(0, 10, 10)}", "no source `c` is declared above the `edl` line"),
+    ("002 a V C {times(0, 20, 19)}", "record out is before record in"),
+    ("002 a V C {times(0, 9, 20)}", "the clip overlaps the one on x:1, on V1"),
+    ("002 a V C 0 00:00:00:00 00:00:00:10 00:00:00:20", "`0` isn't a timecode"),
+    ("002 a V C 00:00:00:00 out 00:00:00:10 00:00:00:20", "`out` isn't a timecode"),
+    ("002 a V C 00:00:00:00 00:00:00:00 10 00:00:00:20", "`10` isn't a timecode"),
+    (
+      "002 a V C 00:00:00:00 00:00:00:00 00:00:00:10 00:00:00:24",
+      "record out `00:00:00:24` isn't the timecode of any frame at this rate",
+    ),
+    (
+      "002 a V C 00:00:00;00 00:00:00:00 00:00:00:10 00:00:00:20",
+      "source in `00:00:00;00` is drop-frame, but this rate wasn't declared with `drop`",
+    ),
+    ("* a note\r002 a V C {good}", "there's a line break that isn't LF or CR LF"),
+    ("FCM: PAL", "`FCM:` has to be DROP FRAME or NON-DROP FRAME"),
+    ("FCM: DROP FRAME", "the list is DROP FRAME, but the timeline isn't `drop`"),
+  )
+  expect outcome_of("001 a V C {times(0, 0, 10)}\n{line}") == ["x:2: {message}"]
+}
+
+test "other channels are mistakes" {
+  word = each("A1", "A5", "NONE", "v", "V/V", "B/V", "V/A", "/V", "AA/V/V")
+  [answer] = outcome_of("001 a {word} C {times(0, 0, 10)}") else panic("one line")
+  expect answer.starts_with("x:1: `{word}` isn't one of the channels")
+}
+
+test "a list needs an event, even if there are other clips" {
+  list = each("", "TITLE: Reel 1\n* FROM CLIP NAME: a\n")
+  expect outcome(header + "V1 a at 0 for 9 from 0\nedl x", list)
+    == ["x:1: the list that line 5 names has no events"]
+}
+
+test "a mistake in the edl line is named" {
+  (words, message) = each(
+    ("", "`edl` needs a file's name"),
+    ("x V1 V2", "there are two picture tracks"),
+    ("x A1 V1 A1", "there are two sound tracks"),
+    ("x wild wild", "`wild` is given twice"),
+    ("x V0", "`V0` isn't a track, `overlay` or `wild`"),
+  )
+  expect outcome(header + "edl {words}", "") == ["line 4: {message}"]
+}
+
+test "a list's sources come above its edl line, and its clips are placed as typed ones are" {
+  list = "001 a V C {times(0, 0, 10)}"
+  expect outcome("timeline rate 24\nedl x\nsource a rate 24 length 99", list)
+    == ["x:1: no source `a` is declared above the `edl` line"]
+  expect outcome("timeline rate 24 start 1\nsource a rate 24 length 99\nedl x", list)
+    == ["x:1: the clip starts before the timeline does, at 00:00:00:01"]
+  expect outcome(header + "edl x\nV1 b at 9 for 9 from 0", list)
+    == ["line 5: the clip overlaps the one on x:1, on V1"]
+}
+
+test "a drop-frame timecode may have : for ;, and still can't name a skipped frame" {
+  timeline = "timeline rate 29.97 drop\nsource a rate 29.97 drop length 9999\nedl x"
+  mark = each(":", ";")
+  expect outcome(timeline, "1 a V C 00:01:00{mark}02 0:0:0:0 00:01:00{mark}02 00:02:00{mark}02")
+    == ["x:1 V1 a at 1800 for 1798 from 1800"]
+  expect outcome(timeline, "1 a V C 00:01:00{mark}01 0:0:0:0 00:00:00:00 00:00:01:00")
+    == ["x:1: source in `00:01:00{mark}01` isn't the timecode of any frame at this rate"]
+  expect outcome(timeline, "FCM: NON-DROP FRAME")
+    == ["x:1: the list is NON-DROP FRAME, but the timeline is `drop`"]
+}
+
+test "an EDL's frames are never taken for samples" {
+  timeline = header + "source boom rate 48000 length 999999\nedl x"
+  expect outcome(timeline, "001 boom A C {times(36, 0, 10)}")[0].contains("counts samples")
+  expect outcome(timeline, "001 boom A C 00:00:01:24000 00:00:00:00 00:00:00:00 00:00:00:10")
+    == ["x:1 A1 boom at 0 for 10 from 72000"]
+}
