@@ -67,27 +67,80 @@ fn Line.new(place: Place, words: [Str], timebase: Timebase) -> Line {
   Line { place, reel, channels, source_in, record: Span { start, end } }
 }
 
-// Returns none for black.
-fn Line.footage(self, sources: Map<Text, Frozen<Source>>) -> Footage? {
-  if @reel == "BL" { return none }
+// A name that a comment gives, and where that is.
+data ClipName { name: Text, place: Place }
 
-  source = sources.get(@reel) else fail Invalid {
-    place: @place,
-    message: "no source `{@reel}` is declared above the `edl` line",
+// An event whose comments may be still to come.
+type OpenEvent { first: Line, from_name: ClipName? = none }
+
+fn set_name(edit known: ClipName?, place: Place, name: Str) {
+  if known is some(earlier) and earlier.name != name {
+    fail Invalid { place, message: "{earlier.place.name()} has already given another clip name" }
   }
 
-  from = source.timebase.parse_within(
-    source.timebase.respell(@source_in),
-    source.recorded,
-  ) catch e {
-    fail Invalid { place: @place, message: "source in `{@source_in}` {e.message}" }
+  known = ClipName { name, place }
+}
+
+// `comment` is what follows the `*`.
+fn OpenEvent.add_comment(edit self, place: Place, comment: Str) {
+  if comment.trim().strip_prefix("FROM CLIP NAME:") is some(name) {
+    set_name(edit @from_name, place, name.trim())
+  }
+}
+
+pub data Edl {
+  events: List<Event> = [],
+
+  // The clip names that no source had, each with the first line that went by its reel instead.
+  passed_over: Map<Text, Place> = Map(),
+}
+
+pub fn undeclared(place: Place, name: Str) -> Invalid {
+  Invalid { place, message: "no source `{name}` is declared above the `edl` line" }
+}
+
+// Returns none for black.
+fn Edl.footage(
+  edit self,
+  line: Line,
+  clip_name: ClipName?,
+  sources: Map<Text, Frozen<Source>>,
+) -> Footage? {
+  if line.reel == "BL" { return none }
+
+  var name = line.reel[..]
+  if clip_name is some(given) {
+    if sources.has(given.name) {
+      name = given.name
+    } else if sources.has(line.reel) {
+      _ = @passed_over.get_or_insert(given.name, line.place)
+    } else {
+      message = "neither `{given.name}` nor `{line.reel}` is declared above the `edl` line"
+      fail Invalid { place: line.place, message }
+    }
+  }
+
+  source = sources.get(name) else fail undeclared(line.place, name)
+  code = source.timebase.respell(line.source_in)
+  from = source.timebase.parse_within(code, source.recorded) catch e {
+    fail Invalid { place: line.place, message: "source in `{line.source_in}` {e.message}" }
   }
 
   Footage { source, from }
 }
 
+fn Edl.row(edit self, line: Line, clip_name: ClipName?, sources: Map<Text, Frozen<Source>>) -> Row {
+  footage = @footage(line, clip_name, sources)
+  Row { place: line.place, channels: line.channels, footage, record: line.record }
+}
+
+fn Edl.add(edit self, event: OpenEvent, sources: Map<Text, Frozen<Source>>) {
+  first = @row(event.first, event.from_name, sources)
+  @events.push(Event { first })
+}
+
 fn is_skipped(text: Str) -> Bool {
-  text.is_empty() or ["*", ">>>", "TITLE:", "EFFECTS NAME IS"].any(start => text.starts_with(start))
+  text.is_empty() or [">>>", "TITLE:", "EFFECTS NAME IS"].any(start => text.starts_with(start))
 }
 
 // `mode` is what follows `FCM:`.
@@ -112,13 +165,18 @@ pub fn read(
   named_at: Int,
   timebase: Timebase,
   sources: Map<Text, Frozen<Source>>,
-) -> List<Event> {
+) -> Edl {
   shared_name = Frozen.of(copy file)
-  var found = List<Event>(), has_mode = false
+  var list = Edl {}, open: OpenEvent? = none, has_mode = false
   for index, bytes in lines.split(input) {
     place = Place { line: named_at, in_edl: EdlLine { file: shared_name, line: index + 1 } }
     text = lines.text(place, bytes)
     if is_skipped(text) { continue }
+    if text.strip_prefix("*") is some(comment) {
+      if edit open is some(event) { event.add_comment(place, comment) }
+      continue
+    }
+
     if text.strip_prefix("FCM:") is some(mode) {
       if not has_mode { check_frame_code_mode(place, mode.trim(), timebase) }
       has_mode = true
@@ -134,21 +192,15 @@ pub fn read(
       fail Invalid { place, message: "the line isn't an event, a comment or a heading" }
     }
 
-    line = Line(place, words, timebase)
-    row = Row {
-      place,
-      channels: line.channels,
-      footage: line.footage(sources),
-      record: line.record,
-    }
-
-    found.push(Event { first: row })
+    if open is some(event) { list.add(event, sources) }
+    open = OpenEvent { first: Line(place, words, timebase) }
   }
 
-  if found.is_empty() {
+  last = open else {
     place = Place { line: named_at, in_edl: EdlLine { file: shared_name, line: 1 } }
     fail Invalid { place, message: "the list that line {named_at} names has no events" }
   }
 
-  found
+  list.add(last, sources)
+  list
 }

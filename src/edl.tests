@@ -158,3 +158,38 @@ test "an EDL's frames are never taken for samples" {
   expect outcome(timeline, "001 boom A C 00:00:01:24000 00:00:00:00 00:00:00:00 00:00:00:10")
     == ["x:1 A1 boom at 0 for 10 from 72000"]
 }
+
+test "an event goes by its own clip name if that's declared, and else by its reel" {
+  list = """
+    * FROM CLIP NAME: b
+    001 a V C {times(0, 0, 10)}
+    002 a V C {times(0, 10, 20)}
+    {each("* ", "*")}FROM CLIP NAME:{each("", "  ")}wide, #2.mov\t
+    003 AX V C {times(0, 20, 30)}
+
+    FCM: NON-DROP FRAME
+    * FROM CLIP NAME: b
+    * FROM CLIP NAME: b
+    004 a V C {times(0, 30, 40)}
+    * FROM CLIP NAME: B
+    * TO CLIP NAME: b
+    005 BL V C {times(0, 40, 50)}
+    * FROM CLIP NAME: b
+    """
+  expect outcome(header + "source 'wide, #2.mov' rate 25 length 99\nedl x", list) == [
+    "x:2 V1 a at 0 for 10 from 0",
+    "x:3 V1 wide, #2.mov at 10 for 10 from 0",
+    "x:5 V1 b at 20 for 10 from 0",
+    "x:10 V1 a at 30 for 10 from 0",
+  ]
+}
+
+test "an event's source is never guessed at" {
+  event = "001 a V C {times(0, 0, 10)}\n* FROM CLIP NAME: c\n"
+  expect outcome(header + "edl x\nsource c rate 24 length 99", event)
+    == ["x:1: no source `c` is declared above the `edl` line"]
+  expect outcome_of(event + "* FROM CLIP NAME: b")
+    == ["x:3: x:2 has already given another clip name"]
+  expect outcome_of(event.replace(" a ", " AX ") + "002 a V C")
+    == ["x:1: neither `c` nor `AX` is declared above the `edl` line"]
+}

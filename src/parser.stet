@@ -16,6 +16,7 @@ type Draft {
   start: Frame,
   sources: Map<Text, Frozen<Source>> = Map(),
   clips: List<Clip> = [],
+  passed_over: Map<Text, Place> = Map(),  // As in an `Edl`, for all of them.
 }
   claim every clip in @clips { is_unjoined(clip) }
 
@@ -33,6 +34,9 @@ fn Draft.add_source(edit self, place: Place, name: Str, words: [Text]) {
   if @sources.has(name) {
     fail Invalid { place, message: "there's already a source `{name}`" }
   }
+
+  // An event that went by its reel would have been checked against the wrong source.
+  if @passed_over.get(name) is some(event) { fail edl.undeclared(event, name) }
 
   statement =
     Statement(place, words, settings: ["rate", "length", "start", "slate", "clap"], flags: ["drop"])
@@ -130,9 +134,9 @@ fn Draft.add_edl(
     fail Invalid { place, message: "can't read {file}: {e.reason}" }
   }
 
-  for event in edl.read(input, file, place.line, @timebase, @sources) {
-    @clips.append(event.clips(routing))
-  }
+  list = edl.read(input, file, place.line, @timebase, @sources)
+  for name, event in list.passed_over { _ = @passed_over.get_or_insert(name, event) }
+  for event in list.events { @clips.append(event.clips(routing)) }
 }
 
 fn Draft.add(
