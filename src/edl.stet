@@ -1,9 +1,9 @@
 // Reads the text of a CMX 3600 edit decision list, as far as README.md describes it.
-import ./events { Channel, Event, Footage, Row }
+import ./events { Channel, Event, Footage, Row, Transition }
 import ./lines
 import ./place { EdlLine, Place }
 import ./span { Span }
-import ./timecode { Timebase, is_timecode }
+import ./timecode { Frame, Timebase, is_timecode, max_frame }
 import ./timeline { Invalid, Source }
 
 fn parse_channels(word: Str) -> List<Channel>? {
@@ -30,18 +30,44 @@ fn parse_sound_channels(word: Str) -> List<Channel>? {
 }
 
 // A line of an event, as far as it can be read without knowing its source.
-type Line { place: Place, reel: Text, channels: List<Channel>, source_in: Text, record: Span }
+type Line {
+  place: Place,
+  reel: Text,
+  channels: List<Channel>,
+  frames: Frame?,  // How long its transition is, if that isn't a cut.
+  source_in: Text,
+  record: Span,
+}
+
+fn is_dissolve_or_wipe(word: Str) -> Bool {
+  word == "D" or word.strip_prefix("W")?.parse_digits(10) is not none
+}
+
+fn parse_length(place: Place, digits: Str) -> Frame {
+  if digits.parse_digits(10) is some(number) and Frame.of(number) is some(frames) and frames > 0 {
+    return frames
+  }
+
+  message = "the transition's length `{digits}` isn't from 1 to {max_frame.with_commas()} frames"
+  fail Invalid { place, message }
+}
 
 fn Line.new(place: Place, words: [Str], timebase: Timebase) -> Line {
-  [_, reel, channel_word, transition, source_in, source_out, record_in, record_out] = words else {
-    message = "expected an event's number, reel, channels, transition and four timecodes"
-    fail Invalid { place, message }
+  frames: Frame? = match words {
+    [_, _, _, "C", _, _, _, _] => none
+    [_, _, _, kind, length, _, _, _, _] if is_dissolve_or_wipe(kind) => parse_length(place, length)
+    [_, _, _, kind, ..] if kind != "C" and not is_dissolve_or_wipe(kind) => fail Invalid {
+      place,
+      message: "`{kind}` isn't a cut, a dissolve or a wipe",
+    }
+    else => fail Invalid {
+      place,
+      message: "expected an event's number, reel, channels, transition and four timecodes",
+    }
   }
 
-  if transition != "C" {
-    fail Invalid { place, message: "`{transition}` isn't a cut" }
-  }
-
+  [_, reel, channel_word, .., source_in, source_out, record_in, record_out] =
+    words else panic("an event has at least eight words")
   channels = parse_channels(channel_word) else fail Invalid {
     place,
     message: "`{channel_word}` isn't one of the channels V, A, A2 to A4, AA, B or a sound with /V",
@@ -64,14 +90,20 @@ fn Line.new(place: Place, words: [Str], timebase: Timebase) -> Line {
     fail Invalid { place, message: "record out is before record in" }
   }
 
-  Line { place, reel, channels, source_in, record: Span { start, end } }
+  Line { place, reel, channels, frames, source_in, record: Span { start, end } }
 }
 
 // A name that a comment gives, and where that is.
 data ClipName { name: Text, place: Place }
 
-// An event whose comments may be still to come.
-type OpenEvent { first: Line, from_name: ClipName? = none }
+// An event whose second line and comments may be still to come.
+type OpenEvent {
+  number: Int,
+  first: Line,
+  second: Line? = none,
+  from_name: ClipName? = none,
+  to_name: ClipName? = none,
+}
 
 fn set_name(edit known: ClipName?, place: Place, name: Str) {
   if known is some(earlier) and earlier.name != name {
@@ -85,6 +117,8 @@ fn set_name(edit known: ClipName?, place: Place, name: Str) {
 fn OpenEvent.add_comment(edit self, place: Place, comment: Str) {
   if comment.trim().strip_prefix("FROM CLIP NAME:") is some(name) {
     set_name(edit @from_name, place, name.trim())
+  } else if comment.trim().strip_prefix("TO CLIP NAME:") is some(name) {
+    set_name(edit @to_name, place, name.trim())
   }
 }
 
@@ -136,7 +170,13 @@ fn Edl.row(edit self, line: Line, clip_name: ClipName?, sources: Map<Text, Froze
 
 fn Edl.add(edit self, event: OpenEvent, sources: Map<Text, Frozen<Source>>) {
   first = @row(event.first, event.from_name, sources)
-  @events.push(Event { first })
+  var transition: Transition? = none
+  if event.second is some(line) {
+    frames = line.frames else panic("a cut is never a second line")
+    transition = Transition { frames, to: @row(line, event.to_name, sources) }
+  }
+
+  @events.push(Event(first, transition))
 }
 
 fn is_skipped(text: Str) -> Bool {
@@ -188,12 +228,25 @@ pub fn read(
       fail Invalid { place, message: "a speed change can't be checked" }
     }
 
-    if words[0].parse_digits(10) is none {
-      fail Invalid { place, message: "the line isn't an event, a comment or a heading" }
+    number = words[0].parse_digits(10)
+      else fail Invalid { place, message: "the line isn't an event, a comment or a heading" }
+
+    if edit open is some(event)
+        and event.number == number
+        and event.second is none
+        and words.get(3) != "C" {
+      event.second = Line(place, words, timebase)
+      continue
     }
 
     if open is some(event) { list.add(event, sources) }
-    open = OpenEvent { first: Line(place, words, timebase) }
+    first = Line(place, words, timebase)
+    if first.frames is not none {
+      message = "a transition has to come right after a `C` line with the same number"
+      fail Invalid { place, message }
+    }
+
+    open = OpenEvent { number, first }
   }
 
   last = open else {

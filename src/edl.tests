@@ -15,6 +15,12 @@ fn with_list(timeline: Str, list: [u8]) -> Timeline { parser.parse(timeline, _ =
 fn typed(clip: Clip) -> Text {
   var text = "{clip.place.name()} {clip.track.name()} {clip.source.name} at {clip.span.start} "
     + "for {clip.span.size()} from {clip.from}"
+  if clip.dissolve is some(span) {
+    text += " dissolve {span.size()} lead {clip.span.start - span.start}"
+  }
+
+  if clip.fade_in > 0 { text += " fadein {clip.fade_in}" }
+  if clip.fade_out > 0 { text += " fadeout {clip.fade_out}" }
   if clip.is_overlay { text += " overlay" }
   if clip.is_wild { text += " wild" }
   text
@@ -85,6 +91,18 @@ test "any other line is a mistake, which is named" {
     ("# a note", "the line isn't an event, a comment or a heading"),
     ("-2 a V C {good}", "the line isn't an event, a comment or a heading"),
     ("002 a V C", shape),
+    ("001 a V D {good}", shape),
+    ("002 a V K B {good}", "`K` isn't a cut, a dissolve or a wipe"),
+    ("001 a V K 000 {good}", "`K` isn't a cut, a dissolve or a wipe"),
+    ("001 a V W 004 {good}", "`W` isn't a cut, a dissolve or a wipe"),
+    (
+      "001 a V D 000 {good}",
+      "the transition's length `000` isn't from 1 to 1,000,000,000,000 frames",
+    ),
+    (
+      "002 b V D 004 {good}",
+      "a transition has to come right after a `C` line with the same number",
+    ),
     ("002 a V C {good} 1", shape),
     ("002 c V C {good}", "no source `c` is declared above the `edl` line"),
     ("002 c V C {times(0, 10, 10)}", "no source `c` is declared above the `edl` line"),
@@ -192,4 +210,139 @@ test "an event's source is never guessed at" {
     == ["x:3: x:2 has already given another clip name"]
   expect outcome_of(event.replace(" a ", " AX ") + "002 a V C")
     == ["x:1: neither `c` nor `AX` is declared above the `edl` line"]
+}
+
+test "a dissolve or a wipe starts at its cut, whether or not its first line has a length" {
+  first = each(
+    "002 a B C {times(50, 0, 10)}",
+    "001 a B C {times(50, 0, 10)}\n002 a A/V C {times(60, 10, 10)}",
+  )
+  list = "{first}\n2 AX B {each("D", "W001")} 004 {times(5, 10, 20)}\n* TO CLIP NAME: b"
+  line = first.lines().size + 1
+  expect outcome_of(list) == [
+    "x:1 V1 a at 0 for 10 from 50",
+    "x:{line} V1 b at 10 for 10 from 5 dissolve 4 lead 0",
+    "x:1 A1 a at 0 for 10 from 50",
+    "x:{line} A1 b at 10 for 10 from 5 dissolve 4 lead 0",
+  ]
+}
+
+test "a second line doesn't go by the first one's clip name" {
+  list = "1 AX V C {times(0, 0, 10)}\n* FROM CLIP NAME: a\n1 b V D 004 {times(0, 10, 20)}"
+  expect outcome_of(list)
+    == ["x:1 V1 a at 0 for 10 from 0", "x:3 V1 b at 10 for 10 from 0 dissolve 4 lead 0"]
+}
+
+test "a transition from black fades in, and one to black lengthens its clip to fade out" {
+  expect outcome_of("""
+    001 BL AA C {times(0, each(0, 10), 10)}
+    001 a AA D 004 {times(50, 10, 20)}
+    002 a A2 C {times(60, 20, 20)}
+    002 BL A2 D 006 {times(0, 20, each(20, 22, 26, 40))}
+    003 b V C {times(0, 0, 3)}
+    003 BL V D 005 {times(0, 3, 8)}
+    004 BL V C {times(0, 8, 8)}
+    004 BL V D 005 {times(0, 8, 13)}
+    """)
+    == [
+      "x:5 V1 b at 0 for 8 from 0 fadeout 5",
+      "x:2 A1 a at 10 for 10 from 50 fadein 4",
+      "x:2 A2 a at 10 for 16 from 50 fadein 4 fadeout 6",
+    ]
+}
+
+test "the clip that goes out may be typed, even below the list" {
+  list = "001 a V C {times(60, 10, 10)}\n001 BL V D 004 {times(0, 10, 14)}"
+  typed_line = header + "edl x\nV1 a at 0 for 10 from 50"
+  expect outcome(typed_line, list) == ["line 5 V1 a at 0 for 14 from 50 fadeout 4"]
+  expect outcome(typed_line + " fadeout 2", list) == ["x:2: the clip on line 5 already fades out"]
+  expect outcome(typed_line + "\nedl x", list) == ["x:2: the clip on line 5 already fades out"]
+}
+
+test "a transition whose lines don't agree with each other or with the edit is a mistake" {
+  (to_b, to_black) = ("b V D 004 {times(0, 10, 20)}", "BL V D 004 {times(0, 10, 14)}")
+  other_footage = "x:2: the line doesn't carry on with the footage of x:1, which x:3 goes out of"
+  (first, second, message) = each(
+    ("a B C {times(60, 10, 10)}", to_b, "x:2: the line isn't on the same channels as x:3"),
+    ("BL A C {times(0, 10, 10)}", to_b, "x:2: the line isn't on the same channels as x:3"),
+    ("a V C {times(59, 9, 9)}", to_b, "x:2: the line doesn't end where x:3 starts"),
+    ("BL V C {times(0, 10, 11)}", to_b, "x:2: the line doesn't end where x:3 starts"),
+    ("a V C {times(59, 10, 10)}", to_b, other_footage),
+    ("a V C {times(61, 10, 10)}", to_black, other_footage),
+    ("b V C {times(60, 10, 10)}", to_b, other_footage),
+    ("b V C {times(60, 10, 10)}", to_black, other_footage),
+    (
+      "a B C {times(60, 10, 10)}",
+      "b B D 004 {times(0, 10, 20)}",
+      "x:2: no clip on A1 ends here, for x:3 to go out of",
+    ),
+    (
+      "a V C {times(59, 9, 9)}",
+      "BL V D 004 {times(0, 9, 13)}",
+      "x:2: no clip on V1 ends here, for x:3 to go out of",
+    ),
+    (
+      "a V C {times(60, 10, 10)}",
+      "b V D 004 {times(0, 10, 10)}",
+      "x:3: the line has no record length, so its transition has no clip to go to",
+    ),
+    (
+      "a V C {times(60, 10, 10)}",
+      "{to_b}\n002 a V D 004 {times(0, 20, 30)}",
+      "x:4: a transition has to come right after a `C` line with the same number",
+    ),
+    (
+      "BL V C {times(0, 10, 10)}",
+      "b V D 011 {times(0, 10, 20)}",
+      "x:3: the fade is longer than its clip",
+    ),
+    (
+      "a V C {times(60, 10, 10)}",
+      "{to_black}\n003 b V C {times(0, 13, 20)}",
+      "x:4: the clip overlaps the one on x:1, on V1",
+    ),
+    (
+      "a V C {times(60, 10, 10)}",
+      "BL V D 999999999991 {times(0, 10, 14)}",
+      "x:3: the clip on x:1 would be more than 1,000,000,000,000 frames",
+    ),
+  )
+  expect outcome_of("001 a V C {times(50, 0, 10)}\n002 {first}\n002 {second}") == [message]
+}
+
+// After the razor cut, the last frame shown is 4 and the one that's due is 5. Without it they'd
+// both be 4, and 4 would carry on too.
+test "at another rate, a first line carries on as a cut would, through razor cuts" {
+  from = each(3..8)
+  timeline = "timeline rate 24\nsource a rate 12 length 99\nsource b rate 24 length 99\nedl x"
+  answer = outcome(timeline, """
+    001 a V C {times(0, 0, 5)}
+    002 a V C {times(2, 5, 10)}
+    003 a V C {times(from, 10, 10)}
+    003 {each("b", "BL")} V D 003 {times(0, 10, 20)}
+    """)
+  expect answer[0].starts_with("x:3: the line doesn't carry on") == (from != 5)
+}
+
+test "a clip that has run past midnight and its recording's end can still go out" {
+  timeline = "timeline rate 24\nsource a rate 24 start 23:59:59:00 length {each(20, 48, 99)}\nedl x"
+  expect outcome(timeline, """
+    001 a V C 23:59:59:00 00:00:01:00 00:00:00:00 00:00:02:00
+    002 a V C {each("00", "24")}:00:01:00 00:00:01:00 00:00:02:00 00:00:02:00
+    002 BL V D 004 {times(0, 48, 52)}
+    """)
+    == ["x:1 V1 a at 0 for 52 from 2073576 fadeout 4"]
+}
+
+test "a faster source carries on from the frame after the last one shown to the one that's due" {
+  from = each(21..28)
+  answer = outcome(
+    "timeline rate 24\nsource a rate 60 length 99\nedl x",
+    """
+      001 a V C {times(0, 0, 10)}
+      002 a V C 00:00:00:{from} 00:00:00:00 00:00:00:10 00:00:00:10
+      002 BL V D 003 {times(0, 10, 20)}
+      """,
+  )
+  expect (answer == ["x:1 V1 a at 0 for 13 from 0 fadeout 3"]) == (23 <= from <= 25)
 }

@@ -4,6 +4,7 @@ import shlex
 import ./edl
 import ./events { Routing }
 import ./lines
+import ./outgoing { Outgoing }
 import ./place { Place }
 import ./span { Span }
 import ./statement { Statement }
@@ -16,6 +17,7 @@ type Draft {
   start: Frame,
   sources: Map<Text, Frozen<Source>> = Map(),
   clips: List<Clip> = [],
+  outgoing: List<Outgoing> = [],
   passed_over: Map<Text, Place> = Map(),  // As in an `Edl`, for all of them.
 }
   claim every clip in @clips { is_unjoined(clip) }
@@ -136,7 +138,10 @@ fn Draft.add_edl(
 
   list = edl.read(input, file, place.line, @timebase, @sources)
   for name, event in list.passed_over { _ = @passed_over.get_or_insert(name, event) }
-  for event in list.events { @clips.append(event.clips(routing)) }
+  for event in list.events {
+    @clips.append(event.clips(routing))
+    @outgoing.append(event.outgoing(routing))
+  }
 }
 
 fn Draft.add(
@@ -161,7 +166,15 @@ fn Draft.add(
   }
 }
 
-// For a timeline that is read by itself, with no folder.
+fn Draft.finish(take self) -> Timeline {
+  var clips = take @clips
+  outgoing.add_fades(edit clips, @outgoing)
+  timeline = Timeline.assemble(@timebase, @start, @sources.values(), clips)
+  outgoing.check_footage(timeline, @outgoing)
+  timeline
+}
+
+// For a timeline that's read by itself, with no folder.
 pub fn no_file(_name: Str) -> List<u8> { fail io.error(".", :missing) }
 
 // `read_file` is given the name on each `edl` line.
@@ -182,5 +195,5 @@ pub fn parse(input: [u8], read_file: fn(Str) -> List<u8> fails io.Error = no_fil
 
   finished = draft
     else fail Invalid { place: Place { line: 1 }, message: "there's no `timeline` line" }
-  Timeline.assemble(finished.timebase, finished.start, finished.sources.values(), finished.clips)
+  finished.finish()
 }

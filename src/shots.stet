@@ -44,12 +44,10 @@ spec fn are_open(by_clip: Map<Int, Int>, found: [Appearance], frame: Int) -> Boo
   }
 }
 
-// Whether a cut leaves the footage running. Where the rates differ, the frame that follows the last
-// one shown needn't be the one that's due, and either will do, or any between them.
+// Whether a cut leaves the footage running.
 fn is_seamless(outgoing: Clip, incoming: Clip, cut: Int, rate: Rate) -> Bool {
-  (following, due) = (outgoing.source_frame(cut - 1, rate) + 1, outgoing.source_frame(cut, rate))
   outgoing.source.name == incoming.source.name
-    and min(following, due) <= incoming.source_frame(cut, rate) <= max(following, due)
+    and outgoing.carries_on_with(incoming.source_frame(cut, rate), cut, rate)
 }
 
 // Whether two clips that play together are less than a frame apart, at the slower of their source's

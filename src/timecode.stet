@@ -164,11 +164,15 @@ pub fn Timebase.respell(self, code: Str) -> Text {
   }
 }
 
+pub fn Timebase.frames_in_a_day(self) -> Int {
+  Int(@frames_before(Timecode { hours: 24, minutes: 0, seconds: 0, frames: 0 }))
+}
+
 // Reads a place in a recording. A recorder's clock starts again at midnight, so a timecode from
 // before the recording is the next day's, if that was recorded.
 pub fn Timebase.parse_within(self, text: Str, recorded: Span) -> Frame {
   frame = @parse(text)
-  next_day = frame + Int(@frames_before(Timecode { hours: 24, minutes: 0, seconds: 0, frames: 0 }))
+  next_day = frame + @frames_in_a_day()
   if not (text.has(':') and frame < recorded.start and recorded.has(next_day)) { return frame }
   Frame.of(next_day) else fail FrameError.too_large
 }

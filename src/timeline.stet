@@ -2,7 +2,7 @@
 import ./place { Place }
 import ./rate { Rate }
 import ./span { Span }
-import ./timecode { Frame, Timebase }
+import ./timecode { Frame, Timebase, max_frame }
 
 // Slates that differ only in the case of the letters A to Z are the same, and have the same `key`.
 pub type Slate { pub readonly written: Text, pub readonly key: Text }
@@ -95,6 +95,23 @@ pub fn Clip.set_fades(edit self, fade_in: Frame, fade_out: Frame) {
   @solid = Span { start: @span.start + fade_in, end: @span.end - fade_out }
 }
 
+// Makes a clip that isn't joined yet last longer, and fade out over the new frames, as the
+// transition at `place` asks.
+pub fn Clip.fade_away(edit self, frames: Frame, place: Place) {
+  if @fade_out > 0 {
+    fail Invalid { place, message: "the clip on {@place.name()} already fades out" }
+  }
+
+  if @span.size() > max_frame - frames {
+    message = "the clip on {@place.name()} would be more than {max_frame.with_commas()} frames"
+    fail Invalid { place, message }
+  }
+
+  @played.end += frames
+  @span.end += frames
+  @fade_out = frames
+}
+
 pub fn Clip.is_picture(self) -> Bool { @track.medium == :picture }
 
 pub fn Clip.is_opaque(self) -> Bool { @is_picture() and not @is_overlay }
@@ -109,6 +126,14 @@ pub fn Clip.source_frame(self, frame: Int, timeline_rate: Rate) -> Int {
     )
 
   @anchor.from + timeline_rate.convert_down(frame - @anchor.at, @source.timebase.rate)
+}
+
+// Whether going to a frame of its source at `cut` leaves a clip's footage running. Where the rates
+// differ, the frame that follows the last one shown needn't be the one that's due, and either will
+// do, or any between them.
+pub fn Clip.carries_on_with(self, source_frame: Int, cut: Int, rate: Rate) -> Bool {
+  (following, due) = (@source_frame(cut - 1, rate) + 1, @source_frame(cut, rate))
+  min(following, due) <= source_frame <= max(following, due)
 }
 
 // Whether two clips are the same, or have nothing but razor cuts between them.

@@ -1,0 +1,65 @@
+// A transition's first line often has no length, and only names the clip that's going out. That may
+// be typed, or anywhere in any list, so it's looked for once every line has been read.
+import ./place { Place }
+import ./timecode { Frame }
+import ./timeline { Clip, Invalid, Source, Timeline, Track }
+
+// What such a line says of one track.
+pub data Outgoing {
+  place: Place,
+  transition: Place,  // The event's second line.
+  track: Track,
+  cut: Int,
+  source: Frozen<Source>,
+  from: Frame,
+  fade_out: Frame,  // How many frames longer the clip lasts, if it's going out to black.
+}
+
+// Returns the clips' positions, by their tracks and where they end.
+fn by_end(clips: [Clip]) -> Map<(Track, Int), Int> {
+  var found = Map<(Track, Int), Int>()
+  for index, clip in clips { found[(clip.track, clip.span.end)] = index }
+  found
+}
+
+fn Outgoing.find(self, positions: Map<(Track, Int), Int>, end: Int) -> Int {
+  positions.get((@track, end)) else fail Invalid {
+    place: @place,
+    message: "no clip on {@track.name()} ends here, for {@transition.name()} to go out of",
+  }
+}
+
+// Lengthens each clip that goes out to black, before the clips are put together.
+pub fn add_fades(edit clips: [Clip], all: [Outgoing]) {
+  if all.is_empty() { return }
+
+  positions = by_end(clips)
+  for outgoing in all {
+    index = outgoing.find(positions, outgoing.cut)
+    if outgoing.fade_out > 0 {
+      clips[index].fade_away(outgoing.fade_out, outgoing.transition)
+    }
+  }
+}
+
+// Refuses a line that doesn't carry on with its clip's footage. That depends on the razor cuts
+// before it, so it needs the finished timeline.
+pub fn check_footage(timeline: Timeline, all: [Outgoing]) {
+  if all.is_empty() { return }
+
+  positions = by_end(timeline.clips)
+  for outgoing in all {
+    clip = timeline.clips[outgoing.find(positions, outgoing.cut + outgoing.fade_out)]
+
+    // Past the end of a recording, a time of day isn't read as the next day's.
+    frames = [outgoing.from, outgoing.from + outgoing.source.timebase.frames_in_a_day()]
+    if clip.source.name != outgoing.source.name
+        or not frames.any(
+          frame => clip.carries_on_with(frame, outgoing.cut, timeline.timebase.rate)
+        ) {
+      message = "the line doesn't carry on with the footage of {clip.place.name()}, "
+        + "which {outgoing.transition.name()} goes out of"
+      fail Invalid { place: outgoing.place, message }
+    }
+  }
+}
