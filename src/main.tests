@@ -1,5 +1,6 @@
 // These tests run the real main on a simulated machine.
 import server/scenarios { CommandResult, run_command, start_command }
+import ./exporter
 import ./printout
 import ./samples
 
@@ -89,6 +90,16 @@ test "show prints just what the model does" with scenarios {
   stdout = printout.show(film)
   with_tool(() => {
     expect run_command("show -", input) == CommandResult { stdout }
+  })
+}
+
+test "a film that's exported as EDLs gets just what the model gives it as typed" with scenarios {
+  (film, input, lists) = exporter.random_export(each(0..1000))
+  (stdout, exit_code) = printout.check(film, none)
+  with_tool(() => {
+    for (name, text) in lists { scenarios.write_file(name, text) }
+    expect run_command("check -", input) == CommandResult { exit_code, stdout }
+    expect run_command("show -", input) == CommandResult { stdout: printout.show(film) }
   })
 }
 

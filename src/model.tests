@@ -45,6 +45,7 @@ pub data Dissolve { length: Int, lead: Int? }
 
 pub data Clip {
   line: Int,
+  name: Text? = none,  // What it's called in a film with EDLs, where `line` only gives its order.
   track: Text,
   source: Source,
   span: Span,

@@ -12,6 +12,8 @@ fn clip_on(film: Film, line: Int) -> Clip {
   film.clips.first_where(clip => clip.line == line) else panic("the model gave this line")
 }
 
+fn called(film: Film, line: Int) -> Text { clip_on(film, line).name else "line {line}" }
+
 // Lines up cells of plain ASCII, and puts those in the `right` columns to the right.
 fn lay_out(rows: [List<Text>], right: [Int]) -> Text {
   var text = ""
@@ -76,7 +78,7 @@ fn picture_faults(film: Film, brief: Int) -> List<Row> {
     (line, frame) = repeat.again
     source = clip_on(film, line).source
     detail = "{length_of(repeat.footage)} of {source.name} from {source.rate.timecode(repeat.footage.start)}, "
-      + "also seen at {film.rate.timecode(repeat.before.1)} (line {repeat.before.0})"
+      + "also seen at {film.rate.timecode(repeat.before.1)} ({called(film, repeat.before.0)})"
     rows.push(Row { frame, kind: "reuse", line, detail })
   }
 
@@ -100,7 +102,7 @@ fn sound_faults(film: Film, brief: Int) -> List<Row> {
 
       picture = clip_on(film, verdict.picture_line)
       detail = "{sound.source.name} is {lateness(verdict)} against {picture.source.name} "
-        + "(line {picture.line}), for {length_of(span)}"
+        + "({called(film, picture.line)}), for {length_of(span)}"
       rows.push(Row { frame: span.start, kind: "slip", line: sound.line, detail })
     }
   }
@@ -147,7 +149,7 @@ pub fn check(film: Film, limit: Int?) -> (Text, u8) {
     (track, line) = if fault.line == 0 {
       ("", "")
     } else {
-      (clip_on(film, fault.line).track, "line {fault.line}")
+      (clip_on(film, fault.line).track, called(film, fault.line))
     }
 
     rows.push([film.rate.timecode(fault.frame), fault.kind, track, line, fault.detail])
@@ -170,7 +172,7 @@ fn clip_cells(film: Film, clip: Clip, frame: Int) -> List<Text> {
     "unrecorded"
   }
 
-  [clip.track, "{clip.line}", clip.source.name, from]
+  [clip.track, called(film, clip.line).trim_prefix("line "), clip.source.name, from]
 }
 
 // Returns what `show` prints.
@@ -202,7 +204,7 @@ pub fn show(film: Film) -> Text {
 
     for (span, judged) in model.verdict_runs(film, sound) {
       sync: Text = match judged {
-        some(verdict) => "{lateness(verdict)} against line {verdict.picture_line}"
+        some(verdict) => "{lateness(verdict)} against {called(film, verdict.picture_line)}"
         none => if sound.is_wild { "wild" } else { "off screen" }
       }
 

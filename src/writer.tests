@@ -43,7 +43,12 @@ fn statement(edit rng: random.Rng, subject: Str, take words: List<Text>) -> Text
   "{subject} {words.join(if rng.chance(0.8) { " " } else { " \t" })}{comment}"
 }
 
-fn source_line(edit rng: random.Rng, source: Source) -> Text {
+pub fn timeline_line(edit rng: random.Rng, film: Film) -> Text {
+  words = timebase_words(edit rng, film.rate, film.start)
+  statement(edit rng, "timeline", words)
+}
+
+pub fn source_line(edit rng: random.Rng, source: Source) -> Text {
   var words = timebase_words(edit rng, source.rate, source.recorded.start)
   words.push("length {frames(edit rng, source.rate, source.recorded.end - source.recorded.start)}")
   if source.slate is some(slate) {
@@ -55,7 +60,7 @@ fn source_line(edit rng: random.Rng, source: Source) -> Text {
   statement(edit rng, "source {name}", words)
 }
 
-fn clip_line(edit rng: random.Rng, rate: Rate, clip: Clip) -> Text {
+pub fn clip_line(edit rng: random.Rng, rate: Rate, clip: Clip) -> Text {
   var words = List<Text>()
   words.push("at {frames(edit rng, rate, clip.span.start)}")
   words.push("for {frames(edit rng, rate, clip.span.end - clip.span.start)}")
@@ -78,8 +83,7 @@ fn clip_line(edit rng: random.Rng, rate: Rate, clip: Clip) -> Text {
 
 // Writes the clips in any order, and gives each the number of its line.
 pub fn write(edit rng: random.Rng, edit film: Film) -> Text {
-  words = timebase_words(edit rng, film.rate, film.start)
-  var lines: List<Text> = [statement(edit rng, "timeline", words)], declared = Set<Text>()
+  var lines: List<Text> = [timeline_line(edit rng, film)], declared = Set<Text>()
   var order = List.filled_by(film.clips.size, index => index)
   rng.shuffle(edit order)
   for index in order {
