@@ -74,6 +74,22 @@ test "the example reel has one fault of each kind but slate" with scenarios {
   })
 }
 
+const exported: Str = embed "../examples/reel2.txt"
+const exported_list: Str = embed "../examples/reel2.edl"
+
+test "the exported reel has the faults that README.md shows" with scenarios {
+  stdout = """
+    02:00:04:00  slip      A1  reel2.edl:9  S002 is 2 frames early against A002 (reel2.edl:7), for 72 frames
+    02:00:04:00  dissolve  V1  reel2.edl:7  the 24-frame dissolve reaches 10 frames past the end of harbor wide.mov
+    2 faults in 192 frames.
+
+    """
+
+  with_files([("r/reel2.txt", exported), ("r/reel2.edl", exported_list)], () => {
+    expect run_command("check r/reel2.txt") == CommandResult { exit_code: 1, stdout }
+  })
+}
+
 test "check prints just what the model does, with or without --brief" with scenarios {
   seed = each(0..1000)
   (film, input) = samples.random_film(seed)

@@ -53,3 +53,37 @@ test "$(tail -n 1 faults)" = '25,000 faults in 2,100,000 frames.'
 
 "$PROGRAM" show film > listing
 test "$(grep -c ' exact ' listing)" = 100000
+
+# A list has 50,000 scenes, for picture and two sound channels. Each fades in, dissolves to footage
+# that lacks a frame, and fades out.
+awk 'function code(frame) {
+  return sprintf("%02d:%02d:%02d:%02d", frame / 86400, frame / 1440 % 60, frame / 24 % 60, frame % 24)
+}
+function row(number, reel, transition, from, start, end) {
+  print number, reel, "AA/V", transition, code(from), code(from + end - start), code(start), code(end)
+}
+BEGIN {
+  print "timeline rate 24" > "film"
+  for (scene = 0; scene < 50000; scene++) {
+    at = scene * 100
+    print "source take" scene, "rate 24 length 49" > "film"
+    row(scene * 3, "BL", "C", 0, at, at)
+    row(scene * 3, "main", "D 010", scene * 200, at, at + 50)
+    row(scene * 3 + 1, "main", "C", scene * 200 + 50, at + 50, at + 50)
+    row(scene * 3 + 1, "AX", "D 010", 0, at + 50, at + 90)
+    print "* TO CLIP NAME: take" scene
+    row(scene * 3 + 2, "take" scene, "C", 40, at + 90, at + 90)
+    row(scene * 3 + 2, "BL", "D 010", 0, at + 90, at + 100)
+  }
+  print "source main rate 24 length 99000000" > "film"
+  print "edl cut.edl" > "film"
+}' > cut.edl
+
+code=0
+"$PROGRAM" check film > faults || code=$?
+test "$code" = 1
+test "$(grep -c ' overrun ' faults)" = 150000
+test "$(tail -n 1 faults)" = '150,000 faults in 5,000,000 frames.'
+
+"$PROGRAM" show film > listing
+test "$(grep -c ' exact against cut.edl:' listing)" = 200000
