@@ -3,7 +3,7 @@ import ./outgoing { Outgoing }
 import ./place { Place }
 import ./span { Span }
 import ./timecode { Frame }
-import ./timeline { Clip, Invalid, Medium, Source, Track }
+import ./timeline { Clip, Invalid, Medium, Source, Track, is_unjoined }
 
 // `offset` is how many tracks a channel comes after the first of its medium.
 pub table Channel | medium: Medium | offset: Size {
@@ -29,7 +29,42 @@ pub data Footage { source: Frozen<Source>, from: Frame }
 // A line of an event. Black has no footage.
 pub data Row { place: Place, channels: List<Channel>, footage: Footage?, record: Span }
 
+// How many clips a line stands for.
+spec fn Row.count(self) -> Int {
+  if @footage is none or @record.start == @record.end { 0 } else { @channels.size }
+}
+
+// Whether a clip starts as a line says, on the track of the channel at this position.
+spec fn Row.starts(self, clip: Clip, position: Int, routing: Routing) -> Bool {
+  footage = @footage else return false
+  channel = @channels.get(position) else return false
+  clip.place == @place
+    and clip.source == footage.source
+    and clip.from == footage.from
+    and clip.span.start == @record.start
+    and if channel == :picture {
+      clip.track == routing.picture and clip.is_overlay == routing.is_overlay and not clip.is_wild
+    } else {
+      clip.track.medium == routing.first_sound.medium
+        and clip.track.number == routing.first_sound.number + Int(channel) - 1
+        and clip.is_wild == routing.is_wild
+        and not clip.is_overlay
+    }
+}
+
+// Whether a clip lasts for a line's record length, and then fades out over so many more frames.
+spec fn Row.ends(self, clip: Clip, fade_out: Int) -> Bool {
+  clip.span.end == @record.end + fade_out and clip.fade_out == fade_out
+}
+
+spec fn cuts_in(clip: Clip) -> Bool { clip.fade_in == 0 and clip.dissolve is none }
+
 fn Row.clips(self, routing: Routing) -> List<Clip> {
+  claim result.size == @count()
+  claim every at, clip in result {
+    is_unjoined(clip) and @starts(clip, at, routing) and cuts_in(clip) and @ends(clip, 0)
+  }
+
   footage = @footage else return []
   if @record.size() == 0 { return [] }
 
@@ -66,15 +101,71 @@ pub fn Event.new(take first: Row, take transition: Transition?) -> Event {
   Event { first, transition }
 }
 
-pub fn Event.clips(self, routing: Routing) -> List<Clip> {
-  var going_out = @first.clips(routing)
-  transition = @transition else return going_out
-  if transition.to.footage is none {
-    for edit clip in going_out { clip.fade_away(transition.frames, transition.to.place) }
+spec fn Event.second_count(self) -> Int {
+  if @transition is some(transition) { transition.to.count() } else { 0 }
+}
+
+spec fn Event.frames_to_black(self) -> Int {
+  if @transition is some(transition) and transition.to.footage is none {
+    transition.frames
+  } else {
+    0
+  }
+}
+
+spec fn Event.is_first_clip(self, clip: Clip, position: Int, routing: Routing) -> Bool {
+  @first.starts(clip, position, routing) and cuts_in(clip) and @first.ends(clip, @frames_to_black())
+}
+
+spec fn Event.is_second_clip(self, clip: Clip, position: Int, routing: Routing) -> Bool {
+  transition = @transition else return false
+  transition.to.starts(clip, position, routing)
+    and transition.to.ends(clip, 0)
+    and if @first.footage is none {
+      clip.fade_in == transition.frames and clip.dissolve is none
+    } else {
+      clip.fade_in == 0
+        and clip.dissolve is some(span)
+        and span.start == clip.span.start
+        and span.end == span.start + transition.frames
+    }
+}
+
+fn Event.first_clips(self, routing: Routing) -> List<Clip> {
+  claim if succeeds {
+    result.size == @first.count()
+      and every at, clip in result { is_unjoined(clip) and @is_first_clip(clip, at, routing) }
   }
 
-  var coming_in = transition.to.clips(routing)
-  for edit clip in coming_in {
+  var clips = @first.clips(routing)
+  if @transition is some(transition) and transition.to.footage is none {
+    for at, edit clip in clips {
+      invariant every done in 0..at {
+        is_unjoined(clips[done]) and @is_first_clip(clips[done], done, routing)
+      }
+
+      clip.fade_away(transition.frames, transition.to.place)
+    }
+  }
+
+  clips
+}
+
+fn Event.second_clips(self, routing: Routing) -> List<Clip> {
+  claim if succeeds {
+    result.size == @second_count()
+      and every at, clip in result { is_unjoined(clip) and @is_second_clip(clip, at, routing) }
+  }
+
+  transition = @transition else return []
+  var clips = transition.to.clips(routing)
+  spec plain = clips
+  for at, edit clip in clips {
+    invariant every later in at..clips.size { clips[later] == plain[later] }
+    invariant every done in 0..at {
+      is_unjoined(clips[done]) and @is_second_clip(clips[done], done, routing)
+    }
+
     if @first.footage is none {
       clip.set_fades(fade_in: transition.frames, fade_out: 0)
     } else {
@@ -82,11 +173,43 @@ pub fn Event.clips(self, routing: Routing) -> List<Clip> {
     }
   }
 
-  going_out + coming_in
+  clips
+}
+
+pub fn Event.clips(self, routing: Routing) -> List<Clip> {
+  claim if succeeds {
+    every clip in result { is_unjoined(clip) }
+  }
+
+  // No line is dropped on any of its channels, and no clip is made up.
+  claim if succeeds { result.size == @first.count() + @second_count() }
+  claim if succeeds {
+    every at, clip in result {
+      if at < @first.count() {
+        @is_first_clip(clip, at, routing)
+      } else {
+        @is_second_clip(clip, at - @first.count(), routing)
+      }
+    }
+  }
+
+  @first_clips(routing) + @second_clips(routing)
 }
 
 // Returns what a transition asks of clips that its own event doesn't make.
 pub fn Event.outgoing(self, routing: Routing) -> List<Outgoing> {
+  // A first line with footage but no clips of its own is looked for on every one of its channels.
+  claim result.size
+    == if @transition is none or @first.footage is none {
+      0
+    } else {
+      @first.channels.size - @first.count()
+    }
+
+  claim every outgoing in result {
+    outgoing.cut == @first.record.end and outgoing.fade_out == @frames_to_black()
+  }
+
   transition = @transition else return []
   footage = @first.footage else return []
   if @first.record.size() > 0 { return [] }

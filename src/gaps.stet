@@ -1,6 +1,6 @@
 // Brief holes in the picture and the sound. Longer ones are taken to be meant.
 import ./span { Span, is_covered, uncovered }
-import ./timeline { Timeline, played_as_written, plays }
+import ./timeline { Timeline, is_fading, played_as_written, plays }
 
 spec fn has_picture(timeline: Timeline, frame: Int) -> Bool {
   any index, clip in timeline.clips {
@@ -23,6 +23,15 @@ pub fn black_gaps(timeline: Timeline, brief: Int) -> List<Span> {
     every clip in timeline.clips {
       if clip.track.medium == :picture and not clip.is_overlay {
         clip.span.end <= gap.start or gap.end <= clip.span.start
+      }
+    }
+  }
+
+  // Nor is a fade, unless its clip is an overlay.
+  claim every gap in result {
+    every clip in timeline.clips {
+      every frame in gap.start..gap.end {
+        if clip.track.medium == :picture and is_fading(clip, frame) { clip.is_overlay }
       }
     }
   }

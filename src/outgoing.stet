@@ -2,7 +2,7 @@
 // be typed, or anywhere in any list, so it's looked for once every line has been read.
 import ./place { Place }
 import ./timecode { Frame }
-import ./timeline { Clip, Invalid, Source, Timeline, Track }
+import ./timeline { Clip, Invalid, Source, Timeline, Track, fades_away, is_unjoined }
 
 // What such a line says of one track.
 pub data Outgoing {
@@ -17,6 +17,10 @@ pub data Outgoing {
 
 // Returns the clips' positions, by their tracks and where they end.
 fn by_end(clips: [Clip]) -> Map<(Track, Int), Int> {
+  claim every key, index in result {
+    0 <= index < clips.size and key == (clips[index].track, clips[index].span.end)
+  }
+
   var found = Map<(Track, Int), Int>()
   for index, clip in clips { found[(clip.track, clip.span.end)] = index }
   found
@@ -29,12 +33,40 @@ fn Outgoing.find(self, positions: Map<(Track, Int), Int>, end: Int) -> Int {
   }
 }
 
+// Whether a clip has been changed just as a line that goes out to black asks.
+spec fn Outgoing.fades(self, before: Clip, after: Clip) -> Bool {
+  @fade_out > 0
+    and before.track == @track
+    and before.span.end == @cut
+    and fades_away(before, after, @fade_out)
+}
+
 // Lengthens each clip that goes out to black, before the clips are put together.
 pub fn add_fades(edit clips: [Clip], all: [Outgoing]) {
+  proved require every clip in clips { is_unjoined(clip) }
+  claim every clip in clips { is_unjoined(clip) }
+
+  // No fade is dropped, and nothing else is changed.
+  claim if succeeds {
+    every outgoing in all {
+      outgoing.fade_out == 0 or any at, clip in clips { outgoing.fades((old clips)[at], clip) }
+    }
+  }
+
+  claim if succeeds {
+    every at, clip in clips {
+      clip == (old clips)[at] or any outgoing in all { outgoing.fades((old clips)[at], clip) }
+    }
+  }
+
   if all.is_empty() { return }
 
   positions = by_end(clips)
-  for outgoing in all {
+  for position, outgoing in all {
+    invariant every done in all[..position] {
+      done.fade_out == 0 or any at, clip in clips { done.fades((old clips)[at], clip) }
+    }
+
     index = outgoing.find(positions, outgoing.cut)
     if outgoing.fade_out > 0 {
       clips[index].fade_away(outgoing.fade_out, outgoing.transition)

@@ -82,6 +82,11 @@ pub fn Clip.new(
 
 // Gives fades to a clip that isn't joined to its neighbors yet.
 pub fn Clip.set_fades(edit self, fade_in: Frame, fade_out: Frame) {
+  claim fails == (fade_in + fade_out > old @span.end - old @span.start)
+  claim if succeeds {
+    self == Clip { ..old self, fade_in, fade_out, solid: @solid }
+  }
+
   if max(fade_in, fade_out) > @span.size() {
     fail Invalid { place: @place, message: "the fade is longer than its clip" }
   }
@@ -95,9 +100,22 @@ pub fn Clip.set_fades(edit self, fade_in: Frame, fade_out: Frame) {
   @solid = Span { start: @span.start + fade_in, end: @span.end - fade_out }
 }
 
+// Whether a clip has only been made longer, and given a fade out over the new frames.
+pub spec fn fades_away(before: Clip, after: Clip, frames: Int) -> Bool {
+  before.fade_out == 0
+    and after.fade_out == frames
+    and after.span.start == before.span.start
+    and after.span.end == before.span.end + frames
+    and before == Clip { ..after, span: before.span, played: before.played, fade_out: 0 }
+}
+
 // Makes a clip that isn't joined yet last longer, and fade out over the new frames, as the
 // transition at `place` asks.
 pub fn Clip.fade_away(edit self, frames: Frame, place: Place) {
+  proved require is_unjoined(self)
+  claim is_unjoined(self)
+  claim if succeeds { fades_away(old self, self, frames) }
+
   if @fade_out > 0 {
     fail Invalid { place, message: "the clip on {@place.name()} already fades out" }
   }
@@ -111,6 +129,8 @@ pub fn Clip.fade_away(edit self, frames: Frame, place: Place) {
   @span.end += frames
   @fade_out = frames
 }
+
+fn Clip.has_fade(self) -> Bool { @fade_in > 0 or @fade_out > 0 }
 
 pub fn Clip.is_picture(self) -> Bool { @track.medium == :picture }
 
@@ -199,6 +219,7 @@ pub type Timeline {
   claim every index in 0..@clips.size { is_joined(@clips, index) }
   claim every index in 0..@clips.size { is_anchored(@clips, index, @timebase.rate) }
   claim every clip in @clips { dissolves_at_its_cut(clip) }
+  claim not has_fade_in_dissolve(@clips)
 
 // Whether there's a dissolve into a clip that stays within its two clips, and out of any dissolve
 // that's played before it.
@@ -490,10 +511,18 @@ fn fade_clash(fading: Clip, dissolving: Clip) -> Invalid {
 
 // Whether a dissolve into a clip reaches a fade of the same clip, or of another on its track.
 fn fade_meets_dissolve(fading: Clip, dissolving: Clip) -> Bool {
+  claim result == clashes(fading, dissolving)
+
   dissolve = dissolving.dissolve else return false
   (span, cut) = (fading.span, dissolving.span.start)
   fade_in = Span { start: span.start, end: span.start + fading.fade_in }
   fade_out = Span { start: span.end - fading.fade_out, end: span.end }
+
+  // If they share a frame, they share the first of whichever starts later.
+  prove every fade in [fade_in, fade_out] {
+    if fade.overlap(dissolve) is some(shared) { is_fading(fading, shared.start) }
+  }
+
   fading.track == dissolving.track
     and ((fading.fade_in > 0 and (cut == span.start or fade_in.overlap(dissolve) is not none))
       or (fading.fade_out > 0 and (cut == span.end or fade_out.overlap(dissolve) is not none)))
@@ -503,8 +532,31 @@ fn fade_meets_dissolve(fading: Clip, dissolving: Clip) -> Bool {
 // clip is compared with the last to fade on its track, and with the dissolve that has reached
 // furthest.
 fn check_fades(clips: [Clip]) {
+  proved require is_in_order(clips) and every clip in clips { dissolves_at_its_cut(clip) }
+  claim fails == has_fade_in_dissolve(clips)
+
   var last_fading: Int? = none, furthest: Int? = none
   for index, clip in clips {
+    invariant every a in 0..index {
+      every b in 0..index { not clashes(clips[a], clips[b]) }
+    }
+
+    invariant if last_fading is some(at) { 0 <= at < index and clips[at].has_fade() }
+    invariant every done in 0..index {
+      if clips[done].has_fade() { last_fading is some(at) and done <= at }
+    }
+
+    invariant if furthest is some(at) { 0 <= at < index and clips[at].dissolve is not none }
+    invariant every done in 0..index {
+      if clips[done].dissolve is some(span) {
+        furthest is some(at)
+          and (is_on_earlier_track(clips[done], clips[at])
+            or (clips[done].track == clips[at].track
+              and clips[at].dissolve is some(longest)
+              and span.end <= longest.end))
+      }
+    }
+
     if clip.dissolve is some(dissolve) {
       if last_fading is some(at) and fade_meets_dissolve(clips[at], clip) {
         fail fade_clash(clips[at], clip)
@@ -517,7 +569,7 @@ fn check_fades(clips: [Clip]) {
       if not is_passed { furthest = index }
     }
 
-    if clip.fade_in > 0 or clip.fade_out > 0 {
+    if clip.has_fade() {
       if furthest is some(at) and fade_meets_dissolve(clip, clips[at]) {
         fail fade_clash(clip, clips[at])
       }
