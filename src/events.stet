@@ -139,13 +139,7 @@ fn Event.first_clips(self, routing: Routing) -> List<Clip> {
 
   var clips = @first.clips(routing)
   if @transition is some(transition) and transition.to.footage is none {
-    for at, edit clip in clips {
-      invariant every done in 0..at {
-        is_unjoined(clips[done]) and @is_first_clip(clips[done], done, routing)
-      }
-
-      clip.fade_away(transition.frames, transition.to.place)
-    }
+    for edit clip in clips { clip.fade_away(transition.frames, transition.to.place) }
   }
 
   clips

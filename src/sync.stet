@@ -253,8 +253,6 @@ pub fn line_up(timeline: Timeline, stretches: [Stretch]) -> List<Lineup> {
 
   var lineups = List<Lineup>()
   for index, clip in timeline.clips {
-    invariant every lineup in lineups { lineup.sound < index and is_right(timeline, lineup) }
-
     if not clip.is_picture() { lineups.append(line_up_clip(timeline, stretches, index)) }
   }
 

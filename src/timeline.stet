@@ -537,6 +537,7 @@ fn check_fades(clips: [Clip]) {
 
   var last_fading: Int? = none, furthest: Int? = none
   for index, clip in clips {
+    // No two of the clips so far clash, though each was only compared with two others.
     invariant every a in 0..index {
       every b in 0..index { not clashes(clips[a], clips[b]) }
     }
