@@ -21,7 +21,7 @@ The first `check` prints:
     8 faults in 480 frames.
 
 Name `-` to read standard input. The exit code is 0 if all is well, 1 if `check` found faults, 2 if
-the command line or the timeline can't be read, and 3 if the output was lost.
+the command line, the timeline or an EDL can't be read, and 3 if the output was lost.
 
 ## The faults
 "Brief" is at most a quarter of a second, rounded up to whole frames, unless you give `--brief`.
@@ -53,8 +53,8 @@ But an overlay and an opaque clip on different tracks never are, since the overl
     A1 boom          at 01:00:00:00 for 144 from 210
 
 The `timeline` line comes first, and a source comes before its clips. There has to be at least one
-clip. Clips, and the words after a name, may be in any order. Quotes and `#` work as they do in a
-shell.
+clip, typed or from an EDL. Clips, and the words after a name, may be in any order. Quotes and `#`
+work as they do in a shell.
 
 | Line | Word | Meaning |
 |-|-|-|
@@ -67,6 +67,7 @@ shell.
 | | `from` | The source frame that it starts with. |
 | | `dissolve` | Optional. The length of a dissolve or a crossfade from the clip that ends where this one starts. |
 | | `lead` | Optional. How many frames of the dissolve come before the cut, if not half, rounded down. |
+| | `fadein`, `fadeout` | Optional. How many of the clip's first or last frames are a fade. |
 | `V1 NAME` … | `overlay` | Optional. What's beneath shows through. Other picture clips are opaque. |
 | `A1 NAME` … | `wild` | Optional. The sound isn't meant to be in sync. |
 
@@ -79,6 +80,10 @@ the clip before it on its track ends, has the same source, and its `from` is the
 playing on would have reached. It then plays on exactly as if there were no cut, through any number
 of them.
 
+A fading picture is seen, needs its footage, and lets what's beneath show through. Unless it's an
+overlay, it isn't black. A fade is refused if it's longer than its clip, overlaps the clip's other
+fade, or shares a frame or a cut with a dissolve on its track.
+
 A take may run past midnight. A `from` or `clap` timecode that's before its source's `start` is the
 next day's, if it's inside the recording with 24 added to its hours. Plain numbers don't wrap, and
 nor do the timecodes that are printed, so that frame is shown as `24:00:05:00` and not `00:00:05:00`.
@@ -90,15 +95,93 @@ zeros. To use the timecodes of a sound report, declare the source at their rate.
 So that the arithmetic stays exact, a frame number is at most 1,000,000,000,000, and a rate is at
 least 1 and has no number over 1,000,000.
 
+## Reading EDLs
+An editing system exports a CMX 3600 EDL for each picture track. A line `edl FILE`, below the sources
+that the list uses, adds its clips to any others. FILE is relative to the timeline's folder, or to
+the current one for standard input. These words may follow it:
+
+| Word | Meaning |
+|-|-|
+| `V2` … | The track for its picture, if not V1. |
+| `A5` … | The track for its sound channel 1, if not A1. The other channels follow on. |
+| `overlay` | Its picture clips are overlays. |
+| `wild` | Its sound clips are wild. |
+
+For example, examples/reel2.txt declares its sources and names one list:
+
+    timeline rate 24 start 02:00:00:00
+
+    source "harbor wide.mov" rate 24 start 09:15:00:00 length 00:00:06:14
+    source A002 rate 24 start 14:02:00:00 length 1440 slate 4A clap 14:02:01:00
+    source S002 rate 24 start 14:01:50:00 length 2000 slate 4A clap 14:02:01:00
+
+    edl reel2.edl
+
+This is reel2.edl:
+
+    TITLE: Reel 2
+    FCM: NON-DROP FRAME
+    001  BL    B  C      00:00:00:00 00:00:00:00 02:00:00:00 02:00:00:00
+    001  AX    B  D  012 09:15:02:00 09:15:06:00 02:00:00:00 02:00:04:00
+    * TO CLIP NAME: harbor wide.mov
+    002  AX    V  C      09:15:06:00 09:15:06:00 02:00:04:00 02:00:04:00
+    002  A002  V  D  024 14:02:05:00 14:02:08:00 02:00:04:00 02:00:07:00
+    * FROM CLIP NAME: harbor wide.mov
+    003  S002  A  C      14:02:05:02 14:02:08:02 02:00:04:00 02:00:07:00
+    004  A002  V  C      14:02:08:00 14:02:08:00 02:00:07:00 02:00:07:00
+    004  BL    V  D  024 00:00:00:00 00:00:01:00 02:00:07:00 02:00:08:00
+
+It's the same as typing these:
+
+    V1 "harbor wide.mov" at 02:00:00:00 for 96 from 09:15:02:00 fadein 12
+    A1 "harbor wide.mov" at 02:00:00:00 for 96 from 09:15:02:00 fadein 12
+    V1 A002 at 02:00:04:00 for 96 from 14:02:05:00 dissolve 24 lead 0 fadeout 24
+    A1 S002 at 02:00:04:00 for 72 from 14:02:05:02
+
+Both commands call a clip by its file and its line there, so `check examples/reel2.txt` prints:
+
+    02:00:04:00  slip      A1  reel2.edl:9  S002 is 2 frames early against A002 (reel2.edl:7), for 72 frames
+    02:00:04:00  dissolve  V1  reel2.edl:7  the 24-frame dissolve reaches 10 frames past the end of harbor wide.mov
+    2 faults in 192 frames.
+
+A line gives an event's number, reel, channels, transition, source in and out, and record in and out.
+- Channels are `V`, `A`, `A2` to `A4`, `AA` (1 and 2), any of those sounds followed by `/V`, or `B`
+  (`A/V`). Each gets a clip, from record in up to record out. Source in is its `from`, and source out
+  isn't used. Reel `BL` makes no clip, so lower tracks show. Nor does a line with no record length.
+- The source is the one in the event's `* FROM CLIP NAME:` comment, if that's declared, or else the
+  reel. An event's second line goes by `* TO CLIP NAME:`. The space after `*` is optional.
+- Timecodes count as their timeline or source was declared, but may have `:` for `;`. So declare a
+  sound at its timecode's rate, and not its sample rate. The first `FCM:` line must agree with the
+  timeline's `drop`.
+- `C` is a cut. `D 024`, or a wipe such as `W001 024`, is an event's second line, and means
+  `dissolve 24 lead 0`. The first line names what's going out, on the same channels, and must end
+  where the second starts. If it has no length and isn't `BL`, it must carry on with the footage of
+  the clip that ends there.
+- From `BL`, the transition is a fade in. To `BL`, the outgoing clip lasts 24 frames longer, and
+  fades out over them.
+
+Blank lines, later `FCM:` lines, and those that start with `*`, `>>>`, `TITLE:` or `EFFECTS NAME IS`
+are skipped. Any other line is a mistake, including keys and `M2` speed changes. So is an undeclared
+source, a file that can't be read, a list with no events, and whatever would be a mistake if typed.
+The run then exits with 2 and names the place, as in `cut.edl:12`.
+
 ## What's proved and what's tested
-The proofs start from the clips as they were read, and stop before anything is put into words. They
-cover every run that doesn't panic. These are proved:
-- The timeline has exactly the clips that were read. They're refused exactly when there are none,
-  two overlap on a track, one starts before the timeline, or a dissolve has no clip to come from.
+The proofs start from the clips and EDL events as they were read, and stop before anything is put
+into words. They cover every run that doesn't panic. These are proved:
+- An event that isn't refused gives one clip for each channel of each line that has footage and a
+  length, with that line's track, frames, source, dissolve and fades, and no other clip. A fade to
+  black from a line with no length lengthens a clip that ends there, and changes no other. Reading
+  the events, gathering their clips and which events are refused are only tested.
+- The timeline has exactly the clips that were gathered. They're refused exactly when there are none,
+  two overlap on a track, one starts before the timeline, a dissolve has no clip to come from, or a
+  fade shares a frame or a cut with a dissolve. Before that, fades are refused if they don't fit in
+  their clip.
 - On every frame, flattening gives exactly the clips that are playing, between their cuts or in a
-  dissolve that fits, and that no opaque clip on a higher track hides.
-- A gap that an opaque clip covers is never found as black. Every brief run of frames with no opaque
-  clip is found, at its exact length, and nothing else is. The same goes for silence between sounds.
+  dissolve that fits, and that no opaque clip on a higher track hides. A clip hides nothing while
+  it fades.
+- A gap that an opaque clip covers is never found as black, even while that clip fades. Every brief
+  run of frames with no opaque clip is found, at its exact length, and nothing else is. The same goes
+  for silence between sounds.
 - Every dissolve that's written is checked, against its own two clips and on its own frames. It
   passes exactly when it fits them and both sources contain every frame it needs.
 - If no overrun and no dissolve is found, no clip ever plays a frame that nobody recorded.
@@ -128,8 +211,10 @@ cover every run that doesn't panic. These are proved:
 
 The rest is only tested. On 1,000 random films, all that `check` and `show` print, and their exit
 codes, are compared with a frame-by-frame model that shares no logic with the program. The films are
-written as text, with timecodes, drop-frame, sample rates, razor cuts and default leads. That covers:
-- reading the text, and the wording, numbers and timecodes that are printed;
+written as text, with timecodes, drop-frame, sample rates, razor cuts, fades and default leads. Another
+1,000 are exported as EDLs, with some clips left typed, and have to print what the model gives for
+the same edit. That covers:
+- reading the text and the EDLs, and the wording, numbers and timecodes that are printed;
 - flashes and strays, which clips overrun, and how many frames an overrun or a dissolve lacks;
 - that each silence, overrun and reuse that's found reaches the list of faults;
 - which picture a slip names if there are several, and where one slip ends and the next starts;
@@ -145,4 +230,5 @@ largest numbers, and isn't proved: indexes, overflow and that a span doesn't end
 checked at run time.
 
 The time taken grows with the number of clips and with how many play at once, and not with their
-length. A test runs 200,000 clips on three tracks, which take about half a second.
+length. A test runs 200,000 clips on three tracks, which take about half a second, and
+another runs an EDL of 300,000.
