@@ -1,10 +1,9 @@
 # Notes
 
 ## Open questions
-- **May a timeline name an EDL outside its own folder?** Yes, by `..` or by a path that starts with
-  `/`, since the ticket sets no limit. So the program may now read any file that its user can.
-- **Is a `C` line that repeats the number before it part of that event?** No. Every `C` line starts
-  an event, so a `FROM CLIP NAME` comment below two such lines names only the second one's source.
+- **Is a dissolve between a still and a recording listed if the recording lacks frames?** Yes. The
+  ticket for stills says to stop listing dissolves to or from one for lack of footage, but rule 3
+  and SPEC.md say that both sources have to contain every frame. So only the still's side is let off.
 
 ## Rules that must always hold
 1. The checker sees what the audience sees: on every frame, each clip that no opaque clip hides,
@@ -25,6 +24,7 @@
 12. An edit gets the same faults from EDLs as when it's typed by hand.
 13. No event is ever dropped or guessed at: it's checked, or the run is refused.
 14. A fade is never called black, unless its clip is an overlay.
+15. A still is never said to run out, or to be reused.
 
 ## Other rules
 - The only formats are the two in README.md, and not AAF or XML.
@@ -88,3 +88,13 @@
   already does, that's a mistake. A first line with no length may give its source in by the time of
   day, even where the clip has run past both midnight and the end of its recording.
 - An EDL that can't be read is put down to its `edl` line, and one with no events to its own line 1.
+- A timeline may name an EDL outside its own folder, by `..` or by a path that starts with `/`. So
+  the program may read any file that its user can.
+- Every `C` line starts an event, even if it repeats the number before it. So a `FROM CLIP NAME`
+  comment below two such lines names only the second one's source.
+- `still` only declares a still right after a source's name. A source or a slate may be called that.
+- A still's `from` or source in may have any digits, of any size, and either `:` or `;` before its
+  frames.
+- Clips of one still are one shot wherever they're seen together or one straight after the other,
+  but an overlay and an opaque clip on different tracks still aren't.
+- An EDL's line with no length makes no sound clip, so it may have a still on a sound channel.
