@@ -155,8 +155,11 @@ fn Edl.footage(
   }
 
   source = sources.get(name) else fail undeclared(line.place, name)
+
+  // A still's source in isn't used.
+  recorded = source.recorded else return Footage { source, from: 0 }
   code = source.timebase.respell(line.source_in)
-  from = source.timebase.parse_within(code, source.recorded) catch e {
+  from = source.timebase.parse_within(code, recorded) catch e {
     fail Invalid { place: line.place, message: "source in `{line.source_in}` {e.message}" }
   }
 

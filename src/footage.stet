@@ -13,19 +13,20 @@ spec fn tick_of_timeline_frame(clip: Clip, frame: Int, rate: Rate) -> Int {
 }
 
 spec fn has_begun(clip: Clip, frame: Int, rate: Rate) -> Bool {
-  tick_of_source_frame(clip, clip.source.recorded.start, rate)
-    <= tick_of_timeline_frame(clip, frame, rate)
+  recorded = clip.source.recorded else return true
+  tick_of_source_frame(clip, recorded.start, rate) <= tick_of_timeline_frame(clip, frame, rate)
 }
 
 spec fn lasts(clip: Clip, frame: Int, rate: Rate) -> Bool {
-  end = tick_of_source_frame(clip, clip.source.recorded.end, rate)
+  recorded = clip.source.recorded else return true
+  end = tick_of_source_frame(clip, recorded.end, rate)
   match clip.track.medium {
     :picture => tick_of_timeline_frame(clip, frame, rate) < end
     :sound => tick_of_timeline_frame(clip, frame + 1, rate) <= end
   }
 }
 
-// Whether a clip's source holds what it plays on every frame of `span`.
+// Whether a clip's source holds what it plays on every frame of `span`, as a still always does.
 spec fn has_footage(clip: Clip, span: Span, rate: Rate) -> Bool {
   every frame in span.start..span.end { has_begun(clip, frame, rate) and lasts(clip, frame, rate) }
 }
@@ -51,9 +52,10 @@ pub data Overrun { clip: Clip, before: Int, after: Int }
 fn overrun(clip: Clip, span: Span, rate: Rate) -> Overrun? {
   claim (result is none) == has_footage(clip, span, rate)
 
+  recorded = try clip.source.recorded  // A still never runs out.
   wanted = needed(clip, span, rate)
-  before = max(clip.source.recorded.start - wanted.start, 0)
-  after = max(wanted.end - clip.source.recorded.end, 0)
+  before = max(recorded.start - wanted.start, 0)
+  after = max(wanted.end - recorded.end, 0)
 
   // A recording has no holes, so it's enough to look at the two ends.
   prove (before == 0) == has_begun(clip, span.start, rate)

@@ -12,10 +12,10 @@ fn span_cells(timeline: Timeline, span: Span) -> List<Text> {
 // Returns the cells that say what a clip is playing at a frame.
 fn clip_cells(timeline: Timeline, clip: Clip, frame: Int) -> List<Text> {
   source_frame = clip.source_frame(frame, timeline.timebase.rate)
-  from = if clip.source.recorded.has(source_frame) {
-    clip.source.timebase.format(source_frame)
-  } else {
-    "unrecorded"
+  from = match clip.source.recorded {
+    none => "still"
+    some(recorded) if recorded.has(source_frame) => clip.source.timebase.format(source_frame)
+    some(_) => "unrecorded"
   }
 
   [clip.track.name(), clip.place.short_name(), clip.source.name, from]

@@ -515,3 +515,110 @@ test "a transition that doesn't carry on with its clip is refused" with scenario
     expect answer.stderr.starts_with("cutcheck: cut.edl:3: ")
   })
 }
+
+test "logos and a corner graphic don't bury the real faults" with scenarios {
+  timeline = """
+    timeline rate 24 start 01:00:00:00
+    source logo still
+    source bug still
+    source harbor rate 24 length 100
+    V1 logo at 01:00:00:00 for 120 fadein 12
+    V1 harbor at 01:00:05:00 for 96 from 0
+    V1 harbor at 01:00:09:00 for 24 from 80
+    V1 logo at 01:00:10:00 for 2400 from 5000 fadeout 24
+    V2 bug at 01:00:05:00 for 36 overlay
+    V2 bug at 01:00:08:00 for 36 overlay
+    """
+  stdout = """
+    01:00:09:00  reuse    V1  line 7  16 frames of harbor from 00:00:03:08, also seen at 01:00:08:08 (line 6)
+    01:00:09:00  overrun  V1  line 7  the clip reaches 4 frames past the end of harbor
+    2 faults in 2,640 frames.
+
+    """
+
+  with_files([("film.txt", timeline)], () => {
+    expect run_command("check film.txt") == CommandResult { exit_code: 1, stdout }
+  })
+}
+
+test "show lists a still as one, and it hides and fades as any picture does" with scenarios {
+  timeline = """
+    timeline rate 24 start 01:00:00:00
+    source "title card" still
+    source bug still
+    source harbor rate 24 length 500
+    V1 harbor at 01:00:00:00 for 96 from 24
+    V2 "title card" at 01:00:00:00 for 48 from 10:00:00:00 fadeout 12
+    V3 bug at 01:00:03:00 for 48 overlay
+    """
+  stdout = """
+    PICTURE      FRAMES  TRACK  LINE  SOURCE      FROM
+    01:00:00:00      36  V2        6  title card  still
+    01:00:01:12      12  V2        6  title card  still
+                         V1        5  harbor      00:00:02:12
+    01:00:02:00      24  V1        5  harbor      00:00:03:00
+    01:00:03:00      24  V3        7  bug         still
+                         V1        5  harbor      00:00:04:00
+    01:00:04:00      24  V3        7  bug         still
+                                      (black)
+
+    """
+
+  with_files([("film.txt", timeline)], () => {
+    expect run_command("show film.txt") == CommandResult { stdout }
+  })
+}
+
+test "a dissolve needs no spare frames of a still, but does need room" with scenarios {
+  timeline = """
+    timeline rate 24 start 01:00:00:00
+    source logo still
+    source photo still
+    source harbor rate 24 length 500
+    V1 logo at 01:00:00:00 for 48
+    V1 photo at 01:00:02:00 for 48 from 0 dissolve 24
+    V1 harbor at 01:00:04:00 for 48 from 100 dissolve 24
+    V1 logo at 01:00:06:00 for 48 dissolve 24
+    V1 photo at 01:00:08:00 for 10 dissolve 24
+    """
+  stdout = """
+    01:00:08:00  dissolve  V1  line 9  the 24-frame dissolve is longer than its clips have room for
+    1 fault in 202 frames.
+
+    """
+
+  with_files([("film.txt", timeline)], () => {
+    expect run_command("check film.txt") == CommandResult { exit_code: 1, stdout }
+  })
+}
+
+test "a still with a rate is refused at its line" with scenarios {
+  timeline = """
+    timeline rate 24 start 01:00:00:00
+    source harbor rate 24 length 500
+    source logo still rate 24 length 100
+    V1 harbor at 01:00:00:00 for 48 from 0
+    """
+
+  with_files([("film.txt", timeline)], () => {
+    answer = run_command("check film.txt")
+    expect answer.exit_code == 2 and answer.stdout == ""
+    expect answer.stderr.starts_with("cutcheck: line 3: ")
+  })
+}
+
+test "only a still's clip may leave out `from`" with scenarios {
+  timeline = """
+    timeline rate 24 start 01:00:00:00
+    source logo still
+    source harbor rate 24 length 500
+    V1 logo at 01:00:00:00 for 48
+    V1 harbor at 01:00:02:00 for 48
+    """
+
+  with_files([("film.txt", timeline)], () => {
+    answer = run_command("show film.txt")
+    expect answer.exit_code == 2 and answer.stdout == ""
+    expect answer.stderr.starts_with("cutcheck: line 5: ")
+  })
+}

@@ -40,6 +40,12 @@ fn Draft.add_source(edit self, place: Place, name: Str, words: [Text]) {
   // An event that went by its reel would have been checked against the wrong source.
   if @passed_over.get(name) is some(event) { fail edl.undeclared(event, name) }
 
+  if words.first() == "still" {
+    _ = Statement(place, words, settings: [], flags: ["still"])  // This refuses any other word.
+    @sources[name] = Frozen.of(Source.still(name, @timebase))
+    return
+  }
+
   statement =
     Statement(place, words, settings: ["rate", "length", "start", "slate", "clap"], flags: ["drop"])
   timebase = statement.timebase()
@@ -65,6 +71,15 @@ fn parse_dissolve(statement: Statement, cut: Frame, timebase: Timebase) -> Span?
   Span { start: cut - lead, end: cut - lead + length }
 }
 
+fn parse_from(statement: Statement, source: Source) -> Frame {
+  if source.recorded is some(recorded) {
+    return statement.frame_within("from", source.timebase, recorded)
+  }
+
+  statement.check_unused_frame("from")
+  0
+}
+
 fn Draft.add_clip(edit self, place: Place, track: Track, name: Str, words: [Text]) {
   source = @sources.get(name)
     else fail Invalid { place, message: "no source `{name}` is declared above this line" }
@@ -78,7 +93,7 @@ fn Draft.add_clip(edit self, place: Place, track: Track, name: Str, words: [Text
   statement = Statement(place, words, settings, flags)
   start = statement.frame("at", @timebase)
   span = Span { start, end: start + statement.length("for", @timebase) }
-  from = statement.frame_within("from", source.timebase, source.recorded)
+  from = parse_from(statement, source)
   var clip = Clip {
     ..Clip(place, track, source, span, from),
     is_overlay: statement.has("overlay"),

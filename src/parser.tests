@@ -244,3 +244,41 @@ test "in a take of over a day, only a timecode before its start is the next day'
   expect from_and_clap(words, "00:00:10:00") == (10, 10)
   expect from_and_clap(words, "00:00:09:00") == (86_409, 86_409)
 }
+
+const with_still = header + "source logo still\n"
+
+test "a still's line takes no other words" {
+  (words, message) = each(
+    ("still rate 24 length 100", "`rate` isn't one of this line's words: still"),
+    ("still slate 4A clap 0", "`slate` isn't one of this line's words: still"),
+    ("still drop", "`drop` isn't one of this line's words: still"),
+    ("still still", "`still` is given twice"),
+    (
+      "rate 24 length 100 still",
+      "`still` isn't one of this line's words: rate, length, start, slate, clap, drop",
+    ),
+  )
+  expect refusal(header + "source logo {words}") == "3: {message}"
+}
+
+test "a source or a slate that's called still isn't one" {
+  timeline = parse(
+    header + """
+      source still slate still clap 0 rate 24 length 9
+      V1 still at 100 for 9 from 0
+      """
+  )
+  expect timeline.clips[0].source.recorded == Span { start: 0, end: 9 }
+}
+
+test "a still's `from` may be left out, and isn't used" {
+  clip = with_still + "V1 logo at 100 for 9"
+  from = each("0", "5000", "9".repeat(30), "10:00:00:00", "99:99:99:99", "0:0:0;0")
+  expect parse("{clip} from {from}").clips == parse(clip).clips
+}
+
+test "a still's `from` has to look like a frame number or a timecode" {
+  from = each("", "still", "-1", "1.5", "00:00:00", "0:0:0:0:0", "0;0;0;0", "9".repeat(30) + ":x")
+  expect refusal(with_still + "V1 logo at 100 for 9 from '{from}'")
+    == "4: `from {from}` isn't a number of frames or a timecode"
+}

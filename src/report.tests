@@ -360,3 +360,26 @@ test "the random timelines often have drop-frame, a sample rate and each wording
     )
   expect with_words >= 5
 }
+
+test "a still never overruns and is never reused" {
+  expect faults_of(Kind.all, """
+    source logo still
+    V1 logo at 0 for 1000000000000 from 5000
+    V2 a at 10 for 10 from 0
+    V3 logo at 15 for 10 from 5000 overlay
+    """)
+    .is_empty()
+}
+
+test "a dissolve between a still and a recording needs the recording's frames" {
+  expect faults_of([:dissolve], """
+    source logo still
+    V1 logo at 0 for 20
+    V1 a at 20 for 1000 from 0 dissolve 8
+    V1 logo at 1020 for 20 dissolve 6
+    """)
+    == [
+      "20 dissolve: the 8-frame dissolve reaches 4 frames before the start of a",
+      "1020 dissolve: the 6-frame dissolve reaches 3 frames past the end of a",
+    ]
+}

@@ -26,10 +26,11 @@ spec fn frame_shown(clip: Clip, frame: Int, rate: Rate) -> Int {
 // the clip skip over it.
 spec fn sees(timeline: Timeline, index: Int, frame: Int, source_frame: Int) -> Bool {
   clip = timeline.clips.get(index) else return false
+  recorded = clip.source.recorded else return false
   now = frame_shown(clip, frame, timeline.timebase.rate)
   just_before = frame_shown(clip, frame - 1, timeline.timebase.rate)
   is_seen(timeline.clips, index, frame)
-    and clip.source.recorded.start <= source_frame < clip.source.recorded.end
+    and recorded.start <= source_frame < recorded.end
     and (now == source_frame
       or (is_seen(timeline.clips, index, frame - 1) and just_before < source_frame < now))
 }
@@ -59,8 +60,9 @@ spec fn runs_over(
   source_frame: Int,
 ) -> Bool {
   clip = timeline.clips.get(appearance.clip) else return false
+  recorded = clip.source.recorded else return false
   clip.source.name == name
-    and clip.source.recorded.start <= source_frame < clip.source.recorded.end
+    and recorded.start <= source_frame < recorded.end
     and frame_shown(clip, appearance.span.start, timeline.timebase.rate) <= source_frame
     and source_frame <= frame_shown(clip, appearance.span.end - 1, timeline.timebase.rate)
 }
@@ -115,7 +117,8 @@ spec fn lists_repeats(found: [Reuse], timeline: Timeline, seen: [Appearance], ag
   }
 }
 
-// Returns the recorded frames from the first that an appearance shows to the last.
+// Returns the recorded frames from the first that an appearance shows to the last. A still has
+// none, so it's never reused.
 fn footage_shown(timeline: Timeline, appearance: Appearance) -> Span? {
   proved require is_on_screen(timeline.clips, appearance)
   spec name = timeline.clips[appearance.clip].source.name
@@ -127,7 +130,7 @@ fn footage_shown(timeline: Timeline, appearance: Appearance) -> Span? {
 
   clip = timeline.clips[appearance.clip]
   prove is_seen(timeline.clips, appearance.clip, appearance.span.start)
-  footage.needed(clip, appearance.span, timeline.timebase.rate).overlap(clip.source.recorded)
+  footage.needed(clip, appearance.span, timeline.timebase.rate).overlap(try clip.source.recorded)
 }
 
 // Returns where an appearance reaches some footage.

@@ -3,7 +3,7 @@
 import ./place { Place }
 import ./rate { Rate, max_term }
 import ./span { Span }
-import ./timecode { Frame, Timebase }
+import ./timecode { Frame, FrameError, Timebase, is_number, is_timecode }
 import ./timeline { Invalid }
 
 pub type Statement { pub readonly place: Place, values: Map<Text, Text>, flags: Set<Text> }
@@ -46,6 +46,14 @@ pub fn Statement.frame(self, setting: Str, timebase: Timebase) -> Frame {
 pub fn Statement.frame_within(self, setting: Str, timebase: Timebase, recorded: Span) -> Frame {
   text = @text(setting)
   timebase.parse_within(text, recorded) catch e { fail @invalid("`{setting} {text}` {e.message}") }
+}
+
+// Refuses a setting that's given and doesn't look like a frame, whatever the rate.
+pub fn Statement.check_unused_frame(self, setting: Str) {
+  text = @values.get(setting) else return
+  if not is_number(text) and not is_timecode(text) {
+    fail @invalid("`{setting} {text}` {FrameError.malformed.message}")
+  }
 }
 
 pub fn Statement.frame_or(self, setting: Str, timebase: Timebase, default: Frame) -> Frame {

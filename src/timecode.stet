@@ -107,7 +107,7 @@ pub table FrameError | message: Str {
   too_large          | "is more than 1,000,000,000,000 frames"
 }
 
-fn is_number(text: Str) -> Bool {
+pub fn is_number(text: Str) -> Bool {
   not text.is_empty() and text.bytes.all(byte => byte.is_digit())
 }
 

@@ -1,4 +1,4 @@
-// An edit: its recordings, and the clips that place parts of them on tracks.
+// An edit: its recordings and stills, and the clips that place parts of them on tracks.
 import ./place { Place }
 import ./rate { Rate }
 import ./span { Span }
@@ -13,10 +13,17 @@ pub fn Slate.new(written: Str) -> Slate { Slate { written, key: written.lower_as
 pub data Source {
   name: Text,  // No other source has it.
   timebase: Timebase,
-  recorded: Span,  // In the source's own frame numbers.
-  slate: Slate?,   // Sources with the same slate were recorded together.
-  clap: Frame,     // The same instant in each of those. With no slate, any frame will do.
+  recorded: Span?,  // In the source's own frame numbers. A still has no run of frames.
+  slate: Slate?,    // Sources with the same slate were recorded together.
+  clap: Frame,      // The same instant in each of those. With no slate, any frame will do.
 }
+
+// Returns a single image, which is shown at the timeline's rate for as long as it's wanted.
+pub fn Source.still(name: Str, timebase: Timebase) -> Source {
+  Source { name, timebase, recorded: none, slate: none, clap: 0 }
+}
+
+pub fn Source.is_still(self) -> Bool { @recorded is none }
 
 pub fn Source.is_recorded_with(self, other: Source) -> Bool {
   @name == other.name
@@ -44,7 +51,7 @@ pub data Clip {
   track: Track,
   source: Frozen<Source>,
   span: Span,  // From cut to cut, in timeline frames.
-  from: Frame,  // The source frame at the start of `span`, which may be partway through it.
+  from: Frame,  // The source frame at the start of `span`, maybe partway through. A still's is 0.
   anchor: Anchor,  // The clip's own start, or after a razor cut, the anchor of the clip before.
   is_overlay: Bool,  // What's beneath shows through, as it does with a title.
   is_wild: Bool,  // The sound isn't meant to be in sync, as with room tone.
