@@ -346,3 +346,27 @@ test "a faster source carries on from the frame after the last one shown to the 
   )
   expect (answer == ["x:1 V1 a at 0 for 13 from 0 fadeout 3"]) == (23 <= from <= 25)
 }
+
+const with_stills = header + "source logo still\nsource card still\nedl x"
+
+test "a still's source in only has to look like a timecode" {
+  rest = "00:00:00:00 00:00:00:00 00:00:00:10"
+  code = each("00:59:58:29", "00:00:00;00", "99:99:99:99", "{"9".repeat(30)}:0:0:0")
+  expect outcome(with_stills, "001 logo V C {code} {rest}") == ["x:1 V1 logo at 0 for 10 from 0"]
+  expect outcome(with_stills, "001 logo V C 0 {rest}") == ["x:1: `0` isn't a timecode"]
+}
+
+test "a first line carries on with any clip of its own still, and with no other source" {
+  (shown, named) = (each("logo", "card", "a"), each("logo", "card"))
+  answer = outcome(with_stills, """
+    001 {shown} V C {times(50, 0, 10)}
+    002 {named} V C {times(each(0, 60, 900), 10, 10)}
+    002 BL V D 004 {times(0, 10, 14)}
+    """)
+  expect answer
+    == if shown == named {
+      ["x:1 V1 {shown} at 0 for 14 from 0 fadeout 4"]
+    } else {
+      ["x:2: the line doesn't carry on with the footage of x:1, which x:3 goes out of"]
+    }
+}

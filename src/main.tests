@@ -622,3 +622,61 @@ test "only a still's clip may leave out `from`" with scenarios {
     expect answer.stderr.starts_with("cutcheck: line 5: ")
   })
 }
+
+test "clips of one still are one shot, and a still can be a stray or a flash" with scenarios {
+  timeline = """
+    timeline rate 24 start 01:00:00:00
+    source card still
+    source photo still
+    source harbor rate 24 length 500
+    source gulls rate 24 length 500
+    V1 card at 01:00:00:00 for 4 from 0
+    V1 card at 01:00:00:04 for 4 from 900
+    V1 photo at 01:00:00:08 for 3
+    V1 card at 01:00:00:11 for 109
+    V2 harbor at 01:00:01:00 for 46 from 0
+    V2 gulls at 01:00:03:00 for 48 from 0
+    """
+  stdout = """
+    01:00:00:08  stray  V1  line 8  photo lasts only 3 frames
+    01:00:02:22  flash  V1  line 9  buried card shows for 2 frames
+    2 faults in 120 frames.
+
+    """
+
+  with_files([("film.txt", timeline)], () => {
+    expect run_command("check film.txt") == CommandResult { exit_code: 1, stdout }
+  })
+}
+
+test "a list's stills go out from any source in" with scenarios {
+  timeline = """
+    timeline rate 24 start 01:00:00:00
+    source logo.png still
+    source A001 rate 24 start 09:15:00:00 length 1440
+    edl cut.edl
+    """
+  list = """
+    TITLE: Stills
+    FCM: NON-DROP FRAME
+    001  AX    V  C      00:59:58:29 01:00:02:29 01:00:00:00 01:00:04:00
+    * FROM CLIP NAME: logo.png
+    002  AX    V  C      00:00:00:00 00:00:00:00 01:00:04:00 01:00:04:00
+    002  A001  V  D  024 09:15:10:00 09:15:14:00 01:00:04:00 01:00:08:00
+    * FROM CLIP NAME: logo.png
+    003  AX    V  C      00:59:58:29 01:00:00:29 01:00:08:02 01:00:10:02
+    * FROM CLIP NAME: logo.png
+    004  AX    V  C      12:00:00:00 12:00:00:00 01:00:10:02 01:00:10:02
+    004  BL    V  D  024 00:00:00:00 00:00:01:00 01:00:10:02 01:00:11:02
+    * FROM CLIP NAME: logo.png
+    """
+  stdout = """
+    01:00:08:00  black      no opaque picture for 2 frames
+    1 fault in 266 frames.
+
+    """
+
+  with_files([("film.txt", timeline), ("cut.edl", list)], () => {
+    expect run_command("check film.txt") == CommandResult { exit_code: 1, stdout }
+  })
+}

@@ -51,14 +51,18 @@ fn is_seamless(outgoing: Clip, incoming: Clip, cut: Int, rate: Rate) -> Bool {
 }
 
 // Whether two clips that play together are less than a frame apart, at the slower of their source's
-// rate and the timeline's. That's the same on every frame, however each is rounded.
+// rate and the timeline's. That's the same on every frame, however each is rounded. Clips of a
+// still are never apart.
 fn is_in_step(a: Clip, b: Clip, rate: Rate) -> Bool {
+  if a.source.name != b.source.name { return false }
+  if a.source.is_still() { return true }
+
   // These count in ticks, which are short enough that every frame at either rate starts on one.
   source_frame = rate.frames * a.source.timebase.rate.seconds
   timeline_frame = a.source.timebase.rate.frames * rate.seconds
   apart = i128(a.anchor.from - b.anchor.from) * source_frame
     - i128(a.anchor.at - b.anchor.at) * timeline_frame
-  a.source.name == b.source.name and apart.abs() < max(source_frame, timeline_frame)
+  apart.abs() < max(source_frame, timeline_frame)
 }
 
 // An overlay on another track may be an inset, so the same footage can look quite different there.

@@ -157,8 +157,10 @@ pub fn Clip.source_frame(self, frame: Int, timeline_rate: Rate) -> Int {
 
 // Whether going to a frame of its source at `cut` leaves a clip's footage running. Where the rates
 // differ, the frame that follows the last one shown needn't be the one that's due, and either will
-// do, or any between them.
+// do, or any between them. A still is the same picture wherever it's cut.
 pub fn Clip.carries_on_with(self, source_frame: Int, cut: Int, rate: Rate) -> Bool {
+  if @source.is_still() { return true }
+
   (following, due) = (@source_frame(cut - 1, rate) + 1, @source_frame(cut, rate))
   min(following, due) <= source_frame <= max(following, due)
 }
