@@ -168,6 +168,10 @@ fn Edl.footage(
 
 fn Edl.row(edit self, line: Line, clip_name: ClipName?, sources: Map<Text, Frozen<Source>>) -> Row {
   footage = @footage(line, clip_name, sources)
+  if footage?.source is some(source) and line.record.size() > 0 {
+    for channel in line.channels { source.check_medium(channel.medium, line.place) }
+  }
+
   Row { place: line.place, channels: line.channels, footage, record: line.record }
 }
 

@@ -370,3 +370,22 @@ test "a first line carries on with any clip of its own still, and with no other 
       ["x:2: the line doesn't carry on with the footage of x:1, which x:3 goes out of"]
     }
 }
+
+test "a line that makes a sound clip of a still is a mistake" {
+  channels = each("A", "A2", "A4", "AA", "B", "AA/V")
+  (first, second, line) =
+    each(("logo", "a", 1), ("logo", "BL", 1), ("a", "logo", 2), ("BL", "logo", 2))
+  expect outcome(with_stills, """
+    001 {first} {channels} C {times(0, 0, 10)}
+    001 {second} {channels} D 004 {times(0, 10, 20)}
+    002 a V C
+    """)
+    == ["x:{line}: `logo` is a still, so it has no sound"]
+}
+
+test "a still's line with no length makes no sound clip, and no sound goes out of it" {
+  list = "001 a A C {times(0, 0, 10)}\n002 logo A C {times(10, 10, 10)}"
+  expect outcome(with_stills, list) == ["x:1 A1 a at 0 for 10 from 0"]
+  expect outcome(with_stills, list + "\n002 b A D 004 {times(0, 10, 20)}")
+    == ["x:2: the line doesn't carry on with the footage of x:1, which x:3 goes out of"]
+}

@@ -680,3 +680,22 @@ test "a list's stills go out from any source in" with scenarios {
     expect run_command("check film.txt") == CommandResult { exit_code: 1, stdout }
   })
 }
+
+test "a list's sound clip of a still is refused at its line" with scenarios {
+  timeline = """
+    timeline rate 24 start 01:00:00:00
+    source LOGO still
+    edl cut.edl
+    """
+  list = """
+    TITLE: Stills
+    001  LOGO  V  C      00:00:00:00 00:00:02:00 01:00:00:00 01:00:02:00
+    002  LOGO  B  C      00:00:00:00 00:00:02:00 01:00:02:00 01:00:04:00
+    """
+
+  with_files([("film.txt", timeline), ("cut.edl", list)], () => {
+    answer = run_command("check film.txt")
+    expect answer.exit_code == 2 and answer.stdout == ""
+    expect answer.stderr.starts_with("cutcheck: cut.edl:3: ")
+  })
+}

@@ -83,6 +83,7 @@ fn parse_from(statement: Statement, source: Source) -> Frame {
 fn Draft.add_clip(edit self, place: Place, track: Track, name: Str, words: [Text]) {
   source = @sources.get(name)
     else fail Invalid { place, message: "no source `{name}` is declared above this line" }
+  source.check_medium(track.medium, place)
 
   flags: List<Str> = match track.medium {
     :picture => ["overlay"]

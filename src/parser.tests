@@ -282,3 +282,8 @@ test "a still's `from` has to look like a frame number or a timecode" {
   expect refusal(with_still + "V1 logo at 100 for 9 from '{from}'")
     == "4: `from {from}` isn't a number of frames or a timecode"
 }
+
+test "a sound clip of a still is a mistake" {
+  expect refusal(with_still + "A2 logo at 100 for 9 {each("", "from 0", "wild")}\nV0")
+    == "4: `logo` is a still, so it has no sound"
+}

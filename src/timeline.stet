@@ -35,6 +35,13 @@ pub table Medium | letter: Str {
   sound          | "A"
 }
 
+// Refuses the clip at `place` if it would take sound from a still.
+pub fn Source.check_medium(self, medium: Medium, place: Place) {
+  if medium == :sound and @is_still() {
+    fail Invalid { place, message: "`{@name}` is a still, so it has no sound" }
+  }
+}
+
 // A picture track lies over those with lower numbers.
 pub data Track { medium: Medium, number: Int } where number >= 1
 
