@@ -140,8 +140,8 @@ fn Export.add_list(edit self, edit rng: random.Rng, indexes: [Int]) -> Text {
 }
 
 // Returns a random film in which most dissolves start at their cuts, as an EDL's do.
-fn random_exportable_film(edit rng: random.Rng, seed: Int) -> Film {
-  var film = samples.random_film(seed).0
+fn random_exportable_film(edit rng: random.Rng, seed: Int, has_stills: Bool) -> Film {
+  var film = samples.random_film(seed, has_stills).0
   for edit clip in film.clips {
     if edit clip.dissolve is some(dissolve) and rng.chance(0.8) { dissolve.lead = 0 }
   }
@@ -152,8 +152,8 @@ fn random_exportable_film(edit rng: random.Rng, seed: Int) -> Film {
     }
   }
 
-  if rng.chance(0.3) {
-    pictures = film.clips.filter(clip => clip.track == "V1")
+  pictures = film.clips.filter(clip => clip.track == "V1")
+  if rng.chance(0.3) and not pictures.any(clip => clip.source.is_still) {
     for track in ["A5", "A6"] {
       film.clips.append(pictures.map(clip => Clip { ..clip, track, is_overlay: false }))
     }
@@ -163,9 +163,9 @@ fn random_exportable_film(edit rng: random.Rng, seed: Int) -> Film {
 }
 
 // Returns a random film, its timeline, and each list's name and text.
-pub fn random_export(seed: Int) -> (Film, Text, List<(Text, Text)>) {
+pub fn random_export(seed: Int, has_stills: Bool = false) -> (Film, Text, List<(Text, Text)>) {
   var rng = random.new(seed)
-  film = random_exportable_film(edit rng, seed)
+  film = random_exportable_film(edit rng, seed, has_stills)
 
   // Each part is a list's clips, or else those that are typed in place of one of its events.
   var parts = List<(Bool, List<Int>)>(), lists = Map<(Text, Bool), List<Int>>()
@@ -204,6 +204,14 @@ test "the random exports often have each kind of event" {
     each(" AA/V D ", " A2 C ", " A W001 ", "BL V D ", "BL V C ", "TO CLIP NAME: wide shot", ";")
   with_words = List
     .filled_by(200, seed => random_export(seed).2)
+    .count(files => files.any(file => file.1.contains(words)))
+  expect with_words >= 10
+}
+
+test "the random exports often have a still in each kind of line" {
+  words = each(" logo V C ", " logo V D ", "FROM CLIP NAME: title card", "TO CLIP NAME: title card")
+  with_words = List
+    .filled_by(200, seed => random_export(seed, has_stills: true).2)
     .count(files => files.any(file => file.1.contains(words)))
   expect with_words >= 10
 }

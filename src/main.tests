@@ -92,7 +92,7 @@ test "the exported reel has the faults that README.md shows" with scenarios {
 
 test "check prints just what the model does, with or without --brief" with scenarios {
   seed = each(0..1000)
-  (film, input) = samples.random_film(seed)
+  (film, input) = samples.random_film(seed, has_stills: each(false, true))
   limit = if seed % 2 == 0 { none } else { some(seed / 2 % 10) }
   (stdout, exit_code) = printout.check(film, limit)
   command = if limit is some(frames) { "check - --brief {frames}" } else { "check -" }
@@ -102,7 +102,7 @@ test "check prints just what the model does, with or without --brief" with scena
 }
 
 test "show prints just what the model does" with scenarios {
-  (film, input) = samples.random_film(each(0..1000))
+  (film, input) = samples.random_film(each(0..1000), has_stills: each(false, true))
   stdout = printout.show(film)
   with_tool(() => {
     expect run_command("show -", input) == CommandResult { stdout }
@@ -110,7 +110,7 @@ test "show prints just what the model does" with scenarios {
 }
 
 test "a film that's exported as EDLs gets just what the model gives it as typed" with scenarios {
-  (film, input, lists) = exporter.random_export(each(0..1000))
+  (film, input, lists) = exporter.random_export(each(0..1000), has_stills: each(false, true))
   (stdout, exit_code) = printout.check(film, none)
   with_tool(() => {
     for (name, text) in lists { scenarios.write_file(name, text) }

@@ -38,7 +38,15 @@ pub fn Rate.start_of(self, minute: Int) -> Int {
   frame
 }
 
-pub data Source { name: Text, rate: Rate, recorded: Span, slate: Text?, clap: Int }
+// A still's rate and frames are only for making up `from`s, which have to make no difference.
+pub data Source {
+  name: Text,
+  rate: Rate,
+  recorded: Span,
+  slate: Text?,
+  clap: Int,
+  is_still: Bool = false,
+}
 
 // `lead` is none if it isn't written.
 pub data Dissolve { length: Int, lead: Int? }
@@ -192,6 +200,8 @@ pub fn frame_shown(film: Film, clip: Clip, frame: Int) -> Int {
 }
 
 pub fn has_footage(film: Film, clip: Clip, span: Span) -> Bool {
+  if clip.source.is_still { return true }
+
   recorded = clip.source.recorded
   for frame in span.start..span.end {
     if not recorded.start <= frame_shown(film, clip, frame) < recorded.end { return false }
@@ -206,6 +216,8 @@ pub fn has_footage(film: Film, clip: Clip, span: Span) -> Bool {
 // Returns how many source frames a clip reaches before the start of its recording, and past the
 // end.
 pub fn lacks(film: Film, clip: Clip, span: Span) -> (Int, Int) {
+  if clip.source.is_still { return (0, 0) }
+
   var before = 0, after = 0
   for frame in span.start..span.end {
     shown = frame_shown(film, clip, frame)
@@ -242,6 +254,7 @@ fn is_seen_uncut(film: Film, clip: Clip, frame: Int) -> Bool {
 fn carries_on(film: Film, earlier: Sighting, later: Sighting) -> Bool {
   cut = later.span.start
   if earlier.clip.source.name != later.clip.source.name { return false }
+  if later.clip.source.is_still { return earlier.span.end >= cut }
 
   would_overlap = earlier.span.end == cut
     and (is_seen_uncut(film, earlier.clip, cut) or is_seen_uncut(film, later.clip, cut - 1))
@@ -256,6 +269,7 @@ fn carries_on(film: Film, earlier: Sighting, later: Sighting) -> Bool {
 fn cuts_unseen(film: Film, earlier: Sighting, later: Sighting) -> Bool {
   cut = later.span.start
   if earlier.clip.source.name != later.clip.source.name { return false }
+  if later.clip.source.is_still { return earlier.span.end == cut }
 
   (due, shown) = (frame_shown(film, earlier.clip, cut), frame_shown(film, later.clip, cut))
   last = frame_shown(film, earlier.clip, cut - 1)
@@ -351,6 +365,8 @@ pub fn repeats(film: Film) -> List<Repeat> {
     .map(index => by_start[index])
   var found = List<Repeat>()
   for index, seen in all {
+    if seen.clip.source.is_still { continue }
+
     var open: Int? = none  // The sighting that the previous source frame repeated.
     for source_frame in seen.clip.source.recorded.start..seen.clip.source.recorded.end {
       again = reaches(film, seen, source_frame) else continue

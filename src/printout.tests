@@ -166,7 +166,9 @@ fn when_cells(film: Film, span: Span) -> List<Text> {
 
 fn clip_cells(film: Film, clip: Clip, frame: Int) -> List<Text> {
   shown = model.frame_shown(film, clip, frame)
-  from = if model.is_in(clip.source.recorded, shown) {
+  from: Text = if clip.source.is_still {
+    "still"
+  } else if model.is_in(clip.source.recorded, shown) {
     clip.source.rate.timecode(shown)
   } else {
     "unrecorded"

@@ -361,6 +361,17 @@ test "the random timelines often have drop-frame, a sample rate and each wording
   expect with_words >= 5
 }
 
+test "the random timelines with stills often have each fault that a still can" {
+  kind = each(Kind.flash, Kind.stray, Kind.dissolve)
+  with_kind = List
+    .filled_by(200, seed => samples.random_timeline(seed, has_stills: true).1)
+    .count(timeline => find_faults(timeline, brief: 4).any(fault => {
+      fault.kind == kind and fault.clip is some(clip) and clip.source.is_still()
+    }))
+
+  expect with_kind >= 20
+}
+
 test "a still never overruns and is never reused" {
   expect faults_of(Kind.all, """
     source logo still

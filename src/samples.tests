@@ -70,6 +70,12 @@ fn random_take(edit rng: random.Rng, name: Str, rate: Rate, step: Int) -> Take {
   Take { source: Source { name, rate, recorded, slate, clap }, origin, step }
 }
 
+fn random_still(edit rng: random.Rng, name: Str) -> Take {
+  rate = random_rate(edit rng, usual: film_rate)
+  made_up = random_take(edit rng, name, rate, step: 1)
+  Take { ..made_up, source: Source { ..made_up.source, slate: none, is_still: true } }
+}
+
 // Half of the clips keep step with the timeline, so that many continue or match one another. One
 // from a sound recorder is then often right at the half frame that it may be out, or just past it.
 fn random_from(edit rng: random.Rng, from: Take, elapsed: Int) -> Int {
@@ -133,7 +139,7 @@ pub fn with_random_fades(edit rng: random.Rng, clip: Clip) -> Clip {
 }
 
 // Returns a short, crowded film with few sources, so that its clips often meet, and its text.
-pub fn random_film(seed: Int) -> (Film, Text) {
+pub fn random_film(seed: Int, has_stills: Bool = false) -> (Film, Text) {
   var rng = random.new(seed)
   rate = random_rate(edit rng, usual: film_rate)
   origin = random_origin(edit rng, rate)
@@ -144,8 +150,13 @@ pub fn random_film(seed: Int) -> (Film, Text) {
     takes.push(random_take(edit rng, name, source_rate, step: 1))
   }
 
+  var stills = List<Take>()
+  if has_stills {
+    for name in ["logo", "title card"] { stills.push(random_still(edit rng, name)) }
+  }
+
   for track in ["V1", "V2", "V3", "V10"] {
-    film.clips.append(random_track(edit rng, track, origin, film, takes))
+    film.clips.append(random_track(edit rng, track, origin, film, takes + stills))
   }
 
   samples = rng.choice([44_100, 48_000, 96_000]) else panic("there are sample rates")
@@ -160,14 +171,14 @@ pub fn random_film(seed: Int) -> (Film, Text) {
     if not model.has_bad_fade(film, fading) { film.clips[index] = fading }
   }
 
-  film.sources = takes.map(each_take => each_take.source)
+  film.sources = (takes + stills).map(each_take => each_take.source)
   text = writer.write(edit rng, edit film)
   (film, text)
 }
 
 // Returns a random film, and the timeline that the program reads from its text.
-pub fn random_timeline(seed: Int) -> (Film, Timeline) {
-  (film, text) = random_film(seed)
+pub fn random_timeline(seed: Int, has_stills: Bool = false) -> (Film, Timeline) {
+  (film, text) = random_film(seed, has_stills)
   (film, parser.parse(text) catch e { panic("{e.place.line}: {e.message}") })
 }
 
@@ -181,9 +192,9 @@ fn trim(edit clip: Clip, span: Span) {
 
 // Returns a random timeline, and the same one with razor cuts, which move nothing. Each frame has
 // this chance of a cut, unless that would take away a dissolve's room.
-pub fn whole_and_cut(seed: Int, chance: F64) -> (Timeline, Timeline) {
+pub fn whole_and_cut(seed: Int, chance: F64, has_stills: Bool = false) -> (Timeline, Timeline) {
   var rng = random.new(seed), pieces = List<Clip>()
-  (film, whole) = random_timeline(seed)
+  (film, whole) = random_timeline(seed, has_stills)
   for index, clip in film.clips {
     next = film.clips.first_where(other => model.clip_before(film, other) == clip)
     first = max(clip.dissolve_frames()?.end else 0, clip.span.start + 1)

@@ -19,7 +19,9 @@ test "the brief shots match the model's" {
 // The overlays copy parts of the film's own clips, in step, as insets do.
 test "tracks of overlays change no flash or stray in the opaque picture beneath them" {
   seed = each(0..1000)
-  var rng = random.new(seed), film = samples.random_film(seed).0, insets = ""
+  var rng = random.new(seed)
+  var film = samples.random_film(seed, has_stills: each(false, true)).0
+  var insets = ""
   for edit clip in film.clips { clip.is_overlay = false }
 
   text = writer.write(edit rng, edit film)
@@ -49,6 +51,7 @@ test "a cut can be seen just if it goes back, stalls or skips more than playing 
 }
 
 test "cuts that can't be seen change no flash or stray" {
-  (whole, cut) = samples.whole_and_cut(each(0..1000), chance: each(0.3, 1.0))
+  (whole, cut) =
+    samples.whole_and_cut(each(0..1000), chance: each(0.3, 1.0), has_stills: each(false, true))
   expect outline(cut).map(shot => (shot.1, shot.2)) == outline(whole).map(shot => (shot.1, shot.2))
 }

@@ -49,6 +49,8 @@ pub fn timeline_line(edit rng: random.Rng, film: Film) -> Text {
 }
 
 pub fn source_line(edit rng: random.Rng, source: Source) -> Text {
+  if source.is_still { return "source {quoted(edit rng, source.name)} still" }
+
   var words = timebase_words(edit rng, source.rate, source.recorded.start)
   words.push("length {frames(edit rng, source.rate, source.recorded.end - source.recorded.start)}")
   if source.slate is some(slate) {
@@ -64,7 +66,10 @@ pub fn clip_line(edit rng: random.Rng, rate: Rate, clip: Clip) -> Text {
   var words = List<Text>()
   words.push("at {frames(edit rng, rate, clip.span.start)}")
   words.push("for {frames(edit rng, rate, clip.span.end - clip.span.start)}")
-  words.push("from {frames(edit rng, clip.source.rate, clip.from)}")
+  if not clip.source.is_still or rng.chance(0.5) {
+    words.push("from {frames(edit rng, clip.source.rate, clip.from)}")
+  }
+
   if clip.is_overlay { words.push("overlay") }
   if clip.is_wild { words.push("wild") }
   if clip.fade_in > 0 { words.push("fadein {frames(edit rng, rate, clip.fade_in)}") }
