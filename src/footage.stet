@@ -51,6 +51,7 @@ pub data Overrun { clip: Clip, before: Int, after: Int }
 
 fn overrun(clip: Clip, span: Span, rate: Rate) -> Overrun? {
   claim (result is none) == has_footage(clip, span, rate)
+  claim if result is some(found) { found.clip == clip }
 
   recorded = try clip.source.recorded  // A still never runs out.
   wanted = needed(clip, span, rate)
@@ -67,6 +68,7 @@ fn overrun(clip: Clip, span: Span, rate: Rate) -> Overrun? {
 pub fn clip_overruns(timeline: Timeline) -> List<Overrun> {
   claim result.is_empty()
     == every clip in timeline.clips { has_footage(clip, clip.span, timeline.timebase.rate) }
+  claim every found in result { not found.clip.source.is_still() }
 
   timeline.clips.filter_map(clip => overrun(clip, clip.span, timeline.timebase.rate))
 }
@@ -111,6 +113,12 @@ pub fn overlong_dissolves(timeline: Timeline) -> List<Overlong> {
   }
 
   claim every overlong in result { not passes(timeline, overlong.dissolve) }
+
+  // No dissolve is said to lack a still's frames.
+  claim every overlong in result {
+    (if overlong.outgoing is some(found) { not found.clip.source.is_still() })
+      and if overlong.incoming is some(found) { not found.clip.source.is_still() }
+  }
 
   // The same, of each dissolve as it was written, so that none can be left out or mixed up.
   claim every index, clip in timeline.clips {

@@ -85,6 +85,13 @@ spec fn lists_slates(faults: [Fault], timeline: Timeline) -> Bool {
     }
 }
 
+// Whether no still is listed as running out, or as reused.
+spec fn spares_stills(faults: [Fault]) -> Bool {
+  every fault in faults {
+    if fault.kind is :overrun | :reuse { fault.clip is some(clip) and not clip.source.is_still() }
+  }
+}
+
 // Returns a quarter of a second, rounded up to whole frames.
 pub fn default_brief(timeline: Timeline) -> Int { timeline.timebase.per_second.ceil_div(4) }
 
@@ -167,6 +174,7 @@ fn describe_overrun(overrun: Overrun) -> Text {
 }
 
 fn overrun_faults(timeline: Timeline) -> List<Fault> {
+  claim spares_stills(result)
   claim every fault in result { fault.kind == :overrun }
 
   footage.clip_overruns(timeline).map(overrun => {
@@ -218,6 +226,7 @@ pub fn find_faults(timeline: Timeline, brief: Int) -> List<Fault> {
   claim lists_slips(result, timeline)
   claim lists_only_real_reuse(result, timeline)
   claim lists_slates(result, timeline)
+  claim spares_stills(result)
   claim every at in 1..result.size { result[at - 1].frame <= result[at].frame }
 
   stretches = flatten(timeline)
