@@ -87,3 +87,27 @@ test "$(tail -n 1 faults)" = '150,000 faults in 5,000,000 frames.'
 
 "$PROGRAM" show film > listing
 test "$(grep -c ' exact against cut.edl:' listing)" = 200000
+
+# Two stills are repeated in 50,000 scenes. The logo is cut into three brief clips that are one
+# shot, and the card is a stray.
+awk 'BEGIN {
+  print "timeline rate 24"
+  print "source logo still"
+  print "source card still"
+  for (scene = 0; scene < 50000; scene++) {
+    at = scene * 15
+    print "V1 logo at", at, "for 4"
+    print "V1 logo at", at + 4, "for 4 from", scene, "dissolve 4"
+    print "V2 logo at", at + 8, "for 4 from 0"
+    print "V1 card at", at + 12, "for 3"
+  }
+}' > film
+
+code=0
+"$PROGRAM" check film > faults || code=$?
+test "$code" = 1
+test "$(grep -c ' stray .* card ' faults)" = 50000
+test "$(tail -n 1 faults)" = '50,000 faults in 750,000 frames.'
+
+"$PROGRAM" show film > listing
+test "$(grep -c ' still$' listing)" = 300000
