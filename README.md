@@ -64,7 +64,7 @@ work as they do in a shell.
 | `source NAME` | `length` | How many frames were recorded. |
 | | `slate`, `clap` | Optional. Sources with the same slate were recorded together, and `clap` is the frame of the clap in this one. The case of the letters A to Z doesn't matter. A source's own sound and picture need no slate. |
 | `V1 NAME`, `A1 NAME` … | `at`, `for` | The clip's first frame in the timeline, and how many it lasts. Clips on one track can't overlap, and V2 lies over V1. |
-| | `from` | The source frame that it starts with. |
+| | `from` | The source frame that it starts with. A still's clip doesn't need it. |
 | | `dissolve` | Optional. The length of a dissolve or a crossfade from the clip that ends where this one starts. |
 | | `lead` | Optional. How many frames of the dissolve come before the cut, if not half, rounded down. |
 | | `fadein`, `fadeout` | Optional. How many of the clip's first or last frames are a fade. |
@@ -94,6 +94,26 @@ zeros. To use the timecodes of a sound report, declare the source at their rate.
 
 So that the arithmetic stays exact, a frame number is at most 1,000,000,000,000, and a rate is at
 least 1 and has no number over 1,000,000.
+
+## Stills
+`source NAME still` declares a single image, such as a logo, a title card or a photograph. The line
+takes no other words.
+
+    source logo still
+    V1 logo at 01:00:00:00 for 120 fadein 12
+
+- It's the same picture for as long as it's wanted, and is repeated on purpose. So it's never an
+  `overrun` or `reuse`.
+- A dissolve needs no spare frames of it. One is still listed if it's longer than its clips have room
+  for, or if a recording on its other side lacks frames.
+- `from` may be left out. If it's there, it only has to look like a frame number or a timecode, and
+  isn't used. In an EDL, source in only has to look like a timecode. In `show`, FROM is `still`.
+- Any clip of it carries on with the same footage as any other. That goes for shots, and for a
+  transition's first line in an EDL.
+- A sound clip of it, typed or from an EDL, is a mistake.
+
+Otherwise it's a picture like any other. It hides what's beneath unless it's an overlay, it can fade,
+and it can be a `flash` or a `stray`.
 
 ## Reading EDLs
 An editing system exports a CMX 3600 EDL for each picture track. A line `edl FILE`, below the sources
@@ -183,8 +203,11 @@ into words. They cover every run that doesn't panic. These are proved:
   run of frames with no opaque clip is found, at its exact length, and nothing else is. The same goes
   for silence between sounds.
 - Every dissolve that's written is checked, against its own two clips and on its own frames. It
-  passes exactly when it fits them and both sources contain every frame it needs.
+  passes exactly when it fits them and both sources contain every frame it needs, as a still
+  always does.
 - If no overrun and no dissolve is found, no clip ever plays a frame that nobody recorded.
+- A still is never listed as an overrun or as reused, and no dissolve is found to lack its frames.
+  That its clips are one shot, and that a sound clip of it is refused, are only tested.
 - The source frame under a timeline frame is the exact fraction, rounded down once. It's counted on
   through each razor cut, and from the beginning of the `from` frame after any other.
 - The two sides of a razor cut are exactly as far out from any other clip, so one is in sync with it
@@ -196,11 +219,12 @@ into words. They cover every run that doesn't panic. These are proved:
 - Footage is only found as reused if every frame of it was recorded, and is seen in two different
   clips of its source. Its first frame is seen at both of the places that are given. A frame that a
   faster source skips between two that it shows counts as seen.
-- If an appearance of a clip repeats a frame, that's found against the last appearance to have had
-  it, unless they're one clip (but for razor cuts), one shot or in step. The appearances cover
-  exactly what's visible. Where they divide, their order and which are one clip, one shot or in step
-  are only tested. So it's only tested that a frame that's held across a seamless cut, or laid over
-  itself in step, isn't called reused, and that a real repeat isn't mistaken for one of those.
+- If an appearance of a clip repeats a recorded frame, that's found against the last appearance to
+  have had it, unless they're one clip (but for razor cuts), one shot or in step. The appearances
+  cover exactly what's visible. Where they divide, their order and which are one clip, one shot or
+  in step are only tested. So it's only tested that a frame that's held across a seamless cut, or
+  laid over itself in step, isn't called reused, and that a real repeat isn't mistaken for one of
+  those.
 - The hours, minutes, seconds and frames worked out for a frame are what a counter shows after
   stepping there from 00:00:00:00, in drop-frame too. Writing them as text is only tested.
 - The list of faults is in the order of the film. It has every black gap and failed dissolve, and no
@@ -213,7 +237,7 @@ The rest is only tested. On 1,000 random films, all that `check` and `show` prin
 codes, are compared with a frame-by-frame model that shares no logic with the program. The films are
 written as text, with timecodes, drop-frame, sample rates, razor cuts, fades and default leads. Another
 1,000 are exported as EDLs, with some clips left typed, and have to print what the model gives for
-the same edit. That covers:
+the same edit. Both tests are run again on 1,000 films that have stills. That covers:
 - reading the text and the EDLs, and the wording, numbers and timecodes that are printed;
 - flashes and strays, which clips overrun, and how many frames an overrun or a dissolve lacks;
 - that each silence, overrun and reuse that's found reaches the list of faults;
