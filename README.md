@@ -186,61 +186,64 @@ source, a file that can't be read, a list with no events, and whatever would be 
 The run then exits with 2 and names the place, as in `cut.edl:12`.
 
 ## What's proved and what's tested
-The proofs start from the clips and EDL events as they were read, and stop before anything is put
-into words. They cover every run that doesn't panic. These are proved:
-- An event that isn't refused gives one clip for each channel of each line that has footage and a
-  length, with that line's track, frames, source, dissolve and fades, and no other clip. A fade to
-  black from a line with no length lengthens a clip that ends there, and changes no other. Reading
-  the events, gathering their clips and which events are refused are only tested.
-- The timeline has exactly the clips that were gathered. They're refused exactly when there are none,
-  two overlap on a track, one starts before the timeline, a dissolve has no clip to come from, or a
-  fade shares a frame or a cut with a dissolve. Before that, fades are refused if they don't fit in
-  their clip.
-- On every frame, flattening gives exactly the clips that are playing, between their cuts or in a
-  dissolve that fits, and that no opaque clip on a higher track hides. A clip hides nothing while
-  it fades.
-- A gap that an opaque clip covers is never found as black, even while that clip fades. Every brief
-  run of frames with no opaque clip is found, at its exact length, and nothing else is. The same goes
-  for silence between sounds.
-- Every dissolve that's written is checked, against its own two clips and on its own frames. It
-  passes exactly when it fits them and both sources contain every frame it needs, as a still
-  always does.
-- If no overrun and no dissolve is found, no clip ever plays a frame that nobody recorded.
-- A still is never listed as an overrun or as reused, and no dissolve is found to lack its frames.
-  That its clips are one shot, and that a sound clip of it is refused, are only tested.
-- The source frame under a timeline frame is the exact fraction, rounded down once. It's counted on
-  through each razor cut, and from the beginning of the `from` frame after any other.
-- The two sides of a razor cut are exactly as far out from any other clip, so one is in sync with it
-  just when the other is.
-- Every frame between a sound's cuts is judged once, by what's visible on that frame. It's found as
-  slipped exactly when a picture of its take is visible, none of those is within half a frame, and
-  the sound isn't `wild`. The offset that's found is exact, and is from one of those pictures.
-  Slates are compared with the letters A to Z in lower case.
-- Footage is only found as reused if every frame of it was recorded, and is seen in two different
-  clips of its source. Its first frame is seen at both of the places that are given. A frame that a
-  faster source skips between two that it shows counts as seen.
-- If an appearance of a clip repeats a recorded frame, that's found against the last appearance to
-  have had it, unless they're one clip (but for razor cuts), one shot or in step. The appearances
-  cover exactly what's visible. Where they divide, their order and which are one clip, one shot or
-  in step are only tested. So it's only tested that a frame that's held across a seamless cut, or
-  laid over itself in step, isn't called reused, and that a real repeat isn't mistaken for one of
-  those.
-- The hours, minutes, seconds and frames worked out for a frame are what a counter shows after
-  stepping there from 00:00:00:00, in drop-frame too. Writing them as text is only tested.
-- The list of faults is in the order of the film. It has every black gap and failed dissolve, and no
-  others, at their frames. It has a slip or a reuse only on a frame where there is one, and a slip
-  for every sound that has slipped, no later than its first such frame.
-- `slate` is listed at the start of just those sounds that aren't `wild`, whose slate no other
-  declared source has, and whose source is in no picture clip.
+The proofs start from the sources, clips and EDL events as they were read, and stop before anything
+is put into words. They cover every run that doesn't panic. Below, a fault is *found* when its own
+check sees it, and *listed* when it reaches the list that `check` prints. These are proved, except
+where they say otherwise:
+- **EDL events.** In an event that isn't refused, each line with a source and a length gives one clip
+  for each of its channels, with the right track, frames, source, dissolve and fades. The event gives
+  no other clip. A fade to black from a line with no length lengthens a clip that ends there, and
+  changes no other. That this clip is on the right track is only tested. So are which events are
+  refused, and that every event's clips reach the timeline.
+- **Clips.** Putting the timeline together loses no clip and adds none. It's refused exactly when
+  there are no clips, two overlap on a track, one starts before the timeline, a dissolve has no clip
+  to come from, or a fade shares a frame or a cut with a dissolve. Before that, fades are refused if
+  they don't fit in their clip.
+- **What's visible.** On every frame, it's exactly the picture clips that are playing, between their
+  cuts or in a dissolve that fits, and that no opaque clip on a higher track hides. A clip hides
+  nothing while it fades, or while it dissolves to or from an overlay.
+- **Black and silence.** A gap that an opaque clip covers is never found as black, even while that
+  clip fades. Every brief run of frames with no opaque clip is found, at its exact length, and nothing
+  else is. The same goes for silence between sounds.
+- **Dissolves.** Every dissolve is checked. It passes exactly when it fits its two clips and both
+  sources contain every frame it needs, as a still always does.
+- **Overruns.** If no `overrun` or `dissolve` fault is found, no clip plays a frame that nobody
+  recorded.
+- **Stills.** A still is never listed as an overrun or as reused, and no dissolve is found to lack its
+  frames. That a sound clip of it is refused is only tested.
+- **Rates.** The source frame under a timeline frame is the exact fraction, rounded down once. It's
+  counted on through each razor cut, and from the beginning of the `from` frame after any other cut.
+- **Sync.** Every frame between a sound's cuts is judged once. It's found as slipped exactly when a
+  picture with its source or its slate is visible, none of those is within half a frame, and the sound
+  isn't `wild`. The offset is exact, and is from one of those pictures. The two sides of a razor cut
+  are equally far out from any other clip.
+- **Reuse.** Footage is only listed as reused if every frame of it was recorded, and is seen in two
+  different clips of its source. Its first frame is seen at both of the places that are found. A frame
+  that a faster source skips between two that it shows counts as seen.
+- **No missed reuse.** A recorded frame that's seen again is found as reuse of its latest showing,
+  unless the program takes the two showings for one: the same clip, the same shot, or copies that play
+  in step. That choice is only tested, and a wrong one could hide a real repeat or make a false one.
+- **Timecodes.** The hours, minutes, seconds and frames worked out for a frame are what a counter
+  shows after stepping there from 00:00:00:00, in drop-frame too. Reading and writing them as text are
+  only tested.
+- **Slates.** `slate` is listed at the start of just those sounds that aren't `wild`, whose slate no
+  other declared source has, and whose source is in no picture clip. A sound with no slate is never
+  listed as `slate`, and is only checked against its own source's picture.
+- **The list of faults.** It's in the order of the film. It has every brief black gap and failed
+  dissolve, and no others, at their frames. It has a slip or a reuse only on a frame where there is
+  one, and it has the first slip of every sound clip that has any.
+
+Nothing is proved about `flash` and `stray`, or about which clips are one shot. REVIEWS.md has cases
+where a flash or a stray is missed.
 
 The rest is only tested. On 1,000 random films, all that `check` and `show` print, and their exit
-codes, are compared with a frame-by-frame model that shares no logic with the program. The films are
+codes, are compared with a frame-by-frame model that shares no code with the program. The films are
 written as text, with timecodes, drop-frame, sample rates, razor cuts, fades and default leads. Another
 1,000 are exported as EDLs, with some clips left typed, and have to print what the model gives for
 the same edit. Both tests are run again on 1,000 films that have stills. That covers:
 - reading the text and the EDLs, and the wording, numbers and timecodes that are printed;
 - flashes and strays, which clips overrun, and how many frames an overrun or a dissolve lacks;
-- that each silence, overrun and reuse that's found reaches the list of faults;
+- that each silence, overrun and reuse that's found is listed, and each slip after a clip's first;
 - which picture a slip names if there are several, and where one slip ends and the next starts;
 - the default for `--brief`, and the order of layers and of faults on the same frame.
 
