@@ -699,3 +699,43 @@ test "a list's sound clip of a still is refused at its line" with scenarios {
     expect answer.stderr.starts_with("cutcheck: cut.edl:3: ")
   })
 }
+
+// Picture and sound jump within one take. The sound's crossfade starts two frames before that cut,
+// and goes to the footage between these two timecodes.
+fn list_with_crossfade(source_in_and_out: Str) -> Text {
+  """
+    001 a V C     00:00:00:00 00:00:02:00 00:00:00:00 00:00:02:00
+    002 a V C     00:00:10:00 00:00:12:00 00:00:02:00 00:00:04:00
+    003 a A C     00:00:00:00 00:00:01:22 00:00:00:00 00:00:01:22
+    003 a A D 004 {source_in_and_out} 00:00:01:22 00:00:04:00
+    """
+}
+
+test "a list's crossfade that's centered on a cut within one take isn't a slip" with scenarios {
+  input = "timeline rate 24\nsource a rate 24 length 1000\nedl cut.edl\n"
+  with_files([("cut.edl", list_with_crossfade("00:00:09:22 00:00:12:00"))], () => {
+    expect run_command("check -", input) == CommandResult { stdout: "No faults in 96 frames.\n" }
+    expect run_command("show -", input).stdout
+      .contains("00:00:01:22       2  A1     cut.edl:4  a       00:00:09:22  192 frames early")
+  })
+}
+
+test "a slip is listed for its frames outside a crossfade, typed or from a list" with scenarios {
+  input = """
+    timeline rate 24
+    source a rate 24 length 1000
+    edl cut.edl
+    A2 a at 0 for 48 from 0
+    A2 a at 48 for 48 from 242 dissolve 4
+    """
+  stdout = """
+    00:00:02:02  slip  A1  cut.edl:4  a is 2 frames early against a (cut.edl:2), for 46 frames
+    00:00:02:02  slip  A2  line 5     a is 2 frames early against a (cut.edl:2), for 46 frames
+    2 faults in 96 frames.
+
+    """
+
+  with_files([("cut.edl", list_with_crossfade("00:00:10:00 00:00:12:02"))], () => {
+    expect run_command("check -", input) == CommandResult { exit_code: 1, stdout }
+  })
+}
