@@ -42,15 +42,20 @@ spec fn lists_dissolves(faults: [Fault], timeline: Timeline) -> Bool {
     }
 }
 
-// Whether a slip is only listed where a sound has slipped, and is listed by each such frame.
+// Whether a slip is only listed where a sound has slipped outside its crossfades, and is listed by
+// each such frame.
 spec fn lists_slips(faults: [Fault], timeline: Timeline) -> Bool {
   (every fault in faults {
-    fault.kind != :slip
-      or (fault.clip is some(sound) and sync.has_slipped(timeline, sound, fault.frame))
+    fault.kind != :slip or any index, sound in timeline.clips {
+      fault.clip == sound
+        and sync.plays_unmixed(timeline.clips, index, fault.frame)
+        and sync.has_slipped(timeline, sound, fault.frame)
+    }
   })
-    and every sound in timeline.clips {
+    and every index, sound in timeline.clips {
       every frame in sound.span.start..sound.span.end {
-        if sound.track.medium == :sound and sync.has_slipped(timeline, sound, frame) {
+        if sync.plays_unmixed(timeline.clips, index, frame)
+            and sync.has_slipped(timeline, sound, frame) {
           any fault in faults {
             fault.kind == :slip and fault.clip == sound and fault.frame <= frame
           }

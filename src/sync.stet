@@ -2,7 +2,7 @@
 import ./flatten { Stretch, is_flattened, is_seen, shows_what_is_seen }
 import ./rate { Rate }
 import ./span { Span }
-import ./timeline { Clip, Timeline, is_razor_cut, starts_as_written }
+import ./timeline { Clip, Timeline, is_dissolving, is_razor_cut, plays, starts_as_written }
 
 // How late a sound is, in timeline frames, as an exact fraction. It's negative if the sound is
 // early.
@@ -267,6 +267,15 @@ fn Lineup.slip(self) -> Slip? {
   if pairing.offset.is_slip() { Slip { sound: @sound, span: @span, pairing } } else { none }
 }
 
+// Whether a sound plays on a frame, and isn't mixed with another on its track. It makes no
+// difference where in a crossfade the cut is.
+pub spec fn plays_unmixed(clips: [Clip], index: Int, frame: Int) -> Bool {
+  plays(clips, index, frame)
+    and clips[index].track.medium == :sound
+    and not is_dissolving(clips, index, frame)
+    and not is_dissolving(clips, index + 1, frame)
+}
+
 spec fn is_listed(found: [Slip], sound: Int, frame: Int) -> Bool {
   any slip in found {
     slip.sound == sound and slip.span.start <= frame < slip.span.end
@@ -278,9 +287,7 @@ pub fn slips(timeline: Timeline, stretches: [Stretch]) -> List<Slip> {
   claim every index, clip in timeline.clips {
     every frame: Int {
       is_listed(result, index, frame)
-        == (clip.track.medium == :sound
-          and clip.span.start <= frame < clip.span.end
-          and has_slipped(timeline, clip, frame))
+        == (plays_unmixed(timeline.clips, index, frame) and has_slipped(timeline, clip, frame))
     }
   }
 

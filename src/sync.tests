@@ -1,6 +1,9 @@
+import random
 import ./flatten { flatten }
-import ./model
+import ./model { Film }
+import ./parser
 import ./samples
+import ./writer
 
 test "an offset is written as an exact fraction" {
   expect Offset { numerator: 0, denominator: 8 }.describe() == "exact"
@@ -34,4 +37,45 @@ fn offsets(timeline: Timeline) -> List<Offset?> {
 test "razor cuts make no slip, hide none, and change no offset" {
   (whole, cut) = samples.whole_and_cut(each(0..1000), chance: each(0.3, 1.0))
   expect offsets(cut) == offsets(whole)
+}
+
+// Returns a film with one crossfade's cut moved, unless that would change what's heard.
+fn with_cut_at(film: Film, index: Int, cut: Int) -> Film? {
+  (before, clip) = (film.clips[index - 1], film.clips[index])
+  shift = cut - clip.span.start
+  above = shift * clip.source.rate.frames * film.rate.seconds
+  below = clip.source.rate.seconds * film.rate.frames
+  from = clip.from + above / below
+  if above % below != 0 or from < 0 or not before.span.start < cut < clip.span.end { return none }
+
+  span = try clip.dissolve_frames()
+  var moved = copy film
+  moved.clips[index - 1].span.end = cut
+  moved.clips[index].span.start = cut
+  moved.clips[index].from = from
+  moved.clips[index].dissolve = model.Dissolve { length: span.size(), lead: cut - span.start }
+  if fitting_dissolves(moved) == fitting_dissolves(film) { moved } else { none }
+}
+
+fn fitting_dissolves(film: Film) -> List<Span?> {
+  film.clips.map(clip => model.fitting_dissolve(film, clip))
+}
+
+fn slips_in(take film: Film) -> List<Slip> {
+  var rng = random.new(0)
+  timeline = parser.parse(writer.write(edit rng, edit film))
+  slips(timeline, flatten(timeline))
+}
+
+test "an edit gets the same slips wherever the cuts are put within its crossfades" {
+  film = samples.random_film(each(0..1000)).0
+  expected = slips_in(film)
+  for index, clip in film.clips {
+    span = model.fitting_dissolve(film, clip) else continue
+    if not clip.is_sound() { continue }
+
+    for cut in span.start..=span.end {
+      if with_cut_at(film, index, cut) is some(moved) { expect slips_in(moved) == expected }
+    }
+  }
 }
