@@ -13,7 +13,8 @@
 3. A dissolve passes only when both sources contain every frame that it needs.
 4. Frame rates never drift: the source frame under a timeline frame comes from exact fractions,
    however long the clip is.
-5. Sound that's in sync is never called slipped, and sound that's a frame out always is.
+5. Sound that's in sync is never called slipped. Outside crossfades, sound that's a frame out always
+   is.
 6. A timecode in the report takes me to the very frame, in drop-frame too.
 7. Footage is only called reused if the audience sees it twice.
 8. A title or an inset never hides a flash in the opaque picture beneath it.
@@ -25,6 +26,7 @@
 13. No event is ever dropped or guessed at: it's checked, or the run is refused.
 14. A fade is never called black, unless its clip is an overlay.
 15. A still is never said to run out, or to be reused.
+16. An edit gets the same slips wherever the cuts are put within its crossfades, so long as those fit.
 
 ## Other rules
 - The only formats are the two in README.md, and not AAF or XML.
@@ -66,7 +68,6 @@
 - Reuse is listed against the latest appearance of that footage to have started, and not against
   every earlier one. A razor cut doesn't start a new one. A frame that a slower source holds within
   one shot or one clip, or across a razor cut, isn't reuse.
-- Sync is judged between a sound's cuts, and not in the parts of a crossfade beyond them.
 - `slate` is listed at the start of each such sound clip, with the slate as written. Any declared
   source can match a slate, even if no clip uses it. `show` says that the sound is "off screen".
 - Two sound sources match each other's slate. So if a boom and a radio mic have the same

@@ -41,6 +41,10 @@ the command line, the timeline or an EDL can't be read, and 3 if the output was 
 A cut that carries on with the same footage can't be seen, so the clips on its two sides are one shot.
 But an overlay and an opaque clip on different tracks never are, since the overlay may be an inset.
 
+Sync isn't checked during a crossfade that fits, typed or from an EDL, since an EDL doesn't say where
+in it the cut was. A slip that reaches beyond the crossfade is listed for its frames outside it.
+`show` still gives the offsets on every frame between a sound's cuts.
+
 ## Writing a timeline
     timeline rate 24 start 01:00:00:00
 
@@ -213,10 +217,10 @@ where they say otherwise:
   frames. That a sound clip of it is refused is only tested.
 - **Rates.** The source frame under a timeline frame is the exact fraction, rounded down once. It's
   counted on through each razor cut, and from the beginning of the `from` frame after any other cut.
-- **Sync.** Every frame between a sound's cuts is judged once. It's found as slipped exactly when a
-  picture with its source or its slate is visible, none of those is within half a frame, and the sound
-  isn't `wild`. The offset is exact, and is from one of those pictures. The two sides of a razor cut
-  are equally far out from any other clip.
+- **Sync.** Every frame between a sound's cuts is lined up once. It's found as slipped exactly when a
+  picture with its source or its slate is visible, none of those is within half a frame, the sound
+  isn't `wild`, and the frame isn't in a crossfade that fits. The offset is exact, and is from one of
+  those pictures. The two sides of a razor cut are equally far out from any other clip.
 - **Reuse.** Footage is only listed as reused if every frame of it was recorded, and is seen in two
   different clips of its source. Its first frame is seen at both of the places that are found. A frame
   that a faster source skips between two that it shows counts as seen.

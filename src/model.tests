@@ -472,3 +472,18 @@ pub fn verdict_runs(film: Film, sound: Clip) -> List<(Span, Verdict?)> {
 
   found
 }
+
+// Returns the runs of frames on which a sound is out of sync, and isn't in a crossfade that fits.
+pub fn slips(film: Film, sound: Clip) -> List<(Span, Verdict)> {
+  var found = List<(Span, Verdict)>()
+  for (span, judged) in verdict_runs(film, sound) {
+    verdict = judged else continue
+    if not verdict.is_slip { continue }
+
+    unmixed =
+      runs(film, frame => is_in(span, frame) and playing(film, sound.track, frame).size == 1)
+    for run in unmixed { found.push((run, verdict)) }
+  }
+
+  found
+}

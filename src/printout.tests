@@ -96,10 +96,7 @@ fn sound_faults(film: Film, brief: Int) -> List<Row> {
       rows.push(Row { frame: sound.span.start, kind: "slate", line: sound.line, detail })
     }
 
-    for (span, judged) in model.verdict_runs(film, sound) {
-      verdict = judged else continue
-      if not verdict.is_slip { continue }
-
+    for (span, verdict) in model.slips(film, sound) {
       picture = clip_on(film, verdict.picture_line)
       detail = "{sound.source.name} is {lateness(verdict)} against {picture.source.name} "
         + "({called(film, picture.line)}), for {length_of(span)}"

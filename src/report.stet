@@ -47,15 +47,12 @@ spec fn lists_dissolves(faults: [Fault], timeline: Timeline) -> Bool {
 spec fn lists_slips(faults: [Fault], timeline: Timeline) -> Bool {
   (every fault in faults {
     fault.kind != :slip or any index, sound in timeline.clips {
-      fault.clip == sound
-        and sync.plays_unmixed(timeline.clips, index, fault.frame)
-        and sync.has_slipped(timeline, sound, fault.frame)
+      fault.clip == sound and sync.is_out(timeline, index, fault.frame)
     }
   })
     and every index, sound in timeline.clips {
       every frame in sound.span.start..sound.span.end {
-        if sync.plays_unmixed(timeline.clips, index, frame)
-            and sync.has_slipped(timeline, sound, frame) {
+        if sync.is_out(timeline, index, frame) {
           any fault in faults {
             fault.kind == :slip and fault.clip == sound and fault.frame <= frame
           }

@@ -329,6 +329,30 @@ test "a dissolve across a jump cut isn't a slip" {
     .is_empty()
 }
 
+// Returns the slips of two sounds that are both a frame early, and meet at frame 20.
+fn slips_around(words: Str) -> List<Text> {
+  faults_of([:slip], """
+    V1 a at 0 for 40 from 0
+    A1 a at 0 for 20 from 1
+    A1 a at 20 for 20 from 21 {words}
+    """)
+}
+
+test "neither sound slips in a crossfade that fits" {
+  expect slips_around("dissolve 8 lead 3") == [
+    "0 slip: a is 1 frame early against a (line 5), for 17 frames",
+    "25 slip: a is 1 frame early against a (line 5), for 15 frames",
+  ]
+  expect slips_around("dissolve 40").is_empty()
+}
+
+test "a sound slips in a fade, and in a crossfade that doesn't fit" {
+  expect slips_around(each("fadein 8 fadeout 8", "dissolve 41")) == [
+    "0 slip: a is 1 frame early against a (line 5), for 20 frames",
+    "20 slip: a is 1 frame early against a (line 5), for 20 frames",
+  ]
+}
+
 // Otherwise the comparisons with the model could pass by finding nothing.
 test "the random timelines often have each kind of fault" {
   kind = each(Kind.all)

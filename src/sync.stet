@@ -152,7 +152,7 @@ spec fn is_on_screen(timeline: Timeline, sound: Clip, frame: Int) -> Bool {
     and any picture in 0..timeline.clips.size { is_take_seen(timeline, sound, picture, frame) }
 }
 
-pub spec fn has_slipped(timeline: Timeline, sound: Clip, frame: Int) -> Bool {
+spec fn has_slipped(timeline: Timeline, sound: Clip, frame: Int) -> Bool {
   is_on_screen(timeline, sound, frame) and every picture in 0..timeline.clips.size {
     if is_take_seen(timeline, sound, picture, frame) {
       not is_in_sync(sound, timeline.clips[picture], timeline.timebase.rate)
@@ -262,18 +262,47 @@ pub fn line_up(timeline: Timeline, stretches: [Stretch]) -> List<Lineup> {
 // Frames of a sound clip that are out of sync with one picture.
 pub data Slip { sound: Int, span: Span, pairing: Pairing }
 
-fn Lineup.slip(self) -> Slip? {
-  pairing = try @pairing
-  if pairing.offset.is_slip() { Slip { sound: @sound, span: @span, pairing } } else { none }
-}
-
 // Whether a sound plays on a frame, and isn't mixed with another on its track. It makes no
 // difference where in a crossfade the cut is.
-pub spec fn plays_unmixed(clips: [Clip], index: Int, frame: Int) -> Bool {
+spec fn plays_unmixed(clips: [Clip], index: Int, frame: Int) -> Bool {
   plays(clips, index, frame)
     and clips[index].track.medium == :sound
     and not is_dissolving(clips, index, frame)
     and not is_dissolving(clips, index + 1, frame)
+}
+
+// Returns a sound's frames outside its crossfades. An EDL doesn't say where in one the cut was, so
+// there's no telling which of the two sounds should go with the picture there.
+fn unmixed_span(timeline: Timeline, sound: Int) -> Span {
+  proved require 0 <= sound < timeline.clips.size and timeline.clips[sound].track.medium == :sound
+  claim every frame: Int {
+    result.has(frame) == plays_unmixed(timeline.clips, sound, frame)
+  }
+
+  span = timeline.clips[sound].span
+  Span {
+    start: timeline.dissolve_into(sound)?.end else span.start,
+    end: timeline.dissolve_into(sound + 1)?.start else span.end,
+  }
+}
+
+// Whether `check` has to list a frame of a sound as slipped.
+pub spec fn is_out(timeline: Timeline, sound: Int, frame: Int) -> Bool {
+  plays_unmixed(timeline.clips, sound, frame)
+    and has_slipped(timeline, timeline.clips[sound], frame)
+}
+
+fn Lineup.slip(self, timeline: Timeline) -> Slip? {
+  proved require is_right(timeline, self)
+  claim if result is some(slip) { slip.sound == @sound and @pairing == slip.pairing }
+  claim every frame: Int {
+    (result is some(slip) and slip.span.start <= frame < slip.span.end)
+      == (@span.start <= frame < @span.end and is_out(timeline, @sound, frame))
+  }
+
+  pairing = try @pairing
+  if not pairing.offset.is_slip() { return none }
+  Slip { sound: @sound, span: try @span.overlap(unmixed_span(timeline, @sound)), pairing }
 }
 
 spec fn is_listed(found: [Slip], sound: Int, frame: Int) -> Bool {
@@ -284,10 +313,9 @@ spec fn is_listed(found: [Slip], sound: Int, frame: Int) -> Bool {
 
 pub fn slips(timeline: Timeline, stretches: [Stretch]) -> List<Slip> {
   proved require is_flattened(timeline, stretches)
-  claim every index, clip in timeline.clips {
+  claim every index in 0..timeline.clips.size {
     every frame: Int {
-      is_listed(result, index, frame)
-        == (plays_unmixed(timeline.clips, index, frame) and has_slipped(timeline, clip, frame))
+      is_listed(result, index, frame) == is_out(timeline, index, frame)
     }
   }
 
@@ -299,7 +327,23 @@ pub fn slips(timeline: Timeline, stretches: [Stretch]) -> List<Slip> {
       }
   }
 
-  line_up(timeline, stretches).filter_map(lineup => lineup.slip())
+  var found = List<Slip>()
+  lineups = line_up(timeline, stretches)
+  for at, lineup in lineups {
+    invariant every slip in found {
+      every frame in slip.span.start..slip.span.end { is_out(timeline, slip.sound, frame) }
+    }
+
+    invariant every done in lineups[..at] {
+      every frame in done.span.start..done.span.end {
+        if is_out(timeline, done.sound, frame) { is_listed(found, done.sound, frame) }
+      }
+    }
+
+    if lineup.slip(timeline) is some(slip) { found.push(slip) }
+  }
+
+  found
 }
 
 // The harm, in an editor's terms. When a camera's own sound plays under its picture, and nothing

@@ -634,6 +634,14 @@ pub fn Timeline.assemble(
   Timeline { timebase, span: Span { start, end }, sources, clips, dissolves }
 }
 
+// Returns the frames of the dissolve into the clip at `index`, if it has one that fits.
+pub fn Timeline.dissolve_into(self, index: Int) -> Span? {
+  claim result == if has_room(@clips, index) { @clips[index].dissolve } else { none }
+
+  dissolve = try @dissolves.get(@dissolves.partition_point(each => each.incoming < index))
+  if dissolve.incoming == index and dissolve.fits { dissolve.span } else { none }
+}
+
 // The checks read a clip's `played` and `solid`, and their claims speak of what was written.
 pub proof fn played_as_written(timeline: Timeline) {
   claim every index, clip in timeline.clips {
