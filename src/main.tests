@@ -739,3 +739,27 @@ test "a slip is listed for its frames outside a crossfade, typed or from a list"
     expect run_command("check -", input) == CommandResult { exit_code: 1, stdout }
   })
 }
+
+test "at mixed rates, the nearer `from` after an insert is in sync" with scenarios {
+  input = """
+    timeline rate 59.94
+    source a rate 23.976 length 1000
+    source b rate 23.976 length 1000
+    V1 a at 0 for 21 from 0
+    V1 b at 21 for 20 from 0
+    V1 a at 41 for 59 from 16
+    V1 b at 100 for 41 from 100
+    V1 a at 141 for 59 from 57
+    A1 a at 0 for 200 from 0
+    """
+  stdout = """
+    00:00:02:21  slip  A1  line 9  a is 1 1/2 frames late against a (line 8), for 59 frames
+    1 fault in 200 frames.
+
+    """
+
+  with_tool(() => {
+    expect run_command("check -", input) == CommandResult { exit_code: 1, stdout }
+    expect run_command("show -", input).stdout.contains("1 frame early against line 6")
+  })
+}
