@@ -59,9 +59,17 @@ spec fn parts_per_frame(sound: Clip, picture: Clip, rate: Rate) -> Int {
   rate.seconds * sound.source.timebase.rate.frames * picture.source.timebase.rate.frames
 }
 
+// Whether the sound is out by at most half a frame at the rate `counted`.
+spec fn is_within_half_a_frame(sound: Clip, picture: Clip, rate: Rate, counted: Rate) -> Bool {
+  per_second = rate.frames * sound.source.timebase.rate.frames * picture.source.timebase.rate.frames
+  2 * lag(sound, picture, sound.span.start, rate).abs() * counted.frames
+    <= counted.seconds * per_second
+}
+
 spec fn is_in_sync(sound: Clip, picture: Clip, rate: Rate) -> Bool {
-  parts = parts_per_frame(sound, picture, rate)
-  0 - parts <= 2 * lag(sound, picture, sound.span.start, rate) <= parts
+  is_within_half_a_frame(sound, picture, rate, rate)
+    or is_within_half_a_frame(sound, picture, rate, sound.source.timebase.rate)
+    or is_within_half_a_frame(sound, picture, rate, picture.source.timebase.rate)
 }
 
 // Both clips play at their true speed, so the offset is the same on every frame.
@@ -368,6 +376,26 @@ pub proof fn a_frame_out_is_a_slip(timeline: Timeline, heard: Int, picture: Int,
   prove lag(sound, seen, sound.span.start, rate)
     == ((sound.span.start - sound.from) - (seen.span.start - seen.from))
       * parts_per_frame(sound, seen, rate)
+}
+
+// Whether `next` is the same clip, but starts one source frame further on.
+spec fn has_next_from(clip: Clip, next: Clip) -> Bool {
+  next.source == clip.source
+    and next.anchor.at == clip.anchor.at
+    and next.anchor.from == clip.anchor.from + 1
+}
+
+// The other harm. If one `from` leaves the sound early and the next leaves it late, one of the two
+// is in sync. That goes for the picture's `from` and for the sound's.
+pub proof fn a_slip_can_be_cured(clip: Clip, next: Clip, other: Clip, rate: Rate) {
+  require has_next_from(clip, next)
+  claim if lag(other, clip, 0, rate) <= 0 <= lag(other, next, 0, rate) {
+    is_in_sync(other, clip, rate) or is_in_sync(other, next, rate)
+  }
+
+  claim if lag(next, other, 0, rate) <= 0 <= lag(clip, other, 0, rate) {
+    is_in_sync(clip, other, rate) or is_in_sync(next, other, rate)
+  }
 }
 
 // The two sides of a razor cut are exactly as far from any other clip, so the cut can neither make

@@ -79,3 +79,34 @@ test "an edit gets the same slips wherever the cuts are put within its crossfade
     }
   }
 }
+
+// One clip starts with its take, and the other comes in later with each `from` that's near.
+test "at any three rates some `from` is in sync, and none that's a frame out at the slowest" {
+  rates = [each(samples.usual_rates), each(samples.usual_rates), each(samples.usual_rates)]
+  (first, second) = each(("V1", "A1"), ("A1", "V1"))
+  at = each(30..36)
+  frame_times = rates.map(text => {
+    rate = Rate.parse(text) else panic("it's a usual rate")
+    F64(rate.seconds) / F64(rate.frames)
+  })
+
+  due = (F64(at) * frame_times[0] / frame_times[2]).to_int() else panic("it's small")
+  var has_cure = false
+  for from in due - 5..=due + 6 {
+    timeline = parser.parse("""
+      timeline rate {rates[0]}
+      source a rate {rates[1]} length 999 slate 1 clap 0
+      source b rate {rates[2]} length 999 slate 1 clap 0
+      {first} a at 0 for 60 from 0
+      {second} b at {at} for 20 from {from}
+      """)
+    if not slips(timeline, flatten(timeline)).is_empty() { continue }
+
+    // It passes, so it has to be well within a frame at one of the rates.
+    seconds_out = (F64(at) * frame_times[0] - F64(from) * frame_times[2]).abs()
+    expect frame_times.any(time => seconds_out < time * 0.51)
+    has_cure = true
+  }
+
+  expect has_cure
+}
