@@ -13,8 +13,8 @@
 3. A dissolve passes only when both sources contain every frame that it needs.
 4. Frame rates never drift: the source frame under a timeline frame comes from exact fractions,
    however long the clip is.
-5. Sound that's in sync is never called slipped. Outside crossfades, sound that's a frame out always
-   is.
+5. Sound that's in sync is never called slipped. Outside crossfades, sound that's a frame out, at the
+   slowest of the timeline's rate, its picture source's and its own source's, always is.
 6. A timecode in the report takes me to the very frame, in drop-frame too.
 7. Footage is only called reused if the audience sees it twice.
 8. A title or an inset never hides a flash in the opaque picture beneath it.
@@ -31,8 +31,7 @@
 ## Other rules
 - The only formats are the two in README.md, and not AAF or XML.
 - Black and shots that are longer than brief are taken to be meant.
-- Sound may be off by half a timeline frame, since moving a clip by whole frames can't always get
-  closer. Anything more is a slip, however large, unless the clip is `wild`.
+- Sound that's out by more than README.md allows is a slip, however large, unless the clip is `wild`.
 - It's only silence where no sound track plays, so a hole in the dialogue under music isn't listed.
 - Repeated sound isn't reuse. Music and room tone are repeated on purpose.
 - A hole in a title isn't a gap, even over black. An overlay's fade doesn't cover black either.

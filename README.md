@@ -33,13 +33,18 @@ the command line, the timeline or an EDL can't be read, and 3 if the output was 
 | `flash` | A shot is seen briefly, and the rest of it is buried under higher tracks. |
 | `stray` | A shot is seen briefly because that's all there is of it. |
 | `reuse` | The audience sees the same footage twice. Buried frames don't count. |
-| `slip` | A sound is over half a frame out from the visible picture that was recorded with it. |
+| `slip` | A sound is out of sync with the visible picture that was recorded with it. |
 | `overrun` | A clip needs frames that its source doesn't have. |
 | `dissolve` | A dissolve needs frames that a source doesn't have, or more room than its clips give. |
 | `slate` | A sound that isn't `wild` can't be checked: no other source has its slate, and its own is in no picture clip. |
 
 A cut that carries on with the same footage can't be seen, so the clips on its two sides are one shot.
 But an overlay and an opaque clip on different tracks never are, since the overlay may be an inset.
+
+A sound is in sync with a picture if it's out by at most half a frame at the slowest of three rates:
+the timeline's, the picture source's and the sound source's. Choosing `from` can't always get closer.
+So footage at half the timeline's rate or less may be a whole timeline frame out, or more, and pass.
+Offsets are printed in timeline frames.
 
 Sync isn't checked during a crossfade that fits, typed or from an EDL, since an EDL doesn't say where
 in it the cut was. A slip that reaches beyond the crossfade is listed for its frames outside it.
@@ -218,9 +223,11 @@ where they say otherwise:
 - **Rates.** The source frame under a timeline frame is the exact fraction, rounded down once. It's
   counted on through each razor cut, and from the beginning of the `from` frame after any other cut.
 - **Sync.** Every frame between a sound's cuts is lined up once. It's found as slipped exactly when a
-  picture with its source or its slate is visible, none of those is within half a frame, the sound
-  isn't `wild`, and the frame isn't in a crossfade that fits. The offset is exact, and is from one of
-  those pictures. The two sides of a razor cut are equally far out from any other clip.
+  picture with its source or its slate is visible, none of those is within half a frame at the
+  slowest of the three rates, the sound isn't `wild`, and the frame isn't in a crossfade that fits.
+  The offset is exact, and is from one of those pictures. If a clip is early when it starts at the
+  beginning of one source frame, and late at the next, one of the two is in sync. The two sides of a
+  razor cut are equally far out from any other clip.
 - **Reuse.** Footage is only listed as reused if every frame of it was recorded, and is seen in two
   different clips of its source. Its first frame is seen at both of the places that are found. A frame
   that a faster source skips between two that it shows counts as seen.

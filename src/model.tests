@@ -418,7 +418,10 @@ fn judge(film: Film, sound: Clip, picture: Clip, frame: Int) -> Verdict {
   (seen, seen_below) = since_clap(film, picture, frame)
   behind = seen * heard_below - heard * seen_below
   rate = film.rate
-  is_slip = behind.abs() * 2 * rate.frames > heard_below * seen_below * rate.seconds
+  is_slip = [rate, sound.source.rate, picture.source.rate].all(counted => {
+    behind.abs() * 2 * counted.frames > heard_below * seen_below * counted.seconds
+  })
+
   frames_late = lowest_terms(behind * rate.frames, heard_below * seen_below * rate.seconds)
   Verdict { picture_line: picture.line, is_slip, frames_late }
 }

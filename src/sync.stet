@@ -8,12 +8,6 @@ import ./timeline { Clip, Timeline, is_dissolving, is_razor_cut, plays, starts_a
 // early.
 pub data Offset { numerator: i128, denominator: Int } where denominator > 0
 
-// Moving a clip by whole frames can't improve on half a frame, so that much is allowed.
-pub fn Offset.is_slip(self) -> Bool {
-  half = @denominator / 2
-  not -half <= @numerator <= half
-}
-
 // Returns words such as "2 frames late" or "1 1/4 frames early".
 pub fn Offset.describe(self) -> Text {
   if @numerator == 0 { return "exact" }
@@ -72,30 +66,49 @@ spec fn is_in_sync(sound: Clip, picture: Clip, rate: Rate) -> Bool {
     or is_within_half_a_frame(sound, picture, rate, picture.source.timebase.rate)
 }
 
+proof fn sync_at_one_rate(sound: Clip, picture: Clip, rate: Rate) {
+  require sound.source == picture.source and sound.source.timebase.rate == rate
+
+  spec frames_late =
+    (sound.anchor.at - sound.anchor.from) - (picture.anchor.at - picture.anchor.from)
+  claim is_in_sync(sound, picture, rate) == (frames_late == 0)
+
+  // With no rates to convert, the offset is a whole number of frames.
+  prove lag(sound, picture, sound.span.start, rate)
+    == frames_late * parts_per_frame(sound, picture, rate)
+}
+
 // Both clips play at their true speed, so the offset is the same on every frame.
 fn offset(sound: Clip, picture: Clip, rate: Rate) -> Offset {
   claim every frame: Int { result.numerator == lag(sound, picture, frame, rate) }
   claim result.denominator == parts_per_frame(sound, picture, rate)
 
-  // With no rates to convert, sound slips exactly when it plays another frame than its picture.
-  claim if sound.source == picture.source and sound.source.timebase.rate == rate {
-    result.is_slip()
-      == (sound.anchor.from - sound.anchor.at != picture.anchor.from - picture.anchor.at)
-  }
-
   (sound_rate, picture_rate) = (sound.source.timebase.rate, picture.source.timebase.rate)
   numerator =
     scaled_clap(sound, rate) * picture_rate.frames - scaled_clap(picture, rate) * sound_rate.frames
   denominator = rate.seconds * sound_rate.frames * picture_rate.frames
+  Offset { numerator, denominator }
+}
 
-  // With no rates to convert, the offset is a whole number of frames.
-  prove if sound.source == picture.source and sound_rate == rate {
-    numerator
-      == ((sound.anchor.at - sound.anchor.from) - (picture.anchor.at - picture.anchor.from))
-        * denominator
+// A clip moves by whole frames of the timeline or of its source, and that can't always improve on
+// half of the longest. So that much is allowed.
+fn is_slip(sound: Clip, picture: Clip, rate: Rate) -> Bool {
+  claim result == not is_in_sync(sound, picture, rate)
+
+  // With no rates to convert, sound slips exactly when it plays another frame than its picture.
+  claim if sound.source == picture.source and sound.source.timebase.rate == rate {
+    result == (sound.anchor.from - sound.anchor.at != picture.anchor.from - picture.anchor.at)
+  } by {
+    sync_at_one_rate(sound, picture, rate)
   }
 
-  Offset { numerator, denominator }
+  // These are in the same parts of a timeline frame as the offset's numerator.
+  (sound_rate, picture_rate) = (sound.source.timebase.rate, picture.source.timebase.rate)
+  timeline_frame = rate.seconds * sound_rate.frames * picture_rate.frames
+  sound_frame = rate.frames * sound_rate.seconds * picture_rate.frames
+  picture_frame = rate.frames * sound_rate.frames * picture_rate.seconds
+  half = max(timeline_frame, max(sound_frame, picture_frame)) / 2
+  not -half <= offset(sound, picture, rate).numerator <= half
 }
 
 spec fn is_same_take(a: Clip, b: Clip) -> Bool {
@@ -104,7 +117,7 @@ spec fn is_same_take(a: Clip, b: Clip) -> Bool {
 }
 
 // A picture clip, by its position in the timeline's `clips`, and the sound's offset from it.
-pub data Pairing { picture: Int, offset: Offset }
+pub data Pairing { picture: Int, offset: Offset, is_slip: Bool }
 
 // Whether the picture is of the sound's take, and the offset is exactly the one between them.
 spec fn is_measured(timeline: Timeline, sound: Clip, pairing: Pairing) -> Bool {
@@ -122,7 +135,7 @@ fn pair(timeline: Timeline, sound: Clip, visible: [Int]) -> Pairing? {
     == (sound.is_wild or every index in visible { not is_same_take(sound, timeline.clips[index]) })
 
   claim if result is some(pairing) {
-    pairing.offset.is_slip() == every index in visible {
+    pairing.is_slip == every index in visible {
       not (is_same_take(sound, timeline.clips[index])
         and is_in_sync(sound, timeline.clips[index], timeline.timebase.rate))
     }
@@ -134,13 +147,19 @@ fn pair(timeline: Timeline, sound: Clip, visible: [Int]) -> Pairing? {
 
   if sound.is_wild { return none }
 
+  rate = timeline.timebase.rate
   var topmost: Pairing? = none
   for index in visible {
     picture = timeline.clips[index]
     if not sound.source.is_recorded_with(picture.source) { continue }
 
-    pairing = Pairing { picture: index, offset: offset(sound, picture, timeline.timebase.rate) }
-    if not pairing.offset.is_slip() { return pairing }
+    pairing = Pairing {
+      picture: index,
+      offset: offset(sound, picture, rate),
+      is_slip: is_slip(sound, picture, rate),
+    }
+
+    if not pairing.is_slip { return pairing }
     if topmost is none { topmost = pairing }
   }
 
@@ -173,7 +192,7 @@ spec fn is_judged(timeline: Timeline, sound: Clip, frame: Int, verdict: Pairing?
   is_on_screen(timeline, sound, frame)
     and is_seen(timeline.clips, pairing.picture, frame)
     and is_measured(timeline, sound, pairing)
-    and pairing.offset.is_slip() == has_slipped(timeline, sound, frame)
+    and pairing.is_slip == has_slipped(timeline, sound, frame)
 }
 
 // Whether a lineup lies between its sound's cuts, and is right on every one of its frames.
@@ -309,7 +328,7 @@ fn Lineup.slip(self, timeline: Timeline) -> Slip? {
   }
 
   pairing = try @pairing
-  if not pairing.offset.is_slip() { return none }
+  if not pairing.is_slip { return none }
   Slip { sound: @sound, span: try @span.overlap(unmixed_span(timeline, @sound)), pairing }
 }
 
@@ -372,10 +391,7 @@ pub proof fn a_frame_out_is_a_slip(timeline: Timeline, heard: Int, picture: Int,
 
   starts_as_written(timeline, heard)
   starts_as_written(timeline, picture)
-  spec rate = timeline.timebase.rate
-  prove lag(sound, seen, sound.span.start, rate)
-    == ((sound.span.start - sound.from) - (seen.span.start - seen.from))
-      * parts_per_frame(sound, seen, rate)
+  sync_at_one_rate(sound, seen, timeline.timebase.rate)
 }
 
 // Whether `next` is the same clip, but starts one source frame further on.

@@ -18,7 +18,7 @@ test "every frame of every sound matches the model" {
   for lineup in line_up(timeline, flatten(timeline)) {
     verdict = lineup.pairing.map(pairing => model.Verdict {
       picture_line: timeline.clips[pairing.picture].place.line,
-      is_slip: pairing.offset.is_slip(),
+      is_slip: pairing.is_slip,
       frames_late: model.lowest_terms(pairing.offset.numerator, pairing.offset.denominator),
     })
 
