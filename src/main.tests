@@ -763,3 +763,25 @@ test "at mixed rates, the nearer `from` after an insert is in sync" with scenari
     expect run_command("show -", input).stdout.contains("1 frame early against line 6")
   })
 }
+
+test "a picture that pops up after its fade out, or before its fade in, is a stray" with scenarios {
+  input = """
+    timeline rate 24
+    source a rate 24 length 1000
+    source b rate 24 length 1000
+    V1 a at 0 for 96 from 0 fadeout 24
+    V1 a at 96 for 2 from 96
+    V1 b at 98 for 3 from 0
+    V1 b at 101 for 48 from 3 fadein 12
+    """
+  stdout = """
+    00:00:04:00  stray  V1  line 5  a lasts only 2 frames
+    00:00:04:02  stray  V1  line 6  b lasts only 3 frames
+    2 faults in 149 frames.
+
+    """
+
+  with_tool(() => {
+    expect run_command("check -", input) == CommandResult { exit_code: 1, stdout }
+  })
+}
