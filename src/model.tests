@@ -276,8 +276,16 @@ fn cuts_unseen(film: Film, earlier: Sighting, later: Sighting) -> Bool {
   earlier.span.end == cut and (shown == due or shown == last + 1 or last < shown < due)
 }
 
-// Groups the sightings whose footage carries on, if their clips also pass a test.
-fn sightings(film: Film, may_join: fn(Clip, Clip) -> Bool) -> List<Sighting> {
+// Whether the earlier sighting fades right out, or the later one fades right in, where they meet.
+fn fades_between(earlier: Sighting, later: Sighting) -> Bool {
+  cut = later.span.start
+  fades_out = earlier.clip.fade_out > 0 and earlier.clip.span.end == cut
+  fades_in = later.clip.fade_in > 0 and later.clip.span.start == cut
+  not is_in(earlier.span, cut) and (fades_out or fades_in)
+}
+
+// Groups the sightings whose footage carries on, if they also pass a test.
+fn sightings(film: Film, may_join: fn(Sighting, Sighting) -> Bool) -> List<Sighting> {
   var found = List<Sighting>()
   for frame in film.start..film.end() {
     for clip in visible(film, frame) {
@@ -295,7 +303,7 @@ fn sightings(film: Film, may_join: fn(Clip, Clip) -> Bool) -> List<Sighting> {
   for later in 0..found.size {
     for earlier in 0..later {
       if not carries_on(film, found[earlier], found[later]) { continue }
-      if not may_join(found[earlier].clip, found[later].clip) { continue }
+      if not may_join(found[earlier], found[later]) { continue }
       (a, b) = (found[earlier].group, found[later].group)
       for edit seen in found {
         if seen.group == max(a, b) { seen.group = min(a, b) }
@@ -306,14 +314,23 @@ fn sightings(film: Film, may_join: fn(Clip, Clip) -> Bool) -> List<Sighting> {
   found
 }
 
-// Whether a sighting's footage is on its track, but hidden, on the frame before it or the one
+fn can_be_one_shot(earlier: Sighting, later: Sighting) -> Bool {
+  (a, b) = (earlier.clip, later.clip)
+  not (a.track != b.track and a.is_overlay != b.is_overlay) and not fades_between(earlier, later)
+}
+
+// Whether a sighting's shot is on its track, but hidden, on the frame before it or the one
 // after.
 fn goes_on_unseen(film: Film, seen: Sighting) -> Bool {
   [seen.span.start - 1, seen.span.end].any(frame => {
     playing(film, seen.clip.track, frame).any(clip => {
       hidden = Sighting { clip, span: clip.span, group: 0 }
-      is_next = clip.span.start == seen.span.end and cuts_unseen(film, seen, hidden)
-      is_previous = clip.span.end == seen.span.start and cuts_unseen(film, hidden, seen)
+      is_next = clip.span.start == seen.span.end
+        and cuts_unseen(film, seen, hidden)
+        and can_be_one_shot(seen, hidden)
+      is_previous = clip.span.end == seen.span.start
+        and cuts_unseen(film, hidden, seen)
+        and can_be_one_shot(hidden, seen)
       not visible(film, frame).has(clip) and (clip == seen.clip or is_next or is_previous)
     })
   })
@@ -321,7 +338,7 @@ fn goes_on_unseen(film: Film, seen: Sighting) -> Bool {
 
 // Returns each brief shot's first line, its frames, and whether any of it is buried.
 pub fn brief_shots(film: Film, brief: Int) -> List<(Int, Span, Bool)> {
-  all = sightings(film, (a, b) => not (a.track != b.track and a.is_overlay != b.is_overlay))
+  all = sightings(film, can_be_one_shot)
   var found = List<(Int, Span, Bool)>()
   for shot, first in all {
     parts = all.filter(seen => seen.group == shot)

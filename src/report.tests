@@ -157,6 +157,26 @@ test "a short clip that starts with the very next frame isn't a stray, at anothe
     .is_empty()
 }
 
+test "what pops back after a fade out is a stray, even if the faded clip was partly buried" {
+  expect brief_shots_in("""
+    V1 a at 0 for 40 from 0 fadeout 8
+    V1 a at 40 for 2 from 40
+    V2 b at 10 for 10 from 0
+    """)
+    == ["40 stray: a lasts only 2 frames"]
+}
+
+test "a fade doesn't part clips that are seen together in step, or any but its own" {
+  expect brief_shots_in("V2 a at 0 for 20 from 0 fadeout 2\nV1 a at 19 for 3 from 19").is_empty()
+  expect brief_shots_in("V1 a at 0 for 3 from 0\nV2 a at 2 for 20 from 2 fadein 2").is_empty()
+  expect brief_shots_in("""
+    V1 a at 0 for 20 from 0
+    V1 a at 20 for 2 from 20
+    V2 b at 0 for 20 from 0 overlay fadeout 8
+    """)
+    .is_empty()
+}
+
 test "a title doesn't break up the shot beneath it, but can be a stray itself" {
   expect brief_shots_in("V1 a at 0 for 20 from 0\nV2 b at 2 for 3 from 0 overlay")
     == ["2 stray: b lasts only 3 frames"]

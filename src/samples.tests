@@ -191,8 +191,14 @@ fn trim(edit clip: Clip, span: Span) {
 }
 
 // Returns a random timeline, and the same one with razor cuts, which move nothing. Each frame has
-// this chance of a cut, unless that would take away a dissolve's room.
-pub fn whole_and_cut(seed: Int, chance: F64, has_stills: Bool = false) -> (Timeline, Timeline) {
+// this chance of a cut, unless that would take away a dissolve's room. A cut within a fade makes
+// two fades of it.
+pub fn whole_and_cut(
+  seed: Int,
+  chance: F64,
+  has_stills: Bool = false,
+  cuts_fades: Bool = true,
+) -> (Timeline, Timeline) {
   var rng = random.new(seed), pieces = List<Clip>()
   (film, whole) = random_timeline(seed, has_stills)
   for index, clip in film.clips {
@@ -202,7 +208,8 @@ pub fn whole_and_cut(seed: Int, chance: F64, has_stills: Bool = false) -> (Timel
 
     pieces.push(clip)
     for at in first..=last {
-      if not rng.chance(chance) { continue }
+      is_in_fade = at < clip.span.start + clip.fade_in or at > clip.span.end - clip.fade_out
+      if not rng.chance(chance) or (is_in_fade and not cuts_fades) { continue }
       edit piece = pieces[pieces.size - 1]
       trim(edit piece, Span { start: piece.span.start, end: at })
       from = whole.clips[index].source_frame(at, whole.timebase.rate)

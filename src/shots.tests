@@ -51,7 +51,34 @@ test "a cut can be seen just if it goes back, stalls or skips more than playing 
 }
 
 test "cuts that can't be seen change no flash or stray" {
-  (whole, cut) =
-    samples.whole_and_cut(each(0..1000), chance: each(0.3, 1.0), has_stills: each(false, true))
+  (whole, cut) = samples.whole_and_cut(
+    each(0..1000),
+    chance: each(0.3, 1.0),
+    has_stills: each(false, true),
+    cuts_fades: false,
+  )
   expect outline(cut).map(shot => (shot.1, shot.2)) == outline(whole).map(shot => (shot.1, shot.2))
+}
+
+// The brief clip comes after the long one or before it. Either may have a fade at either end.
+test "a brief clip that carries on with a long one is a stray just if a fade meets their cut" {
+  (timeline_rate, source_rate) = (each(samples.usual_rates), each(samples.usual_rates))
+  (name, track) = (each("a", "logo"), each("V1", "V2", "V3"))
+  (cut, end) = each((20, 23), (3, 23))
+  (first_fade, second_fade) = (each("", "fadein 2", "fadeout 2"), each("", "fadein 2", "fadeout 2"))
+
+  first = "source logo still\nV2 {name} at 0 for {cut} from 0 {first_fade}\n"
+  uncut = samples.at_rates(timeline_rate, source_rate, first)
+  from = uncut.clips[0].source_frame(cut, uncut.timebase.rate)
+  second = "{track} {name} at {cut} for {end - cut} from {from} {second_fade}"
+
+  stray = if cut == 3 {
+    (4, Span { start: 0, end: cut }, false)
+  } else {
+    (5, Span { start: cut, end }, false)
+  }
+
+  is_seen = first_fade == "fadeout 2" or second_fade == "fadein 2"
+  expect outline(samples.at_rates(timeline_rate, source_rate, first + second))
+    == if is_seen { [stray] } else { [] }
 }
