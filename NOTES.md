@@ -60,13 +60,16 @@
   still two clips, each with its own line in what's printed, and its own room for dissolves.
 - A cut carries on with the same footage if it goes to the source frame after the last one shown, to
   the one that playing on would have shown, or to any between those.
+- Only the fades of the two clips make their cut one that can be seen. A title's fade doesn't, and
+  nor does a fade that's only partway through there.
+- What's brief beside such a cut is a `stray`, even if the clip across the cut is partly buried.
 - Two clips of a source that are seen together are in step, and so aren't reuse, if they're less
   than a frame apart at the slower of the source's rate and the timeline's.
 - Footage counts as seen in a dissolve or under an overlay. So do the frames that a faster source
   skips between two that one clip shows.
 - Reuse is listed against the latest appearance of that footage to have started, and not against
   every earlier one. A razor cut doesn't start a new one. A frame that a slower source holds within
-  one shot or one clip, or across a razor cut, isn't reuse.
+  one clip, or across a cut that carries on with the same footage, isn't reuse, even at a fade.
 - `slate` is listed at the start of each such sound clip, with the slate as written. Any declared
   source can match a slate, even if no clip uses it. `show` says that the sound is "off screen".
 - Two sound sources match each other's slate. So if a boom and a radio mic have the same
@@ -96,5 +99,5 @@
 - A still's `from` or source in may have any digits, of any size, and either `:` or `;` before its
   frames.
 - Clips of one still are one shot wherever they're seen together or one straight after the other,
-  but an overlay and an opaque clip on different tracks still aren't.
+  with README.md's exceptions for fades and overlays.
 - An EDL's line with no length makes no sound clip, so it may have a still on a sound channel.

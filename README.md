@@ -39,7 +39,9 @@ the command line, the timeline or an EDL can't be read, and 3 if the output was 
 | `slate` | A sound that isn't `wild` can't be checked: no other source has its slate, and its own is in no picture clip. |
 
 A cut that carries on with the same footage can't be seen, so the clips on its two sides are one shot.
-But an overlay and an opaque clip on different tracks never are, since the overlay may be an inset.
+So are clips that are seen together in step. But a cut can be seen if the outgoing clip's fade out ends
+on it or the incoming clip's fade in starts on it, on one track or two. And an overlay and an opaque
+clip on different tracks are never one shot, since the overlay may be an inset.
 
 A sound is in sync with a picture if it's out by at most half a frame at the slowest of three rates:
 the timeline's, the picture source's and the sound source's. Choosing `from` can't always get closer.

@@ -1,6 +1,6 @@
-// Shots as the audience sees them. A cut that carries on with the same footage can't be seen, so
-// one shot may be made of several clips, even on different tracks. A pass is one run through some
-// footage: a shot, along with any insets of it that keep step.
+// Shots as the audience sees them. A cut that carries on with the same footage can't be seen unless
+// a fade meets it, so one shot may be made of several clips, even on different tracks. A pass is
+// one run through some footage, whatever its fades, along with any insets of it that keep step.
 import graph
 import ./flatten { Stretch, is_flattened, is_seen, shows_what_is_seen }
 import ./rate { Rate }
@@ -12,7 +12,8 @@ pub data Appearance {
   clip: Int,  // Its position in the timeline's `clips`.
   span: Span,
 
-  // Appearances are numbered as they start, and these are the numbers of others.
+  // Appearances are numbered as they start. These are its own number, and those of others.
+  number: Int,
   uncut: Int,  // The first of those that would be one with it, but for razor cuts.
   shot: Int,   // The first in the same shot.
   pass: Int,   // The first in the same pass.
@@ -69,6 +70,12 @@ fn is_in_step(a: Clip, b: Clip, rate: Rate) -> Bool {
 // On the same track it stands for a fade.
 fn looks_the_same(a: Clip, b: Clip) -> Bool { a.track == b.track or a.is_overlay == b.is_overlay }
 
+// Whether a fade out ends on a cut, or a fade in starts on it.
+fn has_fade_at(outgoing: Clip, incoming: Clip, cut: Int) -> Bool {
+  (outgoing.fade_out > 0 and outgoing.span.end == cut)
+    or (incoming.fade_in > 0 and incoming.span.start == cut)
+}
+
 // Which appearances go together, by their positions.
 type Joins { uncut: graph.UnionFind, shots: graph.UnionFind, passes: graph.UnionFind }
 
@@ -104,7 +111,12 @@ fn Joins.add(edit self, timeline: Timeline, found: [Appearance], starting: [Int]
 
       if not carries_on { continue }
       _ = @passes.union(other, index)
-      if looks_the_same(outgoing, incoming) { _ = @shots.union(other, index) }
+
+      are_seen_together = found[other].span.end > cut
+      if looks_the_same(outgoing, incoming)
+          and (are_seen_together or not has_fade_at(outgoing, incoming, cut)) {
+        _ = @shots.union(other, index)
+      }
     }
   }
 }
@@ -168,6 +180,7 @@ pub fn appearances(timeline: Timeline, stretches: [Stretch]) -> List<Appearance>
         found.push(Appearance {
           clip,
           span: stretch.span,
+          number,
           uncut: number,
           shot: number,
           pass: number,
@@ -196,12 +209,13 @@ pub data Shot {
   is_buried: Bool,  // Some of it is hidden, so this is only a glimpse of it.
 }
 
-// Whether the clip at `index` follows the one before it on its track with a seamless cut.
+// Whether the clip at `index` follows the one before it on its track with a cut that can't be seen.
 fn continues(timeline: Timeline, index: Int) -> Bool {
   outgoing = timeline.clips.get(index - 1) else return false
   incoming = timeline.clips.get(index) else return false
   outgoing.leads_into(incoming)
     and is_seamless(outgoing, incoming, incoming.span.start, timeline.timebase.rate)
+    and not has_fade_at(outgoing, incoming, incoming.span.start)
 }
 
 // Whether any of a clip is hidden, or of one that it runs on with along its track.
@@ -218,8 +232,9 @@ pub fn brief_shots(timeline: Timeline, seen: [Appearance], brief: Int) -> List<S
     is_seen_whole[appearance.clip] = appearance.span == timeline.clips[appearance.clip].played
   }
 
+  // A razor cut can part two shots, so the order of `seen` may not put a shot's start first.
   var shots = Map<Int, Shot>()
-  for appearance in seen {
+  for appearance in seen.sorted_by(each => each.number) {
     first = Shot { clip: appearance.clip, span: appearance.span, is_buried: false }
     edit shot = shots.get_or_insert(appearance.shot, first)
     shot.span.end = max(shot.span.end, appearance.span.end)

@@ -82,3 +82,12 @@ test "a brief clip that carries on with a long one is a stray just if a fade mee
   expect outline(samples.at_rates(timeline_rate, source_rate, first + second))
     == if is_seen { [stray] } else { [] }
 }
+
+test "a shot that starts at a razor cut goes by its top clip, as any other does" {
+  expect outline(samples.with_lines("""
+    V1 a at 0 for 20 from 0 fadeout 4
+    V1 a at 20 for 2 from 20
+    V2 a at 20 for 3 from 20 fadein 2
+    """))
+    == [(7, Span { start: 20, end: 23 }, false)]
+}
