@@ -785,3 +785,46 @@ test "a picture that pops up after its fade out, or before its fade in, is a str
     expect run_command("check -", input) == CommandResult { exit_code: 1, stdout }
   })
 }
+
+test "a corner graphic that goes opaque for two frames is a stray" with scenarios {
+  input = """
+    timeline rate 24
+    source a rate 24 length 1000
+    source logo still
+    V1 a at 0 for 200 from 0
+    V2 logo at 0 for 72 overlay
+    V2 logo at 72 for 2
+    V2 logo at 74 for 72 overlay
+    """
+  stdout = """
+    00:00:03:00  stray  V2  line 6  logo lasts only 2 frames
+    1 fault in 200 frames.
+
+    """
+
+  with_tool(() => {
+    expect run_command("check -", input) == CommandResult { exit_code: 1, stdout }
+  })
+}
+
+test "a buried logo flashes, though overlays of it follow it and lie over it" with scenarios {
+  input = """
+    timeline rate 24
+    source a rate 24 length 1000
+    source logo still
+    V1 a at 0 for 200 from 0
+    V2 logo at 50 for 52
+    V2 logo at 102 for 2 overlay
+    V3 a at 50 for 50 from 500
+    V4 logo at 0 for 200 overlay
+    """
+  stdout = """
+    00:00:04:04  flash  V2  line 5  buried logo shows for 2 frames
+    1 fault in 200 frames.
+
+    """
+
+  with_tool(() => {
+    expect run_command("check -", input) == CommandResult { exit_code: 1, stdout }
+  })
+}
