@@ -246,18 +246,21 @@ fn is_a_frame_ahead(film: Film, clip: Clip, other: Clip, frame: Int) -> Bool {
   here >= position(film, other, frame).0 + below and here >= position(film, other, frame + 1).0
 }
 
-// Whether a clip would be visible on a frame, if there were no razor cuts.
-fn is_seen_uncut(film: Film, clip: Clip, frame: Int) -> Bool {
-  visible(film, frame).any(other => uncut_line(film, other) == uncut_line(film, clip))
+// Whether a clip would be visible on a frame, if there were no razor cuts. Only the clips that
+// pass `counts` are looked at.
+fn is_seen_uncut(film: Film, clip: Clip, frame: Int, counts: fn(Clip) -> Bool) -> Bool {
+  visible(film, frame)
+    .any(other => counts(other) and uncut_line(film, other) == uncut_line(film, clip))
 }
 
-fn carries_on(film: Film, earlier: Sighting, later: Sighting) -> Bool {
+fn carries_on(film: Film, earlier: Sighting, later: Sighting, counts: fn(Clip) -> Bool) -> Bool {
   cut = later.span.start
   if earlier.clip.source.name != later.clip.source.name { return false }
   if later.clip.source.is_still { return earlier.span.end >= cut }
 
   would_overlap = earlier.span.end == cut
-    and (is_seen_uncut(film, earlier.clip, cut) or is_seen_uncut(film, later.clip, cut - 1))
+    and (is_seen_uncut(film, earlier.clip, cut, counts)
+      or is_seen_uncut(film, later.clip, cut - 1, counts))
   if is_in(earlier.span, cut) or would_overlap {
     return not is_a_frame_ahead(film, earlier.clip, later.clip, cut)
       and not is_a_frame_ahead(film, later.clip, earlier.clip, cut)
@@ -284,8 +287,8 @@ fn fades_between(earlier: Sighting, later: Sighting) -> Bool {
   not is_in(earlier.span, cut) and (fades_out or fades_in)
 }
 
-// Groups the sightings whose footage carries on, if they also pass a test.
-fn sightings(film: Film, may_join: fn(Sighting, Sighting) -> Bool) -> List<Sighting> {
+// Groups the sightings that pass a test.
+fn sightings(film: Film, go_together: fn(Sighting, Sighting) -> Bool) -> List<Sighting> {
   var found = List<Sighting>()
   for frame in film.start..film.end() {
     for clip in visible(film, frame) {
@@ -302,8 +305,7 @@ fn sightings(film: Film, may_join: fn(Sighting, Sighting) -> Bool) -> List<Sight
 
   for later in 0..found.size {
     for earlier in 0..later {
-      if not carries_on(film, found[earlier], found[later]) { continue }
-      if not may_join(found[earlier], found[later]) { continue }
+      if not go_together(found[earlier], found[later]) { continue }
       (a, b) = (found[earlier].group, found[later].group)
       for edit seen in found {
         if seen.group == max(a, b) { seen.group = min(a, b) }
@@ -315,8 +317,7 @@ fn sightings(film: Film, may_join: fn(Sighting, Sighting) -> Bool) -> List<Sight
 }
 
 fn can_be_one_shot(earlier: Sighting, later: Sighting) -> Bool {
-  (a, b) = (earlier.clip, later.clip)
-  not (a.track != b.track and a.is_overlay != b.is_overlay) and not fades_between(earlier, later)
+  earlier.clip.is_overlay == later.clip.is_overlay and not fades_between(earlier, later)
 }
 
 // Whether a sighting's shot is on its track, but hidden, on the frame before it or the one
@@ -338,7 +339,11 @@ fn goes_on_unseen(film: Film, seen: Sighting) -> Bool {
 
 // Returns each brief shot's first line, its frames, and whether any of it is buried.
 pub fn brief_shots(film: Film, brief: Int) -> List<(Int, Span, Bool)> {
-  all = sightings(film, can_be_one_shot)
+  all = sightings(film, (earlier, later) => {
+    can_be_one_shot(earlier, later)
+      and carries_on(film, earlier, later, clip => clip.is_overlay == later.clip.is_overlay)
+  })
+
   var found = List<(Int, Span, Bool)>()
   for shot, first in all {
     parts = all.filter(seen => seen.group == shot)
@@ -375,7 +380,7 @@ fn uncut_position(film: Film, all: [Sighting], index: Int) -> Int {
 }
 
 pub fn repeats(film: Film) -> List<Repeat> {
-  by_start = sightings(film, (_, _) => true)
+  by_start = sightings(film, (earlier, later) => carries_on(film, earlier, later, _ => true))
   all = List
     .filled_by(by_start.size, index => index)
     .sorted_by(index => uncut_position(film, by_start, index))

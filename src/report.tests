@@ -192,9 +192,10 @@ test "a buried shot flashes even if an inset of it is on screen, or has only jus
     == ["40 flash: buried a shows for 2 frames"]
 }
 
-test "an overlay is part of the shot on its own track, as a fade, and not on another" {
+test "an overlay isn't part of an opaque shot, on its own track or on another" {
   first = "V1 a at 0 for 20 from 0\n"
-  expect brief_shots_in(first + "V1 a at 20 for 3 from 20 overlay").is_empty()
+  expect brief_shots_in(first + "V1 a at 20 for 3 from 20 overlay")
+    == ["20 stray: a lasts only 3 frames"]
   expect brief_shots_in(first + "V2 a at 5 for 3 from 5 overlay")
     == ["5 stray: a lasts only 3 frames"]
 }

@@ -1,6 +1,6 @@
 import random
 import ./flatten { flatten }
-import ./model
+import ./model { Film }
 import ./parser
 import ./samples
 import ./writer
@@ -34,6 +34,51 @@ test "tracks of overlays change no flash or stray in the opaque picture beneath 
   last_line = text.lines().size
   expect outline(parser.parse(text + insets)).filter(shot => shot.0 <= last_line)
     == outline(parser.parse(text))
+}
+
+// Whether taking a clip away would change the opaque picture, by way of a dissolve or a razor cut.
+fn shapes_the_picture(film: Film, clip: model.Clip) -> Bool {
+  if not clip.is_overlay or clip.dissolve is not none { return true }
+  next = film.clips.first_where(other => model.clip_before(film, other) == clip) else return false
+  next.dissolve is not none
+    or (next.source == clip.source and not clip.source.is_still and clip.source.rate != film.rate)
+}
+
+// Returns the track, the frames and the kind of each flash and stray in the opaque picture.
+fn opaque_outline(take film: Film) -> List<(Text, Span, Bool)> {
+  var rng = random.new(0)
+  timeline = parser.parse(writer.write(edit rng, edit film))
+  outline(timeline).filter_map(((line, span, is_buried)) => {
+    clip = film.clips.first_where(clip => clip.line == line) else panic("the film has this line")
+    if clip.is_overlay { none } else { (clip.track, span, is_buried) }
+  })
+}
+
+test "taking overlays away, from any track, changes no flash or stray in the opaque picture" {
+  film = samples.random_film(each(0..1000), has_stills: each(false, true)).0
+  bare = Film { ..film, clips: film.clips.filter(clip => shapes_the_picture(film, clip)) }
+  expect opaque_outline(film) == opaque_outline(bare)
+}
+
+// At mixed rates, a brief clip can be in step with the one that it's cut from without carrying on
+// from it, or the other way around.
+test "an overlay that plays on through a cut doesn't change whether that cut is seen" {
+  (timeline_rate, source_rate) = (each(samples.usual_rates), each(samples.usual_rates))
+  (cut, step) = (each(20..25), each(-3..4))
+  uncut = samples.at_rates(timeline_rate, source_rate, "V1 a at 0 for 40 from 0")
+  from = uncut.clips[0].source_frame(cut, uncut.timebase.rate)
+  opaque = "V2 a at 0 for {cut} from 0\nV1 a at {cut} for 3 from {from + step}\n"
+  overlay = "V2 a at {cut} for 20 from {from} overlay"
+  expect outline(samples.at_rates(timeline_rate, source_rate, opaque + overlay))
+    == outline(samples.at_rates(timeline_rate, source_rate, opaque))
+}
+
+test "an overlay that leads up to a cut doesn't change whether that cut is seen" {
+  (timeline_rate, source_rate, from) = each(("12", "60", 100), ("24", "60", 50), ("60", "24", 8))
+  opaque = "V1 a at 17 for 3 from {each(0..=from)}\nV2 a at 20 for 20 from {from}\n"
+  overlay = "V2 a at 0 for 20 from 0 overlay"
+  expect outline(samples.at_rates(timeline_rate, source_rate, opaque + overlay))
+    == outline(samples.at_rates(timeline_rate, source_rate, opaque))
 }
 
 test "a cut can be seen just if it goes back, stalls or skips more than playing on would" {
