@@ -17,7 +17,7 @@
    slowest of the timeline's rate, its picture source's and its own source's, always is.
 6. A timecode in the report takes me to the very frame, in drop-frame too.
 7. Footage is only called reused if the audience sees it twice.
-8. A title or an inset never hides a flash in the opaque picture beneath it.
+8. No overlay, on any track, hides a flash or a stray in the opaque picture beneath it.
 9. A timecode's frames are never taken for samples.
 10. A sound is never passed unchecked just because no other source has its slate.
 11. Cutting a clip in two, and moving nothing, never makes a slip or hides one. The one exception
@@ -62,14 +62,16 @@
   the one that playing on would have shown, or to any between those.
 - Only the fades of the two clips make their cut one that can be seen. A title's fade doesn't, and
   nor does a fade that's only partway through there.
-- What's brief beside such a cut is a `stray`, even if the clip across the cut is partly buried.
+- A brief shot is only a `flash` if some of that same shot is buried. Footage on the other side of a
+  fade's cut, or of a cut between an overlay and an opaque clip, doesn't count.
 - Two clips of a source that are seen together are in step, and so aren't reuse, if they're less
   than a frame apart at the slower of the source's rate and the timeline's.
 - Footage counts as seen in a dissolve or under an overlay. So do the frames that a faster source
   skips between two that one clip shows.
 - Reuse is listed against the latest appearance of that footage to have started, and not against
   every earlier one. A razor cut doesn't start a new one. A frame that a slower source holds within
-  one clip, or across a cut that carries on with the same footage, isn't reuse, even at a fade.
+  one clip, or across a cut that carries on with the same footage, isn't reuse, whatever their fades
+  and overlays.
 - `slate` is listed at the start of each such sound clip, with the slate as written. Any declared
   source can match a slate, even if no clip uses it. `show` says that the sound is "off screen".
 - Two sound sources match each other's slate. So if a boom and a radio mic have the same

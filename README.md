@@ -41,7 +41,7 @@ the command line, the timeline or an EDL can't be read, and 3 if the output was 
 A cut that carries on with the same footage can't be seen, so the clips on its two sides are one shot.
 So are clips that are seen together in step. But a cut can be seen if the outgoing clip's fade out ends
 on it or the incoming clip's fade in starts on it, on one track or two. And an overlay and an opaque
-clip on different tracks are never one shot, since the overlay may be an inset.
+clip are never one shot, even on one track.
 
 A sound is in sync with a picture if it's out by at most half a frame at the slowest of three rates:
 the timeline's, the picture source's and the sound source's. Choosing `from` can't always get closer.

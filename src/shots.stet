@@ -5,7 +5,7 @@ import graph
 import ./flatten { Stretch, is_flattened, is_seen, shows_what_is_seen }
 import ./rate { Rate }
 import ./span { Span }
-import ./timeline { Clip, Timeline }
+import ./timeline { Anchor, Clip, Timeline, Track }
 
 // An unbroken run of frames on which a clip is visible.
 pub data Appearance {
@@ -66,14 +66,48 @@ fn is_in_step(a: Clip, b: Clip, rate: Rate) -> Bool {
   apart.abs() < max(source_frame, timeline_frame)
 }
 
-// An overlay on another track may be an inset, so the same footage can look quite different there.
-// On the same track it stands for a fade.
-fn looks_the_same(a: Clip, b: Clip) -> Bool { a.track == b.track or a.is_overlay == b.is_overlay }
-
 // Whether a fade out ends on a cut, or a fade in starts on it.
 fn has_fade_at(outgoing: Clip, incoming: Clip, cut: Int) -> Bool {
   (outgoing.fade_out > 0 and outgoing.span.end == cut)
     or (incoming.fade_in > 0 and incoming.span.start == cut)
+}
+
+// Calls `join` with each two appearances whose footage carries on at a cut, the earlier one first.
+// `around` has those that were visible on the frame before, and then those that start at the cut.
+fn for_each_join(
+  timeline: Timeline,
+  found: [Appearance],
+  around: [Int],
+  cut: Int,
+  join: fn(Int, Int),
+) {
+  if around.size < 2 { return }
+  (clips, rate) = (timeline.clips, timeline.timebase.rate)
+
+  // No footage stops or starts at a razor cut, so clips that play through one have to be in step.
+  var going_on = Set<(Track, Anchor)>()
+  for index in around {
+    if found[index].span.end > cut { going_on.add(clips[found[index].clip].uncut_key()) }
+  }
+
+  stops = around.map(index => not going_on.has(clips[found[index].clip].uncut_key()))
+  var begun = Set<(Track, Anchor)>()
+  for position, index in around {
+    incoming = clips[found[index].clip]
+    is_new = begun.add(incoming.uncut_key())
+    if found[index].span.start < cut { continue }
+
+    for other_position, other in around[..position] {
+      outgoing = clips[found[other].clip]
+      carries_on = if is_new and stops[other_position] {
+        is_seamless(outgoing, incoming, cut, rate)
+      } else {
+        is_in_step(outgoing, incoming, rate)
+      }
+
+      if carries_on { join(other, index) }
+    }
+  }
 }
 
 // Which appearances go together, by their positions.
@@ -83,41 +117,25 @@ type Joins { uncut: graph.UnionFind, shots: graph.UnionFind, passes: graph.Union
 // that were visible on the frame before, wherever the footage carries on.
 fn Joins.add(edit self, timeline: Timeline, found: [Appearance], starting: [Int], earlier: [Int]) {
   cut = found[starting.first() else return].span.start
-  (clips, rate) = (timeline.clips, timeline.timebase.rate)
+  clips = timeline.clips
   around = earlier + starting
-  for index in starting {
-    for other in around {
-      if clips[found[other].clip].is_one_with(clips[found[index].clip]) {
-        _ = @uncut.union(other, index)
-      }
-    }
-  }
-
-  // No footage stops or starts at a razor cut, so clips that play through one have to be in step.
-  var going_on = Set<Int>()
+  var firsts = Map<(Track, Anchor), Int>()
   for index in around {
-    if found[index].span.end > cut { going_on.add(@uncut.find(index)) }
+    _ = @uncut.union(firsts.get_or_insert(clips[found[index].clip].uncut_key(), index), index)
   }
 
-  for position, index in starting {
-    is_new = @uncut.find(index) == index
-    for other in around[..earlier.size + position] {
-      (outgoing, incoming) = (clips[found[other].clip], clips[found[index].clip])
-      carries_on = if is_new and not going_on.has(@uncut.find(other)) {
-        is_seamless(outgoing, incoming, cut, rate)
-      } else {
-        is_in_step(outgoing, incoming, rate)
-      }
+  for_each_join(timeline, found, around, cut, (other, index) => { _ = @passes.union(other, index) })
 
-      if not carries_on { continue }
-      _ = @passes.union(other, index)
-
+  // Each kind's shots are worked out as if the other weren't there, so no overlay can hide a flash.
+  for is_overlay in [false, true] {
+    alike = around.filter(index => clips[found[index].clip].is_overlay == is_overlay)
+    for_each_join(timeline, found, alike, cut, (other, index) => {
       are_seen_together = found[other].span.end > cut
-      if looks_the_same(outgoing, incoming)
-          and (are_seen_together or not has_fade_at(outgoing, incoming, cut)) {
+      if are_seen_together
+          or not has_fade_at(clips[found[other].clip], clips[found[index].clip], cut) {
         _ = @shots.union(other, index)
       }
-    }
+    })
   }
 }
 
@@ -214,6 +232,7 @@ fn continues(timeline: Timeline, index: Int) -> Bool {
   outgoing = timeline.clips.get(index - 1) else return false
   incoming = timeline.clips.get(index) else return false
   outgoing.leads_into(incoming)
+    and outgoing.is_overlay == incoming.is_overlay
     and is_seamless(outgoing, incoming, incoming.span.start, timeline.timebase.rate)
     and not has_fade_at(outgoing, incoming, incoming.span.start)
 }

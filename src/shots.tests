@@ -46,6 +46,8 @@ fn shapes_the_picture(film: Film, clip: model.Clip) -> Bool {
 
 // Returns the track, the frames and the kind of each flash and stray in the opaque picture.
 fn opaque_outline(take film: Film) -> List<(Text, Span, Bool)> {
+  if film.clips.is_empty() { return [] }  // It had nothing but overlays, and would be refused.
+
   var rng = random.new(0)
   timeline = parser.parse(writer.write(edit rng, edit film))
   outline(timeline).filter_map(((line, span, is_buried)) => {

@@ -177,6 +177,9 @@ pub fn Clip.is_one_with(self, other: Clip) -> Bool {
   @track == other.track and @anchor == other.anchor
 }
 
+// Returns a key that a clip shares with just those that it's one with.
+pub fn Clip.uncut_key(self) -> (Track, Anchor) { (@track, @anchor) }
+
 spec fn frame_reached(clip: Clip, frame: Int, rate: Rate) -> Int {
   source_rate = clip.source.timebase.rate
   elapsed = (frame - clip.anchor.at) * (source_rate.frames * rate.seconds)
