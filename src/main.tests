@@ -828,3 +828,18 @@ test "a buried logo flashes, though overlays of it follow it and lie over it" wi
     expect run_command("check -", input) == CommandResult { exit_code: 1, stdout }
   })
 }
+
+test "an inset that's in step isn't reuse after a cutaway within one of its frames" with scenarios {
+  input = """
+    timeline rate 24
+    source a rate 1 length 1000
+    source b rate 24 length 1000
+    V1 a at 0 for 96 from 0
+    V2 a at 0 for 96 from 0 overlay
+    V3 b at 30 for 12 from 0
+    """
+
+  with_tool(() => {
+    expect run_command("check -", input) == CommandResult { stdout: "No faults in 96 frames.\n" }
+  })
+}
