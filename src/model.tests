@@ -379,6 +379,16 @@ fn uncut_position(film: Film, all: [Sighting], index: Int) -> Int {
   if earlier is some(at) { uncut_position(film, all, at) } else { index }
 }
 
+// Whether two clips of a source would ever be seen together in step, if there were no razor cuts.
+fn are_copies(film: Film, a: Clip, b: Clip) -> Bool {
+  if is_a_frame_ahead(film, a, b, film.start) or is_a_frame_ahead(film, b, a, film.start) {
+    return false
+  }
+
+  not runs(film, frame => [a, b].all(clip => is_seen_uncut(film, clip, frame, _ => true)))
+    .is_empty()
+}
+
 pub fn repeats(film: Film) -> List<Repeat> {
   by_start = sightings(film, (earlier, later) => carries_on(film, earlier, later, _ => true))
   all = List
@@ -399,7 +409,8 @@ pub fn repeats(film: Film) -> List<Repeat> {
 
       if latest is some(at)
           and all[at].group != seen.group
-          and uncut_line(film, all[at].clip) != uncut_line(film, seen.clip) {
+          and uncut_line(film, all[at].clip) != uncut_line(film, seen.clip)
+          and not are_copies(film, all[at].clip, seen.clip) {
         if open == latest {
           found[found.size - 1].footage.end += 1
         } else {

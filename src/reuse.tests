@@ -81,3 +81,36 @@ test "a frame that's held across a hidden razor cut isn't reused" {
   second = "V1 a at {cut} for 40 from {uncut.clips[0].source_frame(cut, uncut.timebase.rate)}"
   expect not has_reuse(samples.at_rates(timeline_rate, source_rate, first + second))
 }
+
+// The cutaway hides both clips from frame 30. They're seen together before it, after it or both,
+// and either may be on top.
+test "clips that are seen together in step aren't reuse, whatever covers them in between" {
+  (timeline_rate, source_rate) = (each(samples.usual_rates), each(samples.usual_rates + ["1"]))
+  cutaway = each(1, 2, 4, 9)
+  (start, end) = each((0, 70), (0, 30), (0, 31), (29, 70), (30, 70), (30 + cutaway, 70))
+  (whole_track, copy_track) = each(("V1", "V2"), ("V2", "V1"))
+
+  whole = "source b rate 24 length 999\n{whole_track} a at 0 for 70 from 0 overlay\n"
+  uncut = samples.at_rates(timeline_rate, source_rate, whole)
+  from = uncut.clips[0].source_frame(start, uncut.timebase.rate)
+  lines = """
+    {copy_track} a at {start} for {end - start} from {from} overlay
+    V3 b at 30 for {cutaway} from 0
+    """
+  expect not has_reuse(samples.at_rates(timeline_rate, source_rate, whole + lines))
+}
+
+test "a held frame is reused if its two clips are in step, but are never seen together" {
+  expect has_reuse(
+    samples.at_rates(
+      "24",
+      "1",
+      """
+        source b rate 24 length 999
+        V1 a at 0 for {each(30, 42)} from 0
+        V2 a at 36 for 40 from 1 overlay
+        V3 b at 30 for 12 from 0
+        """,
+    )
+  )
+}
