@@ -65,7 +65,8 @@
 - A brief shot is only a `flash` if some of that same shot is buried. Footage on the other side of a
   fade's cut, or of a cut between an overlay and an opaque clip, doesn't count.
 - Two clips of a source that are seen together are in step, and so aren't reuse, if they're less
-  than a frame apart at the slower of the source's rate and the timeline's.
+  than a frame apart at the slower of the source's rate and the timeline's. They're then never reuse
+  of each other, whatever covers them in between, and nor are the clips across their razor cuts.
 - Footage counts as seen in a dissolve or under an overlay. So do the frames that a faster source
   skips between two that one clip shows.
 - Reuse is listed against the latest appearance of that footage to have started, and not against

@@ -232,10 +232,11 @@ where they say otherwise:
   razor cut are equally far out from any other clip.
 - **Reuse.** Footage is only listed as reused if every frame of it was recorded, and is seen in two
   different clips of its source. Its first frame is seen at both of the places that are found. A frame
-  that a faster source skips between two that it shows counts as seen.
+  that a faster source skips between two that it shows counts as seen. Two clips that are ever seen
+  together in step are never found as reuse of each other. Whether they're in step is only tested.
 - **No missed reuse.** A recorded frame that's seen again is found as reuse of its latest showing,
-  unless the program takes the two showings for one: the same clip, the same shot, or copies that play
-  in step. That choice is only tested, and a wrong one could hide a real repeat or make a false one.
+  unless the program takes the two showings for one: the same clip, footage that carries on across a
+  cut, or copies that play in step. That choice is only tested, and a wrong one could hide a real repeat or make a false one.
 - **Timecodes.** The hours, minutes, seconds and frames worked out for a frame are what a counter
   shows after stepping there from 00:00:00:00, in drop-frame too. Reading and writing them as text are
   only tested.

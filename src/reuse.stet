@@ -5,7 +5,8 @@ import ./flatten { is_seen }
 import ./footage
 import ./history { History }
 import ./rate { Rate }
-import ./shots { Appearance, are_seen, is_on_screen }
+import ./screentime { ScreenTime, has_appearance }
+import ./shots { Appearance, are_seen, is_in_step, is_on_screen }
 import ./span { Span }
 import ./timeline { Clip, Timeline }
 
@@ -188,12 +189,68 @@ fn add_appearance(
     })
 }
 
+// Whether two clips are seen together in step, or would be but for razor cuts.
+spec fn are_copies(timeline: Timeline, seen: [Appearance], a: Int, b: Int) -> Bool {
+  first = timeline.clips.get(a) else return false
+  second = timeline.clips.get(b) else return false
+  is_in_step(first, second, timeline.timebase.rate) and any frame: Int {
+    has_appearance(timeline.clips, seen, first.uncut_key(), frame)
+      and has_appearance(timeline.clips, seen, second.uncut_key(), frame)
+  }
+}
+
+// A cutaway ends a pass, but a slow source can hold a frame right through it. That's no repeat
+// between two clips that are seen together in step, whether before the cutaway or after it.
+fn without_copies(timeline: Timeline, seen: [Appearance], take found: List<Reuse>) -> List<Reuse> {
+  proved require are_seen(timeline.clips, seen)
+  claim every reuse in result {
+    (old found).has(reuse) and not are_copies(timeline, seen, reuse.before.clip, reuse.again.clip)
+  }
+
+  claim every before: Int {
+    every again: Int {
+      every source_frame: Int {
+        if is_listed(old found, before, again, source_frame) {
+          is_listed(result, before, again, source_frame)
+            or are_copies(timeline, seen, before, again)
+        }
+      }
+    }
+  }
+
+  if not found.any(reuse => reuse.is_in_step(timeline)) { return found }
+
+  clips = timeline.clips
+  screen_time = ScreenTime(clips, seen)
+  found.filter(reuse => {
+    not (reuse.is_in_step(timeline)
+      and screen_time.has_together(clips[reuse.before.clip], clips[reuse.again.clip]))
+  })
+}
+
+fn Reuse.is_in_step(self, timeline: Timeline) -> Bool {
+  is_in_step(timeline.clips[@before.clip], timeline.clips[@again.clip], timeline.timebase.rate)
+}
+
 // A source that's faster than the timeline has frames left out, and those count as seen: the same
 // action is a repeat even if it falls on the frames between.
 pub fn reused_footage(timeline: Timeline, seen: [Appearance]) -> List<Reuse> {
   proved require are_seen(timeline.clips, seen)
   claim every reuse in result { is_seen_twice(timeline, reuse) }
-  claim every again in 0..seen.size { lists_repeats(result, timeline, seen, again) }
+  claim every reuse in result {
+    not are_copies(timeline, seen, reuse.before.clip, reuse.again.clip)
+  }
+
+  claim every again in 0..seen.size {
+    every before in 0..again {
+      every source_frame: Int {
+        if repeats(timeline, seen, before, again, source_frame) {
+          is_listed(result, seen[before].clip, seen[again].clip, source_frame)
+            or are_copies(timeline, seen, seen[before].clip, seen[again].clip)
+        }
+      }
+    }
+  }
 
   var found = List<Reuse>(), histories = Map<Text, History>()
   for at, appearance in seen {
@@ -206,5 +263,5 @@ pub fn reused_footage(timeline: Timeline, seen: [Appearance]) -> List<Reuse> {
     found.append(add_appearance(edit past, timeline, seen, at))
   }
 
-  found
+  without_copies(timeline, seen, found)
 }

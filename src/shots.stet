@@ -54,7 +54,7 @@ fn is_seamless(outgoing: Clip, incoming: Clip, cut: Int, rate: Rate) -> Bool {
 // Whether two clips that play together are less than a frame apart, at the slower of their source's
 // rate and the timeline's. That's the same on every frame, however each is rounded. Clips of a
 // still are never apart.
-fn is_in_step(a: Clip, b: Clip, rate: Rate) -> Bool {
+pub fn is_in_step(a: Clip, b: Clip, rate: Rate) -> Bool {
   if a.source.name != b.source.name { return false }
   if a.source.is_still() { return true }
 
