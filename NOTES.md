@@ -1,9 +1,10 @@
 # Notes
 
 ## Open questions
-- **Is a dissolve between a still and a recording listed if the recording lacks frames?** Yes. The
-  ticket for stills says to stop listing dissolves to or from one for lack of footage, but rule 3
-  and SPEC.md say that both sources have to contain every frame. So only the still's side is let off.
+- **At mixed rates, is it the same edit if a crossfade's cut moves by part of a source frame?** It's
+  taken not to be, since a clip starts at the beginning of its `from` frame, so the sound has moved.
+  With 23.976 footage at 29.97, `at 50 from 240 dissolve 6` starts its crossfade at source frame 237.6.
+  If that's in sync, an EDL that gives 238 passes, and one that gives 237 is a slip after the crossfade.
 
 ## Rules that must always hold
 1. The checker sees what the audience sees: on every frame, each clip that no opaque clip hides,
@@ -99,6 +100,8 @@
 - Every `C` line starts an event, even if it repeats the number before it. So a `FROM CLIP NAME`
   comment below two such lines names only the second one's source.
 - `still` only declares a still right after a source's name. A source or a slate may be called that.
+- A dissolve between a still and a recording is listed if the recording lacks frames. Only the still's
+  side is let off.
 - A still's `from` or source in may have any digits, of any size, and either `:` or `;` before its
   frames.
 - Clips of one still are one shot wherever they're seen together or one straight after the other,

@@ -843,3 +843,22 @@ test "an inset that's in step isn't reuse after a cutaway within one of its fram
     expect run_command("check -", input) == CommandResult { stdout: "No faults in 96 frames.\n" }
   })
 }
+
+test "a dissolve from a still is listed if the recording lacks frames" with scenarios {
+  input = """
+    timeline rate 24
+    source logo still
+    source a rate 24 length 48
+    V1 logo at 0 for 48
+    V1 a at 48 for 48 from 0 dissolve 12
+    """
+  stdout = """
+    00:00:02:00  dissolve  V1  line 5  the 12-frame dissolve reaches 6 frames before the start of a
+    1 fault in 96 frames.
+
+    """
+
+  with_tool(() => {
+    expect run_command("check -", input) == CommandResult { exit_code: 1, stdout }
+  })
+}
