@@ -227,9 +227,9 @@ where they say otherwise:
 - **Sync.** Every frame between a sound's cuts is lined up once. It's found as slipped exactly when a
   picture with its source or its slate is visible, none of those is within half a frame at the
   slowest of the three rates, the sound isn't `wild`, and the frame isn't in a crossfade that fits.
-  The offset is exact, and is from one of those pictures. If a clip is early when it starts at the
-  beginning of one source frame, and late at the next, one of the two is in sync. The two sides of a
-  razor cut are equally far out from any other clip.
+  The offset is exact, and is from one of those pictures. If starting either clip a source frame
+  later turns early into late, or late into early, one of those two starts is in sync. The two sides
+  of a razor cut are equally far out from any other clip.
 - **Reuse.** Footage is only listed as reused if every frame of it was recorded, and is seen in two
   different clips of its source. Its first frame is seen at both of the places that are found. A frame
   that a faster source skips between two that it shows counts as seen. Two clips that are ever seen
@@ -247,8 +247,7 @@ where they say otherwise:
   dissolve, and no others, at their frames. It has a slip or a reuse only on a frame where there is
   one, and it has the first slip of every sound clip that has any.
 
-Nothing is proved about `flash` and `stray`, or about which clips are one shot. REVIEWS.md has cases
-where a flash or a stray is missed.
+Nothing is proved about `flash` and `stray`, or about which clips are one shot.
 
 The rest is only tested. On 1,000 random films, all that `check` and `show` print, and their exit
 codes, are compared with a frame-by-frame model that shares no code with the program. The films are
@@ -261,10 +260,12 @@ the same edit. Both tests are run again on 1,000 films that have stills. That co
 - which picture a slip names if there are several, and where one slip ends and the next starts;
 - the default for `--brief`, and the order of layers and of faults on the same frame.
 
-Other tests don't rest on the model. Overlays on tracks of their own, and cuts that can't be seen,
-change no flash or stray in the opaque picture. Footage that plays once isn't called reused, at any
-pair of seven usual rates. Razor cuts outside dissolves change no source frame and no offset in the
-random films. Timecodes around midnight, and short ones at sample rates, have tests of their own.
+Other tests don't rest on the model. Overlays on any track, and cuts that can't be seen, change no
+flash or stray in the opaque picture, and a cut that a fade meets can be seen. Footage that plays once
+isn't called reused, at any pair of seven usual rates, and some `from` is in sync at any three. In the
+random films, razor cuts outside dissolves change no source frame, offset or slipped frame, and moving
+a cut within its crossfade, with the sound left where it was, changes no slip. Timecodes around
+midnight, and short ones at sample rates, have tests of their own.
 
 Examples test the messages for mistakes. That nothing panics is tested on damaged input and the
 largest numbers, and isn't proved: indexes, overflow and that a span doesn't end before it starts are

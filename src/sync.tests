@@ -34,9 +34,20 @@ fn offsets(timeline: Timeline) -> List<Offset?> {
     .flat_map(lineup => List.filled(lineup.span.size(), lineup.pairing?.offset))
 }
 
+// Returns the track and the frame of each frame that's found as slipped.
+fn slipped_frames(timeline: Timeline) -> List<(Int, Int)> {
+  slips(timeline, flatten(timeline)).flat_map(slip => {
+    List.filled_by(
+      slip.span.size(),
+      at => (timeline.clips[slip.sound].track.number, slip.span.start + at),
+    )
+  })
+}
+
 test "razor cuts make no slip, hide none, and change no offset" {
   (whole, cut) = samples.whole_and_cut(each(0..1000), chance: each(0.3, 1.0))
   expect offsets(cut) == offsets(whole)
+  expect slipped_frames(cut) == slipped_frames(whole)
 }
 
 // Returns a film with one crossfade's cut moved, unless that would change what's heard.

@@ -111,3 +111,24 @@ test "$(tail -n 1 faults)" = '50,000 faults in 750,000 frames.'
 
 "$PROGRAM" show film > listing
 test "$(grep -c ' still$' listing)" = 300000
+
+# A slow take and its inset each hold a frame through 100,000 cutaways, which isn't reuse. Its sound
+# is cut at each of those, and is a whole source frame out, but only outside its crossfades.
+awk 'BEGIN {
+  print "timeline rate 24"
+  print "source slow rate 1 length 999999"
+  print "source cutaway rate 24 length 999999"
+  print "V1 slow at 0 for 2400000 from 0"
+  print "V2 slow at 0 for 2400000 from 0 overlay"
+  for (scene = 0; scene < 100000; scene++) {
+    at = scene * 24
+    print "V3 cutaway at", at + 8, "for 8 from", scene * 8
+    print "A1 slow at", at, "for 24 from", scene + 1, (scene ? "dissolve 10 lead 0" : "")
+  }
+}' > film
+
+code=0
+"$PROGRAM" check film > faults || code=$?
+test "$code" = 1
+test "$(grep -c ' slip .* 24 frames early .* for 8 frames' faults)" = 100001
+test "$(tail -n 1 faults)" = '100,001 faults in 2,400,000 frames.'
