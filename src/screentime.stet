@@ -103,7 +103,6 @@ fn first_shared(ours: [Span], theirs: [Span]) -> Int? {
 
   var frame = (try ours.first()).start
   loop {
-    invariant is_covered(ours, frame)
     invariant every before: Int {
       not (before < frame and is_covered(ours, before) and is_covered(theirs, before))
     }
