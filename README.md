@@ -236,7 +236,8 @@ where they say otherwise:
   together in step are never found as reuse of each other. Whether they're in step is only tested.
 - **No missed reuse.** A recorded frame that's seen again is found as reuse of its latest showing,
   unless the program takes the two showings for one: the same clip, footage that carries on across a
-  cut, or copies that play in step. That choice is only tested, and a wrong one could hide a real repeat or make a false one.
+  cut, or copies that play in step. That choice is only tested, and a wrong one could hide a real
+  repeat or make a false one.
 - **Timecodes.** The hours, minutes, seconds and frames worked out for a frame are what a counter
   shows after stepping there from 00:00:00:00, in drop-frame too. Reading and writing them as text are
   only tested.
@@ -247,7 +248,8 @@ where they say otherwise:
   dissolve, and no others, at their frames. It has a slip or a reuse only on a frame where there is
   one, and it has the first slip of every sound clip that has any.
 
-Nothing is proved about `flash` and `stray`, or about which clips are one shot.
+Nothing is proved about `flash` and `stray`, or about which clips are one shot. A buried shot counts as
+seen while a clip over it fades, so a brief hole just before a fade in may not be listed as a flash.
 
 The rest is only tested. On 1,000 random films, all that `check` and `show` print, and their exit
 codes, are compared with a frame-by-frame model that shares no code with the program. The films are
