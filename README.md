@@ -45,12 +45,46 @@ clip are never one shot, even on one track.
 
 A sound is in sync with a picture if it's out by at most half a frame at the slowest of three rates:
 the timeline's, the picture source's and the sound source's. Choosing `from` can't always get closer.
-So footage at half the timeline's rate or less may be a whole timeline frame out, or more, and pass.
+Any more than that is a slip, however large it is, unless the clip is `wild` or in a crossfade.
 Offsets are printed in timeline frames.
 
-Sync isn't checked during a crossfade that fits, typed or from an EDL, since an EDL doesn't say where
-in it the cut was. A slip that reaches beyond the crossfade is listed for its frames outside it.
-`show` still gives the offsets on every frame between a sound's cuts.
+## Limits
+"No faults" means that none of the faults above was found. It doesn't promise any of the following.
+
+**Picture**
+- Black and shots that are longer than brief are taken to be meant, so they pass.
+- Black at the head passes if `start` is left out and the clips start an hour in. The film is then
+  taken to open with an hour of black. An EDL doesn't set `start`.
+- A buried shot counts as seen while a clip over it fades. So a brief hole just before a fade in may
+  not be listed as a flash.
+- A title that blinks off passes, since a hole in an overlay isn't a gap.
+
+**Sound**
+- A hole in dialogue under music passes, since it's only silence where no track has any sound.
+- Footage at half the timeline's rate or less may be out of sync by a whole timeline frame, or more,
+  and pass.
+- Sync isn't checked during a crossfade that fits, typed or from an EDL, since an EDL doesn't say
+  where in it the cut was. A slip that reaches beyond the crossfade is listed for its frames outside
+  it. `show` still gives the offsets on every frame between a sound's cuts.
+- An inset that's in sync excuses a main picture that's out. A sound only has to match one of the
+  visible pictures that were recorded with it.
+- A sound with no slate is only checked against its own source's picture.
+- Two sounds that share a misspelled slate, such as a boom and a radio mic, aren't checked. They
+  match each other, so neither is listed as `slate`.
+
+**EDLs**
+- An EDL that's cut short in its last timecode is read as it stands, so `00:00:02:20` may be read as
+  `00:00:02:2`, which is frame 2.
+- A speed change with no `M2` line is checked at true speed.
+- A misspelled clip name falls back on the event's reel, if that's declared.
+- If the timeline is a link, its EDLs are looked for from the link's folder. Another list of the same
+  name there would be checked instead.
+
+One limit works the other way, and can list a fault that the typed edit doesn't have. An EDL's source
+in is taken as written, so at mixed rates a crossfade that's rounded to the farther frame can be a
+slip. With 23.976 footage at 29.97, `at 50 from 240 dissolve 6` starts its crossfade at source frame
+237.6. If that's in sync, an EDL that gives 238 passes, and one that gives 237 is a slip after the
+crossfade.
 
 ## Writing a timeline
     timeline rate 24 start 01:00:00:00
@@ -96,8 +130,9 @@ overlay, it isn't black. A fade is refused if it's longer than its clip, overlap
 fade, or shares a frame or a cut with a dissolve on its track.
 
 A take may run past midnight. A `from` or `clap` timecode that's before its source's `start` is the
-next day's, if it's inside the recording with 24 added to its hours. Plain numbers don't wrap, and
-nor do the timecodes that are printed, so that frame is shown as `24:00:05:00` and not `00:00:05:00`.
+next day's, if it's inside the recording with 24 added to its hours. Plain numbers and the
+timeline's own timecodes don't wrap. Nor do the timecodes that are printed, so five seconds past
+midnight is shown as `24:00:05:00` and not `00:00:05:00`.
 
 At a rate over 1,000, a timecode's last field counts samples, and needs at least as many digits as
 `show` prints there, as in `14:02:05:24000` at `rate 48000`. A shorter one is refused, even if it's
@@ -119,17 +154,18 @@ takes no other words.
   for, or if a recording on its other side lacks frames.
 - `from` may be left out. If it's there, it only has to look like a frame number or a timecode, and
   isn't used. In an EDL, source in only has to look like a timecode. In `show`, FROM is `still`.
-- Any clip of it carries on with the same footage as any other. That goes for shots, and for a
-  transition's first line in an EDL.
+- Any clip of it carries on with the same footage as any other, and is in step with it. That goes
+  for shots, and for a transition's first line in an EDL.
 - A sound clip of it, typed or from an EDL, is a mistake.
 
 Otherwise it's a picture like any other. It hides what's beneath unless it's an overlay, it can fade,
 and it can be a `flash` or a `stray`.
 
 ## Reading EDLs
-An editing system exports a CMX 3600 EDL for each picture track. A line `edl FILE`, below the sources
-that the list uses, adds its clips to any others. FILE is relative to the timeline's folder, or to
-the current one for standard input. These words may follow it:
+An editing system exports a CMX 3600 edit decision list, or EDL, for each picture track. Other
+formats, such as AAF and XML, aren't read. A line `edl FILE`, below the sources that the list uses,
+adds its clips to any others. FILE is relative to the timeline's folder, or to the current one for
+standard input. These words may follow it:
 
 | Word | Meaning |
 |-|-|
@@ -248,8 +284,7 @@ where they say otherwise:
   dissolve, and no others, at their frames. It has a slip or a reuse only on a frame where there is
   one, and it has the first slip of every sound clip that has any.
 
-Nothing is proved about `flash` and `stray`, or about which clips are one shot. A buried shot counts as
-seen while a clip over it fades, so a brief hole just before a fade in may not be listed as a flash.
+Nothing is proved about `flash` and `stray`, or about which clips are one shot.
 
 The rest is only tested. On 1,000 random films, all that `check` and `show` print, and their exit
 codes, are compared with a frame-by-frame model that shares no code with the program. The films are
