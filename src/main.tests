@@ -4,6 +4,22 @@ import ./exporter
 import ./printout
 import ./samples
 
+// Runs a command on a new machine, which has just these files.
+pub fn run_tool(command: Str, input: [u8] = [], files: [(Str, [u8])] = []) -> CommandResult {
+  var answer = CommandResult {}
+  scenarios.run(main, autostart: false, files: files, () => {
+    answer = run_command(command, input)
+  })
+
+  answer
+}
+
+// Expects that nothing was printed but a mistake at a place, such as "line 3" or "cut.edl:4".
+pub fn expect_refusal(answer: CommandResult, at: Str) {
+  expect answer.exit_code == 2 and answer.stdout == ""
+  expect answer.stderr.starts_with("cutcheck: {at}: ")
+}
+
 const reel = """
   timeline rate 24 start 01:00:00:00
   source harbor rate 25 length 500 start 14:00:00:00
@@ -11,14 +27,6 @@ const reel = """
   V1 harbor at 01:00:00:00 for 48 from 14:00:01:00
   V2 title at 01:00:01:00 for 26 from 0 overlay
   """
-
-fn with_tool(scene: fn()) {
-  scenarios.run(main, autostart: false, files: [("reel", reel)], scene)
-}
-
-fn with_files(files: [(Str, [u8])], scene: fn()) {
-  scenarios.run(main, autostart: false, files: files, scene)
-}
 
 test "show lists each stretch's layers from the top down" with scenarios {
   stdout = """
@@ -31,10 +39,8 @@ test "show lists each stretch's layers from the top down" with scenarios {
 
     """
 
-  with_tool(() => {
-    expect run_command("show reel") == CommandResult { stdout }
-    expect run_command("show -", input: reel) == CommandResult { stdout }
-  })
+  expect run_tool("show reel", files: [("reel", reel)]) == CommandResult { stdout }
+  expect run_tool("show -", input: reel) == CommandResult { stdout }
 }
 
 test "check exits with 1 if it finds a fault, and --brief sets the limit" with scenarios {
@@ -44,13 +50,12 @@ test "check exits with 1 if it finds a fault, and --brief sets the limit" with s
 
     """
 
-  with_tool(() => {
-    expect run_command("check reel") == CommandResult { exit_code: 1, stdout }
-    expect run_command("check reel --brief 2") == CommandResult { exit_code: 1, stdout }
-    expect run_command("check reel --brief 1")
-      == CommandResult { stdout: "No faults in 50 frames.\n" }
-    expect run_command("check reel --brief -1").exit_code == 2
-  })
+  files: List<(Str, [u8])> = [("reel", reel)]
+  expect run_tool("check reel", files: files) == CommandResult { exit_code: 1, stdout }
+  expect run_tool("check reel --brief 2", files: files) == CommandResult { exit_code: 1, stdout }
+  expect run_tool("check reel --brief 1", files: files)
+    == CommandResult { stdout: "No faults in 50 frames.\n" }
+  expect run_tool("check reel --brief -1", files: files).exit_code == 2
 }
 
 const example: Str = embed "../examples/reel1.txt"
@@ -69,9 +74,7 @@ test "the example reel has one fault of each kind but slate" with scenarios {
 
     """
 
-  with_tool(() => {
-    expect run_command("check -", input: example) == CommandResult { exit_code: 1, stdout }
-  })
+  expect run_tool("check -", input: example) == CommandResult { exit_code: 1, stdout }
 }
 
 const exported: Str = embed "../examples/reel2.txt"
@@ -85,9 +88,10 @@ test "the exported reel has the faults that README.md shows" with scenarios {
 
     """
 
-  with_files([("r/reel2.txt", exported), ("r/reel2.edl", exported_list)], () => {
-    expect run_command("check r/reel2.txt") == CommandResult { exit_code: 1, stdout }
-  })
+  expect run_tool("check r/reel2.txt", files: [
+    ("r/reel2.txt", exported),
+    ("r/reel2.edl", exported_list),
+  ]) == CommandResult { exit_code: 1, stdout }
 }
 
 test "check prints just what the model does, with or without --brief" with scenarios {
@@ -96,37 +100,29 @@ test "check prints just what the model does, with or without --brief" with scena
   limit = if seed % 2 == 0 { none } else { some(seed / 2 % 10) }
   (stdout, exit_code) = printout.check(film, limit)
   command = if limit is some(frames) { "check - --brief {frames}" } else { "check -" }
-  with_tool(() => {
-    expect run_command(command, input) == CommandResult { exit_code, stdout }
-  })
+  expect run_tool(command, input) == CommandResult { exit_code, stdout }
 }
 
 test "show prints just what the model does" with scenarios {
   (film, input) = samples.random_film(each(0..1000), has_stills: each(false, true))
   stdout = printout.show(film)
-  with_tool(() => {
-    expect run_command("show -", input) == CommandResult { stdout }
-  })
+  expect run_tool("show -", input) == CommandResult { stdout }
 }
 
 test "a film that's exported as EDLs gets just what the model gives it as typed" with scenarios {
   (film, input, lists) = exporter.random_export(each(0..1000), has_stills: each(false, true))
   (stdout, exit_code) = printout.check(film, none)
-  with_tool(() => {
-    for (name, text) in lists { scenarios.write_file(name, text) }
-    expect run_command("check -", input) == CommandResult { exit_code, stdout }
-    expect run_command("show -", input) == CommandResult { stdout: printout.show(film) }
-  })
+  files = lists.map(list => (list.0[..], list.1.bytes))
+  expect run_tool("check -", input, files) == CommandResult { exit_code, stdout }
+  expect run_tool("show -", input, files) == CommandResult { stdout: printout.show(film) }
 }
 
 test "input that can't be read or understood exits with 2" with scenarios {
-  with_tool(() => {
-    expect run_command("show x")
-      == CommandResult { exit_code: 2, stderr: "cutcheck: \"x\": no such file or folder\n" }
-    expect run_command("show -", input: "\ntimeline")
-      == CommandResult { exit_code: 2, stderr: "cutcheck: line 2: `rate` is missing\n" }
-    expect run_command("show").exit_code == 2
-  })
+  expect run_tool("show x")
+    == CommandResult { exit_code: 2, stderr: "cutcheck: \"x\": no such file or folder\n" }
+  expect run_tool("show -", input: "\ntimeline")
+    == CommandResult { exit_code: 2, stderr: "cutcheck: line 2: `rate` is missing\n" }
+  expect run_tool("show").exit_code == 2
 }
 
 test "a sound report's timecode is refused at a sample rate, and one in samples is read"
@@ -154,10 +150,8 @@ test "a sound report's timecode is refused at a sample rate, and one in samples 
 
     """
 
-  with_tool(() => {
-    expect run_command("check -", input: from_a_report) == CommandResult { exit_code: 2, stderr }
-    expect run_command("check -", input: in_samples) == CommandResult { exit_code: 1, stdout }
-  })
+  expect run_tool("check -", input: from_a_report) == CommandResult { exit_code: 2, stderr }
+  expect run_tool("check -", input: in_samples) == CommandResult { exit_code: 1, stdout }
 }
 
 test "sound is checked against a picture whose slate differs only in case" with scenarios {
@@ -174,9 +168,7 @@ test "sound is checked against a picture whose slate differs only in case" with 
 
     """
 
-  with_tool(() => {
-    expect run_command("check -", input) == CommandResult { exit_code: 1, stdout }
-  })
+  expect run_tool("check -", input) == CommandResult { exit_code: 1, stdout }
 }
 
 test "a sound whose slate no other source has is listed" with scenarios {
@@ -198,11 +190,9 @@ test "a sound whose slate no other source has is listed" with scenarios {
 
     """
 
-  with_tool(() => {
-    expect run_command("check -", input) == CommandResult { exit_code: 1, stdout }
-    expect run_command("show -", input).stdout
-      .contains("00:00:01:00      48  A1        7  boom    00:00:05:07  off screen")
-  })
+  expect run_tool("check -", input) == CommandResult { exit_code: 1, stdout }
+  expect run_tool("show -", input).stdout
+    .contains("00:00:01:00      48  A1        7  boom    00:00:05:07  off screen")
 }
 
 test "a razor cut at mixed rates makes no slip, and a real one after it is exact" with scenarios {
@@ -230,11 +220,9 @@ test "a razor cut at mixed rates makes no slip, and a real one after it is exact
 
     """
 
-  with_tool(() => {
-    expect run_command("check -", input: cut_once)
-      == CommandResult { stdout: "No faults in 61 frames.\n" }
-    expect run_command("check -", input: cut_and_moved) == CommandResult { exit_code: 1, stdout }
-  })
+  expect run_tool("check -", input: cut_once)
+    == CommandResult { stdout: "No faults in 61 frames.\n" }
+  expect run_tool("check -", input: cut_and_moved) == CommandResult { exit_code: 1, stdout }
 }
 
 test "a take may run past midnight, and a clip that starts just before it still overruns"
@@ -253,19 +241,15 @@ test "a take may run past midnight, and a clip that starts just before it still 
 
     """
 
-  with_tool(() => {
-    expect run_command("check -", input) == CommandResult { exit_code: 1, stdout }
-    expect run_command("show -", input).stdout.contains("cam     24:00:05:00")
-  })
+  expect run_tool("check -", input) == CommandResult { exit_code: 1, stdout }
+  expect run_tool("show -", input).stdout.contains("cam     24:00:05:00")
 }
 
 test "a timeline with no clips is a mistake, for both commands" with scenarios {
   command = each("check -", "show -")
   input = each("timeline rate 24\nsource cam rate 24 length 1000\n", "timeline rate 24")
-  with_tool(() => {
-    expect run_command(command, input)
-      == CommandResult { exit_code: 2, stderr: "cutcheck: line 1: the timeline has no clips\n" }
-  })
+  expect run_tool(command, input)
+    == CommandResult { exit_code: 2, stderr: "cutcheck: line 1: the timeline has no clips\n" }
 }
 
 test "a buried shot flashes through two fades" with scenarios {
@@ -285,22 +269,18 @@ test "a buried shot flashes through two fades" with scenarios {
 
     """
 
-  with_tool(() => {
-    expect run_command("check -", input) == CommandResult { exit_code: 1, stdout }
-  })
+  expect run_tool("check -", input) == CommandResult { exit_code: 1, stdout }
 }
 
 test "a name can't send control characters to the terminal" with scenarios {
   declared = "timeline rate 24\nsource a\u{1b}b rate 24 length 9\n"
-  with_tool(() => {
-    expect run_command("show -", input: declared + "V1 a\u{1b}b at 0 for 9 from 0").stdout
-      .contains("a\u{fffd}b")
-    expect run_command("show -", input: declared + "V1 c\u{1b}d").stderr.contains("c\u{fffd}d")
-  })
+  expect run_tool("show -", input: declared + "V1 a\u{1b}b at 0 for 9 from 0").stdout
+    .contains("a\u{fffd}b")
+  expect run_tool("show -", input: declared + "V1 c\u{1b}d").stderr.contains("c\u{fffd}d")
 }
 
 test "a reader that goes away ends the tool with 141" with scenarios {
-  with_tool(() => {
+  scenarios.run(main, autostart: false, files: [("reel", reel)], () => {
     process = start_command("show reel")
     process.close_output()
     expect process.wait_for_exit(1m) == 141
@@ -337,17 +317,12 @@ test "lists are found from the timeline's folder, and join its typed clips" with
 
     """
 
-  with_files(
-    [
-      ("r1/reel.txt", timeline),
-      ("r1/lists/v1.edl", v1),
-      ("r1/lists/v2.edl", v2),
-      ("r1/lists/titles.edl", titles),
-    ],
-    () => {
-      expect run_command("check r1/reel.txt") == CommandResult { exit_code: 1, stdout }
-    },
-  )
+  expect run_tool("check r1/reel.txt", files: [
+    ("r1/reel.txt", timeline),
+    ("r1/lists/v1.edl", v1),
+    ("r1/lists/v2.edl", v2),
+    ("r1/lists/titles.edl", titles),
+  ]) == CommandResult { exit_code: 1, stdout }
 }
 
 test "a list's timecodes count as their timeline or source was declared" with scenarios {
@@ -371,9 +346,8 @@ test "a list's timecodes count as their timeline or source was declared" with sc
 
     """
 
-  with_files([("reel.txt", timeline), ("cut.edl", list)], () => {
-    expect run_command("show reel.txt") == CommandResult { stdout }
-  })
+  expect run_tool("show reel.txt", files: [("reel.txt", timeline), ("cut.edl", list)])
+    == CommandResult { stdout }
 }
 
 test "a speed change is refused at its line" with scenarios {
@@ -390,11 +364,10 @@ test "a speed change is refused at its line" with scenarios {
     M2   A002     048.0    14:02:05:00
     """
 
-  with_files([("reel.txt", timeline), ("cut.edl", list)], () => {
-    answer = run_command("check reel.txt")
-    expect answer.exit_code == 2 and answer.stdout == ""
-    expect answer.stderr.starts_with("cutcheck: cut.edl:4: ")
-  })
+  expect_refusal(
+    run_tool("check reel.txt", files: [("reel.txt", timeline), ("cut.edl", list)]),
+    at: "cut.edl:4",
+  )
 }
 
 test "show calls a list's clips by their lines, and their sources by their names" with scenarios {
@@ -435,9 +408,10 @@ test "show calls a list's clips by their lines, and their sources by their names
 
     """
 
-  with_files([("reel.txt", timeline), ("cut.edl", list.replace("\n", "\r\n"))], () => {
-    expect run_command("show reel.txt") == CommandResult { stdout }
-  })
+  expect run_tool("show reel.txt", files: [
+    ("reel.txt", timeline),
+    ("cut.edl", list.replace("\n", "\r\n")),
+  ]) == CommandResult { stdout }
 }
 
 test "check reads a list from the current folder for standard input" with scenarios {
@@ -467,9 +441,8 @@ test "check reads a list from the current folder for standard input" with scenar
 
     """
 
-  with_files([("cut.edl", list)], () => {
-    expect run_command("check -", input) == CommandResult { exit_code: 1, stdout }
-  })
+  expect run_tool("check -", input, files: [("cut.edl", list)])
+    == CommandResult { exit_code: 1, stdout }
 }
 
 test "a fade to black needs its footage, and isn't black" with scenarios {
@@ -490,9 +463,8 @@ test "a fade to black needs its footage, and isn't black" with scenarios {
 
     """
 
-  with_files([("reel.txt", timeline), ("cut.edl", list)], () => {
-    expect run_command("check reel.txt") == CommandResult { exit_code: 1, stdout }
-  })
+  expect run_tool("check reel.txt", files: [("reel.txt", timeline), ("cut.edl", list)])
+    == CommandResult { exit_code: 1, stdout }
 }
 
 test "a transition that doesn't carry on with its clip is refused" with scenarios {
@@ -509,11 +481,10 @@ test "a transition that doesn't carry on with its clip is refused" with scenario
     002  A002  V  D  024 14:02:05:00 14:02:08:00 01:00:04:00 01:00:07:00
     """
 
-  with_files([("reel.txt", timeline), ("cut.edl", list)], () => {
-    answer = run_command("check reel.txt")
-    expect answer.exit_code == 2 and answer.stdout == ""
-    expect answer.stderr.starts_with("cutcheck: cut.edl:3: ")
-  })
+  expect_refusal(
+    run_tool("check reel.txt", files: [("reel.txt", timeline), ("cut.edl", list)]),
+    at: "cut.edl:3",
+  )
 }
 
 test "logos and a corner graphic don't bury the real faults" with scenarios {
@@ -536,9 +507,8 @@ test "logos and a corner graphic don't bury the real faults" with scenarios {
 
     """
 
-  with_files([("film.txt", timeline)], () => {
-    expect run_command("check film.txt") == CommandResult { exit_code: 1, stdout }
-  })
+  expect run_tool("check film.txt", files: [("film.txt", timeline)])
+    == CommandResult { exit_code: 1, stdout }
 }
 
 test "show lists a still as one, and it hides and fades as any picture does" with scenarios {
@@ -564,9 +534,7 @@ test "show lists a still as one, and it hides and fades as any picture does" wit
 
     """
 
-  with_files([("film.txt", timeline)], () => {
-    expect run_command("show film.txt") == CommandResult { stdout }
-  })
+  expect run_tool("show film.txt", files: [("film.txt", timeline)]) == CommandResult { stdout }
 }
 
 test "a dissolve needs no spare frames of a still, but does need room" with scenarios {
@@ -587,9 +555,8 @@ test "a dissolve needs no spare frames of a still, but does need room" with scen
 
     """
 
-  with_files([("film.txt", timeline)], () => {
-    expect run_command("check film.txt") == CommandResult { exit_code: 1, stdout }
-  })
+  expect run_tool("check film.txt", files: [("film.txt", timeline)])
+    == CommandResult { exit_code: 1, stdout }
 }
 
 test "a still with a rate is refused at its line" with scenarios {
@@ -600,11 +567,7 @@ test "a still with a rate is refused at its line" with scenarios {
     V1 harbor at 01:00:00:00 for 48 from 0
     """
 
-  with_files([("film.txt", timeline)], () => {
-    answer = run_command("check film.txt")
-    expect answer.exit_code == 2 and answer.stdout == ""
-    expect answer.stderr.starts_with("cutcheck: line 3: ")
-  })
+  expect_refusal(run_tool("check film.txt", files: [("film.txt", timeline)]), at: "line 3")
 }
 
 test "only a still's clip may leave out `from`" with scenarios {
@@ -616,11 +579,7 @@ test "only a still's clip may leave out `from`" with scenarios {
     V1 harbor at 01:00:02:00 for 48
     """
 
-  with_files([("film.txt", timeline)], () => {
-    answer = run_command("show film.txt")
-    expect answer.exit_code == 2 and answer.stdout == ""
-    expect answer.stderr.starts_with("cutcheck: line 5: ")
-  })
+  expect_refusal(run_tool("show film.txt", files: [("film.txt", timeline)]), at: "line 5")
 }
 
 test "clips of one still are one shot, and a still can be a stray or a flash" with scenarios {
@@ -644,9 +603,8 @@ test "clips of one still are one shot, and a still can be a stray or a flash" wi
 
     """
 
-  with_files([("film.txt", timeline)], () => {
-    expect run_command("check film.txt") == CommandResult { exit_code: 1, stdout }
-  })
+  expect run_tool("check film.txt", files: [("film.txt", timeline)])
+    == CommandResult { exit_code: 1, stdout }
 }
 
 test "a list's stills go out from any source in" with scenarios {
@@ -676,9 +634,8 @@ test "a list's stills go out from any source in" with scenarios {
 
     """
 
-  with_files([("film.txt", timeline), ("cut.edl", list)], () => {
-    expect run_command("check film.txt") == CommandResult { exit_code: 1, stdout }
-  })
+  expect run_tool("check film.txt", files: [("film.txt", timeline), ("cut.edl", list)])
+    == CommandResult { exit_code: 1, stdout }
 }
 
 test "a list's sound clip of a still is refused at its line" with scenarios {
@@ -693,11 +650,10 @@ test "a list's sound clip of a still is refused at its line" with scenarios {
     002  LOGO  B  C      00:00:00:00 00:00:02:00 01:00:02:00 01:00:04:00
     """
 
-  with_files([("film.txt", timeline), ("cut.edl", list)], () => {
-    answer = run_command("check film.txt")
-    expect answer.exit_code == 2 and answer.stdout == ""
-    expect answer.stderr.starts_with("cutcheck: cut.edl:3: ")
-  })
+  expect_refusal(
+    run_tool("check film.txt", files: [("film.txt", timeline), ("cut.edl", list)]),
+    at: "cut.edl:3",
+  )
 }
 
 // Picture and sound jump within one take. The sound's crossfade starts two frames before that cut,
@@ -713,11 +669,10 @@ fn list_with_crossfade(source_in_and_out: Str) -> Text {
 
 test "a list's crossfade that's centered on a cut within one take isn't a slip" with scenarios {
   input = "timeline rate 24\nsource a rate 24 length 1000\nedl cut.edl\n"
-  with_files([("cut.edl", list_with_crossfade("00:00:09:22 00:00:12:00"))], () => {
-    expect run_command("check -", input) == CommandResult { stdout: "No faults in 96 frames.\n" }
-    expect run_command("show -", input).stdout
-      .contains("00:00:01:22       2  A1     cut.edl:4  a       00:00:09:22  192 frames early")
-  })
+  files: List<(Str, [u8])> = [("cut.edl", list_with_crossfade("00:00:09:22 00:00:12:00"))]
+  expect run_tool("check -", input, files) == CommandResult { stdout: "No faults in 96 frames.\n" }
+  expect run_tool("show -", input, files).stdout
+    .contains("00:00:01:22       2  A1     cut.edl:4  a       00:00:09:22  192 frames early")
 }
 
 test "a slip is listed for its frames outside a crossfade, typed or from a list" with scenarios {
@@ -735,9 +690,9 @@ test "a slip is listed for its frames outside a crossfade, typed or from a list"
 
     """
 
-  with_files([("cut.edl", list_with_crossfade("00:00:10:00 00:00:12:02"))], () => {
-    expect run_command("check -", input) == CommandResult { exit_code: 1, stdout }
-  })
+  expect run_tool("check -", input, files: [
+    ("cut.edl", list_with_crossfade("00:00:10:00 00:00:12:02")),
+  ]) == CommandResult { exit_code: 1, stdout }
 }
 
 test "at mixed rates, the nearer `from` after an insert is in sync" with scenarios {
@@ -758,10 +713,8 @@ test "at mixed rates, the nearer `from` after an insert is in sync" with scenari
 
     """
 
-  with_tool(() => {
-    expect run_command("check -", input) == CommandResult { exit_code: 1, stdout }
-    expect run_command("show -", input).stdout.contains("1 frame early against line 6")
-  })
+  expect run_tool("check -", input) == CommandResult { exit_code: 1, stdout }
+  expect run_tool("show -", input).stdout.contains("1 frame early against line 6")
 }
 
 test "a picture that pops up after its fade out, or before its fade in, is a stray" with scenarios {
@@ -781,9 +734,7 @@ test "a picture that pops up after its fade out, or before its fade in, is a str
 
     """
 
-  with_tool(() => {
-    expect run_command("check -", input) == CommandResult { exit_code: 1, stdout }
-  })
+  expect run_tool("check -", input) == CommandResult { exit_code: 1, stdout }
 }
 
 test "a corner graphic that goes opaque for two frames is a stray" with scenarios {
@@ -802,9 +753,7 @@ test "a corner graphic that goes opaque for two frames is a stray" with scenario
 
     """
 
-  with_tool(() => {
-    expect run_command("check -", input) == CommandResult { exit_code: 1, stdout }
-  })
+  expect run_tool("check -", input) == CommandResult { exit_code: 1, stdout }
 }
 
 test "a buried logo flashes, though overlays of it follow it and lie over it" with scenarios {
@@ -824,9 +773,7 @@ test "a buried logo flashes, though overlays of it follow it and lie over it" wi
 
     """
 
-  with_tool(() => {
-    expect run_command("check -", input) == CommandResult { exit_code: 1, stdout }
-  })
+  expect run_tool("check -", input) == CommandResult { exit_code: 1, stdout }
 }
 
 test "an inset that's in step isn't reuse after a cutaway within one of its frames" with scenarios {
@@ -839,9 +786,7 @@ test "an inset that's in step isn't reuse after a cutaway within one of its fram
     V3 b at 30 for 12 from 0
     """
 
-  with_tool(() => {
-    expect run_command("check -", input) == CommandResult { stdout: "No faults in 96 frames.\n" }
-  })
+  expect run_tool("check -", input) == CommandResult { stdout: "No faults in 96 frames.\n" }
 }
 
 test "a dissolve from a still is listed if the recording lacks frames" with scenarios {
@@ -858,7 +803,5 @@ test "a dissolve from a still is listed if the recording lacks frames" with scen
 
     """
 
-  with_tool(() => {
-    expect run_command("check -", input) == CommandResult { exit_code: 1, stdout }
-  })
+  expect run_tool("check -", input) == CommandResult { exit_code: 1, stdout }
 }
