@@ -1,5 +1,7 @@
 import random
+import server/scenarios { CommandResult }
 import ./flatten { flatten }
+import ./main { run_tool }
 import ./model { Film }
 import ./parser
 import ./samples
@@ -137,4 +139,28 @@ test "a shot that starts at a razor cut goes by its top clip, as any other does"
     V2 a at 20 for 3 from 20 fadein 2
     """))
     == [(7, Span { start: 20, end: 23 }, false)]
+}
+
+test "footage with razor cuts flashes between cutaways, and is a stray after its fade out"
+    with scenarios {
+  input = """
+    timeline rate 24
+    source a rate 24 length 1000
+    source b rate 24 length 1000
+    source c rate 24 length 1000
+    V1 a at 0 for 30 from 0
+    V1 a at 30 for 2 from 30
+    V1 a at 32 for 40 from 32 fadeout 8
+    V1 a at 72 for 2 from 72
+    V2 b at 0 for 30 from 0
+    V2 c at 32 for 20 from 0
+    """
+  stdout = """
+    00:00:01:06  flash  V1  line 6  buried a shows for 2 frames
+    00:00:03:00  stray  V1  line 8  a lasts only 2 frames
+    2 faults in 74 frames.
+
+    """
+
+  expect run_tool("check -", input) == CommandResult { exit_code: 1, stdout }
 }

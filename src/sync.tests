@@ -1,5 +1,7 @@
 import random
+import server/scenarios { CommandResult }
 import ./flatten { flatten }
+import ./main { run_tool }
 import ./model { Film }
 import ./parser
 import ./samples
@@ -120,4 +122,50 @@ test "at any three rates some `from` is in sync, and none that's a frame out at 
   }
 
   expect has_cure
+}
+
+test "a slip is listed on both sides of a crossfade that doesn't fit" with scenarios {
+  input = """
+    timeline rate 24
+    source a rate 24 length 1000
+    source b rate 24 length 1000
+    source c rate 24 length 1000
+    V1 a at 0 for 96 from 100
+    A1 a at 0 for 48 from 101 fadein 12
+    A1 a at 48 for 48 from 149 dissolve 60 lead 0
+    """
+  stdout = """
+    00:00:00:00  slip      A1  line 6  a is 1 frame early against a (line 5), for 48 frames
+    00:00:02:00  slip      A1  line 7  a is 1 frame early against a (line 5), for 48 frames
+    00:00:02:00  dissolve  A1  line 7  the 60-frame dissolve is longer than its clips have room for
+    3 faults in 96 frames.
+
+    """
+
+  expect run_tool("check -", input) == CommandResult { exit_code: 1, stdout }
+}
+
+test "at mixed rates, a list's crossfade that's rounded to the farther frame is a slip"
+    with scenarios {
+  input = """
+    timeline rate 29.97
+    source a rate 23.976 length 1000
+    V1 a at 0 for 50 from 0
+    V1 a at 50 for 50 from 240
+    edl cut.edl
+    """
+  list = """
+    001 a A  C     00:00:00:00 00:00:01:13 00:00:00:00 00:00:01:17
+    001 a A  D 006 00:00:09:22 00:00:11:16 00:00:01:17 00:00:03:10
+    002 a A2 C     00:00:00:00 00:00:01:13 00:00:00:00 00:00:01:17
+    002 a A2 D 006 00:00:09:21 00:00:11:15 00:00:01:17 00:00:03:10
+    """
+  stdout = """
+    00:00:01:23  slip  A2  cut.edl:4  a is 3/4 frame late against a (line 4), for 47 frames
+    1 fault in 100 frames.
+
+    """
+
+  expect run_tool("check -", input, files: [("cut.edl", list)])
+    == CommandResult { exit_code: 1, stdout }
 }
