@@ -96,7 +96,7 @@ spec fn repeats(
   runs_over(timeline, seen[again], clip.source.name, source_frame)
     and is_latest(timeline, seen, before, again, clip.source.name, source_frame)
     and seen[before].pass != seen[again].pass
-    and not timeline.clips[seen[before].clip].is_one_with(clip)
+    and timeline.clips[seen[before].clip].uncut() != clip.uncut()
 }
 
 spec fn is_listed(found: [Reuse], before: Int, again: Int, source_frame: Int) -> Bool {
@@ -180,7 +180,7 @@ fn add_appearance(
   replaced
     .filter(
       use => use.appearance.pass != appearance.pass
-        and not timeline.clips[use.appearance.clip].is_one_with(timeline.clips[appearance.clip])
+        and timeline.clips[use.appearance.clip].uncut() != timeline.clips[appearance.clip].uncut()
     )
     .map(use => Reuse {
       footage: use.footage,
@@ -194,8 +194,8 @@ spec fn are_copies(timeline: Timeline, seen: [Appearance], a: Int, b: Int) -> Bo
   first = timeline.clips.get(a) else return false
   second = timeline.clips.get(b) else return false
   is_in_step(first, second, timeline.timebase.rate) and any frame: Int {
-    has_appearance(timeline.clips, seen, first.uncut_key(), frame)
-      and has_appearance(timeline.clips, seen, second.uncut_key(), frame)
+    has_appearance(timeline.clips, seen, first.uncut(), frame)
+      and has_appearance(timeline.clips, seen, second.uncut(), frame)
   }
 }
 

@@ -1,9 +1,9 @@
 // When each clip is on screen. Clips with nothing but razor cuts between them count as one.
 import ./shots { Appearance }
 import ./span { Span, is_covered }
-import ./timeline { Anchor, Clip, Track }
+import ./timeline { Clip, UncutClip }
 
-pub type ScreenTime { spans: Map<(Track, Anchor), List<Span>> }
+pub type ScreenTime { spans: Map<UncutClip, List<Span>> }
   claim every _, spans in @spans { are_apart(spans) }
 
 // Whether the spans are in order, and each has frames that are all its own.
@@ -14,19 +14,19 @@ spec fn are_apart(spans: [Span]) -> Bool {
   }
 }
 
-pub spec fn ScreenTime.shows(self, key: (Track, Anchor), frame: Int) -> Bool {
-  @spans.get(key) is some(spans) and is_covered(spans, frame)
+pub spec fn ScreenTime.shows(self, uncut: UncutClip, frame: Int) -> Bool {
+  @spans.get(uncut) is some(spans) and is_covered(spans, frame)
 }
 
 pub spec fn has_appearance(
   clips: [Clip],
   seen: [Appearance],
-  key: (Track, Anchor),
+  uncut: UncutClip,
   frame: Int,
 ) -> Bool {
   any appearance in seen {
     clips.get(appearance.clip) is some(clip)
-      and clip.uncut_key() == key
+      and clip.uncut() == uncut
       and appearance.span.start <= frame < appearance.span.end
   }
 }
@@ -53,42 +53,40 @@ pub fn ScreenTime.new(clips: [Clip], seen: [Appearance]) -> ScreenTime {
     0 <= appearance.clip < clips.size and appearance.span.start < appearance.span.end
   }
 
-  claim every key: (Track, Anchor) {
+  claim every uncut: UncutClip {
     every frame: Int {
-      result.shows(key, frame) == has_appearance(clips, seen, key, frame)
+      result.shows(uncut, frame) == has_appearance(clips, seen, uncut, frame)
     }
   }
 
-  var by_key = Map<(Track, Anchor), List<Span>>()
+  var by_clip = Map<UncutClip, List<Span>>()
   in_order = seen.sorted_by(appearance => appearance.span.start)
   for at, appearance in in_order {
-    invariant every _, spans in by_key {
+    invariant every _, spans in by_clip {
       are_apart(spans)
         and every span in spans { at > 0 and span.start <= in_order[at - 1].span.start }
     }
 
-    invariant every key: (Track, Anchor) {
+    invariant every uncut: UncutClip {
       every frame: Int {
-        (by_key.get(key) is some(spans) and is_covered(spans, frame))
-          == has_appearance(clips, in_order[..at], key, frame)
+        (by_clip.get(uncut) is some(spans) and is_covered(spans, frame))
+          == has_appearance(clips, in_order[..at], uncut, frame)
       }
     }
 
-    edit spans = by_key.get_or_insert(clips[appearance.clip].uncut_key(), [])
+    edit spans = by_clip.get_or_insert(clips[appearance.clip].uncut(), [])
     extend(edit spans, appearance.span)
   }
 
-  ScreenTime { spans: by_key }
+  ScreenTime { spans: by_clip }
 }
 
 // Whether two clips are ever on screen at once.
 pub fn ScreenTime.has_together(self, a: Clip, b: Clip) -> Bool {
-  claim result == any frame: Int {
-    @shows(a.uncut_key(), frame) and @shows(b.uncut_key(), frame)
-  }
+  claim result == any frame: Int { @shows(a.uncut(), frame) and @shows(b.uncut(), frame) }
 
-  ours = @spans.get(a.uncut_key()) else return false
-  theirs = @spans.get(b.uncut_key()) else return false
+  ours = @spans.get(a.uncut()) else return false
+  theirs = @spans.get(b.uncut()) else return false
   first_shared(ours, theirs) is not none
 }
 

@@ -5,7 +5,7 @@ import graph
 import ./flatten { Stretch, is_flattened, is_seen, shows_what_is_seen }
 import ./rate { Rate }
 import ./span { Span }
-import ./timeline { Anchor, Clip, Timeline, Track }
+import ./timeline { Clip, Timeline, UncutClip }
 
 // An unbroken run of frames on which a clip is visible.
 pub data Appearance {
@@ -85,16 +85,16 @@ fn for_each_join(
   (clips, rate) = (timeline.clips, timeline.timebase.rate)
 
   // No footage stops or starts at a razor cut, so clips that play through one have to be in step.
-  var going_on = Set<(Track, Anchor)>()
+  var going_on = Set<UncutClip>()
   for index in around {
-    if found[index].span.end > cut { going_on.add(clips[found[index].clip].uncut_key()) }
+    if found[index].span.end > cut { going_on.add(clips[found[index].clip].uncut()) }
   }
 
-  stops = around.map(index => not going_on.has(clips[found[index].clip].uncut_key()))
-  var begun = Set<(Track, Anchor)>()
+  stops = around.map(index => not going_on.has(clips[found[index].clip].uncut()))
+  var begun = Set<UncutClip>()
   for position, index in around {
     incoming = clips[found[index].clip]
-    is_new = begun.add(incoming.uncut_key())
+    is_new = begun.add(incoming.uncut())
     if found[index].span.start < cut { continue }
 
     for other_position, other in around[..position] {
@@ -119,9 +119,9 @@ fn Joins.add(edit self, timeline: Timeline, found: [Appearance], starting: [Int]
   cut = found[starting.first() else return].span.start
   clips = timeline.clips
   around = earlier + starting
-  var firsts = Map<(Track, Anchor), Int>()
+  var firsts = Map<UncutClip, Int>()
   for index in around {
-    _ = @uncut.union(firsts.get_or_insert(clips[found[index].clip].uncut_key(), index), index)
+    _ = @uncut.union(firsts.get_or_insert(clips[found[index].clip].uncut(), index), index)
   }
 
   for_each_join(timeline, found, around, cut, (other, index) => { _ = @passes.union(other, index) })

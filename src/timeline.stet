@@ -172,13 +172,11 @@ pub fn Clip.carries_on_with(self, source_frame: Int, cut: Int, rate: Rate) -> Bo
   min(following, due) <= source_frame <= max(following, due)
 }
 
-// Whether two clips are the same, or have nothing but razor cuts between them.
-pub fn Clip.is_one_with(self, other: Clip) -> Bool {
-  @track == other.track and @anchor == other.anchor
-}
+// The clip that there would be, but for razor cuts. Two clips have the same one just if they have
+// nothing but razor cuts between them.
+pub data UncutClip { track: Track, anchor: Anchor }
 
-// Returns a key that a clip shares with just those that it's one with.
-pub fn Clip.uncut_key(self) -> (Track, Anchor) { (@track, @anchor) }
+pub fn Clip.uncut(self) -> UncutClip { UncutClip { track: @track, anchor: @anchor } }
 
 spec fn frame_reached(clip: Clip, frame: Int, rate: Rate) -> Int {
   source_rate = clip.source.timebase.rate
