@@ -1,10 +1,9 @@
-// Which appearance showed each frame of a source last.
+// Which appearance showed each frame of a source last. Each goes by its position in a list of them.
 import sorted { SortedMap }
-import ./shots { Appearance }
 import ./span { Span }
 
 // Source frames, and the appearance that showed them last.
-pub data Use { footage: Span, appearance: Appearance }
+pub data Use { footage: Span, appearance: Int }
 
 // One source's uses, which don't overlap, by the end of their footage. Keeping only the last use of
 // each frame means that n showings give n - 1 faults, and not one for each pair.
@@ -20,18 +19,18 @@ pub type History { uses: SortedMap<Int, Use> }
 
 pub fn History.new() -> History {
   claim every source_frame: Int {
-    every other: Appearance { not result.credits(source_frame, other) }
+    every other: Int { not result.credits(source_frame, other) }
   }
 
   History { uses: SortedMap.new() }
 }
 
-pub spec fn Use.is_of(self, source_frame: Int, appearance: Appearance) -> Bool {
+pub spec fn Use.is_of(self, source_frame: Int, appearance: Int) -> Bool {
   @footage.start <= source_frame < @footage.end and @appearance == appearance
 }
 
 // Whether this is the appearance that showed a source frame last.
-pub spec fn History.credits(self, source_frame: Int, appearance: Appearance) -> Bool {
+pub spec fn History.credits(self, source_frame: Int, appearance: Int) -> Bool {
   any entry in @uses.entries() { entry.value.is_of(source_frame, appearance) }
 }
 
@@ -39,7 +38,7 @@ spec fn History.is_free(self, start: Int, end: Int) -> Bool {
   every entry in @uses.entries() { entry.key <= start or end <= entry.value.footage.start }
 }
 
-fn History.put(edit self, start: Int, end: Int, appearance: Appearance) {
+fn History.put(edit self, start: Int, end: Int, appearance: Int) {
   proved require start >= end or @is_free(start, end)
   claim every entry in @uses.entries() {
     (old self).uses.entries().has(entry)
@@ -50,7 +49,7 @@ fn History.put(edit self, start: Int, end: Int, appearance: Appearance) {
   }
 
   claim every source_frame: Int {
-    every other: Appearance {
+    every other: Int {
       @credits(source_frame, other)
         == ((old self).credits(source_frame, other)
           or (start <= source_frame < end and other == appearance))
@@ -63,10 +62,10 @@ fn History.put(edit self, start: Int, end: Int, appearance: Appearance) {
 }
 
 // Records a use, and returns the parts of earlier ones that it replaces.
-pub fn History.record(edit self, footage: Span, appearance: Appearance) -> List<Use> {
+pub fn History.record(edit self, footage: Span, appearance: Int) -> List<Use> {
   proved require footage.start < footage.end
   claim every source_frame: Int {
-    every other: Appearance {
+    every other: Int {
       @credits(source_frame, other)
         == if footage.has(source_frame) {
           other == appearance
@@ -77,7 +76,7 @@ pub fn History.record(edit self, footage: Span, appearance: Appearance) -> List<
   }
 
   claim every source_frame: Int {
-    every other: Appearance {
+    every other: Int {
       (any use in result { use.is_of(source_frame, other) })
         == (footage.has(source_frame) and (old self).credits(source_frame, other))
     }
@@ -93,7 +92,7 @@ pub fn History.record(edit self, footage: Span, appearance: Appearance) -> List<
     }
 
     invariant every source_frame: Int {
-      every other: Appearance {
+      every other: Int {
         (old self).credits(source_frame, other)
           == (@credits(source_frame, other)
             or any done in replaced { done.is_of(source_frame, other) })

@@ -1,10 +1,12 @@
 // What `check` prints: each fault in words, in the order of the film.
 import unicode
+import ./appearances { Appearance, appearances, are_seen }
 import ./flatten { Stretch, flatten, is_flattened }
 import ./footage { Overlong, Overrun }
 import ./gaps
+import ./passes { Passes }
 import ./reuse { Reuse }
-import ./shots { Appearance, are_seen }
+import ./shots
 import ./slates
 import ./span { Span }
 import ./sync
@@ -140,7 +142,7 @@ fn reuse_faults(timeline: Timeline, seen: [Appearance]) -> List<Fault> {
   claim lists_only_real_reuse(result, timeline)
   claim every fault in result { fault.kind == :reuse }
 
-  reuse.reused_footage(timeline, seen).map(found => {
+  reuse.reused_footage(timeline, Passes(timeline, seen)).map(found => {
     clip = timeline.clips[found.again.clip]
     from = clip.source.timebase.format(found.footage.start)
     other = "{timeline.timebase.format(found.before.frame)} ({timeline.clips[found.before.clip].place.name()})"
@@ -232,7 +234,7 @@ pub fn find_faults(timeline: Timeline, brief: Int) -> List<Fault> {
   claim every at in 1..result.size { result[at - 1].frame <= result[at].frame }
 
   stretches = flatten(timeline)
-  seen = shots.appearances(timeline, stretches)
+  seen = appearances(timeline, stretches)
 
   var faults = gap_faults(timeline, brief)
   faults.append(shot_faults(timeline, seen, brief))

@@ -1,12 +1,14 @@
 // Footage that the audience sees more than once.
 part proofs/reuse
 
+import ./appearances { Appearance, are_seen, is_on_screen }
+import ./continuity { is_in_step }
 import ./flatten { is_seen }
 import ./footage
 import ./history { History }
+import ./passes { Passes }
 import ./rate { Rate }
 import ./screentime { ScreenTime, has_appearance }
-import ./shots { Appearance, are_seen, is_in_step, is_on_screen }
 import ./span { Span }
 import ./timeline { Clip, Timeline }
 
@@ -86,16 +88,17 @@ spec fn is_latest(
 // is another clip in another pass, and not just another piece of one that a razor has cut.
 spec fn repeats(
   timeline: Timeline,
-  seen: [Appearance],
+  passes: Passes,
   before: Int,
   again: Int,
   source_frame: Int,
 ) -> Bool {
+  seen = passes.seen
   if not 0 <= before < again < seen.size { return false }
   clip = timeline.clips.get(seen[again].clip) else return false
   runs_over(timeline, seen[again], clip.source.name, source_frame)
     and is_latest(timeline, seen, before, again, clip.source.name, source_frame)
-    and seen[before].pass != seen[again].pass
+    and passes.labels[before] != passes.labels[again]
     and timeline.clips[seen[before].clip].uncut() != clip.uncut()
 }
 
@@ -108,10 +111,11 @@ spec fn is_listed(found: [Reuse], before: Int, again: Int, source_frame: Int) ->
 }
 
 // Whether all that the appearance at `again` repeats is listed.
-spec fn lists_repeats(found: [Reuse], timeline: Timeline, seen: [Appearance], again: Int) -> Bool {
+spec fn lists_repeats(found: [Reuse], timeline: Timeline, passes: Passes, again: Int) -> Bool {
+  seen = passes.seen
   every before in 0..again {
     every source_frame: Int {
-      if repeats(timeline, seen, before, again, source_frame) {
+      if repeats(timeline, passes, before, again, source_frame) {
         is_listed(found, seen[before].clip, seen[again].clip, source_frame)
       }
     }
@@ -153,39 +157,30 @@ fn showing(timeline: Timeline, appearance: Appearance, footage: Span) -> Showing
 }
 
 // Adds the appearance at `at` to its source's history, and returns what it repeats.
-fn add_appearance(
-  edit past: History,
-  timeline: Timeline,
-  seen: [Appearance],
-  at: Int,
-) -> List<Reuse> {
+fn add_appearance(edit past: History, timeline: Timeline, passes: Passes, at: Int) -> List<Reuse> {
+  spec seen = passes.seen
   proved require 0 <= at < seen.size and is_on_screen(timeline.clips, seen[at])
   spec name = timeline.clips[seen[at].clip].source.name
   proved require is_up_to_date(past, timeline, seen, name, at)
   claim is_up_to_date(past, timeline, seen, name, at + 1)
   claim every reuse in result { is_seen_twice(timeline, reuse) }
-  claim lists_repeats(result, timeline, seen, at)
+  claim lists_repeats(result, timeline, passes, at)
 
-  appearance = seen[at]
+  appearance = passes.seen[at]
   shown = footage_shown(timeline, appearance) else return []
-  replaced = past.record(shown, appearance)
-
-  prove every use in replaced {
-    runs_over_all(timeline, appearance, use.footage)
-      and runs_over_all(timeline, use.appearance, use.footage)
-      and timeline.clips[use.appearance.clip].source.name == name
-  }
+  replaced = past.record(shown, at)
 
   // A slow source holds each frame, even across a cut, and that isn't a second showing.
   replaced
     .filter(
-      use => use.appearance.pass != appearance.pass
-        and timeline.clips[use.appearance.clip].uncut() != timeline.clips[appearance.clip].uncut()
+      use => passes.labels[use.appearance] != passes.labels[at]
+        and timeline.clips[passes.seen[use.appearance].clip].uncut()
+          != timeline.clips[appearance.clip].uncut()
     )
     .map(use => Reuse {
       footage: use.footage,
       again: showing(timeline, appearance, use.footage),
-      before: showing(timeline, use.appearance, use.footage),
+      before: showing(timeline, passes.seen[use.appearance], use.footage),
     })
 }
 
@@ -234,7 +229,8 @@ fn Reuse.is_in_step(self, timeline: Timeline) -> Bool {
 
 // A source that's faster than the timeline has frames left out, and those count as seen: the same
 // action is a repeat even if it falls on the frames between.
-pub fn reused_footage(timeline: Timeline, seen: [Appearance]) -> List<Reuse> {
+pub fn reused_footage(timeline: Timeline, passes: Passes) -> List<Reuse> {
+  spec seen = passes.seen
   proved require are_seen(timeline.clips, seen)
   claim every reuse in result { is_seen_twice(timeline, reuse) }
   claim every reuse in result {
@@ -244,7 +240,7 @@ pub fn reused_footage(timeline: Timeline, seen: [Appearance]) -> List<Reuse> {
   claim every again in 0..seen.size {
     every before in 0..again {
       every source_frame: Int {
-        if repeats(timeline, seen, before, again, source_frame) {
+        if repeats(timeline, passes, before, again, source_frame) {
           is_listed(result, seen[before].clip, seen[again].clip, source_frame)
             or are_copies(timeline, seen, seen[before].clip, seen[again].clip)
         }
@@ -253,15 +249,15 @@ pub fn reused_footage(timeline: Timeline, seen: [Appearance]) -> List<Reuse> {
   }
 
   var found = List<Reuse>(), histories = Map<Text, History>()
-  for at, appearance in seen {
+  for at, appearance in passes.seen {
     invariant every reuse in found { is_seen_twice(timeline, reuse) }
-    invariant every again in 0..at { lists_repeats(found, timeline, seen, again) }
+    invariant every again in 0..at { lists_repeats(found, timeline, passes, again) }
     invariant every done in seen[..at] { histories.has(timeline.clips[done.clip].source.name) }
     invariant every name, past in histories { is_up_to_date(past, timeline, seen, name, at) }
 
     edit past = histories.get_or_insert(timeline.clips[appearance.clip].source.name, History())
-    found.append(add_appearance(edit past, timeline, seen, at))
+    found.append(add_appearance(edit past, timeline, passes, at))
   }
 
-  without_copies(timeline, seen, found)
+  without_copies(timeline, passes.seen, found)
 }

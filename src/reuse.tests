@@ -1,17 +1,19 @@
 import server/scenarios { CommandResult }
+import ./appearances { appearances }
 import ./flatten { flatten }
 import ./main { run_tool }
 import ./model
 import ./samples
-import ./shots
 
-fn has_reuse(timeline: Timeline) -> Bool {
-  not reused_footage(timeline, shots.appearances(timeline, flatten(timeline))).is_empty()
+fn reuse_in(timeline: Timeline) -> List<Reuse> {
+  reused_footage(timeline, Passes(timeline, appearances(timeline, flatten(timeline))))
 }
+
+fn has_reuse(timeline: Timeline) -> Bool { not reuse_in(timeline).is_empty() }
 
 test "the reused footage matches the model's" {
   (film, timeline) = samples.random_timeline(each(0..1000))
-  found = reused_footage(timeline, shots.appearances(timeline, flatten(timeline)))
+  found = reuse_in(timeline)
   expect found.map(reuse => model.Repeat {
     footage: reuse.footage,
     again: (timeline.clips[reuse.again.clip].place.line, reuse.again.frame),

@@ -1,5 +1,5 @@
 // When each clip is on screen. Clips with nothing but razor cuts between them count as one.
-import ./shots { Appearance }
+import ./appearances { Appearance }
 import ./span { Span, is_covered }
 import ./timeline { Clip, UncutClip }
 

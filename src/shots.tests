@@ -1,5 +1,6 @@
 import random
 import server/scenarios { CommandResult }
+import ./appearances { appearances }
 import ./flatten { flatten }
 import ./main { run_tool }
 import ./model { Film }
@@ -7,9 +8,11 @@ import ./parser
 import ./samples
 import ./writer
 
-// Returns each brief shot's first line, its frames, and whether any of it is buried.
+// Returns each brief shot's first line, its frames, and whether any of it is buried. They go by
+// where they start, and then from the top track down.
 fn outline(timeline: Timeline) -> List<(Int, Span, Bool)> {
   brief_shots(timeline, appearances(timeline, flatten(timeline)), 4)
+    .sorted_by(shot => (shot.span.start, -timeline.clips[shot.clip].track.number, shot.clip))
     .map(shot => (timeline.clips[shot.clip].place.line, shot.span, shot.is_buried))
 }
 

@@ -11,14 +11,16 @@ spec fn is_up_to_date(
   end: Int,
 ) -> Bool {
   every source_frame: Int {
-    (every other: Appearance {
+    (every other: Int {
       if past.credits(source_frame, other) {
-        is_on_screen(timeline.clips, other) and runs_over(timeline, other, name, source_frame)
+        0 <= other < min(end, seen.size)
+          and is_on_screen(timeline.clips, seen[other])
+          and runs_over(timeline, seen[other], name, source_frame)
       }
     })
       and every before in 0..end {
         if is_latest(timeline, seen, before, end, name, source_frame) {
-          past.credits(source_frame, seen[before])
+          past.credits(source_frame, before)
         }
       }
   }
