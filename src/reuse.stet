@@ -84,22 +84,38 @@ spec fn is_latest(
     and every later in index + 1..end { not runs_over(timeline, seen[later], name, source_frame) }
 }
 
-// Whether the appearance at `again` is the next to run over a frame after the one at `before`, and
-// is another clip in another pass, and not just another piece of one that a razor has cut.
-spec fn repeats(
+// Whether two clips are seen together in step, or would be but for razor cuts.
+spec fn are_copies(timeline: Timeline, seen: [Appearance], a: Int, b: Int) -> Bool {
+  first = timeline.clips.get(a) else return false
+  second = timeline.clips.get(b) else return false
+  is_in_step(first, second, timeline.timebase.rate) and any frame: Int {
+    has_appearance(timeline.clips, seen, first.uncut(), frame)
+      and has_appearance(timeline.clips, seen, second.uncut(), frame)
+  }
+}
+
+// Whether the appearance at `again` is the next to run over a frame after the one at `before`.
+spec fn is_next(
   timeline: Timeline,
-  passes: Passes,
+  seen: [Appearance],
   before: Int,
   again: Int,
   source_frame: Int,
 ) -> Bool {
-  seen = passes.seen
   if not 0 <= before < again < seen.size { return false }
   clip = timeline.clips.get(seen[again].clip) else return false
   runs_over(timeline, seen[again], clip.source.name, source_frame)
     and is_latest(timeline, seen, before, again, clip.source.name, source_frame)
-    and passes.labels[before] != passes.labels[again]
-    and timeline.clips[seen[before].clip].uncut() != clip.uncut()
+}
+
+// Whether two appearances are in different passes, and their clips are neither pieces of one that a
+// razor has cut, nor copies.
+spec fn are_two_showings(timeline: Timeline, passes: Passes, before: Int, again: Int) -> Bool {
+  first = passes.seen.get(before)?.clip else return false
+  second = passes.seen.get(again)?.clip else return false
+  passes.labels.get(before) != passes.labels.get(again)
+    and timeline.clips.get(first)?.uncut() != timeline.clips.get(second)?.uncut()
+    and not are_copies(timeline, passes.seen, first, second)
 }
 
 spec fn is_listed(found: [Reuse], before: Int, again: Int, source_frame: Int) -> Bool {
@@ -115,7 +131,8 @@ spec fn lists_repeats(found: [Reuse], timeline: Timeline, passes: Passes, again:
   seen = passes.seen
   every before in 0..again {
     every source_frame: Int {
-      if repeats(timeline, passes, before, again, source_frame) {
+      if is_next(timeline, seen, before, again, source_frame)
+          and are_two_showings(timeline, passes, before, again) {
         is_listed(found, seen[before].clip, seen[again].clip, source_frame)
       }
     }
@@ -156,75 +173,84 @@ fn showing(timeline: Timeline, appearance: Appearance, footage: Span) -> Showing
   Showing { clip: appearance.clip, frame: max(clip.anchor.at + elapsed, appearance.span.start) }
 }
 
-// Adds the appearance at `at` to its source's history, and returns what it repeats.
-fn add_appearance(edit past: History, timeline: Timeline, passes: Passes, at: Int) -> List<Reuse> {
-  spec seen = passes.seen
+// Footage that an appearance shows, and the last one to show it before. Both go by their positions.
+data Recurrence { footage: Span, before: Int, again: Int }
+
+// Adds the appearance at `at` to its source's history, and returns what it shows again.
+fn add_appearance(
+  edit past: History,
+  timeline: Timeline,
+  seen: [Appearance],
+  at: Int,
+) -> List<Recurrence> {
   proved require 0 <= at < seen.size and is_on_screen(timeline.clips, seen[at])
   spec name = timeline.clips[seen[at].clip].source.name
   proved require is_up_to_date(past, timeline, seen, name, at)
   claim is_up_to_date(past, timeline, seen, name, at + 1)
-  claim every reuse in result { is_seen_twice(timeline, reuse) }
-  claim lists_repeats(result, timeline, passes, at)
+  claim every recurrence in result { is_real(timeline, seen, recurrence) }
+  claim lists_recurrences(result, timeline, seen, at)
 
-  appearance = passes.seen[at]
-  shown = footage_shown(timeline, appearance) else return []
+  shown = footage_shown(timeline, seen[at]) else return []
   replaced = past.record(shown, at)
 
-  // A slow source holds each frame, even across a cut, and that isn't a second showing.
-  replaced
-    .filter(
-      use => passes.labels[use.appearance] != passes.labels[at]
-        and timeline.clips[passes.seen[use.appearance].clip].uncut()
-          != timeline.clips[appearance.clip].uncut()
-    )
-    .map(use => Reuse {
-      footage: use.footage,
-      again: showing(timeline, appearance, use.footage),
-      before: showing(timeline, passes.seen[use.appearance], use.footage),
-    })
-}
-
-// Whether two clips are seen together in step, or would be but for razor cuts.
-spec fn are_copies(timeline: Timeline, seen: [Appearance], a: Int, b: Int) -> Bool {
-  first = timeline.clips.get(a) else return false
-  second = timeline.clips.get(b) else return false
-  is_in_step(first, second, timeline.timebase.rate) and any frame: Int {
-    has_appearance(timeline.clips, seen, first.uncut(), frame)
-      and has_appearance(timeline.clips, seen, second.uncut(), frame)
+  // Each use has a first frame, which the history had credited to an earlier appearance.
+  prove every use in replaced {
+    use.is_of(use.footage.start, use.appearance) and 0 <= use.appearance < at
   }
+
+  prove every use in replaced {
+    runs_over_all(timeline, seen[at], use.footage)
+      and runs_over_all(timeline, seen[use.appearance], use.footage)
+      and timeline.clips[seen[use.appearance].clip].source.name == name
+  }
+
+  replaced.map(use => Recurrence { footage: use.footage, before: use.appearance, again: at })
 }
 
-// A cutaway ends a pass, but a slow source can hold a frame right through it. That's no repeat
-// between two clips that are seen together in step, whether before the cutaway or after it.
-fn without_copies(timeline: Timeline, seen: [Appearance], take found: List<Reuse>) -> List<Reuse> {
+fn recurrences(timeline: Timeline, seen: [Appearance]) -> List<Recurrence> {
   proved require are_seen(timeline.clips, seen)
-  claim every reuse in result {
-    (old found).has(reuse) and not are_copies(timeline, seen, reuse.before.clip, reuse.again.clip)
+  claim every recurrence in result { is_real(timeline, seen, recurrence) }
+  claim every again in 0..seen.size { lists_recurrences(result, timeline, seen, again) }
+
+  var found = List<Recurrence>(), histories = Map<Text, History>()
+  for at, appearance in seen {
+    invariant every recurrence in found { is_real(timeline, seen, recurrence) }
+    invariant every again in 0..at { lists_recurrences(found, timeline, seen, again) }
+    invariant every done in seen[..at] { histories.has(timeline.clips[done.clip].source.name) }
+    invariant every name, past in histories { is_up_to_date(past, timeline, seen, name, at) }
+
+    edit past = histories.get_or_insert(timeline.clips[appearance.clip].source.name, History())
+    found.append(add_appearance(edit past, timeline, seen, at))
   }
 
-  claim every before: Int {
-    every again: Int {
-      every source_frame: Int {
-        if is_listed(old found, before, again, source_frame) {
-          is_listed(result, before, again, source_frame)
-            or are_copies(timeline, seen, before, again)
-        }
-      }
-    }
-  }
-
-  if not found.any(reuse => reuse.is_in_step(timeline)) { return found }
-
-  clips = timeline.clips
-  screen_time = ScreenTime(clips, seen)
-  found.filter(reuse => {
-    not (reuse.is_in_step(timeline)
-      and screen_time.has_together(clips[reuse.before.clip], clips[reuse.again.clip]))
-  })
+  found
 }
 
-fn Reuse.is_in_step(self, timeline: Timeline) -> Bool {
-  is_in_step(timeline.clips[@before.clip], timeline.clips[@again.clip], timeline.timebase.rate)
+// Whether the audience takes footage that recurs for a second showing. A slow source holds each
+// frame, across a cut and even right through a cutaway, so not all that recurs is a repeat.
+// Few films need `screen_time`, so it's only worked out the first time that it's wanted.
+fn Recurrence.is_repeat(
+  self,
+  timeline: Timeline,
+  passes: Passes,
+  edit screen_time: ScreenTime?,
+) -> Bool {
+  proved require is_real(timeline, passes.seen, self) and are_seen(timeline.clips, passes.seen)
+  proved require if screen_time is some(known) { known.is_of(timeline.clips, passes.seen) }
+  claim if screen_time is some(known) { known.is_of(timeline.clips, passes.seen) }
+  claim result == are_two_showings(timeline, passes, @before, @again)
+
+  first = timeline.clips[passes.seen[@before].clip]
+  second = timeline.clips[passes.seen[@again].clip]
+  if passes.labels[@before] == passes.labels[@again] or first.uncut() == second.uncut() {
+    return false
+  }
+
+  if not is_in_step(first, second, timeline.timebase.rate) { return true }
+
+  // They're only copies of each other if they're seen together, before the cutaway or after it.
+  if screen_time is none { screen_time = ScreenTime(timeline.clips, passes.seen) }
+  not (screen_time is some(known) and known.has_together(first, second))
 }
 
 // A source that's faster than the timeline has frames left out, and those count as seen: the same
@@ -237,27 +263,22 @@ pub fn reused_footage(timeline: Timeline, passes: Passes) -> List<Reuse> {
     not are_copies(timeline, seen, reuse.before.clip, reuse.again.clip)
   }
 
-  claim every again in 0..seen.size {
-    every before in 0..again {
-      every source_frame: Int {
-        if repeats(timeline, passes, before, again, source_frame) {
-          is_listed(result, seen[before].clip, seen[again].clip, source_frame)
-            or are_copies(timeline, seen, seen[before].clip, seen[again].clip)
-        }
-      }
-    }
+  claim every again in 0..seen.size { lists_repeats(result, timeline, passes, again) }
+
+  var found = List<Reuse>(), screen_time: ScreenTime? = none
+  recurring = recurrences(timeline, passes.seen)
+  for at, recurrence in recurring {
+    invariant every done in recurring[..at] { is_listed_if_repeat(found, timeline, passes, done) }
+
+    if not recurrence.is_repeat(timeline, passes, edit screen_time) { continue }
+
+    found.push(Reuse {
+      footage: recurrence.footage,
+      again: showing(timeline, passes.seen[recurrence.again], recurrence.footage),
+      before: showing(timeline, passes.seen[recurrence.before], recurrence.footage),
+    })
   }
 
-  var found = List<Reuse>(), histories = Map<Text, History>()
-  for at, appearance in passes.seen {
-    invariant every reuse in found { is_seen_twice(timeline, reuse) }
-    invariant every again in 0..at { lists_repeats(found, timeline, passes, again) }
-    invariant every done in seen[..at] { histories.has(timeline.clips[done.clip].source.name) }
-    invariant every name, past in histories { is_up_to_date(past, timeline, seen, name, at) }
-
-    edit past = histories.get_or_insert(timeline.clips[appearance.clip].source.name, History())
-    found.append(add_appearance(edit past, timeline, passes, at))
-  }
-
-  without_copies(timeline, passes.seen, found)
+  proof lists_every_repeat(found, timeline, passes, recurring)
+  found
 }

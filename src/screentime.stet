@@ -31,6 +31,15 @@ pub spec fn has_appearance(
   }
 }
 
+// Whether it has just the frames of these appearances.
+pub spec fn ScreenTime.is_of(self, clips: [Clip], seen: [Appearance]) -> Bool {
+  every uncut: UncutClip {
+    every frame: Int {
+      @shows(uncut, frame) == has_appearance(clips, seen, uncut, frame)
+    }
+  }
+}
+
 // Adds a span that starts no earlier than any before it.
 fn extend(edit spans: List<Span>, span: Span) {
   proved require are_apart(spans)
@@ -53,11 +62,7 @@ pub fn ScreenTime.new(clips: [Clip], seen: [Appearance]) -> ScreenTime {
     0 <= appearance.clip < clips.size and appearance.span.start < appearance.span.end
   }
 
-  claim every uncut: UncutClip {
-    every frame: Int {
-      result.shows(uncut, frame) == has_appearance(clips, seen, uncut, frame)
-    }
-  }
+  claim result.is_of(clips, seen)
 
   var by_clip = Map<UncutClip, List<Span>>()
   in_order = seen.sorted_by(appearance => appearance.span.start)

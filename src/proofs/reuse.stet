@@ -34,6 +34,64 @@ spec fn runs_over_all(timeline: Timeline, appearance: Appearance, footage: Span)
     }
 }
 
+// Whether both appearances run over all of the footage, in one source.
+spec fn is_real(timeline: Timeline, seen: [Appearance], recurrence: Recurrence) -> Bool {
+  before = seen.get(recurrence.before) else return false
+  again = seen.get(recurrence.again) else return false
+  runs_over_all(timeline, before, recurrence.footage)
+    and runs_over_all(timeline, again, recurrence.footage)
+    and timeline.clips[before.clip].source.name == timeline.clips[again.clip].source.name
+}
+
+// Whether all that the appearance at `again` shows again has been found.
+spec fn lists_recurrences(
+  found: [Recurrence],
+  timeline: Timeline,
+  seen: [Appearance],
+  again: Int,
+) -> Bool {
+  every before in 0..again {
+    every source_frame: Int {
+      if is_next(timeline, seen, before, again, source_frame) {
+        any recurrence in found {
+          recurrence.before == before
+            and recurrence.again == again
+            and recurrence.footage.start <= source_frame < recurrence.footage.end
+        }
+      }
+    }
+  }
+}
+
+spec fn is_listed_if_repeat(
+  found: [Reuse],
+  timeline: Timeline,
+  passes: Passes,
+  recurrence: Recurrence,
+) -> Bool {
+  if are_two_showings(timeline, passes, recurrence.before, recurrence.again) {
+    any reuse in found {
+      reuse.footage == recurrence.footage
+        and reuse.before.clip == passes.seen[recurrence.before].clip
+        and reuse.again.clip == passes.seen[recurrence.again].clip
+    }
+  }
+}
+
+proof fn lists_every_repeat(
+  found: [Reuse],
+  timeline: Timeline,
+  passes: Passes,
+  recurring: [Recurrence],
+) {
+  require every again in 0..passes.seen.size {
+    lists_recurrences(recurring, timeline, passes.seen, again)
+  }
+
+  require every recurrence in recurring { is_listed_if_repeat(found, timeline, passes, recurrence) }
+  claim every again in 0..passes.seen.size { lists_repeats(found, timeline, passes, again) }
+}
+
 // A clip that's seen without a break shows or skips every frame between its first and its last.
 proof fn sees_all(timeline: Timeline, appearance: Appearance, footage: Span) {
   require runs_over_all(timeline, appearance, footage)
