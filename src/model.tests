@@ -431,7 +431,7 @@ pub fn repeats(film: Film) -> List<Repeat> {
 }
 
 // The sound is late by a fraction of timeline frames, which is in its lowest terms.
-pub data Verdict { picture_line: Int, is_slip: Bool, frames_late: (Int, Int) }
+pub data Verdict { picture_line: Int, is_out_of_sync: Bool, frames_late: (Int, Int) }
 
 pub fn lowest_terms(above: i128, below: i128) -> (Int, Int) {
   var common = below, rest = above.abs()
@@ -451,12 +451,12 @@ fn judge(film: Film, sound: Clip, picture: Clip, frame: Int) -> Verdict {
   (seen, seen_below) = since_clap(film, picture, frame)
   behind = seen * heard_below - heard * seen_below
   rate = film.rate
-  is_slip = [rate, sound.source.rate, picture.source.rate].all(counted => {
+  is_out_of_sync = [rate, sound.source.rate, picture.source.rate].all(counted => {
     behind.abs() * 2 * counted.frames > heard_below * seen_below * counted.seconds
   })
 
   frames_late = lowest_terms(behind * rate.frames, heard_below * seen_below * rate.seconds)
-  Verdict { picture_line: picture.line, is_slip, frames_late }
+  Verdict { picture_line: picture.line, is_out_of_sync, frames_late }
 }
 
 fn share_a_slate(a: Source, b: Source) -> Bool {
@@ -481,7 +481,7 @@ fn verdict_at(film: Film, sound: Clip, frame: Int) -> Verdict? {
     if is_same_take and not sound.is_wild { verdicts.push(judge(film, sound, picture, frame)) }
   }
 
-  verdicts.sorted_by(verdict => verdict.is_slip).first()
+  verdicts.sorted_by(verdict => verdict.is_out_of_sync).first()
 }
 
 // Returns a verdict for each frame of each sound.
@@ -514,7 +514,7 @@ pub fn slips(film: Film, sound: Clip) -> List<(Span, Verdict)> {
   var found = List<(Span, Verdict)>()
   for (span, judged) in verdict_runs(film, sound) {
     verdict = judged else continue
-    if not verdict.is_slip { continue }
+    if not verdict.is_out_of_sync { continue }
 
     unmixed =
       runs(film, frame => is_in(span, frame) and playing(film, sound.track, frame).size == 1)

@@ -44,17 +44,16 @@ spec fn lists_dissolves(faults: [Fault], timeline: Timeline) -> Bool {
     }
 }
 
-// Whether a slip is only listed where a sound has slipped outside its crossfades, and is listed by
-// each such frame.
+// Whether a slip is only listed where a sound has slipped, and is listed by each such frame.
 spec fn lists_slips(faults: [Fault], timeline: Timeline) -> Bool {
   (every fault in faults {
     fault.kind != :slip or any index, sound in timeline.clips {
-      fault.clip == sound and sync.is_out(timeline, index, fault.frame)
+      fault.clip == sound and sync.has_slipped(timeline, index, fault.frame)
     }
   })
     and every index, sound in timeline.clips {
       every frame in sound.span.start..sound.span.end {
-        if sync.is_out(timeline, index, frame) {
+        if sync.has_slipped(timeline, index, frame) {
           any fault in faults {
             fault.kind == :slip and fault.clip == sound and fault.frame <= frame
           }

@@ -92,10 +92,10 @@ fn offset(sound: Clip, picture: Clip, rate: Rate) -> Offset {
 
 // A clip moves by whole frames of the timeline or of its source, and that can't always improve on
 // half of the longest. So that much is allowed.
-fn is_slip(sound: Clip, picture: Clip, rate: Rate) -> Bool {
+fn is_too_far_out(sound: Clip, picture: Clip, rate: Rate) -> Bool {
   claim result == not is_in_sync(sound, picture, rate)
 
-  // With no rates to convert, sound slips exactly when it plays another frame than its picture.
+  // With no rates to convert, that's exactly when the sound plays another frame than its picture.
   claim if sound.source == picture.source and sound.source.timebase.rate == rate {
     result == (sound.anchor.from - sound.anchor.at != picture.anchor.from - picture.anchor.at)
   } by {
@@ -117,7 +117,7 @@ spec fn is_same_take(a: Clip, b: Clip) -> Bool {
 }
 
 // A picture clip, by its position in the timeline's `clips`, and the sound's offset from it.
-pub data Pairing { picture: Int, offset: Offset, is_slip: Bool }
+pub data Pairing { picture: Int, offset: Offset, is_out_of_sync: Bool }
 
 // Whether the picture is of the sound's take, and the offset is exactly the one between them.
 spec fn is_measured(timeline: Timeline, sound: Clip, pairing: Pairing) -> Bool {
@@ -135,7 +135,7 @@ fn pair(timeline: Timeline, sound: Clip, visible: [Int]) -> Pairing? {
     == (sound.is_wild or every index in visible { not is_same_take(sound, timeline.clips[index]) })
 
   claim if result is some(pairing) {
-    pairing.is_slip == every index in visible {
+    pairing.is_out_of_sync == every index in visible {
       not (is_same_take(sound, timeline.clips[index])
         and is_in_sync(sound, timeline.clips[index], timeline.timebase.rate))
     }
@@ -156,10 +156,10 @@ fn pair(timeline: Timeline, sound: Clip, visible: [Int]) -> Pairing? {
     pairing = Pairing {
       picture: index,
       offset: offset(sound, picture, rate),
-      is_slip: is_slip(sound, picture, rate),
+      is_out_of_sync: is_too_far_out(sound, picture, rate),
     }
 
-    if not pairing.is_slip { return pairing }
+    if not pairing.is_out_of_sync { return pairing }
     if topmost is none { topmost = pairing }
   }
 
@@ -174,13 +174,14 @@ spec fn is_take_seen(timeline: Timeline, sound: Clip, picture: Int, frame: Int) 
 }
 
 // Whether there's a picture that a sound should be in sync with on a frame.
-spec fn is_on_screen(timeline: Timeline, sound: Clip, frame: Int) -> Bool {
+spec fn has_picture_to_match(timeline: Timeline, sound: Clip, frame: Int) -> Bool {
   not sound.is_wild
     and any picture in 0..timeline.clips.size { is_take_seen(timeline, sound, picture, frame) }
 }
 
-spec fn has_slipped(timeline: Timeline, sound: Clip, frame: Int) -> Bool {
-  is_on_screen(timeline, sound, frame) and every picture in 0..timeline.clips.size {
+// Whether a sound has pictures to match on a frame, and is in sync with none of them.
+spec fn is_out_of_sync(timeline: Timeline, sound: Clip, frame: Int) -> Bool {
+  has_picture_to_match(timeline, sound, frame) and every picture in 0..timeline.clips.size {
     if is_take_seen(timeline, sound, picture, frame) {
       not is_in_sync(sound, timeline.clips[picture], timeline.timebase.rate)
     }
@@ -188,11 +189,11 @@ spec fn has_slipped(timeline: Timeline, sound: Clip, frame: Int) -> Bool {
 }
 
 spec fn is_judged(timeline: Timeline, sound: Clip, frame: Int, verdict: Pairing?) -> Bool {
-  pairing = verdict else return not is_on_screen(timeline, sound, frame)
-  is_on_screen(timeline, sound, frame)
+  pairing = verdict else return not has_picture_to_match(timeline, sound, frame)
+  has_picture_to_match(timeline, sound, frame)
     and is_seen(timeline.clips, pairing.picture, frame)
     and is_measured(timeline, sound, pairing)
-    and pairing.is_slip == has_slipped(timeline, sound, frame)
+    and pairing.is_out_of_sync == is_out_of_sync(timeline, sound, frame)
 }
 
 // Whether a lineup lies between its sound's cuts, and is right on every one of its frames.
@@ -286,7 +287,7 @@ pub fn line_up(timeline: Timeline, stretches: [Stretch]) -> List<Lineup> {
   lineups
 }
 
-// Frames of a sound clip that are out of sync with one picture.
+// Frames of a sound clip, outside its crossfades, that are out of sync with one picture.
 pub data Slip { sound: Int, span: Span, pairing: Pairing }
 
 // Whether a sound plays on a frame, and isn't mixed with another on its track. It makes no
@@ -313,10 +314,10 @@ fn unmixed_span(timeline: Timeline, sound: Int) -> Span {
   }
 }
 
-// Whether `check` has to list a frame of a sound as slipped.
-pub spec fn is_out(timeline: Timeline, sound: Int, frame: Int) -> Bool {
+// Whether a sound is out of sync on a frame that's outside its crossfades.
+pub spec fn has_slipped(timeline: Timeline, sound: Int, frame: Int) -> Bool {
   plays_unmixed(timeline.clips, sound, frame)
-    and has_slipped(timeline, timeline.clips[sound], frame)
+    and is_out_of_sync(timeline, timeline.clips[sound], frame)
 }
 
 fn Lineup.slip(self, timeline: Timeline) -> Slip? {
@@ -324,11 +325,11 @@ fn Lineup.slip(self, timeline: Timeline) -> Slip? {
   claim if result is some(slip) { slip.sound == @sound and @pairing == slip.pairing }
   claim every frame: Int {
     (result is some(slip) and slip.span.start <= frame < slip.span.end)
-      == (@span.start <= frame < @span.end and is_out(timeline, @sound, frame))
+      == (@span.start <= frame < @span.end and has_slipped(timeline, @sound, frame))
   }
 
   pairing = try @pairing
-  if not pairing.is_slip { return none }
+  if not pairing.is_out_of_sync { return none }
   Slip { sound: @sound, span: try @span.overlap(unmixed_span(timeline, @sound)), pairing }
 }
 
@@ -342,7 +343,7 @@ pub fn slips(timeline: Timeline, stretches: [Stretch]) -> List<Slip> {
   proved require is_flattened(timeline, stretches)
   claim every index in 0..timeline.clips.size {
     every frame: Int {
-      is_listed(result, index, frame) == is_out(timeline, index, frame)
+      is_listed(result, index, frame) == has_slipped(timeline, index, frame)
     }
   }
 
@@ -358,12 +359,12 @@ pub fn slips(timeline: Timeline, stretches: [Stretch]) -> List<Slip> {
   lineups = line_up(timeline, stretches)
   for at, lineup in lineups {
     invariant every slip in found {
-      every frame in slip.span.start..slip.span.end { is_out(timeline, slip.sound, frame) }
+      every frame in slip.span.start..slip.span.end { has_slipped(timeline, slip.sound, frame) }
     }
 
     invariant every done in lineups[..at] {
       every frame in done.span.start..done.span.end {
-        if is_out(timeline, done.sound, frame) { is_listed(found, done.sound, frame) }
+        if has_slipped(timeline, done.sound, frame) { is_listed(found, done.sound, frame) }
       }
     }
 
@@ -373,9 +374,9 @@ pub fn slips(timeline: Timeline, stretches: [Stretch]) -> List<Slip> {
   found
 }
 
-// The harm, in an editor's terms. When a camera's own sound plays under its picture, and nothing
-// else is seen, there's a slip exactly if the two are on different frames of the recording.
-pub proof fn a_frame_out_is_a_slip(timeline: Timeline, heard: Int, picture: Int, frame: Int) {
+// When a camera's own sound plays under its picture at the timeline's rate, and nothing else is
+// seen, it's out of sync exactly if the two are on different frames of the recording.
+pub proof fn a_frame_out_is_out_of_sync(timeline: Timeline, heard: Int, picture: Int, frame: Int) {
   require 0 <= heard < timeline.clips.size and 0 <= picture < timeline.clips.size
 
   spec sound = timeline.clips[heard]
@@ -386,7 +387,7 @@ pub proof fn a_frame_out_is_a_slip(timeline: Timeline, heard: Int, picture: Int,
   require sound.source.timebase.rate == timeline.timebase.rate
 
   spec seen = timeline.clips[picture]
-  claim has_slipped(timeline, sound, frame)
+  claim is_out_of_sync(timeline, sound, frame)
     == (sound.from + (frame - sound.span.start) != seen.from + (frame - seen.span.start))
 
   starts_as_written(timeline, heard)
@@ -401,8 +402,8 @@ spec fn has_next_from(clip: Clip, next: Clip) -> Bool {
     and next.anchor.from == clip.anchor.from + 1
 }
 
-// The other harm. If one `from` leaves the sound early and the next leaves it late, one of the two
-// is in sync. That goes for the picture's `from` and for the sound's.
+// If one `from` leaves the sound early and the next leaves it late, one of the two is in sync. That
+// goes for the picture's `from` and for the sound's.
 pub proof fn a_slip_can_be_cured(clip: Clip, next: Clip, other: Clip, rate: Rate) {
   require has_next_from(clip, next)
   claim if lag(other, clip, 0, rate) <= 0 <= lag(other, next, 0, rate) {

@@ -20,7 +20,7 @@ test "every frame of every sound matches the model" {
   for lineup in line_up(timeline, flatten(timeline)) {
     verdict = lineup.pairing.map(pairing => model.Verdict {
       picture_line: timeline.clips[pairing.picture].place.line,
-      is_slip: pairing.is_slip,
+      is_out_of_sync: pairing.is_out_of_sync,
       frames_late: model.lowest_terms(pairing.offset.numerator, pairing.offset.denominator),
     })
 
