@@ -1,9 +1,10 @@
 // What `show` prints: the edit as the audience gets it.
 import unicode
 import ./flatten { Stretch, flatten }
+import ./lineups { Lineup, line_up }
 import ./span { Span }
-import ./sync { Lineup, line_up }
 import ./timeline { Clip, Timeline }
+import ./wording { describe_offset }
 
 fn span_cells(timeline: Timeline, span: Span) -> List<Text> {
   [timeline.timebase.format(span.start), "{span.size()}"]
@@ -39,7 +40,7 @@ fn sound_row(timeline: Timeline, lineup: Lineup) -> List<Text> {
   sound = timeline.clips[lineup.sound]
   sync = match lineup.pairing {
     some(pairing) =>
-      "{pairing.offset.describe()} against {timeline.clips[pairing.picture].place.name()}"
+      "{describe_offset(pairing.offset)} against {timeline.clips[pairing.picture].place.name()}"
     none => if sound.is_wild { "wild" } else { "off screen" }
   }
 

@@ -8,9 +8,10 @@ import ./passes { Passes }
 import ./reuse { Reuse }
 import ./shots
 import ./slates
+import ./slips
 import ./span { Span }
-import ./sync
 import ./timeline { Clip, Timeline }
+import ./wording { describe_offset }
 
 type Kind = black | silence | flash | stray | reuse | slip | overrun | dissolve | slate
 
@@ -48,12 +49,12 @@ spec fn lists_dissolves(faults: [Fault], timeline: Timeline) -> Bool {
 spec fn lists_slips(faults: [Fault], timeline: Timeline) -> Bool {
   (every fault in faults {
     fault.kind != :slip or any index, sound in timeline.clips {
-      fault.clip == sound and sync.has_slipped(timeline, index, fault.frame)
+      fault.clip == sound and slips.has_slipped(timeline, index, fault.frame)
     }
   })
     and every index, sound in timeline.clips {
       every frame in sound.span.start..sound.span.end {
-        if sync.has_slipped(timeline, index, frame) {
+        if slips.has_slipped(timeline, index, frame) {
           any fault in faults {
             fault.kind == :slip and fault.clip == sound and fault.frame <= frame
           }
@@ -156,10 +157,10 @@ fn slip_faults(timeline: Timeline, stretches: [Stretch]) -> List<Fault> {
   claim lists_slips(result, timeline)
   claim every fault in result { fault.kind == :slip }
 
-  sync.slips(timeline, stretches).map(slip => {
+  slips.slips(timeline, stretches).map(slip => {
     (sound, picture) = (timeline.clips[slip.sound], timeline.clips[slip.pairing.picture])
     detail =
-      "{sound.source.name} is {slip.pairing.offset.describe()} against {picture.source.name} "
+      "{sound.source.name} is {describe_offset(slip.pairing.offset)} against {picture.source.name} "
         + "({picture.place.name()}), for {frames(slip.span.size())}"
     Fault { frame: slip.span.start, kind: :slip, clip: sound, detail }
   })
