@@ -1,7 +1,8 @@
 // When each clip comes on screen, and when it goes.
+import ./clip { Clip }
 import ./flatten { Stretch, is_flattened, is_seen, shows_what_is_seen }
 import ./span { Span }
-import ./timeline { Clip, Timeline }
+import ./timeline { Timeline }
 
 // An unbroken run of frames on which a clip is visible.
 pub data Appearance {

@@ -2,8 +2,10 @@
 // appearances that are joined in this way. Each list of them here is in the order that they start.
 import graph
 import ./appearances { Appearance }
+import ./clip { Clip }
 import ./rate { Rate }
-import ./timeline { Clip, Timeline, Track }
+import ./timeline { Timeline }
+import ./track { Track }
 
 // Whether a cut leaves the footage running.
 fn is_seamless(outgoing: Clip, incoming: Clip, cut: Int, rate: Rate) -> Bool {

@@ -1,10 +1,11 @@
 // Reads the text of a CMX 3600 edit decision list, as far as README.md describes it.
 import ./events { Channel, Event, Footage, Row, Transition }
+import ./invalid { Invalid }
 import ./lines
 import ./place { EdlLine, Place }
+import ./source { Source }
 import ./span { Span }
 import ./timecode { Frame, Timebase, is_timecode, max_frame }
-import ./timeline { Invalid, Source }
 
 fn parse_channels(word: Str) -> List<Channel>? {
   match word {

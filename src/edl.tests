@@ -1,7 +1,8 @@
 import server/scenarios { CommandResult }
+import ./clip { Clip }
 import ./main { expect_refusal, run_tool }
 import ./parser
-import ./timeline { Clip, Timeline }
+import ./timeline { Timeline }
 
 const header = """
   timeline rate 24

@@ -1,9 +1,12 @@
 // The events of an EDL, and the clips that they stand for.
+import ./clip { Clip, is_unjoined }
+import ./invalid { Invalid }
 import ./outgoing { Outgoing }
 import ./place { Place }
+import ./source { Source }
 import ./span { Span }
 import ./timecode { Frame }
-import ./timeline { Clip, Invalid, Medium, Source, Track, is_unjoined }
+import ./track { Medium, Track }
 
 // `offset` is how many tracks a channel comes after the first of its medium.
 pub table Channel | medium: Medium | offset: Size {

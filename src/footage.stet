@@ -1,7 +1,8 @@
 // Whether the frames that the edit asks for were recorded.
+import ./clip { Clip, cuts_to }
 import ./rate { Rate }
 import ./span { Span }
-import ./timeline { Clip, Dissolve, Timeline, cuts_to, has_room }
+import ./timeline { Dissolve, Timeline, has_room }
 
 // The claims count in ticks, which are short enough that every frame at either rate starts on one.
 spec fn tick_of_source_frame(clip: Clip, source_frame: Int, rate: Rate) -> Int {

@@ -1,7 +1,7 @@
 // The lines of a timeline or an EDL.
 import unicode
+import ./invalid { Invalid }
 import ./place { Place }
-import ./timeline { Invalid }
 
 const byte_order_mark: [u8] = [0xef, 0xbb, 0xbf]
 

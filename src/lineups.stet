@@ -1,10 +1,11 @@
 // How each sound lines up with the picture that was recorded with it.
+import ./clip { Clip }
 import ./flatten { Stretch, is_flattened, is_seen, shows_what_is_seen }
 import ./offsets {
   Offset, is_in_sync, is_too_far_out, lag, offset, parts_per_frame, sync_at_one_rate,
 }
 import ./span { Span }
-import ./timeline { Clip, Timeline, starts_as_written }
+import ./timeline { Timeline, starts_as_written }
 
 spec fn is_same_take(a: Clip, b: Clip) -> Bool {
   a.source.name == b.source.name

@@ -1,9 +1,10 @@
 // What `show` prints: the edit as the audience gets it.
 import unicode
+import ./clip { Clip }
 import ./flatten { Stretch, flatten }
 import ./lineups { Lineup, line_up }
 import ./span { Span }
-import ./timeline { Clip, Timeline }
+import ./timeline { Timeline }
 import ./wording { describe_offset }
 
 fn span_cells(timeline: Timeline, span: Span) -> List<Text> {

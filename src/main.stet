@@ -3,10 +3,11 @@ import cli
 import io
 import printf
 import system
+import ./invalid { Invalid }
 import ./listing { listing }
 import ./parser
 import ./report
-import ./timeline { Invalid, Timeline }
+import ./timeline { Timeline }
 
 // Finds faults in a film's editing timeline that are too brief to notice while watching.
 type Command =

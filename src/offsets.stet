@@ -1,6 +1,7 @@
 // How far a sound is from a picture that was recorded with it, and how far is too far.
+import ./clip { Clip }
 import ./rate { Rate }
-import ./timeline { Clip, Timeline, is_razor_cut }
+import ./timeline { Timeline, is_razor_cut }
 
 // How late a sound is, in timeline frames, as an exact fraction. It's negative if the sound is
 // early.

@@ -1,8 +1,12 @@
 // A transition's first line often has no length, and only names the clip that's going out. That may
 // be typed, or anywhere in any list, so it's looked for once every line has been read.
+import ./clip { Clip, fades_away, is_unjoined }
+import ./invalid { Invalid }
 import ./place { Place }
+import ./source { Source }
 import ./timecode { Frame }
-import ./timeline { Clip, Invalid, Source, Timeline, Track, fades_away, is_unjoined }
+import ./timeline { Timeline }
+import ./track { Track }
 
 // What such a line says of one track.
 pub data Outgoing {

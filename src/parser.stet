@@ -1,15 +1,19 @@
 // Reads the text of a timeline, which README.md describes.
 import io
 import shlex
+import ./clip { Clip, is_unjoined }
 import ./edl
 import ./events { Routing }
+import ./invalid { Invalid }
 import ./lines
 import ./outgoing { Outgoing }
 import ./place { Place }
+import ./source { Slate, Source }
 import ./span { Span }
 import ./statement { Statement }
 import ./timecode { Frame, Timebase }
-import ./timeline { Clip, Invalid, Medium, Slate, Source, Timeline, Track, is_unjoined }
+import ./timeline { Timeline }
+import ./track { Medium, Track }
 
 // What the lines so far have declared.
 type Draft {

@@ -1,6 +1,7 @@
 // What `check` prints: each fault in words, in the order of the film.
 import unicode
 import ./appearances { Appearance, appearances, are_seen }
+import ./clip { Clip }
 import ./flatten { Stretch, flatten, is_flattened }
 import ./footage { Overlong, Overrun }
 import ./gaps
@@ -10,7 +11,7 @@ import ./shots
 import ./slates
 import ./slips
 import ./span { Span }
-import ./timeline { Clip, Timeline }
+import ./timeline { Timeline }
 import ./wording { describe_offset }
 
 type Kind = black | silence | flash | stray | reuse | slip | overrun | dissolve | slate

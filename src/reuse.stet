@@ -2,6 +2,7 @@
 part proofs/reuse
 
 import ./appearances { Appearance, are_seen, is_on_screen }
+import ./clip { Clip }
 import ./continuity { is_in_step }
 import ./flatten { is_seen }
 import ./footage
@@ -10,7 +11,7 @@ import ./passes { Passes }
 import ./rate { Rate }
 import ./screentime { ScreenTime, has_appearance }
 import ./span { Span }
-import ./timeline { Clip, Timeline }
+import ./timeline { Timeline }
 
 // A place where footage is seen: a position in the timeline's `clips`, and a timeline frame.
 pub data Showing { clip: Int, frame: Int }

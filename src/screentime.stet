@@ -1,7 +1,7 @@
 // When each clip is on screen. Clips with nothing but razor cuts between them count as one.
 import ./appearances { Appearance }
+import ./clip { Clip, UncutClip }
 import ./span { Span, is_covered }
-import ./timeline { Clip, UncutClip }
 
 pub type ScreenTime { spans: Map<UncutClip, List<Span>> }
   claim every _, spans in @spans { are_apart(spans) }

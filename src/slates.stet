@@ -1,5 +1,7 @@
 // Sound that has no picture to be checked against, most likely because a slate is misspelled.
-import ./timeline { Clip, Source, Timeline }
+import ./clip { Clip }
+import ./source { Source }
+import ./timeline { Timeline }
 
 spec fn has_slate(source: Source, key: Str) -> Bool {
   source.slate is some(slate) and slate.key == key

@@ -1,8 +1,9 @@
 // Slips: sound that's out of sync where `check` has to list it, which is outside its crossfades.
+import ./clip { Clip }
 import ./flatten { Stretch, is_flattened }
 import ./lineups { Lineup, Pairing, is_judged, is_out_of_sync, is_right, line_up }
 import ./span { Span }
-import ./timeline { Clip, Timeline, is_dissolving, plays }
+import ./timeline { Timeline, is_dissolving, plays }
 
 // Frames of a sound clip, outside its crossfades, that are out of sync with one picture.
 pub data Slip { sound: Int, span: Span, pairing: Pairing }

@@ -1,10 +1,10 @@
 // The words that follow a line's subject: settings such as `for 48` and flags such as `overlay`,
 // in any order.
+import ./invalid { Invalid }
 import ./place { Place }
 import ./rate { Rate, max_term }
 import ./span { Span }
 import ./timecode { Frame, FrameError, Timebase, is_number, is_timecode }
-import ./timeline { Invalid }
 
 pub type Statement { pub readonly place: Place, values: Map<Text, Text>, flags: Set<Text> }
 

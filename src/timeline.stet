@@ -1,182 +1,13 @@
-// An edit: its recordings and stills, and the clips that place parts of them on tracks.
+// An edit: its sources, and its clips once they've been checked and joined to their neighbors.
+import ./clip {
+  Clip, as_written, cuts_to, dissolves_at_its_cut, is_fading, is_unjoined, own_anchor,
+}
+import ./invalid { Invalid }
 import ./place { Place }
 import ./rate { Rate }
+import ./source { Source }
 import ./span { Span }
-import ./timecode { Frame, Timebase, max_frame }
-
-// Slates that differ only in the case of the letters A to Z are the same, and have the same `key`.
-pub type Slate { pub readonly written: Text, pub readonly key: Text }
-  claim @key == @written.lower_ascii()
-
-pub fn Slate.new(written: Str) -> Slate { Slate { written, key: written.lower_ascii() } }
-
-pub data Source {
-  name: Text,  // No other source has it.
-  timebase: Timebase,
-  recorded: Span?,  // In the source's own frame numbers. A still has no run of frames.
-  slate: Slate?,    // Sources with the same slate were recorded together.
-  clap: Frame,      // The same instant in each of those. With no slate, any frame will do.
-}
-
-// Returns a single image, which is shown at the timeline's rate for as long as it's wanted.
-pub fn Source.still(name: Str, timebase: Timebase) -> Source {
-  Source { name, timebase, recorded: none, slate: none, clap: 0 }
-}
-
-pub fn Source.is_still(self) -> Bool { @recorded is none }
-
-pub fn Source.is_recorded_with(self, other: Source) -> Bool {
-  @name == other.name
-    or (@slate is some(ours) and other.slate is some(theirs) and ours.key == theirs.key)
-}
-
-pub table Medium | letter: Str {
-  picture        | "V"
-  sound          | "A"
-}
-
-// Refuses the clip at `place` if it would take sound from a still.
-pub fn Source.check_medium(self, medium: Medium, place: Place) {
-  if medium == :sound and @is_still() {
-    fail Invalid { place, message: "`{@name}` is a still, so it has no sound" }
-  }
-}
-
-// A picture track lies over those with lower numbers.
-pub data Track { medium: Medium, number: Int } where number >= 1
-
-// Sorts picture before sound, and then by number.
-pub fn Track.order(self) -> (Int, Int) { (Int(@medium), @number) }
-
-pub fn Track.name(self) -> Text { "{@medium.letter}{@number}" }
-
-// A timeline frame and a source frame that start at the very same instant.
-pub data Anchor { at: Int, from: Frame }
-
-pub data Clip {
-  place: Place,  // Where the clip is written. With its track, that identifies it.
-  track: Track,
-  source: Frozen<Source>,
-  span: Span,  // From cut to cut, in timeline frames.
-  from: Frame,  // The source frame at the start of `span`, maybe partway through. A still's is 0.
-  anchor: Anchor,  // The clip's own start, or after a razor cut, the anchor of the clip before.
-  is_overlay: Bool,  // What's beneath shows through, as it does with a title.
-  is_wild: Bool,  // The sound isn't meant to be in sync, as with room tone.
-  dissolve: Span?,  // The frames of a dissolve from the clip before.
-  fade_in: Frame = 0,  // How many of the first frames of `span` are a fade.
-  fade_out: Frame = 0,  // How many of the last are.
-  played: Span,  // `span`, and the dissolves at its ends.
-  solid: Span,  // `played`, less where what's beneath shows: fades, and dissolves with overlays.
-}
-  where played.start <= span.start < span.end <= played.end
-    and span.start + fade_in <= span.end - fade_out
-
-// Returns a plain clip between two cuts, which isn't joined to its neighbors yet.
-pub fn Clip.new(
-  place: Place,
-  track: Track,
-  source: Frozen<Source>,
-  span: Span,
-  from: Frame,
-) -> Clip {
-  Clip {
-    place,
-    track,
-    source,
-    span,
-    from,
-    anchor: Anchor { at: span.start, from },
-    is_overlay: false,
-    is_wild: false,
-    dissolve: none,
-    played: span,
-    solid: span,
-  }
-}
-
-// Gives fades to a clip that isn't joined to its neighbors yet.
-pub fn Clip.set_fades(edit self, fade_in: Frame, fade_out: Frame) {
-  claim fails == (fade_in + fade_out > old @span.end - old @span.start)
-  claim if succeeds {
-    self == Clip { ..old self, fade_in, fade_out, solid: @solid }
-  }
-
-  if max(fade_in, fade_out) > @span.size() {
-    fail Invalid { place: @place, message: "the fade is longer than its clip" }
-  }
-
-  if fade_in + fade_out > @span.size() {
-    fail Invalid { place: @place, message: "the clip's fade in overlaps its fade out" }
-  }
-
-  @fade_in = fade_in
-  @fade_out = fade_out
-  @solid = Span { start: @span.start + fade_in, end: @span.end - fade_out }
-}
-
-// Whether a clip has only been made longer, and given a fade out over the new frames.
-pub spec fn fades_away(before: Clip, after: Clip, frames: Int) -> Bool {
-  before.fade_out == 0
-    and after.fade_out == frames
-    and after.span.start == before.span.start
-    and after.span.end == before.span.end + frames
-    and before == Clip { ..after, span: before.span, played: before.played, fade_out: 0 }
-}
-
-// Makes a clip that isn't joined yet last longer, and fade out over the new frames, as the
-// transition at `place` asks.
-pub fn Clip.fade_away(edit self, frames: Frame, place: Place) {
-  proved require is_unjoined(self)
-  claim is_unjoined(self)
-  claim if succeeds { fades_away(old self, self, frames) }
-
-  if @fade_out > 0 {
-    fail Invalid { place, message: "the clip on {@place.name()} already fades out" }
-  }
-
-  if @span.size() > max_frame - frames {
-    message = "the clip on {@place.name()} would be more than {max_frame.with_commas()} frames"
-    fail Invalid { place, message }
-  }
-
-  @played.end += frames
-  @span.end += frames
-  @fade_out = frames
-}
-
-fn Clip.has_fade(self) -> Bool { @fade_in > 0 or @fade_out > 0 }
-
-pub fn Clip.is_picture(self) -> Bool { @track.medium == :picture }
-
-pub fn Clip.is_opaque(self) -> Bool { @is_picture() and not @is_overlay }
-
-// Returns the source frame that's current as a timeline frame starts. The frame may be outside the
-// clip, and the result may be outside the recording.
-pub fn Clip.source_frame(self, frame: Int, timeline_rate: Rate) -> Int {
-  spec rate = @source.timebase.rate
-  claim result
-    == @anchor.from + ((frame - @anchor.at) * rate.frames * timeline_rate.seconds).floor_div(
-      rate.seconds * timeline_rate.frames
-    )
-
-  @anchor.from + timeline_rate.convert_down(frame - @anchor.at, @source.timebase.rate)
-}
-
-// Whether going to a frame of its source at `cut` leaves a clip's footage running. Where the rates
-// differ, the frame that follows the last one shown needn't be the one that's due, and either will
-// do, or any between them. A still is the same picture wherever it's cut.
-pub fn Clip.carries_on_with(self, source_frame: Int, cut: Int, rate: Rate) -> Bool {
-  if @source.is_still() { return true }
-
-  (following, due) = (@source_frame(cut - 1, rate) + 1, @source_frame(cut, rate))
-  min(following, due) <= source_frame <= max(following, due)
-}
-
-// The clip that there would be, but for razor cuts. Two clips have the same one just if they have
-// nothing but razor cuts between them.
-pub data UncutClip { track: Track, anchor: Anchor }
-
-pub fn Clip.uncut(self) -> UncutClip { UncutClip { track: @track, anchor: @anchor } }
+import ./timecode { Frame, Timebase }
 
 spec fn frame_reached(clip: Clip, frame: Int, rate: Rate) -> Int {
   source_rate = clip.source.timebase.rate
@@ -192,8 +23,6 @@ pub spec fn is_razor_cut(clips: [Clip], index: Int, rate: Rate) -> Bool {
     and clips[index].from == frame_reached(clips[index - 1], clips[index].span.start, rate)
 }
 
-spec fn own_anchor(clip: Clip) -> Anchor { Anchor { at: clip.span.start, from: clip.from } }
-
 // Whether a clip plays on from a razor cut, or else starts at the beginning of its `from` frame.
 spec fn is_anchored(clips: [Clip], index: Int, rate: Rate) -> Bool {
   0 <= index < clips.size
@@ -203,15 +32,6 @@ spec fn is_anchored(clips: [Clip], index: Int, rate: Rate) -> Bool {
       } else {
         own_anchor(clips[index])
       }
-}
-
-spec fn dissolves_at_its_cut(clip: Clip) -> Bool {
-  if clip.dissolve is some(span) { span.start <= clip.span.start <= span.end }
-}
-
-// Whether a clip is just as it was read, and isn't joined to its neighbors yet.
-pub spec fn is_unjoined(clip: Clip) -> Bool {
-  clip == as_written(clip) and dissolves_at_its_cut(clip)
 }
 
 // Both clips play on every frame of a dissolve. One that's longer than the clips have room for
@@ -265,11 +85,6 @@ pub spec fn plays(clips: [Clip], index: Int, frame: Int) -> Bool {
     and (clips[index].span.start <= frame < clips[index].span.end
       or is_dissolving(clips, index, frame)
       or is_dissolving(clips, index + 1, frame))
-}
-
-pub spec fn is_fading(clip: Clip, frame: Int) -> Bool {
-  clip.span.start <= frame < clip.span.start + clip.fade_in
-    or clip.span.end - clip.fade_out <= frame < clip.span.end
 }
 
 // Whether a clip plays on a frame and isn't fading, and neither it nor a clip that it's mixed with
@@ -344,18 +159,8 @@ pub spec fn is_in_order(clips: [Clip]) -> Bool {
   }
 }
 
-// A clip without what's worked out from its neighbors.
-spec fn as_written(clip: Clip) -> Clip {
-  solid = Span { start: clip.span.start + clip.fade_in, end: clip.span.end - clip.fade_out }
-  Clip { ..clip, anchor: own_anchor(clip), played: clip.span, solid }
-}
-
 spec fn overlaps(a: Clip, b: Clip) -> Bool {
   a.track == b.track and a.span.start < b.span.end and b.span.start < a.span.end
-}
-
-pub spec fn cuts_to(outgoing: Clip, incoming: Clip) -> Bool {
-  outgoing.track == incoming.track and outgoing.span.end == incoming.span.start
 }
 
 spec fn has_overlap(clips: [Clip]) -> Bool {
@@ -384,13 +189,6 @@ spec fn has_fade_in_dissolve(clips: [Clip]) -> Bool {
   any fading in clips {
     any dissolving in clips { clashes(fading, dissolving) }
   }
-}
-
-// Why a timeline can't be checked.
-pub data Invalid { place: Place, message: Text }
-
-pub fn Clip.leads_into(self, next: Clip) -> Bool {
-  @track == next.track and @span.end == next.span.start
 }
 
 fn play_through(edit outgoing: Clip, edit incoming: Clip, dissolve: Span) {
