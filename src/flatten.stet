@@ -1,8 +1,9 @@
 // Works out what's visible on every frame. It steps from one clip's edge to the next, so its time
 // depends on the number of clips and not on the length of the film.
 import ./clip { Clip }
+import ./dissolves { plays, plays_opaquely }
 import ./span { Span }
-import ./timeline { Timeline, played_as_written, plays, plays_opaquely }
+import ./timeline { Timeline, played_as_written }
 
 // Frames on which the same clips are visible. `visible` has their positions in the timeline's
 // `clips`, from the top track down. In a dissolve, the outgoing clip is first.

@@ -1,8 +1,9 @@
 // Whether the frames that the edit asks for were recorded.
 import ./clip { Clip, cuts_to }
+import ./dissolves { Dissolve, has_room }
 import ./rate { Rate }
 import ./span { Span }
-import ./timeline { Dissolve, Timeline, has_room }
+import ./timeline { Timeline }
 
 // The claims count in ticks, which are short enough that every frame at either rate starts on one.
 spec fn tick_of_source_frame(clip: Clip, source_frame: Int, rate: Rate) -> Int {

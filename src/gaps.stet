@@ -1,7 +1,8 @@
 // Brief holes in the picture and the sound. Longer ones are taken to be meant.
 import ./clip { is_fading }
+import ./dissolves { plays }
 import ./span { Span, is_covered, uncovered }
-import ./timeline { Timeline, played_as_written, plays }
+import ./timeline { Timeline, played_as_written }
 
 spec fn has_picture(timeline: Timeline, frame: Int) -> Bool {
   any index, clip in timeline.clips {

@@ -1,7 +1,8 @@
 // How far a sound is from a picture that was recorded with it, and how far is too far.
 import ./clip { Clip }
 import ./rate { Rate }
-import ./timeline { Timeline, is_razor_cut }
+import ./razor { is_razor_cut }
+import ./timeline { Timeline }
 
 // How late a sound is, in timeline frames, as an exact fraction. It's negative if the sound is
 // early.

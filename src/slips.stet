@@ -1,9 +1,10 @@
 // Slips: sound that's out of sync where `check` has to list it, which is outside its crossfades.
 import ./clip { Clip }
+import ./dissolves { is_dissolving, plays }
 import ./flatten { Stretch, is_flattened }
 import ./lineups { Lineup, Pairing, is_judged, is_out_of_sync, is_right, line_up }
 import ./span { Span }
-import ./timeline { Timeline, is_dissolving, plays }
+import ./timeline { Timeline }
 
 // Frames of a sound clip, outside its crossfades, that are out of sync with one picture.
 pub data Slip { sound: Int, span: Span, pairing: Pairing }
