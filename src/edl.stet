@@ -1,9 +1,9 @@
 // Reads the text of a CMX 3600 edit decision list, as far as README.md describes it.
+import ./catalog { Catalog }
 import ./events { Channel, Event, Footage, Row, Transition }
 import ./invalid { Invalid }
 import ./lines
 import ./place { EdlLine, Place }
-import ./source { Source }
 import ./span { Span }
 import ./timecode { Frame, Timebase, is_timecode, max_frame }
 
@@ -123,68 +123,39 @@ fn OpenEvent.add_comment(edit self, place: Place, comment: Str) {
   }
 }
 
-pub data Edl {
-  events: List<Event> = [],
-
-  // The clip names that no source had, each with the first line that went by its reel instead.
-  passed_over: Map<Text, Place> = Map(),
-}
-
-pub fn undeclared(place: Place, name: Str) -> Invalid {
-  Invalid { place, message: "no source `{name}` is declared above the `edl` line" }
-}
-
 // Returns none for black.
-fn Edl.footage(
-  edit self,
-  line: Line,
-  clip_name: ClipName?,
-  sources: Map<Text, Frozen<Source>>,
-) -> Footage? {
-  if line.reel == "BL" { return none }
-
-  var name = line.reel[..]
-  if clip_name is some(given) {
-    if sources.has(given.name) {
-      name = given.name
-    } else if sources.has(line.reel) {
-      _ = @passed_over.get_or_insert(given.name, line.place)
-    } else {
-      message = "neither `{given.name}` nor `{line.reel}` is declared above the `edl` line"
-      fail Invalid { place: line.place, message }
-    }
-  }
-
-  source = sources.get(name) else fail undeclared(line.place, name)
+fn Line.footage(self, clip_name: ClipName?, edit sources: Catalog) -> Footage? {
+  if @reel == "BL" { return none }
+  source = sources.for_edl_line(@place, @reel, clip_name?.name)
 
   // A still's source in isn't used.
   recorded = source.recorded else return Footage { source, from: 0 }
-  code = source.timebase.respell(line.source_in)
+  code = source.timebase.respell(@source_in)
   from = source.timebase.parse_within(code, recorded) catch e {
-    fail Invalid { place: line.place, message: "source in `{line.source_in}` {e.message}" }
+    fail Invalid { place: @place, message: "source in `{@source_in}` {e.message}" }
   }
 
   Footage { source, from }
 }
 
-fn Edl.row(edit self, line: Line, clip_name: ClipName?, sources: Map<Text, Frozen<Source>>) -> Row {
-  footage = @footage(line, clip_name, sources)
-  if footage?.source is some(source) and line.record.size() > 0 {
-    for channel in line.channels { source.check_medium(channel.medium, line.place) }
+fn Line.row(self, clip_name: ClipName?, edit sources: Catalog) -> Row {
+  footage = @footage(clip_name, edit sources)
+  if footage?.source is some(source) and @record.size() > 0 {
+    for channel in @channels { source.check_medium(channel.medium, @place) }
   }
 
-  Row { place: line.place, channels: line.channels, footage, record: line.record }
+  Row { place: @place, channels: @channels, footage, record: @record }
 }
 
-fn Edl.add(edit self, event: OpenEvent, sources: Map<Text, Frozen<Source>>) {
-  first = @row(event.first, event.from_name, sources)
+fn OpenEvent.finish(self, edit sources: Catalog) -> Event {
+  first = @first.row(@from_name, edit sources)
   var transition: Transition? = none
-  if event.second is some(line) {
+  if @second is some(line) {
     frames = line.frames else panic("a cut is never a second line")
-    transition = Transition { frames, to: @row(line, event.to_name, sources) }
+    transition = Transition { frames, to: line.row(@to_name, edit sources) }
   }
 
-  @events.push(Event(first, transition))
+  Event(first, transition)
 }
 
 fn is_skipped(text: Str) -> Bool {
@@ -212,10 +183,10 @@ pub fn read(
   file: Str,
   named_at: Int,
   timebase: Timebase,
-  sources: Map<Text, Frozen<Source>>,
-) -> Edl {
+  edit sources: Catalog,
+) -> List<Event> {
   shared_name = Frozen.of(copy file)
-  var list = Edl {}, open: OpenEvent? = none, has_mode = false
+  var finished = List<Event>(), open: OpenEvent? = none, has_mode = false
   for index, bytes in lines.split(input) {
     place = Place { line: named_at, in_edl: EdlLine { file: shared_name, line: index + 1 } }
     text = lines.text(place, bytes)
@@ -247,7 +218,7 @@ pub fn read(
       continue
     }
 
-    if open is some(event) { list.add(event, sources) }
+    if open is some(event) { finished.push(event.finish(edit sources)) }
     first = Line(place, words, timebase)
     if first.frames is not none {
       message = "a transition has to come right after a `C` line with the same number"
@@ -262,6 +233,6 @@ pub fn read(
     fail Invalid { place, message: "the list that line {named_at} names has no events" }
   }
 
-  list.add(last, sources)
-  list
+  finished.push(last.finish(edit sources))
+  finished
 }

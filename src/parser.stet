@@ -1,6 +1,7 @@
 // Reads the text of a timeline, which README.md describes.
 import io
 import shlex
+import ./catalog { Catalog }
 import ./clip { Clip, is_unjoined }
 import ./edl
 import ./events { Routing }
@@ -19,10 +20,9 @@ import ./track { Medium, Track }
 type Draft {
   timebase: Timebase,
   start: Frame,
-  sources: Map<Text, Frozen<Source>> = Map(),
+  sources: Catalog = Catalog(),
   clips: List<Clip> = [],
   outgoing: List<Outgoing> = [],
-  passed_over: Map<Text, Place> = Map(),  // As in an `Edl`, for all of them.
 }
   claim every clip in @clips { is_unjoined(clip) }
 
@@ -37,16 +37,10 @@ fn Draft.new(place: Place, words: [Text]) -> Draft {
 }
 
 fn Draft.add_source(edit self, place: Place, name: Str, words: [Text]) {
-  if @sources.has(name) {
-    fail Invalid { place, message: "there's already a source `{name}`" }
-  }
-
-  // An event that went by its reel would have been checked against the wrong source.
-  if @passed_over.get(name) is some(event) { fail edl.undeclared(event, name) }
-
+  @sources.check_new_name(place, name)
   if words.first() == "still" {
     _ = Statement(place, words, settings: [], flags: ["still"])  // This refuses any other word.
-    @sources[name] = Frozen.of(Source.still(name, @timebase))
+    @sources.add(Source.still(name, @timebase))
     return
   }
 
@@ -62,7 +56,7 @@ fn Draft.add_source(edit self, place: Place, name: Str, words: [Text]) {
     source.clap = statement.frame_within("clap", timebase, recorded)
   }
 
-  @sources[name] = Frozen.of(source)
+  @sources.add(source)
 }
 
 // A dissolve is centered on its cut, unless `lead` says how many of its frames come first.
@@ -156,9 +150,7 @@ fn Draft.add_edl(
     fail Invalid { place, message: "can't read {file}: {e.reason}" }
   }
 
-  list = edl.read(input, file, place.line, @timebase, @sources)
-  for name, event in list.passed_over { _ = @passed_over.get_or_insert(name, event) }
-  for event in list.events {
+  for event in edl.read(input, file, place.line, @timebase, edit @sources) {
     @clips.append(event.clips(routing))
     @outgoing.append(event.outgoing(routing))
   }
@@ -189,7 +181,7 @@ fn Draft.add(
 fn Draft.finish(take self) -> Timeline {
   var clips = take @clips
   outgoing.add_fades(edit clips, @outgoing)
-  timeline = Timeline.assemble(@timebase, @start, @sources.values(), clips)
+  timeline = Timeline.assemble(@timebase, @start, @sources.all(), clips)
   outgoing.check_footage(timeline, @outgoing)
   timeline
 }
