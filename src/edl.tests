@@ -147,6 +147,8 @@ test "a mistake in the edl line is named" {
     ("x V1 V2", "there are two picture tracks"),
     ("x A1 V1 A1", "there are two sound tracks"),
     ("x wild wild", "`wild` is given twice"),
+    ("x wild overlay overlay wild", "`overlay` is given twice"),
+    ("x wild wild V1 V2", "there are two picture tracks"),
     ("x V0", "`V0` isn't a track, `overlay` or `wild`"),
   )
   expect outcome(header + "edl {words}", "") == ["line 4: {message}"]

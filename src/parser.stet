@@ -11,7 +11,7 @@ import ./outgoing { Outgoing }
 import ./place { Place }
 import ./source { Slate, Source }
 import ./span { Span }
-import ./statement { Statement }
+import ./statement { Statement, given_twice, unknown_word }
 import ./timecode { Frame, Timebase }
 import ./timeline { Timeline }
 import ./track { Medium, Track }
@@ -36,14 +36,7 @@ fn Draft.new(place: Place, words: [Text]) -> Draft {
   Draft { timebase, start: statement.frame_or("start", timebase, default: 0) }
 }
 
-fn Draft.add_source(edit self, place: Place, name: Str, words: [Text]) {
-  @sources.check_new_name(place, name)
-  if words.first() == "still" {
-    _ = Statement(place, words, settings: [], flags: ["still"])  // This refuses any other word.
-    @sources.add(Source.still(name, @timebase))
-    return
-  }
-
+fn parse_recording(place: Place, name: Str, words: [Text]) -> Source {
   statement =
     Statement(place, words, settings: ["rate", "length", "start", "slate", "clap"], flags: ["drop"])
   timebase = statement.timebase()
@@ -56,7 +49,17 @@ fn Draft.add_source(edit self, place: Place, name: Str, words: [Text]) {
     source.clap = statement.frame_within("clap", timebase, recorded)
   }
 
-  @sources.add(source)
+  source
+}
+
+fn Draft.add_source(edit self, place: Place, name: Str, words: [Text]) {
+  @sources.check_new_name(place, name)
+  @sources.add(match words {
+    ["still"] => Source.still(name, @timebase)
+    ["still", "still", ..] => fail given_twice(place, "still")
+    ["still", other, ..] => fail unknown_word(place, other, known: ["still"])
+    else => parse_recording(place, name, words)
+  })
 }
 
 // A dissolve is centered on its cut, unless `lead` says how many of its frames come first.
@@ -112,29 +115,30 @@ fn parse_track(word: Str) -> Track? {
   Track { medium, number }
 }
 
-// Reads the words that follow an EDL's name.
+// Reads the words that follow an EDL's name. A mistake in a track is named before a repeated flag.
 fn parse_routing(place: Place, words: [Text]) -> Routing {
-  var tracks = Map<Medium, Track>(), flags = List<Text>()
+  var tracks = Map<Medium, Track>(), flags = Set<Text>(), repeated: Text? = none
   for word in words {
-    if word == "overlay" or word == "wild" {
-      flags.push(word)
-    } else {
-      track = parse_track(word)
-        else fail Invalid { place, message: "`{word}` isn't a track, `overlay` or `wild`" }
+    if parse_track(word) is some(track) {
       if tracks.has(track.medium) {
         fail Invalid { place, message: "there are two {track.medium.name} tracks" }
       }
 
       tracks[track.medium] = track
+    } else if word != "overlay" and word != "wild" {
+      fail Invalid { place, message: "`{word}` isn't a track, `overlay` or `wild`" }
+    } else if not flags.add(word) and repeated is none {
+      repeated = word
     }
   }
 
-  statement = Statement(place, flags, settings: [], flags: ["overlay", "wild"])
+  if repeated is some(flag) { fail given_twice(place, flag) }
+
   Routing {
     picture: tracks.get(:picture) else Track { medium: :picture, number: 1 },
     first_sound: tracks.get(:sound) else Track { medium: :sound, number: 1 },
-    is_overlay: statement.has("overlay"),
-    is_wild: statement.has("wild"),
+    is_overlay: flags.has("overlay"),
+    is_wild: flags.has("wild"),
   }
 }
 

@@ -8,11 +8,19 @@ import ./timecode { Frame, FrameError, Timebase, is_number, is_timecode }
 
 pub type Statement { pub readonly place: Place, values: Map<Text, Text>, flags: Set<Text> }
 
+pub fn given_twice(place: Place, word: Str) -> Invalid {
+  Invalid { place, message: "`{word}` is given twice" }
+}
+
+pub fn unknown_word(place: Place, word: Str, known: [Str]) -> Invalid {
+  Invalid { place, message: "`{word}` isn't one of this line's words: {known.join(", ")}" }
+}
+
 // Reads words that may only be the given settings and flags, each at most once.
 pub fn Statement.new(place: Place, words: [Text], settings: [Str], flags: [Str]) -> Statement {
   var statement = Statement { place, values: Map(), flags: Set() }, at = 0
   while words.get(at) is some(word) {
-    if statement.has(word) { fail statement.invalid("`{word}` is given twice") }
+    if statement.has(word) { fail given_twice(place, word) }
 
     if flags.has(word) {
       statement.flags.add(word)
@@ -22,8 +30,7 @@ pub fn Statement.new(place: Place, words: [Text], settings: [Str], flags: [Str])
       statement.values[word] = value
       at += 2
     } else {
-      known = (settings + flags).join(", ")
-      fail statement.invalid("`{word}` isn't one of this line's words: {known}")
+      fail unknown_word(place, word, known: settings + flags)
     }
   }
 
