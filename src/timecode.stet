@@ -111,6 +111,14 @@ pub fn is_number(text: Str) -> Bool {
   not text.is_empty() and text.bytes.all(byte => byte.is_digit())
 }
 
+// Splits a text at each :, and at a ; that comes before the last field.
+fn split_fields(text: Str) -> List<Str> {
+  (clock, after_semicolon) = text.cut(';')
+  var fields = clock.split(':').list()
+  if after_semicolon is some(last) { fields.push(last) }
+  fields
+}
+
 fn parse_field(digits: Str) -> Size {
   if not is_number(digits) { fail FrameError.malformed }
 
@@ -125,22 +133,19 @@ const max_picture_rate = 1000
 // guessed at, since drop-frame and non-drop differ by 108 frames an hour. So is a short last field
 // at a sample rate, which may be counting frames at a rate that we aren't told.
 pub fn Timebase.parse(self, text: Str) -> Frame {
-  (clock, after_semicolon) = text.cut(';')
-  var fields = clock.split(':').map(digits => parse_field(digits))
-  if after_semicolon is some(digits) {
-    fields.push(parse_field(digits))
-  } else if fields is [count] {
-    return Frame.of(count) else fail FrameError.too_large
+  if is_number(text) {
+    return Frame.of(parse_field(text)) else fail FrameError.too_large
   }
 
-  [hours, minutes, seconds, frames] = fields else fail FrameError.malformed
-  last_field = after_semicolon else clock.cut_last(':').1 else panic("there are four fields")
-  if @per_second > max_picture_rate and last_field.size < @frame_digits() {
+  fields = split_fields(text)
+  [hours, minutes, seconds, frames] =
+    fields.map(digits => parse_field(digits)) else fail FrameError.malformed
+  if @per_second > max_picture_rate and fields[3].size < @frame_digits() {
     fail FrameError.may_not_be_samples
   }
 
-  if @is_drop_frame() and after_semicolon is none { fail FrameError.needs_drop_frame }
-  if not @is_drop_frame() and after_semicolon is not none { fail FrameError.is_not_drop_frame }
+  if @is_drop_frame() and not text.has(';') { fail FrameError.needs_drop_frame }
+  if not @is_drop_frame() and text.has(';') { fail FrameError.is_not_drop_frame }
 
   code = Timecode { hours, minutes, seconds, frames }
   if not @uses(code) { fail FrameError.unused }
@@ -149,9 +154,7 @@ pub fn Timebase.parse(self, text: Str) -> Frame {
 
 // Whether a text has a timecode's four fields, whatever their values.
 pub fn is_timecode(text: Str) -> Bool {
-  (clock, after_semicolon) = text.cut(';')
-  var fields = clock.split(':').list()
-  if after_semicolon is some(digits) { fields.push(digits) }
+  fields = split_fields(text)
   fields.size == 4 and fields.all(digits => is_number(digits))
 }
 
