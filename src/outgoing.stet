@@ -3,6 +3,7 @@
 import ./clip { Clip, fades_away, is_unjoined }
 import ./invalid { Invalid }
 import ./place { Place }
+import ./rate { Rate }
 import ./source { Source }
 import ./timecode { Frame }
 import ./timeline { Timeline }
@@ -78,6 +79,14 @@ pub fn add_fades(edit clips: [Clip], all: [Outgoing]) {
   }
 }
 
+// The clip may have run past the end of its recording, so it's the clip that says which day `from`
+// is on.
+fn Outgoing.carries_on(self, clip: Clip, rate: Rate) -> Bool {
+  clip.source.name == @source.name
+    and @source.timebase.find_time_of_day(@from, frame => clip.carries_on_with(frame, @cut, rate))
+      is not none
+}
+
 // Refuses a line that doesn't carry on with its clip's footage. That depends on the razor cuts
 // before it, so it needs the finished timeline.
 pub fn check_footage(timeline: Timeline, all: [Outgoing]) {
@@ -86,13 +95,7 @@ pub fn check_footage(timeline: Timeline, all: [Outgoing]) {
   positions = by_end(timeline.clips)
   for outgoing in all {
     clip = timeline.clips[outgoing.find(positions, outgoing.cut + outgoing.fade_out)]
-
-    // Past the end of a recording, a time of day isn't read as the next day's.
-    frames = [outgoing.from, outgoing.from + outgoing.source.timebase.frames_in_a_day()]
-    if clip.source.name != outgoing.source.name
-        or not frames.any(
-          frame => clip.carries_on_with(frame, outgoing.cut, timeline.timebase.rate)
-        ) {
+    if not outgoing.carries_on(clip, timeline.timebase.rate) {
       message = "the line doesn't carry on with the footage of {clip.place.name()}, "
         + "which {outgoing.transition.name()} goes out of"
       fail Invalid { place: outgoing.place, message }

@@ -167,15 +167,18 @@ pub fn Timebase.respell(self, code: Str) -> Text {
   }
 }
 
-pub fn Timebase.frames_in_a_day(self) -> Int {
-  Int(@frames_before(Timecode { hours: 24, minutes: 0, seconds: 0, frames: 0 }))
+// A recorder's clock starts again at midnight, so a time of day names a frame and also the one a
+// day later. Returns the first of the two that fits.
+pub fn Timebase.find_time_of_day(self, frame: Frame, fits: fn(Int) -> Bool) -> Int? {
+  day = Int(@frames_before(Timecode { hours: 24, minutes: 0, seconds: 0, frames: 0 }))
+  [frame, frame + day].first_where(fits)
 }
 
-// Reads a place in a recording. A recorder's clock starts again at midnight, so a timecode from
-// before the recording is the next day's, if that was recorded.
+// Reads a place in a recording. A timecode is the next day's if only that was recorded.
 pub fn Timebase.parse_within(self, text: Str, recorded: Span) -> Frame {
-  frame = @parse(text)
-  next_day = frame + @frames_in_a_day()
-  if not (text.has(':') and frame < recorded.start and recorded.has(next_day)) { return frame }
-  Frame.of(next_day) else fail FrameError.too_large
+  written = @parse(text)
+  if is_number(text) { return written }
+
+  meant = @find_time_of_day(written, frame => recorded.has(frame)) else written
+  Frame.of(meant) else fail FrameError.too_large
 }
