@@ -190,11 +190,8 @@ fn Draft.finish(take self) -> Timeline {
   timeline
 }
 
-// For a timeline that's read by itself, with no folder.
-pub fn no_file(_name: Str) -> List<u8> { fail io.error(".", :missing) }
-
 // `read_file` is given the name on each `edl` line.
-pub fn parse(input: [u8], read_file: fn(Str) -> List<u8> fails io.Error = no_file) -> Timeline {
+pub fn parse(input: [u8], read_file: fn(Str) -> List<u8> fails io.Error) -> Timeline {
   var draft: Draft? = none
   for index, bytes in lines.split(input) {
     place = Place { line: index + 1 }

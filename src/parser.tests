@@ -1,18 +1,18 @@
 import random
 import ./model
-import ./samples
+import ./samples { parse_typed }
 import ./writer
 
 const header = "timeline rate 24 start 100\nsource a rate 25 length 50\n"
 
 // Returns why the text is refused.
 fn refusal(text: [u8]) -> Text {
-  _ = parse(text) catch e { return "{e.place.line}: {e.message}" }
+  _ = parse_typed(text) catch e { return "{e.place.line}: {e.message}" }
   "accepted"
 }
 
 test "positions count at the timeline's rate, and `from` at the source's" {
-  timeline = parse("""
+  timeline = parse_typed("""
     # Reel 1, which isn't locked yet.
     timeline rate 24 start 01:00:00:00
 
@@ -30,7 +30,7 @@ test "positions count at the timeline's rate, and `from` at the source's" {
 
 test "a file saved on Windows is read" {
   text = "timeline rate 24\r\nsource a rate 24 length 5\r\nA1\ta at 0 for 5 from 0\r\n"
-  expect parse(concat([[0xef, 0xbb, 0xbf], text])).span == Span { start: 0, end: 5 }
+  expect parse_typed(concat([[0xef, 0xbb, 0xbf], text])).span == Span { start: 0, end: 5 }
 }
 
 const stray_break = "there's a line break that isn't LF or CR LF"
@@ -103,7 +103,7 @@ test "a dissolve is centered, with an odd frame after the cut, unless it has a l
   (words, start, end) =
     each(("4", 108, 112), ("5", 108, 113), ("4 lead 0", 110, 114), ("4 lead 4", 106, 110))
   text = header + "V1 a at 100 for 10 from 0\nV1 a at 110 for 10 from 20 dissolve {words}"
-  expect parse(text).dissolves.map(dissolve => dissolve.span) == [Span { start, end }]
+  expect parse_typed(text).dissolves.map(dissolve => dissolve.span) == [Span { start, end }]
 }
 
 test "a dissolve needs a clip that ends at its cut, on its own track" {
@@ -211,7 +211,7 @@ test "over 1,000 a second, a timecode is read just if its last field is as wide 
 
 // Returns the frames that a text stands for as a `from` and as a `clap`.
 fn from_and_clap(source_words: Str, text: Str) -> (Int, Int) {
-  clip = parse("""
+  clip = parse_typed("""
     timeline rate 24
     source a {source_words} slate 1 clap {text}
     V1 a at 0 for 1 from {text}
@@ -262,7 +262,7 @@ test "a still's line takes no other words" {
 }
 
 test "a source or a slate that's called still isn't one" {
-  timeline = parse(
+  timeline = parse_typed(
     header + """
       source still slate still clap 0 rate 24 length 9
       V1 still at 100 for 9 from 0
@@ -274,7 +274,7 @@ test "a source or a slate that's called still isn't one" {
 test "a still's `from` may be left out, and isn't used" {
   clip = with_still + "V1 logo at 100 for 9"
   from = each("0", "5000", "9".repeat(30), "10:00:00:00", "99:99:99:99", "0:0:0;0")
-  expect parse("{clip} from {from}").clips == parse(clip).clips
+  expect parse_typed("{clip} from {from}").clips == parse_typed(clip).clips
 }
 
 test "a still's `from` has to look like a frame number or a timecode" {

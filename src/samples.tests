@@ -1,4 +1,5 @@
 // Timelines for the tests.
+import io
 import random
 import ./model { Clip, Dissolve, Film, Rate, Source }
 import ./parser
@@ -6,20 +7,21 @@ import ./span { Span }
 import ./timeline { Timeline }
 import ./writer
 
+// Reads a timeline that has no EDLs beside it.
+pub fn parse_typed(text: [u8]) -> Timeline { parser.parse(text, _ => fail io.error(".", :missing)) }
+
 // Returns a timeline at 24 frames a second with these lines, the first of which is line 5. The
 // sources a, b and c each have 1,000 frames at that rate.
 pub fn with_lines(lines: Str) -> Timeline {
   sources = ["a", "b", "c"].map(name => "source {name} rate 24 length 1000\n").join("")
-  parser.parse("timeline rate 24\n{sources}{lines}") catch e {
-    panic("{e.place.line}: {e.message}")
-  }
+  parse_typed("timeline rate 24\n{sources}{lines}") catch e { panic("{e.place.line}: {e.message}") }
 }
 
 pub const usual_rates: List<Text> = ["12", "23.976", "24", "25", "29.97", "59.94", "60"]
 
 // Returns a timeline with these lines, in which the source `a` may have another rate.
 pub fn at_rates(timeline_rate: Str, source_rate: Str, lines: Str) -> Timeline {
-  parser.parse("timeline rate {timeline_rate}\nsource a rate {source_rate} length 999\n{lines}")
+  parse_typed("timeline rate {timeline_rate}\nsource a rate {source_rate} length 999\n{lines}")
 }
 
 const film_rate = Rate { frames: 24, seconds: 1 }
@@ -179,7 +181,7 @@ pub fn random_film(seed: Int, has_stills: Bool = false) -> (Film, Text) {
 // Returns a random film, and the timeline that the program reads from its text.
 pub fn random_timeline(seed: Int, has_stills: Bool = false) -> (Film, Timeline) {
   (film, text) = random_film(seed, has_stills)
-  (film, parser.parse(text) catch e { panic("{e.place.line}: {e.message}") })
+  (film, parse_typed(text) catch e { panic("{e.place.line}: {e.message}") })
 }
 
 // Cuts a clip short, or starts it late, so that the frames that are left fade as they did.
@@ -220,5 +222,5 @@ pub fn whole_and_cut(
   }
 
   var cut = Film { ..film, clips: pieces }
-  (whole, parser.parse(writer.write(edit rng, edit cut)))
+  (whole, parse_typed(writer.write(edit rng, edit cut)))
 }

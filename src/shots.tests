@@ -4,7 +4,6 @@ import ./appearances { appearances }
 import ./flatten { flatten }
 import ./main { run_tool }
 import ./model { Film }
-import ./parser
 import ./samples
 import ./writer
 
@@ -37,8 +36,8 @@ test "tracks of overlays change no flash or stray in the opaque picture beneath 
   }
 
   last_line = text.lines().size
-  expect outline(parser.parse(text + insets)).filter(shot => shot.0 <= last_line)
-    == outline(parser.parse(text))
+  expect outline(samples.parse_typed(text + insets)).filter(shot => shot.0 <= last_line)
+    == outline(samples.parse_typed(text))
 }
 
 // Whether taking a clip away would change the opaque picture, by way of a dissolve or a razor cut.
@@ -54,7 +53,7 @@ fn opaque_outline(take film: Film) -> List<(Text, Span, Bool)> {
   if film.clips.is_empty() { return [] }  // It had nothing but overlays, and would be refused.
 
   var rng = random.new(0)
-  timeline = parser.parse(writer.write(edit rng, edit film))
+  timeline = samples.parse_typed(writer.write(edit rng, edit film))
   outline(timeline).filter_map(((line, span, is_buried)) => {
     clip = film.clips.first_where(clip => clip.line == line) else panic("the film has this line")
     if clip.is_overlay { none } else { (clip.track, span, is_buried) }

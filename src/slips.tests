@@ -4,7 +4,6 @@ import ./flatten { flatten }
 import ./main { run_tool }
 import ./model { Film }
 import ./offsets { Offset }
-import ./parser
 import ./rate { Rate }
 import ./samples
 import ./writer
@@ -55,7 +54,7 @@ fn fitting_dissolves(film: Film) -> List<Span?> {
 
 fn slips_in(take film: Film) -> List<Slip> {
   var rng = random.new(0)
-  timeline = parser.parse(writer.write(edit rng, edit film))
+  timeline = samples.parse_typed(writer.write(edit rng, edit film))
   slips(timeline, flatten(timeline))
 }
 
@@ -85,7 +84,7 @@ test "at any three rates some `from` is in sync, and none that's a frame out at 
   due = (F64(at) * frame_times[0] / frame_times[2]).to_int() else panic("it's small")
   var has_cure = false
   for from in due - 5..=due + 6 {
-    timeline = parser.parse("""
+    timeline = samples.parse_typed("""
       timeline rate {rates[0]}
       source a rate {rates[1]} length 999 slate 1 clap 0
       source b rate {rates[2]} length 999 slate 1 clap 0
