@@ -126,6 +126,18 @@ fn parse_field(digits: Str) -> Size {
   Size.of(number) else fail FrameError.too_large
 }
 
+// The first field that can't be read is named, even if there aren't four.
+fn parse_fields(fields: [Str]) -> Timecode {
+  var values: [Size; 4] = [0; 4]
+  for at, digits in fields {
+    value = parse_field(digits)
+    if at < values.size { values[at] = value }
+  }
+
+  if fields.size != values.size { fail FrameError.malformed }
+  Timecode { hours: values[0], minutes: values[1], seconds: values[2], frames: values[3] }
+}
+
 // Any rate over this is taken to be a sample rate.
 const max_picture_rate = 1000
 
@@ -138,16 +150,13 @@ pub fn Timebase.parse(self, text: Str) -> Frame {
   }
 
   fields = split_fields(text)
-  [hours, minutes, seconds, frames] =
-    fields.map(digits => parse_field(digits)) else fail FrameError.malformed
+  code = parse_fields(fields)
   if @per_second > max_picture_rate and fields[3].size < @frame_digits() {
     fail FrameError.may_not_be_samples
   }
 
   if @is_drop_frame() and not text.has(';') { fail FrameError.needs_drop_frame }
   if not @is_drop_frame() and text.has(';') { fail FrameError.is_not_drop_frame }
-
-  code = Timecode { hours, minutes, seconds, frames }
   if not @uses(code) { fail FrameError.unused }
   Frame.of(@frames_before(code)) else fail FrameError.too_large
 }
