@@ -14,7 +14,7 @@ import ./span { Span }
 import ./timeline { Timeline }
 import ./wording { describe_offset }
 
-type Kind = black | silence | flash | stray | reuse | slip | overrun | dissolve | slate
+pub type Kind = black | silence | flash | stray | reuse | slip | overrun | dissolve | slate
 
 // A gap belongs to no clip.
 pub type Fault { frame: Int, kind: Kind, clip: Clip?, detail: Text }

@@ -3,7 +3,72 @@ import ./appearances { appearances }
 import ./flatten { flatten }
 import ./main { run_tool }
 import ./model
+import ./report { faults_of }
 import ./samples
+
+test "only the frames that two shots share are reused" {
+  first = "V1 a at 0 for 20 from 100\nV1 a at 20 for 20 from"
+  expect faults_of([:reuse], first + " {each(80, 120)}").is_empty()
+  expect faults_of([:reuse], first + " 83")
+    == ["37 reuse: 3 frames of a from 00:00:04:04, also seen at 00:00:00:00 (line 5)"]
+}
+
+test "buried footage and repeated sound aren't reused" {
+  expect faults_of([:reuse], """
+    V1 a at 0 for 20 from 0
+    V2 b at 10 for 10 from 0
+    V1 a at 20 for 20 from 10
+    A1 c at 0 for 20 from 0
+    A1 c at 20 for 20 from 0
+    """)
+    .is_empty()
+}
+
+test "footage that's seen in a dissolve counts" {
+  expect faults_of([:reuse], """
+    V1 a at 0 for 20 from 0
+    V1 b at 20 for 20 from 50 dissolve 4
+    V1 a at 40 for 20 from 20
+    """)
+    == ["40 reuse: 2 frames of a from 00:00:00:20, also seen at 00:00:00:20 (line 5)"]
+}
+
+test "a copy that's laid over itself in step isn't a second showing" {
+  expect faults_of([:reuse], "V1 a at 0 for 20 from 0\nV2 a at 5 for 9 from 5 overlay").is_empty()
+}
+
+test "a copy in step isn't a second showing at another rate, after a cutaway or in a dissolve" {
+  first = "source d rate 25 length 999\n"
+  expect faults_of(
+    [:reuse],
+    first + """
+      V1 d at 0 for 500 from 0
+      V2 d at 20 for 480 from 20 overlay
+      V3 b at 50 for 50 from 0
+      """,
+  ).is_empty()
+  expect faults_of(
+    [:reuse],
+    first + "V1 d at 0 for 20 from 0\nV1 d at 20 for 20 from 20 dissolve 8",
+  ).is_empty()
+}
+
+test "a razor cut doesn't change which of two showings is listed" {
+  inset = "V2 a at 20 for 10 from 60 overlay\n"
+  expect faults_of([:reuse], inset + "V1 a at 0 for 100 from 0")
+    == ["20 reuse: 10 frames of a from 00:00:02:12, also seen at 00:00:02:12 (line 6)"]
+  expect faults_of([:reuse], inset + "V1 a at 0 for 50 from 0\nV1 a at 50 for 50 from 50")
+    == ["20 reuse: 10 frames of a from 00:00:02:12, also seen at 00:00:02:12 (line 7)"]
+}
+
+test "a fast source's action is reused even on the frames between" {
+  expect faults_of([:reuse], """
+    source d rate 48 length 100
+    V1 d at 0 for 10 from 0
+    V1 d at 10 for 10 from 1
+    """)
+    == ["10 reuse: 18 frames of d from 00:00:00:01, also seen at 00:00:00:01 (line 6)"]
+}
 
 fn reuse_in(timeline: Timeline) -> List<Reuse> {
   reused_footage(timeline, Passes(timeline, appearances(timeline, flatten(timeline))))

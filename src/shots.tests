@@ -4,8 +4,96 @@ import ./appearances { appearances }
 import ./flatten { flatten }
 import ./main { run_tool }
 import ./model { Film }
+import ./report { faults_of }
 import ./samples
 import ./writer
+
+fn brief_shots_in(lines: Str) -> List<Text> { faults_of([:flash, :stray], lines) }
+
+test "a buried shot flashes between two cutaways" {
+  expect brief_shots_in("""
+    V1 a at 0 for 60 from 0
+    V2 b at 10 for 20 from 0
+    V3 c at 32 for 27 from 0
+    """)
+    == ["30 flash: buried a shows for 2 frames", "59 flash: buried a shows for 1 frame"]
+}
+
+test "a buried shot is a flash even if it's cut where the cutaways are" {
+  expect brief_shots_in("""
+    V1 a at 0 for 30 from 0
+    V1 a at 30 for 2 from 30
+    V1 a at 32 for 28 from 32
+    V2 b at 0 for 30 from 0
+    V2 c at 32 for 28 from 0
+    """)
+    == ["30 flash: buried a shows for 2 frames"]
+}
+
+test "a short clip is a stray up to the limit, unless it's hidden" {
+  clips = "V1 a at 0 for 7 from 0\nV1 b at 7 for 6 from 0\nV1 c at 13 for 20 from 0\n"
+  expect brief_shots_in(clips) == ["7 stray: b lasts only 6 frames"]
+  expect brief_shots_in(clips + "V2 a at 7 for 10 from 500").is_empty()
+}
+
+test "a short clip that carries on the same footage isn't a stray" {
+  first = "V1 a at 0 for 20 from 100\n{each("V1", "V2")} a at 20 for 2 from"
+  expect brief_shots_in(first + " 120").is_empty()
+  expect brief_shots_in(first + " 121") == ["20 stray: a lasts only 2 frames"]
+}
+
+test "a short clip that starts with the very next frame isn't a stray, at another rate" {
+  (rate, length, next) = each((12, 21, 11), (25, 24, 24), (60, 20, 48))
+  expect brief_shots_in("""
+    source d rate {rate} length 999
+    V1 d at 0 for {length} from 0
+    V1 d at {length} for 3 from {next}
+    """)
+    .is_empty()
+}
+
+test "what pops back after a fade out is a stray, even if the faded clip was partly buried" {
+  expect brief_shots_in("""
+    V1 a at 0 for 40 from 0 fadeout 8
+    V1 a at 40 for 2 from 40
+    V2 b at 10 for 10 from 0
+    """)
+    == ["40 stray: a lasts only 2 frames"]
+}
+
+test "a fade doesn't part clips that are seen together in step, or any but its own" {
+  expect brief_shots_in("V2 a at 0 for 20 from 0 fadeout 2\nV1 a at 19 for 3 from 19").is_empty()
+  expect brief_shots_in("V1 a at 0 for 3 from 0\nV2 a at 2 for 20 from 2 fadein 2").is_empty()
+  expect brief_shots_in("""
+    V1 a at 0 for 20 from 0
+    V1 a at 20 for 2 from 20
+    V2 b at 0 for 20 from 0 overlay fadeout 8
+    """)
+    .is_empty()
+}
+
+test "a title doesn't break up the shot beneath it, but can be a stray itself" {
+  expect brief_shots_in("V1 a at 0 for 20 from 0\nV2 b at 2 for 3 from 0 overlay")
+    == ["2 stray: b lasts only 3 frames"]
+}
+
+test "a buried shot flashes even if an inset of it is on screen, or has only just gone" {
+  expect brief_shots_in("""
+    V1 a at 0 for 100 from 0
+    V2 b at 10 for 30 from 0
+    V2 c at 42 for 30 from 0
+    V3 a at 10 for {each(62, 30)} from 10 overlay
+    """)
+    == ["40 flash: buried a shows for 2 frames"]
+}
+
+test "an overlay isn't part of an opaque shot, on its own track or on another" {
+  first = "V1 a at 0 for 20 from 0\n"
+  expect brief_shots_in(first + "V1 a at 20 for 3 from 20 overlay")
+    == ["20 stray: a lasts only 3 frames"]
+  expect brief_shots_in(first + "V2 a at 5 for 3 from 5 overlay")
+    == ["5 stray: a lasts only 3 frames"]
+}
 
 // Returns each brief shot's first line, its frames, and whether any of it is buried. They go by
 // where they start, and then from the top track down.

@@ -5,8 +5,76 @@ import ./main { run_tool }
 import ./model { Film }
 import ./offsets { Offset }
 import ./rate { Rate }
+import ./report { faults_of }
 import ./samples
 import ./writer
+
+test "sound that's a frame out is a slip, but only while its picture is seen" {
+  picture = "V1 a at 10 for 30 from 100\nV2 b at 20 for 10 from 0\n"
+  expect faults_of([:slip], picture + "A1 a at 0 for 50 from 90").is_empty()
+  expect faults_of([:slip], picture + "A1 a at 0 for 50 from 89 wild").is_empty()
+  expect faults_of([:slip], picture + "A1 a at 0 for 50 from 89") == [
+    "10 slip: a is 1 frame late against a (line 5), for 10 frames",
+    "30 slip: a is 1 frame late against a (line 5), for 10 frames",
+  ]
+}
+
+test "a separate recorder is lined up by its clap, to within half a frame" {
+  take_4a = """
+    source camera rate 24 length 999 slate 4A clap 24
+    source boom rate 48000 length 999999 slate 4A clap 96000
+    V1 camera at 0 for 48 from 48
+    A1 boom at 0 for 48 from
+    """
+
+  expect faults_of([:slip], take_4a + " {each(143_000, 144_000, 145_000)}").is_empty()
+  expect faults_of([:slip], take_4a + " 145001")
+    == ["0 slip: boom is 1001/2000 frame early against camera (line 7), for 48 frames"]
+}
+
+test "taking 23.976 for 24 shows as a slip" {
+  expect faults_of([:slip], """
+    source d rate 23.976 length 9000
+    V1 d at 0 for 3000 from 0
+    A1 d at 0 for 2000 from 0
+    A1 d at 2000 for 1000 from 2000
+    """)
+    == ["2000 slip: d is 2 frames early against d (line 6), for 1,000 frames"]
+}
+
+test "a dissolve across a jump cut isn't a slip" {
+  expect faults_of([:slip], """
+    V1 a at 0 for 20 from 0
+    V1 a at 20 for 20 from 500 dissolve 8
+    A1 a at 0 for 20 from 0
+    A1 a at 20 for 20 from 500 dissolve 12
+    """)
+    .is_empty()
+}
+
+// Returns the slips of two sounds that are both a frame early, and meet at frame 20.
+fn slips_around(words: Str) -> List<Text> {
+  faults_of([:slip], """
+    V1 a at 0 for 40 from 0
+    A1 a at 0 for 20 from 1
+    A1 a at 20 for 20 from 21 {words}
+    """)
+}
+
+test "neither sound slips in a crossfade that fits" {
+  expect slips_around("dissolve 8 lead 3") == [
+    "0 slip: a is 1 frame early against a (line 5), for 17 frames",
+    "25 slip: a is 1 frame early against a (line 5), for 15 frames",
+  ]
+  expect slips_around("dissolve 40").is_empty()
+}
+
+test "a sound slips in a fade, and in a crossfade that doesn't fit" {
+  expect slips_around(each("fadein 8 fadeout 8", "dissolve 41")) == [
+    "0 slip: a is 1 frame early against a (line 5), for 20 frames",
+    "20 slip: a is 1 frame early against a (line 5), for 20 frames",
+  ]
+}
 
 // Returns how far out each frame of each sound is, if it's judged.
 fn offsets(timeline: Timeline) -> List<Offset?> {
