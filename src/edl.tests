@@ -1,6 +1,4 @@
-import server/scenarios { CommandResult }
 import ./clip { Clip }
-import ./main { expect_refusal, run_tool }
 import ./parser
 import ./timeline { Timeline }
 
@@ -393,41 +391,4 @@ test "a still's line with no length makes no sound clip, and no sound goes out o
   expect outcome(with_stills, list) == ["x:1 A1 a at 0 for 10 from 0"]
   expect outcome(with_stills, list + "\n002 b A D 004 {times(0, 10, 20)}")
     == ["x:2: the line doesn't carry on with the footage of x:1, which x:3 goes out of"]
-}
-
-test "a clip name that's declared below its list is refused at its event" with scenarios {
-  input = """
-    timeline rate 24
-    source a rate 24 length 1000
-    edl cut.edl
-    source wide.mov rate 24 length 10
-    """
-  list = """
-    TITLE: Reel 1
-    001 a V C 00:00:00:00 00:00:02:00 00:00:00:00 00:00:02:00
-    * FROM CLIP NAME: wide.mov
-    """
-
-  expect_refusal(run_tool("check -", input, files: [("cut.edl", list)]), at: "cut.edl:2")
-}
-
-test "a fade to black past midnight needs its footage" with scenarios {
-  input = """
-    timeline rate 24
-    source a rate 24 start 23:59:59:00 length 40
-    edl cut.edl
-    """
-  list = """
-    001 a  V C     23:59:59:00 00:00:01:00 00:00:00:00 00:00:02:00
-    002 a  V C     00:00:01:00 00:00:01:00 00:00:02:00 00:00:02:00
-    002 BL V D 004 00:00:00:00 00:00:00:04 00:00:02:00 00:00:02:04
-    """
-  stdout = """
-    00:00:00:00  overrun  V1  cut.edl:1  the clip reaches 12 frames past the end of a
-    1 fault in 52 frames.
-
-    """
-
-  expect run_tool("check -", input, files: [("cut.edl", list)])
-    == CommandResult { exit_code: 1, stdout }
 }

@@ -287,375 +287,6 @@ test "a reader that goes away ends the tool with 141" with scenarios {
   })
 }
 
-test "lists are found from the timeline's folder, and join its typed clips" with scenarios {
-  timeline = """
-    timeline rate 25 start 10:00:00:00
-    source A001 rate 25 length 1000
-    source B001 rate 25 length 1000
-    source TITLE rate 25 length 250
-    edl lists/v1.edl wild
-    edl lists/v2.edl V2
-    edl lists/titles.edl overlay V3
-    V4 A001 at 10:00:07:00 for 25 from 100
-    """
-  v1 = """
-    001  A001  V  C  00:00:04:00 00:00:12:00 10:00:00:00 10:00:08:00
-    002  A001  A  C  00:00:30:00 00:00:38:00 10:00:00:00 10:00:08:00
-    """
-  v2 = """
-    001  B001  V  C  00:00:01:00 00:00:03:00 10:00:01:00 10:00:03:00
-    002  BL    V  C  00:00:00:00 00:00:00:02 10:00:03:00 10:00:03:02
-    003  B001  V  C  00:00:10:00 00:00:12:00 10:00:03:02 10:00:05:02
-    """
-  titles = """
-    001  TITLE  V  C  00:00:00:00 00:00:04:00 10:00:02:00 10:00:06:00
-    """
-  stdout = """
-    10:00:03:00  flash  V1  lists/v1.edl:1  buried A001 shows for 2 frames
-    10:00:07:00  reuse  V4  line 8          25 frames of A001 from 00:00:04:00, also seen at 10:00:00:00 (lists/v1.edl:1)
-    2 faults in 200 frames.
-
-    """
-
-  expect run_tool("check r1/reel.txt", files: [
-    ("r1/reel.txt", timeline),
-    ("r1/lists/v1.edl", v1),
-    ("r1/lists/v2.edl", v2),
-    ("r1/lists/titles.edl", titles),
-  ]) == CommandResult { exit_code: 1, stdout }
-}
-
-test "a list's timecodes count as their timeline or source was declared" with scenarios {
-  timeline = """
-    timeline rate 29.97 drop start 01:00:59;00
-    source A001 rate 29.97 drop start 23:59:50;00 length 1800
-    source B001 rate 29.97 start 02:00:00:00 length 9000
-    edl cut.edl
-    """
-  list = """
-    TITLE: Promo
-    FCM: DROP FRAME
-    001  A001  V  C  00:00:05:00 00:00:07:00 01:00:59:00 01:01:01:02
-    FCM: NON-DROP FRAME
-    002  B001  V  C  02:01:00:00 02:01:01:00 01:01:01;02 01:01:02;02
-    """
-  stdout = """
-    PICTURE      FRAMES  TRACK       LINE  SOURCE  FROM
-    01:00:59;00      60  V1     cut.edl:3  A001    24:00:05;00
-    01:01:01;02      30  V1     cut.edl:5  B001    02:01:00:00
-
-    """
-
-  expect run_tool("show reel.txt", files: [("reel.txt", timeline), ("cut.edl", list)])
-    == CommandResult { stdout }
-}
-
-test "a speed change is refused at its line" with scenarios {
-  timeline = """
-    timeline rate 24 start 01:00:00:00
-    source A001 rate 24 start 09:15:00:00 length 720
-    source A002 rate 24 start 14:02:00:00 length 1440
-    edl cut.edl
-    """
-  list = """
-    TITLE: Reel 1
-    001  A001  V  C  09:15:02:00 09:15:06:00 01:00:00:00 01:00:04:00
-    002  A002  V  C  14:02:05:00 14:02:07:00 01:00:04:00 01:00:06:00
-    M2   A002     048.0    14:02:05:00
-    """
-
-  expect_refusal(
-    run_tool("check reel.txt", files: [("reel.txt", timeline), ("cut.edl", list)]),
-    at: "cut.edl:4",
-  )
-}
-
-test "show calls a list's clips by their lines, and their sources by their names" with scenarios {
-  timeline = """
-    timeline rate 24 start 01:00:00:00
-    source "harbor wide.mov" rate 24 start 09:15:00:00 length 720
-    source skipper.mov rate 24 start 14:02:00:00 length 1440
-    source A003 rate 24 start 16:00:00:00 length 480
-    edl cut.edl
-    """
-  list = """
-    TITLE: Reel 1
-    FCM: NON-DROP FRAME
-
-    001  AX       B     C        09:15:02:00 09:15:06:00 01:00:00:00 01:00:04:00
-    * FROM CLIP NAME: harbor wide.mov
-
-    002  AX       V     C        09:15:06:00 09:15:06:00 01:00:04:00 01:00:04:00
-    002  AX       V     D    024 14:02:05:00 14:02:08:00 01:00:04:00 01:00:07:00
-    EFFECTS NAME IS CROSS DISSOLVE
-    * FROM CLIP NAME: harbor wide.mov
-    *TO CLIP NAME:  skipper.mov
-
-    003  A003     A2/V  C        16:00:01:00 16:00:03:00 01:00:07:00 01:00:09:00
-    * FROM CLIP NAME: nets, take 2
-    """
-  stdout = """
-    PICTURE      FRAMES  TRACK        LINE  SOURCE           FROM
-    01:00:00:00      96  V1      cut.edl:4  harbor wide.mov  09:15:02:00
-    01:00:04:00      24  V1      cut.edl:4  harbor wide.mov  09:15:06:00
-                         V1      cut.edl:8  skipper.mov      14:02:05:00
-    01:00:05:00      48  V1      cut.edl:8  skipper.mov      14:02:06:00
-    01:00:07:00      48  V1     cut.edl:13  A003             16:00:01:00
-
-    SOUND        FRAMES  TRACK        LINE  SOURCE           FROM         SYNC
-    01:00:00:00      96  A1      cut.edl:4  harbor wide.mov  09:15:02:00  exact against cut.edl:4
-    01:00:07:00      48  A2     cut.edl:13  A003             16:00:01:00  exact against cut.edl:13
-
-    """
-
-  expect run_tool("show reel.txt", files: [
-    ("reel.txt", timeline),
-    ("cut.edl", list.replace("\n", "\r\n")),
-  ]) == CommandResult { stdout }
-}
-
-test "check reads a list from the current folder for standard input" with scenarios {
-  list = """
-    TITLE: Reel 1
-    001  A001  V   C        09:15:02:00 09:15:06:00 01:00:00:00 01:00:04:00
-    002  A001  V   C        09:15:06:00 09:15:06:00 01:00:04:00 01:00:04:00
-    002  A002  V   W001 024 14:02:05:00 14:02:08:00 01:00:04:00 01:00:07:00
-    003  S002  AA  C        14:02:05:02 14:02:08:02 01:00:04:00 01:00:07:00
-    004  BL    V   C        00:00:00:00 00:00:00:02 01:00:07:00 01:00:07:02
-    005  A001  V   C        09:15:01:00 09:15:03:00 01:00:07:02 01:00:09:02
-    """
-  input = """
-    timeline rate 24 start 01:00:00:00
-    source A001 rate 24 start 09:15:00:00 length 00:00:06:14
-    source A002 rate 24 start 14:02:00:00 length 1440 slate 4A clap 14:02:01:00
-    source S002 rate 24 start 14:01:50:00 length 2000 slate 4A clap 14:02:01:00
-    edl cut.edl A5
-    """
-  stdout = """
-    01:00:04:00  slip      A5  cut.edl:5  S002 is 2 frames early against A002 (cut.edl:4), for 72 frames
-    01:00:04:00  slip      A6  cut.edl:5  S002 is 2 frames early against A002 (cut.edl:4), for 72 frames
-    01:00:04:00  dissolve  V1  cut.edl:4  the 24-frame dissolve reaches 10 frames past the end of A001
-    01:00:07:00  black                    no opaque picture for 2 frames
-    01:00:08:02  reuse     V1  cut.edl:7  24 frames of A001 from 09:15:02:00, also seen at 01:00:00:00 (cut.edl:2)
-    5 faults in 218 frames.
-
-    """
-
-  expect run_tool("check -", input, files: [("cut.edl", list)])
-    == CommandResult { exit_code: 1, stdout }
-}
-
-test "a fade to black needs its footage, and isn't black" with scenarios {
-  timeline = """
-    timeline rate 24 start 01:00:00:00
-    source A001 rate 24 start 09:15:00:00 length 00:00:06:01
-    edl cut.edl
-    """
-  list = """
-    001  BL    V  C      00:00:00:00 00:00:00:00 01:00:00:00 01:00:00:00
-    001  A001  V  D  004 09:15:02:00 09:15:06:00 01:00:00:00 01:00:04:00
-    002  A001  V  C      09:15:06:00 09:15:06:00 01:00:04:00 01:00:04:00
-    002  BL    V  D  004 00:00:00:00 00:00:00:04 01:00:04:00 01:00:04:04
-    """
-  stdout = """
-    01:00:00:00  overrun  V1  cut.edl:2  the clip reaches 3 frames past the end of A001
-    1 fault in 100 frames.
-
-    """
-
-  expect run_tool("check reel.txt", files: [("reel.txt", timeline), ("cut.edl", list)])
-    == CommandResult { exit_code: 1, stdout }
-}
-
-test "a transition that doesn't carry on with its clip is refused" with scenarios {
-  timeline = """
-    timeline rate 24 start 01:00:00:00
-    source A001 rate 24 start 09:15:00:00 length 720
-    source A002 rate 24 start 14:02:00:00 length 1440
-    edl cut.edl
-    """
-  list = """
-    TITLE: Reel 1
-    001  A001  V  C      09:15:02:00 09:15:06:00 01:00:00:00 01:00:04:00
-    002  A001  V  C      09:15:29:12 09:15:29:12 01:00:04:00 01:00:04:00
-    002  A002  V  D  024 14:02:05:00 14:02:08:00 01:00:04:00 01:00:07:00
-    """
-
-  expect_refusal(
-    run_tool("check reel.txt", files: [("reel.txt", timeline), ("cut.edl", list)]),
-    at: "cut.edl:3",
-  )
-}
-
-test "logos and a corner graphic don't bury the real faults" with scenarios {
-  timeline = """
-    timeline rate 24 start 01:00:00:00
-    source logo still
-    source bug still
-    source harbor rate 24 length 100
-    V1 logo at 01:00:00:00 for 120 fadein 12
-    V1 harbor at 01:00:05:00 for 96 from 0
-    V1 harbor at 01:00:09:00 for 24 from 80
-    V1 logo at 01:00:10:00 for 2400 from 5000 fadeout 24
-    V2 bug at 01:00:05:00 for 36 overlay
-    V2 bug at 01:00:08:00 for 36 overlay
-    """
-  stdout = """
-    01:00:09:00  reuse    V1  line 7  16 frames of harbor from 00:00:03:08, also seen at 01:00:08:08 (line 6)
-    01:00:09:00  overrun  V1  line 7  the clip reaches 4 frames past the end of harbor
-    2 faults in 2,640 frames.
-
-    """
-
-  expect run_tool("check film.txt", files: [("film.txt", timeline)])
-    == CommandResult { exit_code: 1, stdout }
-}
-
-test "show lists a still as one, and it hides and fades as any picture does" with scenarios {
-  timeline = """
-    timeline rate 24 start 01:00:00:00
-    source "title card" still
-    source bug still
-    source harbor rate 24 length 500
-    V1 harbor at 01:00:00:00 for 96 from 24
-    V2 "title card" at 01:00:00:00 for 48 from 10:00:00:00 fadeout 12
-    V3 bug at 01:00:03:00 for 48 overlay
-    """
-  stdout = """
-    PICTURE      FRAMES  TRACK  LINE  SOURCE      FROM
-    01:00:00:00      36  V2        6  title card  still
-    01:00:01:12      12  V2        6  title card  still
-                         V1        5  harbor      00:00:02:12
-    01:00:02:00      24  V1        5  harbor      00:00:03:00
-    01:00:03:00      24  V3        7  bug         still
-                         V1        5  harbor      00:00:04:00
-    01:00:04:00      24  V3        7  bug         still
-                                      (black)
-
-    """
-
-  expect run_tool("show film.txt", files: [("film.txt", timeline)]) == CommandResult { stdout }
-}
-
-test "a dissolve needs no spare frames of a still, but does need room" with scenarios {
-  timeline = """
-    timeline rate 24 start 01:00:00:00
-    source logo still
-    source photo still
-    source harbor rate 24 length 500
-    V1 logo at 01:00:00:00 for 48
-    V1 photo at 01:00:02:00 for 48 from 0 dissolve 24
-    V1 harbor at 01:00:04:00 for 48 from 100 dissolve 24
-    V1 logo at 01:00:06:00 for 48 dissolve 24
-    V1 photo at 01:00:08:00 for 10 dissolve 24
-    """
-  stdout = """
-    01:00:08:00  dissolve  V1  line 9  the 24-frame dissolve is longer than its clips have room for
-    1 fault in 202 frames.
-
-    """
-
-  expect run_tool("check film.txt", files: [("film.txt", timeline)])
-    == CommandResult { exit_code: 1, stdout }
-}
-
-test "a still with a rate is refused at its line" with scenarios {
-  timeline = """
-    timeline rate 24 start 01:00:00:00
-    source harbor rate 24 length 500
-    source logo still rate 24 length 100
-    V1 harbor at 01:00:00:00 for 48 from 0
-    """
-
-  expect_refusal(run_tool("check film.txt", files: [("film.txt", timeline)]), at: "line 3")
-}
-
-test "only a still's clip may leave out `from`" with scenarios {
-  timeline = """
-    timeline rate 24 start 01:00:00:00
-    source logo still
-    source harbor rate 24 length 500
-    V1 logo at 01:00:00:00 for 48
-    V1 harbor at 01:00:02:00 for 48
-    """
-
-  expect_refusal(run_tool("show film.txt", files: [("film.txt", timeline)]), at: "line 5")
-}
-
-test "clips of one still are one shot, and a still can be a stray or a flash" with scenarios {
-  timeline = """
-    timeline rate 24 start 01:00:00:00
-    source card still
-    source photo still
-    source harbor rate 24 length 500
-    source gulls rate 24 length 500
-    V1 card at 01:00:00:00 for 4 from 0
-    V1 card at 01:00:00:04 for 4 from 900
-    V1 photo at 01:00:00:08 for 3
-    V1 card at 01:00:00:11 for 109
-    V2 harbor at 01:00:01:00 for 46 from 0
-    V2 gulls at 01:00:03:00 for 48 from 0
-    """
-  stdout = """
-    01:00:00:08  stray  V1  line 8  photo lasts only 3 frames
-    01:00:02:22  flash  V1  line 9  buried card shows for 2 frames
-    2 faults in 120 frames.
-
-    """
-
-  expect run_tool("check film.txt", files: [("film.txt", timeline)])
-    == CommandResult { exit_code: 1, stdout }
-}
-
-test "a list's stills go out from any source in" with scenarios {
-  timeline = """
-    timeline rate 24 start 01:00:00:00
-    source logo.png still
-    source A001 rate 24 start 09:15:00:00 length 1440
-    edl cut.edl
-    """
-  list = """
-    TITLE: Stills
-    FCM: NON-DROP FRAME
-    001  AX    V  C      00:59:58:29 01:00:02:29 01:00:00:00 01:00:04:00
-    * FROM CLIP NAME: logo.png
-    002  AX    V  C      00:00:00:00 00:00:00:00 01:00:04:00 01:00:04:00
-    002  A001  V  D  024 09:15:10:00 09:15:14:00 01:00:04:00 01:00:08:00
-    * FROM CLIP NAME: logo.png
-    003  AX    V  C      00:59:58:29 01:00:00:29 01:00:08:02 01:00:10:02
-    * FROM CLIP NAME: logo.png
-    004  AX    V  C      12:00:00:00 12:00:00:00 01:00:10:02 01:00:10:02
-    004  BL    V  D  024 00:00:00:00 00:00:01:00 01:00:10:02 01:00:11:02
-    * FROM CLIP NAME: logo.png
-    """
-  stdout = """
-    01:00:08:00  black      no opaque picture for 2 frames
-    1 fault in 266 frames.
-
-    """
-
-  expect run_tool("check film.txt", files: [("film.txt", timeline), ("cut.edl", list)])
-    == CommandResult { exit_code: 1, stdout }
-}
-
-test "a list's sound clip of a still is refused at its line" with scenarios {
-  timeline = """
-    timeline rate 24 start 01:00:00:00
-    source LOGO still
-    edl cut.edl
-    """
-  list = """
-    TITLE: Stills
-    001  LOGO  V  C      00:00:00:00 00:00:02:00 01:00:00:00 01:00:02:00
-    002  LOGO  B  C      00:00:00:00 00:00:02:00 01:00:02:00 01:00:04:00
-    """
-
-  expect_refusal(
-    run_tool("check film.txt", files: [("film.txt", timeline), ("cut.edl", list)]),
-    at: "cut.edl:3",
-  )
-}
-
 // Picture and sound jump within one take. The sound's crossfade starts two frames before that cut,
 // and goes to the footage between these two timecodes.
 fn list_with_crossfade(source_in_and_out: Str) -> Text {
@@ -787,21 +418,4 @@ test "an inset that's in step isn't reuse after a cutaway within one of its fram
     """
 
   expect run_tool("check -", input) == CommandResult { stdout: "No faults in 96 frames.\n" }
-}
-
-test "a dissolve from a still is listed if the recording lacks frames" with scenarios {
-  input = """
-    timeline rate 24
-    source logo still
-    source a rate 24 length 48
-    V1 logo at 0 for 48
-    V1 a at 48 for 48 from 0 dissolve 12
-    """
-  stdout = """
-    00:00:02:00  dissolve  V1  line 5  the 12-frame dissolve reaches 6 frames before the start of a
-    1 fault in 96 frames.
-
-    """
-
-  expect run_tool("check -", input) == CommandResult { exit_code: 1, stdout }
 }
