@@ -46,12 +46,6 @@ test "silence is a fault only between sounds, and if no track fills it" {
     == ["10 silence: no sound for 2 frames"]
 }
 
-test "the gaps match the model's" {
-  (film, timeline) = samples.random_timeline(each(0..1000))
-  expect black_gaps(timeline, 4) == model.black_gaps(film, 4)
-  expect silent_gaps(timeline, 4) == model.silent_gaps(film, 4)
-}
-
 test "a title over a gap is still black, and a wild sound's gap is still silence" with scenarios {
   input = """
     timeline rate 24
@@ -73,4 +67,10 @@ test "a title over a gap is still black, and a wild sound's gap is still silence
     """
 
   expect run_tool("check - --brief 2", input) == CommandResult { exit_code: 1, stdout }
+}
+
+test "the gaps match the model's" {
+  (film, timeline) = samples.random_timeline(each(0..1000))
+  expect black_gaps(timeline, 4) == model.black_gaps(film, 4)
+  expect silent_gaps(timeline, 4) == model.silent_gaps(film, 4)
 }

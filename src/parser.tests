@@ -1,4 +1,6 @@
 import random
+import server/scenarios { CommandResult }
+import ./main { run_tool }
 import ./model
 import ./samples { parse_typed }
 import ./writer
@@ -54,6 +56,13 @@ test "the timeline line comes first" {
   expect refusal("timeline") == "1: `rate` is missing"
   expect refusal("timeline rate 25 drop") == "1: only 29.97, 59.94 and 119.88 can be `drop`"
   expect refusal("timeline rate 23.9").starts_with("1: `rate 23.9` isn't a rate such as 25")
+}
+
+test "a timeline with no clips is a mistake, for both commands" with scenarios {
+  command = each("check -", "show -")
+  input = each("timeline rate 24\nsource cam rate 24 length 1000\n", "timeline rate 24")
+  expect run_tool(command, input)
+    == CommandResult { exit_code: 2, stderr: "cutcheck: line 1: the timeline has no clips\n" }
 }
 
 test "a mistake in a line is named" {
@@ -176,6 +185,35 @@ test "a random fade is refused at its line just if the model says that it's a mi
   }
 }
 
+test "a sound report's timecode is refused at a sample rate, and one in samples is read"
+    with scenarios {
+  from_a_report = """
+    timeline rate 24 start 01:00:00:00
+    source cam rate 24 start 14:02:00:00 length 1440 slate 4A clap 14:02:01:00
+    source boom rate 48000 start 14:01:50:00 length 5760000 slate 4A clap 14:02:01:00
+    V1 cam at 01:00:00:00 for 96 from 14:02:05:00
+    A1 boom at 01:00:00:00 for 96 from 14:02:05:12
+    """
+  stderr = "cutcheck: line 3: `start 14:01:50:00` has too few digits in its last field, which "
+    + "counts samples at this rate. The source can be declared at its timecode's rate instead\n"
+
+  in_samples = """
+    timeline rate 24 start 01:00:00:00
+    source cam rate 24 start 14:02:00:00 length 1440 slate 4A clap 14:02:01:00
+    source boom rate 48000 start 14:01:50:00000 length 5760000 slate 4A clap 14:02:01:00000
+    V1 cam at 01:00:00:00 for 96 from 14:02:05:00
+    A1 boom at 01:00:00:00 for 96 from 14:02:05:24000
+    """
+  stdout = """
+    01:00:00:00  slip  A1  line 5  boom is 12 frames early against cam (line 4), for 96 frames
+    1 fault in 96 frames.
+
+    """
+
+  expect run_tool("check -", input: from_a_report) == CommandResult { exit_code: 2, stderr }
+  expect run_tool("check -", input: in_samples) == CommandResult { exit_code: 1, stdout }
+}
+
 // Such a field may be the frames of a sound report, and only a whole one is sure to be samples.
 test "over 1,000 a second, a timecode is read just if its last field is as wide as show's" {
   (rate, needed) = each(
@@ -207,6 +245,26 @@ test "over 1,000 a second, a timecode is read just if its last field is as wide 
   } else {
     expect answer.starts_with("4: ") and answer.contains("counts samples")
   }
+}
+
+test "a take may run past midnight, and a clip that starts just before it still overruns"
+    with scenarios {
+  input = """
+    timeline rate 24
+    source cam rate 24 start 23:59:50:00 length 1000 slate 9 clap 00:00:01:00
+    source boom rate 24 length 2000 slate 9 clap 100
+    V1 cam at 0 for 96 from 00:00:05:00
+    V1 cam at 96 for 48 from 23:59:49:22
+    A1 boom at 0 for 96 from 196
+    """
+  stdout = """
+    00:00:04:00  overrun  V1  line 5  the clip reaches 2 frames before the start of cam
+    1 fault in 144 frames.
+
+    """
+
+  expect run_tool("check -", input) == CommandResult { exit_code: 1, stdout }
+  expect run_tool("show -", input).stdout.contains("cam     24:00:05:00")
 }
 
 // Returns the frames that a text stands for as a `from` and as a `clap`.

@@ -70,6 +70,44 @@ test "a fast source's action is reused even on the frames between" {
     == ["10 reuse: 18 frames of d from 00:00:00:01, also seen at 00:00:00:01 (line 6)"]
 }
 
+test "reuse is listed against the latest showing, even of a frame that's held" with scenarios {
+  input = """
+    timeline rate 24
+    source a rate 24 length 1000
+    source b rate 24 length 1000
+    source c rate 24 length 1000
+    source slow rate 1 length 100
+    V1 a at 0 for 24 from 0
+    V1 a at 24 for 24 from 0
+    V1 a at 48 for 24 from 12
+    V1 slow at 72 for 30 from 0
+    V2 slow at 108 for 36 from 1
+    V3 b at 102 for 12 from 0
+    """
+  stdout = """
+    00:00:01:00  reuse  V1  line 7   24 frames of a from 00:00:00:00, also seen at 00:00:00:00 (line 6)
+    00:00:02:00  reuse  V1  line 8   12 frames of a from 00:00:00:12, also seen at 00:00:01:12 (line 7)
+    00:00:04:18  reuse  V2  line 10  1 frame of slow from 00:00:01:00, also seen at 00:00:04:00 (line 9)
+    3 faults in 144 frames.
+
+    """
+
+  expect run_tool("check -", input) == CommandResult { exit_code: 1, stdout }
+}
+
+test "an inset that's in step isn't reuse after a cutaway within one of its frames" with scenarios {
+  input = """
+    timeline rate 24
+    source a rate 1 length 1000
+    source b rate 24 length 1000
+    V1 a at 0 for 96 from 0
+    V2 a at 0 for 96 from 0 overlay
+    V3 b at 30 for 12 from 0
+    """
+
+  expect run_tool("check -", input) == CommandResult { stdout: "No faults in 96 frames.\n" }
+}
+
 fn reuse_in(timeline: Timeline) -> List<Reuse> {
   reused_footage(timeline, Passes(timeline, appearances(timeline, flatten(timeline))))
 }
@@ -182,29 +220,4 @@ test "a held frame is reused if its two clips are in step, but are never seen to
         """,
     )
   )
-}
-
-test "reuse is listed against the latest showing, even of a frame that's held" with scenarios {
-  input = """
-    timeline rate 24
-    source a rate 24 length 1000
-    source b rate 24 length 1000
-    source c rate 24 length 1000
-    source slow rate 1 length 100
-    V1 a at 0 for 24 from 0
-    V1 a at 24 for 24 from 0
-    V1 a at 48 for 24 from 12
-    V1 slow at 72 for 30 from 0
-    V2 slow at 108 for 36 from 1
-    V3 b at 102 for 12 from 0
-    """
-  stdout = """
-    00:00:01:00  reuse  V1  line 7   24 frames of a from 00:00:00:00, also seen at 00:00:00:00 (line 6)
-    00:00:02:00  reuse  V1  line 8   12 frames of a from 00:00:00:12, also seen at 00:00:01:12 (line 7)
-    00:00:04:18  reuse  V2  line 10  1 frame of slow from 00:00:01:00, also seen at 00:00:04:00 (line 9)
-    3 faults in 144 frames.
-
-    """
-
-  expect run_tool("check -", input) == CommandResult { exit_code: 1, stdout }
 }

@@ -95,6 +95,109 @@ test "an overlay isn't part of an opaque shot, on its own track or on another" {
     == ["5 stray: a lasts only 3 frames"]
 }
 
+test "footage with razor cuts flashes between cutaways, and is a stray after its fade out"
+    with scenarios {
+  input = """
+    timeline rate 24
+    source a rate 24 length 1000
+    source b rate 24 length 1000
+    source c rate 24 length 1000
+    V1 a at 0 for 30 from 0
+    V1 a at 30 for 2 from 30
+    V1 a at 32 for 40 from 32 fadeout 8
+    V1 a at 72 for 2 from 72
+    V2 b at 0 for 30 from 0
+    V2 c at 32 for 20 from 0
+    """
+  stdout = """
+    00:00:01:06  flash  V1  line 6  buried a shows for 2 frames
+    00:00:03:00  stray  V1  line 8  a lasts only 2 frames
+    2 faults in 74 frames.
+
+    """
+
+  expect run_tool("check -", input) == CommandResult { exit_code: 1, stdout }
+}
+
+test "a buried shot flashes through two fades" with scenarios {
+  input = """
+    timeline rate 24
+    source harbor rate 24 length 500
+    source nets rate 24 length 500
+    source gulls rate 24 length 500
+    V1 harbor at 0 for 144 from 0 fadein 4 fadeout 4
+    V2 nets at 24 for 48 from 0 fadeout 3
+    V2 gulls at 72 for 48 from 0 fadein 2
+    A1 harbor at 0 for 144 from 0 fadein 12 fadeout 12
+    """
+  stdout = """
+    00:00:02:21  flash  V1  line 5  buried harbor shows for 5 frames
+    1 fault in 144 frames.
+
+    """
+
+  expect run_tool("check -", input) == CommandResult { exit_code: 1, stdout }
+}
+
+test "a picture that pops up after its fade out, or before its fade in, is a stray" with scenarios {
+  input = """
+    timeline rate 24
+    source a rate 24 length 1000
+    source b rate 24 length 1000
+    V1 a at 0 for 96 from 0 fadeout 24
+    V1 a at 96 for 2 from 96
+    V1 b at 98 for 3 from 0
+    V1 b at 101 for 48 from 3 fadein 12
+    """
+  stdout = """
+    00:00:04:00  stray  V1  line 5  a lasts only 2 frames
+    00:00:04:02  stray  V1  line 6  b lasts only 3 frames
+    2 faults in 149 frames.
+
+    """
+
+  expect run_tool("check -", input) == CommandResult { exit_code: 1, stdout }
+}
+
+test "a corner graphic that goes opaque for two frames is a stray" with scenarios {
+  input = """
+    timeline rate 24
+    source a rate 24 length 1000
+    source logo still
+    V1 a at 0 for 200 from 0
+    V2 logo at 0 for 72 overlay
+    V2 logo at 72 for 2
+    V2 logo at 74 for 72 overlay
+    """
+  stdout = """
+    00:00:03:00  stray  V2  line 6  logo lasts only 2 frames
+    1 fault in 200 frames.
+
+    """
+
+  expect run_tool("check -", input) == CommandResult { exit_code: 1, stdout }
+}
+
+test "a buried logo flashes, though overlays of it follow it and lie over it" with scenarios {
+  input = """
+    timeline rate 24
+    source a rate 24 length 1000
+    source logo still
+    V1 a at 0 for 200 from 0
+    V2 logo at 50 for 52
+    V2 logo at 102 for 2 overlay
+    V3 a at 50 for 50 from 500
+    V4 logo at 0 for 200 overlay
+    """
+  stdout = """
+    00:00:04:04  flash  V2  line 5  buried logo shows for 2 frames
+    1 fault in 200 frames.
+
+    """
+
+  expect run_tool("check -", input) == CommandResult { exit_code: 1, stdout }
+}
+
 // Returns each brief shot's first line, its frames, and whether any of it is buried. They go by
 // where they start, and then from the top track down.
 fn outline(timeline: Timeline) -> List<(Int, Span, Bool)> {
@@ -229,28 +332,4 @@ test "a shot that starts at a razor cut goes by its top clip, as any other does"
     V2 a at 20 for 3 from 20 fadein 2
     """))
     == [(7, Span { start: 20, end: 23 }, false)]
-}
-
-test "footage with razor cuts flashes between cutaways, and is a stray after its fade out"
-    with scenarios {
-  input = """
-    timeline rate 24
-    source a rate 24 length 1000
-    source b rate 24 length 1000
-    source c rate 24 length 1000
-    V1 a at 0 for 30 from 0
-    V1 a at 30 for 2 from 30
-    V1 a at 32 for 40 from 32 fadeout 8
-    V1 a at 72 for 2 from 72
-    V2 b at 0 for 30 from 0
-    V2 c at 32 for 20 from 0
-    """
-  stdout = """
-    00:00:01:06  flash  V1  line 6  buried a shows for 2 frames
-    00:00:03:00  stray  V1  line 8  a lasts only 2 frames
-    2 faults in 74 frames.
-
-    """
-
-  expect run_tool("check -", input) == CommandResult { exit_code: 1, stdout }
 }

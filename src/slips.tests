@@ -42,6 +42,58 @@ test "taking 23.976 for 24 shows as a slip" {
     == ["2000 slip: d is 2 frames early against d (line 6), for 1,000 frames"]
 }
 
+test "a razor cut at mixed rates makes no slip, and a real one after it is exact" with scenarios {
+  cut_once = """
+    timeline rate 29.97
+    source a rate 23.976 length 1000
+    V1 a at 0 for 21 from 0
+    V1 a at 21 for 40 from 16
+    A1 a at 0 for 61 from 0
+    """
+
+  cut_and_moved = """
+    timeline rate 29.97
+    source a rate 23.976 length 1000
+    V1 a at 0 for 21 from 0
+    V1 a at 21 for 21 from 16
+    V1 a at 42 for 18 from 33
+    V1 a at 60 for 30 from 52
+    A1 a at 0 for 11 from 0
+    A1 a at 11 for 79 from 8
+    """
+  stdout = """
+    00:00:02:00  slip  A1  line 8  a is 5 frames late against a (line 6), for 30 frames
+    1 fault in 90 frames.
+
+    """
+
+  expect run_tool("check -", input: cut_once)
+    == CommandResult { stdout: "No faults in 61 frames.\n" }
+  expect run_tool("check -", input: cut_and_moved) == CommandResult { exit_code: 1, stdout }
+}
+
+test "at mixed rates, the nearer `from` after an insert is in sync" with scenarios {
+  input = """
+    timeline rate 59.94
+    source a rate 23.976 length 1000
+    source b rate 23.976 length 1000
+    V1 a at 0 for 21 from 0
+    V1 b at 21 for 20 from 0
+    V1 a at 41 for 59 from 16
+    V1 b at 100 for 41 from 100
+    V1 a at 141 for 59 from 57
+    A1 a at 0 for 200 from 0
+    """
+  stdout = """
+    00:00:02:21  slip  A1  line 9  a is 1 1/2 frames late against a (line 8), for 59 frames
+    1 fault in 200 frames.
+
+    """
+
+  expect run_tool("check -", input) == CommandResult { exit_code: 1, stdout }
+  expect run_tool("show -", input).stdout.contains("1 frame early against line 6")
+}
+
 test "a dissolve across a jump cut isn't a slip" {
   expect faults_of([:slip], """
     V1 a at 0 for 20 from 0
@@ -74,6 +126,91 @@ test "a sound slips in a fade, and in a crossfade that doesn't fit" {
     "0 slip: a is 1 frame early against a (line 5), for 20 frames",
     "20 slip: a is 1 frame early against a (line 5), for 20 frames",
   ]
+}
+
+test "a slip is listed on both sides of a crossfade that doesn't fit" with scenarios {
+  input = """
+    timeline rate 24
+    source a rate 24 length 1000
+    source b rate 24 length 1000
+    source c rate 24 length 1000
+    V1 a at 0 for 96 from 100
+    A1 a at 0 for 48 from 101 fadein 12
+    A1 a at 48 for 48 from 149 dissolve 60 lead 0
+    """
+  stdout = """
+    00:00:00:00  slip      A1  line 6  a is 1 frame early against a (line 5), for 48 frames
+    00:00:02:00  slip      A1  line 7  a is 1 frame early against a (line 5), for 48 frames
+    00:00:02:00  dissolve  A1  line 7  the 60-frame dissolve is longer than its clips have room for
+    3 faults in 96 frames.
+
+    """
+
+  expect run_tool("check -", input) == CommandResult { exit_code: 1, stdout }
+}
+
+// Picture and sound jump within one take. The sound's crossfade starts two frames before that cut,
+// and goes to the footage between these two timecodes.
+fn list_with_crossfade(source_in_and_out: Str) -> Text {
+  """
+    001 a V C     00:00:00:00 00:00:02:00 00:00:00:00 00:00:02:00
+    002 a V C     00:00:10:00 00:00:12:00 00:00:02:00 00:00:04:00
+    003 a A C     00:00:00:00 00:00:01:22 00:00:00:00 00:00:01:22
+    003 a A D 004 {source_in_and_out} 00:00:01:22 00:00:04:00
+    """
+}
+
+test "a list's crossfade that's centered on a cut within one take isn't a slip" with scenarios {
+  input = "timeline rate 24\nsource a rate 24 length 1000\nedl cut.edl\n"
+  files: List<(Str, [u8])> = [("cut.edl", list_with_crossfade("00:00:09:22 00:00:12:00"))]
+  expect run_tool("check -", input, files) == CommandResult { stdout: "No faults in 96 frames.\n" }
+  expect run_tool("show -", input, files).stdout
+    .contains("00:00:01:22       2  A1     cut.edl:4  a       00:00:09:22  192 frames early")
+}
+
+test "a slip is listed for its frames outside a crossfade, typed or from a list" with scenarios {
+  input = """
+    timeline rate 24
+    source a rate 24 length 1000
+    edl cut.edl
+    A2 a at 0 for 48 from 0
+    A2 a at 48 for 48 from 242 dissolve 4
+    """
+  stdout = """
+    00:00:02:02  slip  A1  cut.edl:4  a is 2 frames early against a (cut.edl:2), for 46 frames
+    00:00:02:02  slip  A2  line 5     a is 2 frames early against a (cut.edl:2), for 46 frames
+    2 faults in 96 frames.
+
+    """
+
+  expect run_tool("check -", input, files: [
+    ("cut.edl", list_with_crossfade("00:00:10:00 00:00:12:02")),
+  ]) == CommandResult { exit_code: 1, stdout }
+}
+
+test "at mixed rates, a list's crossfade that's rounded to the farther frame is a slip"
+    with scenarios {
+  input = """
+    timeline rate 29.97
+    source a rate 23.976 length 1000
+    V1 a at 0 for 50 from 0
+    V1 a at 50 for 50 from 240
+    edl cut.edl
+    """
+  list = """
+    001 a A  C     00:00:00:00 00:00:01:13 00:00:00:00 00:00:01:17
+    001 a A  D 006 00:00:09:22 00:00:11:16 00:00:01:17 00:00:03:10
+    002 a A2 C     00:00:00:00 00:00:01:13 00:00:00:00 00:00:01:17
+    002 a A2 D 006 00:00:09:21 00:00:11:15 00:00:01:17 00:00:03:10
+    """
+  stdout = """
+    00:00:01:23  slip  A2  cut.edl:4  a is 3/4 frame late against a (line 4), for 47 frames
+    1 fault in 100 frames.
+
+    """
+
+  expect run_tool("check -", input, files: [("cut.edl", list)])
+    == CommandResult { exit_code: 1, stdout }
 }
 
 // Returns how far out each frame of each sound is, if it's judged.
@@ -168,50 +305,4 @@ test "at any three rates some `from` is in sync, and none that's a frame out at 
   }
 
   expect has_cure
-}
-
-test "a slip is listed on both sides of a crossfade that doesn't fit" with scenarios {
-  input = """
-    timeline rate 24
-    source a rate 24 length 1000
-    source b rate 24 length 1000
-    source c rate 24 length 1000
-    V1 a at 0 for 96 from 100
-    A1 a at 0 for 48 from 101 fadein 12
-    A1 a at 48 for 48 from 149 dissolve 60 lead 0
-    """
-  stdout = """
-    00:00:00:00  slip      A1  line 6  a is 1 frame early against a (line 5), for 48 frames
-    00:00:02:00  slip      A1  line 7  a is 1 frame early against a (line 5), for 48 frames
-    00:00:02:00  dissolve  A1  line 7  the 60-frame dissolve is longer than its clips have room for
-    3 faults in 96 frames.
-
-    """
-
-  expect run_tool("check -", input) == CommandResult { exit_code: 1, stdout }
-}
-
-test "at mixed rates, a list's crossfade that's rounded to the farther frame is a slip"
-    with scenarios {
-  input = """
-    timeline rate 29.97
-    source a rate 23.976 length 1000
-    V1 a at 0 for 50 from 0
-    V1 a at 50 for 50 from 240
-    edl cut.edl
-    """
-  list = """
-    001 a A  C     00:00:00:00 00:00:01:13 00:00:00:00 00:00:01:17
-    001 a A  D 006 00:00:09:22 00:00:11:16 00:00:01:17 00:00:03:10
-    002 a A2 C     00:00:00:00 00:00:01:13 00:00:00:00 00:00:01:17
-    002 a A2 D 006 00:00:09:21 00:00:11:15 00:00:01:17 00:00:03:10
-    """
-  stdout = """
-    00:00:01:23  slip  A2  cut.edl:4  a is 3/4 frame late against a (line 4), for 47 frames
-    1 fault in 100 frames.
-
-    """
-
-  expect run_tool("check -", input, files: [("cut.edl", list)])
-    == CommandResult { exit_code: 1, stdout }
 }
