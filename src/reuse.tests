@@ -129,8 +129,7 @@ test "footage that plays once isn't reused, wherever a dissolve or a cutaway fal
   (timeline_rate, source_rate) = (each(samples.usual_rates), each(samples.usual_rates))
   cut = each(20..26)
   whole = "source b rate 24 length 999\nV1 a at 0 for 90 from 0\n"
-  uncut = samples.at_rates(timeline_rate, source_rate, whole)
-  from = uncut.clips[0].source_frame(cut, uncut.timebase.rate)
+  from = samples.frame_reached(timeline_rate, source_rate, cut)
 
   for length in 6..18 {
     edits = [
@@ -165,15 +164,16 @@ test "a razor cut through every track makes no reuse, and hides none" {
       """,
   )
 
-  reached = whole.clips.map(clip => clip.source_frame(cut, whole.timebase.rate))
+  from = samples.frame_reached(timeline_rate, source_rate, cut)
+  copy_reached = copy_from + samples.frame_reached(timeline_rate, source_rate, cut - copy_at)
   in_pieces = samples.at_rates(
     timeline_rate,
     source_rate,
     cutaway + """
       V1 a at 0 for {cut} from 0
-      V1 a at {cut} for {60 - cut} from {reached[0]}
+      V1 a at {cut} for {60 - cut} from {from}
       V2 a at {copy_at} for {cut - copy_at} from {copy_from} overlay
-      V2 a at {cut} for {50 + copy_at - cut} from {reached[1]} overlay
+      V2 a at {cut} for {50 + copy_at - cut} from {copy_reached} overlay
       """,
   )
   expect has_reuse(in_pieces) == has_reuse(whole)
@@ -184,8 +184,8 @@ test "a frame that's held across a hidden razor cut isn't reused" {
   (cut, cutaway) = (each(18..26), each(1..5))
   first =
     "source b rate 24 length 999\nV1 a at 0 for {cut} from 0\nV2 b at 20 for {cutaway} from 0\n"
-  uncut = samples.at_rates(timeline_rate, source_rate, first)
-  second = "V1 a at {cut} for 40 from {uncut.clips[0].source_frame(cut, uncut.timebase.rate)}"
+  from = samples.frame_reached(timeline_rate, source_rate, cut)
+  second = "V1 a at {cut} for 40 from {from}"
   expect not has_reuse(samples.at_rates(timeline_rate, source_rate, first + second))
 }
 
@@ -198,8 +198,7 @@ test "clips that are seen together in step aren't reuse, whatever covers them in
   (whole_track, copy_track) = each(("V1", "V2"), ("V2", "V1"))
 
   whole = "source b rate 24 length 999\n{whole_track} a at 0 for 70 from 0 overlay\n"
-  uncut = samples.at_rates(timeline_rate, source_rate, whole)
-  from = uncut.clips[0].source_frame(start, uncut.timebase.rate)
+  from = samples.frame_reached(timeline_rate, source_rate, start)
   lines = """
     {copy_track} a at {start} for {end - start} from {from} overlay
     V3 b at 30 for {cutaway} from 0

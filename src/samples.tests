@@ -3,6 +3,7 @@ import io
 import random
 import ./model { Clip, Dissolve, Film, Rate, Source }
 import ./parser
+import ./rate as real_rate
 import ./span { Span }
 import ./timeline { Timeline }
 import ./writer
@@ -22,6 +23,13 @@ pub const usual_rates: List<Text> = ["12", "23.976", "24", "25", "29.97", "59.94
 // Returns a timeline with these lines, in which the source `a` may have another rate.
 pub fn at_rates(timeline_rate: Str, source_rate: Str, lines: Str) -> Timeline {
   parse_typed("timeline rate {timeline_rate}\nsource a rate {source_rate} length 999\n{lines}")
+}
+
+// Returns the source frame that playing on from frame 0 reaches after so many timeline frames.
+pub fn frame_reached(timeline_rate: Str, source_rate: Str, elapsed: Int) -> Int {
+  from = real_rate.Rate.parse(timeline_rate) else panic("it's a rate")
+  to = real_rate.Rate.parse(source_rate) else panic("it's a rate")
+  elapsed * from.seconds * to.frames / (from.frames * to.seconds)
 }
 
 const film_rate = Rate { frames: 24, seconds: 1 }
@@ -182,6 +190,12 @@ pub fn random_film(seed: Int, has_stills: Bool = false) -> (Film, Text) {
 pub fn random_timeline(seed: Int, has_stills: Bool = false) -> (Film, Timeline) {
   (film, text) = random_film(seed, has_stills)
   (film, parse_typed(text) catch e { panic("{e.place.line}: {e.message}") })
+}
+
+// Returns the timeline that the program reads from a film's text, and gives each clip its line.
+pub fn timeline_of(edit film: Film) -> Timeline {
+  var rng = random.new(0)
+  parse_typed(writer.write(edit rng, edit film))
 }
 
 // Cuts a clip short, or starts it late, so that the frames that are left fade as they did.

@@ -243,8 +243,7 @@ fn shapes_the_picture(film: Film, clip: model.Clip) -> Bool {
 fn opaque_outline(take film: Film) -> List<(Text, Span, Bool)> {
   if film.clips.is_empty() { return [] }  // It had nothing but overlays, and would be refused.
 
-  var rng = random.new(0)
-  timeline = samples.parse_typed(writer.write(edit rng, edit film))
+  timeline = samples.timeline_of(edit film)
   outline(timeline).filter_map(((line, span, is_buried)) => {
     clip = film.clips.first_where(clip => clip.line == line) else panic("the film has this line")
     if clip.is_overlay { none } else { (clip.track, span, is_buried) }
@@ -262,8 +261,7 @@ test "taking overlays away, from any track, changes no flash or stray in the opa
 test "an overlay that plays on through a cut doesn't change whether that cut is seen" {
   (timeline_rate, source_rate) = (each(samples.usual_rates), each(samples.usual_rates))
   (cut, step) = (each(20..25), each(-3..4))
-  uncut = samples.at_rates(timeline_rate, source_rate, "V1 a at 0 for 40 from 0")
-  from = uncut.clips[0].source_frame(cut, uncut.timebase.rate)
+  from = samples.frame_reached(timeline_rate, source_rate, cut)
   opaque = "V2 a at 0 for {cut} from 0\nV1 a at {cut} for 3 from {from + step}\n"
   overlay = "V2 a at {cut} for 20 from {from} overlay"
   expect outline(samples.at_rates(timeline_rate, source_rate, opaque + overlay))
@@ -282,9 +280,8 @@ test "a cut can be seen just if it goes back, stalls or skips more than playing 
   (timeline_rate, source_rate, cut) =
     (each(samples.usual_rates), each(samples.usual_rates), each(20..32))
   first = "V1 a at 0 for {cut} from 0\n"
-  uncut = samples.at_rates(timeline_rate, source_rate, first)
-  last = uncut.clips[0].source_frame(cut - 1, uncut.timebase.rate)
-  playing_on = uncut.clips[0].source_frame(cut, uncut.timebase.rate) - last
+  last = samples.frame_reached(timeline_rate, source_rate, cut - 1)
+  playing_on = samples.frame_reached(timeline_rate, source_rate, cut) - last
   for step in -2..8 {
     second = "V1 a at {cut} for 3 from {last + step}"
     is_stray = not outline(samples.at_rates(timeline_rate, source_rate, first + second)).is_empty()
@@ -310,8 +307,7 @@ test "a brief clip that carries on with a long one is a stray just if a fade mee
   (first_fade, second_fade) = (each("", "fadein 2", "fadeout 2"), each("", "fadein 2", "fadeout 2"))
 
   first = "source logo still\nV2 {name} at 0 for {cut} from 0 {first_fade}\n"
-  uncut = samples.at_rates(timeline_rate, source_rate, first)
-  from = uncut.clips[0].source_frame(cut, uncut.timebase.rate)
+  from = samples.frame_reached(timeline_rate, source_rate, cut)
   second = "{track} {name} at {cut} for {end - cut} from {from} {second_fade}"
 
   stray = if cut == 3 {

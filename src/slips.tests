@@ -1,4 +1,3 @@
-import random
 import server/scenarios { CommandResult }
 import ./flatten { flatten }
 import ./main { run_tool }
@@ -7,7 +6,6 @@ import ./offsets { Offset }
 import ./rate { Rate }
 import ./report { faults_of }
 import ./samples
-import ./writer
 
 test "sound that's a frame out is a slip, but only while its picture is seen" {
   picture = "V1 a at 10 for 30 from 100\nV2 b at 20 for 10 from 0\n"
@@ -258,8 +256,7 @@ fn fitting_dissolves(film: Film) -> List<Span?> {
 }
 
 fn slips_in(take film: Film) -> List<Slip> {
-  var rng = random.new(0)
-  timeline = samples.parse_typed(writer.write(edit rng, edit film))
+  timeline = samples.timeline_of(edit film)
   slips(timeline, flatten(timeline))
 }
 
