@@ -3,6 +3,25 @@
 # number of faults. Work that grew with the square of the clips wouldn't finish.
 set -eu
 
+# Checks the film, which has to have faults, and to end its report with this line.
+expect_verdict() {
+  code=0
+  "$PROGRAM" check film > faults || code=$?
+  test "$code" = 1
+  test "$(tail -n 1 faults)" = "$1"
+}
+
+# Expects so many lines of the last report to match a pattern.
+expect_faults() {
+  test "$(grep -c "$2" faults)" = "$1"
+}
+
+# Expects so many lines of what `show` prints for the film to match a pattern.
+expect_shown() {
+  "$PROGRAM" show film > listing
+  test "$(grep -c "$2" listing)" = "$1"
+}
+
 # In each of 50,000 scenes, the last frame of a buried shot flashes after a cutaway, the cutaway is
 # the same footage as the last time, and the sound is a frame late.
 awk 'BEGIN {
@@ -19,16 +38,11 @@ awk 'BEGIN {
   }
 }' > film
 
-code=0
-"$PROGRAM" check film > faults || code=$?
-test "$code" = 1
-test "$(grep -c ' flash ' faults)" = 50000
-test "$(grep -c ' reuse ' faults)" = 49999
-test "$(grep -c ' slip ' faults)" = 50000
-test "$(tail -n 1 faults)" = '149,999 faults in 5,000,000 frames.'
-
-"$PROGRAM" show film > listing
-test "$(grep -c '1 frame late' listing)" = 50000
+expect_verdict '149,999 faults in 5,000,000 frames.'
+expect_faults 50000 ' flash '
+expect_faults 49999 ' reuse '
+expect_faults 50000 ' slip '
+expect_shown 50000 '1 frame late'
 
 # One take has 100,000 razor cuts at mixed rates, which mustn't drift from its uncut sound. Each of
 # 50,000 other sounds has its own source, and every second one has a slate that matches none.
@@ -45,14 +59,9 @@ awk 'BEGIN {
   }
 }' > film
 
-code=0
-"$PROGRAM" check film > faults || code=$?
-test "$code" = 1
-test "$(grep -c ' slate ' faults)" = 25000
-test "$(tail -n 1 faults)" = '25,000 faults in 2,100,000 frames.'
-
-"$PROGRAM" show film > listing
-test "$(grep -c ' exact ' listing)" = 100000
+expect_verdict '25,000 faults in 2,100,000 frames.'
+expect_faults 25000 ' slate '
+expect_shown 100000 ' exact '
 
 # A list has 50,000 scenes, for picture and two sound channels. Each fades in, dissolves to footage
 # that lacks a frame, and fades out.
@@ -79,14 +88,9 @@ BEGIN {
   print "edl cut.edl" > "film"
 }' > cut.edl
 
-code=0
-"$PROGRAM" check film > faults || code=$?
-test "$code" = 1
-test "$(grep -c ' overrun ' faults)" = 150000
-test "$(tail -n 1 faults)" = '150,000 faults in 5,000,000 frames.'
-
-"$PROGRAM" show film > listing
-test "$(grep -c ' exact against cut.edl:' listing)" = 200000
+expect_verdict '150,000 faults in 5,000,000 frames.'
+expect_faults 150000 ' overrun '
+expect_shown 200000 ' exact against cut.edl:'
 
 # Two stills are repeated in 50,000 scenes. The logo is cut into three brief clips that are one
 # shot, and the card is a stray.
@@ -103,14 +107,9 @@ awk 'BEGIN {
   }
 }' > film
 
-code=0
-"$PROGRAM" check film > faults || code=$?
-test "$code" = 1
-test "$(grep -c ' stray .* card ' faults)" = 50000
-test "$(tail -n 1 faults)" = '50,000 faults in 750,000 frames.'
-
-"$PROGRAM" show film > listing
-test "$(grep -c ' still$' listing)" = 300000
+expect_verdict '50,000 faults in 750,000 frames.'
+expect_faults 50000 ' stray .* card '
+expect_shown 300000 ' still$'
 
 # A slow take and its inset each hold a frame through 100,000 cutaways, which isn't reuse. Its sound
 # is cut at each of those, and is a whole source frame out, but only outside its crossfades.
@@ -127,8 +126,5 @@ awk 'BEGIN {
   }
 }' > film
 
-code=0
-"$PROGRAM" check film > faults || code=$?
-test "$code" = 1
-test "$(grep -c ' slip .* 24 frames early .* for 8 frames' faults)" = 100001
-test "$(tail -n 1 faults)" = '100,001 faults in 2,400,000 frames.'
+expect_verdict '100,001 faults in 2,400,000 frames.'
+expect_faults 100001 ' slip .* 24 frames early .* for 8 frames'
