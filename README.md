@@ -1,27 +1,56 @@
 # Faults in the Final Cut
 
-`cutcheck` flattens a film's editing timeline, and lists by timecode the faults that are too brief
-to notice while watching.
+`cutcheck` is for the assistant who checks a film before it leaves the editing suite. It reads the
+edit as a text timeline, and works out what's seen and heard on every frame. Then it lists the faults
+that are too brief to notice while watching, such as a flash of a buried shot, sound that has slipped,
+or a dissolve that needs footage that nobody recorded.
 
-    stet build                                   # writes the program to tmp/main
-    tmp/main check examples/reel1.txt            # lists the faults
-    tmp/main check examples/reel1.txt --brief 2  # only gaps and shots of up to 2 frames are too brief
-    tmp/main show examples/reel1.txt             # lists what's visible, and how each sound lines up
+## A first check
+This timeline is in examples/scene.txt:
 
-The first `check` prints:
+    timeline rate 24
+    source interview rate 24 length 1000
+    source harbor    rate 24 length 500
+    V1 interview at 0  for 240 from 100
+    V2 harbor    at 48 for 46  from 0
+    V2 harbor    at 96 for 48  from 200
+    A1 interview at 0  for 48  from 101
 
-    01:00:00:12  overrun   V2  line 18  the clip reaches 2 frames past the end of title
-    01:00:04:00  dissolve  V1  line 13  the 24-frame dissolve reaches 10 frames before the start of gulls
-    01:00:07:00  black                  no opaque picture for 2 frames
-    01:00:07:00  silence                no sound for 2 frames
-    01:00:11:22  flash     V1  line 14  buried skipper shows for 2 frames
-    01:00:14:00  slip      A1  line 23  boom is 2 frames early against skipper (line 14), for 72 frames
-    01:00:17:00  stray     V1  line 15  nets lasts only 3 frames
-    01:00:17:03  reuse     V1  line 16  36 frames of harbor from 09:15:05:00, also seen at 01:00:03:00 (line 12)
-    8 faults in 480 frames.
+The first three lines give the film's frame rate and its two recordings. Each of the others is a clip,
+which goes on a track `at` a frame of the film, lasts `for` so many frames, and starts `from` a frame
+of its recording. Here an interview is on picture track V1, two shots of a harbor lie over it on V2,
+and its sound is on A1.
 
-Name `-` to read standard input. The exit code is 0 if all is well, 1 if `check` found faults, 2 if
-the command line, the timeline or an EDL can't be read, and 3 if the output was lost.
+With the Stet toolchain installed, build the program and check the timeline:
+
+    stet build
+    tmp/main check examples/scene.txt
+
+It prints this report:
+
+    00:00:00:00  slip   A1  line 7  interview is 1 frame early against interview (line 4), for 48 frames
+    00:00:03:22  flash  V1  line 4  buried interview shows for 2 frames
+    2 faults in 240 frames.
+
+Each fault has its timecode, its kind, and the track and line of its clip. The sound on line 7 starts
+from frame 101 and its picture from frame 100, so it has slipped. The two harbor shots don't quite
+meet, so the interview flashes between them.
+
+## Running it
+`stet build` writes the program to tmp/main. It has two commands, and either will read standard input
+if you give `-` for the file.
+
+| Command | What it does |
+|-|-|
+| `check FILE` | It lists the faults, in the order of the film. |
+| `check FILE --brief 2` | It does the same, but only gaps and shots of up to 2 frames are too brief. |
+| `show FILE` | It lists what's visible on every frame, and how each sound lines up. |
+
+The exit code is 0 if all is well, 1 if `check` found faults, 2 if the command line, the timeline or
+an EDL can't be read, and 3 if the output was lost.
+
+For a longer example, check examples/reel1.txt, which has every kind of fault but `slate`. To check
+an edit that an editing system has exported, see [Reading EDLs](#reading-edls).
 
 ## The faults
 "Brief" is at most a quarter of a second, rounded up to whole frames, unless you give `--brief`.
@@ -39,9 +68,10 @@ the command line, the timeline or an EDL can't be read, and 3 if the output was 
 | `slate` | A sound that isn't `wild` can't be checked: no other source has its slate, and its own is in no picture clip. |
 
 A cut that carries on with the same footage can't be seen, so the clips on its two sides are one shot.
-So are clips that are seen together in step. But a cut can be seen if the outgoing clip's fade out ends
-on it or the incoming clip's fade in starts on it, on one track or two. And an overlay and an opaque
-clip are never one shot, even on one track.
+So are clips that are seen together *in step*, which means that they play the same footage less than
+a frame apart. But a cut can be seen if the outgoing clip's fade out ends on it or the incoming clip's
+fade in starts on it, on one track or two. And an overlay and an opaque clip are never one shot, even
+on one track.
 
 A sound is in sync with a picture if it's out by at most half a frame at the slowest of three rates:
 the timeline's, the picture source's and the sound source's. Choosing `from` can't always get closer.
@@ -49,7 +79,7 @@ Any more than that is a slip, however large it is, unless the clip is `wild` or 
 Offsets are printed in timeline frames.
 
 ## Limits
-"No faults" means that none of the faults above was found. It doesn't promise any of the following.
+"No faults" only means that none of the faults above was found. These are the things that it can miss.
 
 **Picture**
 - Black and shots that are longer than brief are taken to be meant, so they pass.
@@ -233,81 +263,79 @@ source, a file that can't be read, a list with no events, and whatever would be 
 The run then exits with 2 and names the place, as in `cut.edl:12`.
 
 ## What's proved and what's tested
-The proofs start from the sources, clips and EDL events as they were read, and stop before anything
-is put into words. They cover every run that doesn't panic. Below, a fault is *found* when its own
-check sees it, and *listed* when it reaches the list that `check` prints. These are proved, except
-where they say otherwise:
-- **EDL events.** In an event that isn't refused, each line with a source and a length gives one clip
-  for each of its channels, with the right track, frames, source, dissolve and fades. The event gives
-  no other clip. A fade to black from a line with no length lengthens a clip that ends there, and
-  changes no other. That this clip is on the right track is only tested. So are which events are
-  refused, and that every event's clips reach the timeline.
-- **Clips.** Putting the timeline together loses no clip and adds none. It's refused exactly when
-  there are no clips, two overlap on a track, one starts before the timeline, a dissolve has no clip
-  to come from, or a fade shares a frame or a cut with a dissolve. Before that, fades are refused if
-  they don't fit in their clip.
-- **What's visible.** On every frame, it's exactly the picture clips that are playing, between their
-  cuts or in a dissolve that fits, and that no opaque clip on a higher track hides. A clip hides
-  nothing while it fades, or while it dissolves to or from an overlay.
-- **Black and silence.** A gap that an opaque clip covers is never found as black, even while that
-  clip fades. Every brief run of frames with no opaque clip is found, at its exact length, and nothing
-  else is. The same goes for silence between sounds.
-- **Dissolves.** Every dissolve is checked. It passes exactly when it fits its two clips and both
-  sources contain every frame it needs, as a still always does.
-- **Overruns.** If no `overrun` or `dissolve` fault is found, no clip plays a frame that nobody
-  recorded.
-- **Stills.** A still is never listed as an overrun or as reused, and no dissolve is found to lack its
-  frames. That a sound clip of it is refused is only tested.
-- **Rates.** The source frame under a timeline frame is the exact fraction, rounded down once. It's
-  counted on through each razor cut, and from the beginning of the `from` frame after any other cut.
-- **Sync.** Every frame between a sound's cuts is lined up once. It's found as slipped exactly when a
-  picture with its source or its slate is visible, none of those is within half a frame at the
-  slowest of the three rates, the sound isn't `wild`, and the frame isn't in a crossfade that fits.
-  The offset is exact, and is from one of those pictures. If starting either clip a source frame
-  later turns early into late, or late into early, one of those two starts is in sync. The two sides
-  of a razor cut are equally far out from any other clip.
-- **Reuse.** Footage is only listed as reused if every frame of it was recorded, and is seen in two
-  different clips of its source. Its first frame is seen at both of the places that are found. A frame
-  that a faster source skips between two that it shows counts as seen. Two clips that are ever seen
-  together in step are never found as reuse of each other. Whether they're in step is only tested.
-- **No missed reuse.** A recorded frame that's seen again is found as reuse of its latest showing,
-  unless the program takes the two showings for one: the same clip, footage that carries on across a
-  cut, or copies that play in step. That choice is only tested, and a wrong one could hide a real
-  repeat or make a false one.
-- **Timecodes.** The hours, minutes, seconds and frames worked out for a frame are what a counter
-  shows after stepping there from 00:00:00:00, in drop-frame too. Reading and writing them as text are
-  only tested.
-- **Slates.** `slate` is listed at the start of just those sounds that aren't `wild`, whose slate no
-  other declared source has, and whose source is in no picture clip. A sound with no slate is never
-  listed as `slate`, and is only checked against its own source's picture.
-- **The list of faults.** It's in the order of the film. It has every brief black gap and failed
-  dissolve, and no others, at their frames. It has a slip or a reuse only on a frame where there is
-  one, and it has the first slip of every sound clip that has any.
+A rule that's *proved* has been shown to hold for every edit, by `stet prove`. One that's *tested* has
+been tried on examples and on random films, by `stet test`.
 
-Nothing is proved about `flash` and `stray`, or about which clips are one shot.
+The proofs start once the text has been read, and stop before the report is put into words. So reading
+and wording are only tested. So is the fact that the program doesn't crash, and the proofs say nothing
+about a run that does.
 
-The rest is only tested. On 1,000 random films, all that `check` and `show` print, and their exit
-codes, are compared with a frame-by-frame model that shares no code with the program. The films are
-written as text, with timecodes, drop-frame, sample rates, razor cuts, fades and default leads. Another
-1,000 are exported as EDLs, with some clips left typed, and have to print what the model gives for
-the same edit. Both tests are run again on 1,000 films that have stills. That covers:
-- reading the text and the EDLs, and the wording, numbers and timecodes that are printed;
-- flashes and strays, which clips overrun, and how many frames an overrun or a dissolve lacks;
-- that each silence, overrun and reuse that's found is listed, and each slip after a clip's first;
-- which picture a slip names if there are several, and where one slip ends and the next starts;
-- the default for `--brief`, and the order of layers and of faults on the same frame.
+### Proved
+**The edit**
+- Putting the clips together loses none and adds none. It's refused exactly when there are no clips,
+  two overlap on a track, one starts before the timeline, a dissolve has no clip to come from, or a
+  fade meets a dissolve. Fades that don't fit in their clip are refused too.
+- In an EDL event that's accepted, each line with a source and a length gives one clip for each of its
+  channels, just as it's written, and there are no others. A fade to black from a line with no length
+  lengthens a clip that ends there, and changes no other.
+- What's visible on each frame is exactly the pictures that are playing and that no opaque clip above
+  them hides. A clip hides nothing while it fades, or while it dissolves to or from an overlay.
+- Frame rates never drift. Each source frame comes from an exact fraction that's rounded down once,
+  and is counted on through razor cuts.
+- The timecode that's worked out for a frame is the one that a counter would show there, in drop-frame
+  too.
 
-Other tests don't rest on the model. Overlays on any track, and cuts that can't be seen, change no
-flash or stray in the opaque picture, and a cut that a fade meets can be seen. Footage that plays once
-isn't called reused, at any pair of seven usual rates, and some `from` is in sync at any three. In the
-random films, razor cuts outside dissolves change no source frame, offset or slipped frame, and moving
-a cut within its crossfade, with the sound left where it was, changes no slip. Timecodes around
-midnight, and short ones at sample rates, have tests of their own.
+**Gaps and footage**
+- Every brief black gap is listed, and nothing else is. So a gap that an opaque clip covers is never
+  called black, even while that clip fades.
+- Every brief silence between sounds is found, and nothing else is. Both kinds of gap are found at
+  their exact lengths.
+- A dissolve passes exactly when it fits its two clips and both sources have every frame that it needs.
+- If no overrun or failed dissolve is found, no clip plays a frame that nobody recorded.
+- A still is never said to run out, in a clip or in a dissolve, or to be reused.
 
-Examples test the messages for mistakes. That nothing panics is tested on damaged input and the
-largest numbers, and isn't proved: indexes, overflow and that a span doesn't end before it starts are
-checked at run time.
+**Sound**
+- A frame of a sound is found to have slipped exactly when pictures that were recorded with it are
+  visible and it's in sync with none of them, unless it's `wild` or in a crossfade that fits. The
+  offset is exact.
+- The first slip of each sound clip is listed, and no slip is listed where there isn't one.
+- If one `from` leaves a sound early and the next leaves it late, one of the two is in sync.
+- The two sides of a razor cut are equally far out from any other clip.
+- `slate` is listed for just the sounds that the table of faults describes.
+
+**Reuse**
+- Footage is only listed as reused if it was recorded, and the audience sees it in two different clips.
+  A frame that a faster source skips between two that it shows counts as seen.
+- Footage that's seen again is always found, unless the program takes the two showings for one. It does
+  so within one clip, where footage carries on across a cut, and for clips that are seen together in
+  step. Those last are never found as reuse of each other.
+
+It's also proved that the faults are listed in the order of the film.
+
+### Only tested
+- Nothing is proved about `flash` and `stray`, or about which clips are one shot.
+- Whether footage carries on across a cut, and whether two clips are in step, are only tested. A wrong
+  answer could hide a real repeat, or list a false one.
+- It's only tested that each silence, overrun and reuse that's found reaches the report, and each slip
+  after a clip's first.
+- The details of a fault are only tested. They include which clips overrun, how many frames are
+  lacking, which picture a slip names if there are several, and where one slip ends and the next starts.
+- For EDLs, it's only tested which events are refused, that every event's clips reach the timeline,
+  and that a fade to black lengthens the clip on the right track.
+- The refusal of a still's sound clip is only tested. So are the default for `--brief`, and the order
+  of layers and of faults on the same frame.
+
+### How it's tested
+The main test compares all that `check` and `show` print with a slow model, which looks at one frame at
+a time and shares no logic with the program. It does so for 2,000 random films that are typed, and
+2,000 that are exported as EDLs. Half of each have stills.
+
+Other tests don't rest on the model. They change an edit in a way that shouldn't matter, such as by
+adding razor cuts or overlays, or by moving a cut within its crossfade, and expect the same flashes,
+strays or slips. Many of them try every pair of seven usual rates. There are also examples of the
+faults and the mistakes, and tests of damaged input and of the largest numbers.
 
 The time taken grows with the number of clips and with how many play at once, and not with their
-length. A test runs 200,000 clips on three tracks, which take about half a second, and
-another runs an EDL of 300,000.
+length. A script runs films of 200,000 clips, and an EDL of 300,000, which each take under a second.
+
+To run all of the proofs and tests, use `stet prove --thorough` and `stet test --thorough --scripts`.

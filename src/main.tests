@@ -59,6 +59,18 @@ test "check exits with 1 if it finds a fault, and --brief sets the limit" with s
   expect run_tool("check reel --brief -1", files: files).exit_code == 2
 }
 
+const readme: Str = embed "../README.md"
+const scene: Str = embed "../examples/scene.txt"
+
+// Returns text as README.md sets it off.
+fn code_block(text: Str) -> Text { "\n\n{text.lines().map(line => "    {line}\n").join("")}\n" }
+
+test "README.md's first timeline gets the report that it shows" with scenarios {
+  answer = run_tool("check scene.txt", files: [("scene.txt", scene)])
+  expect answer.exit_code == 1
+  expect readme.contains(code_block(scene)) and readme.contains(code_block(answer.stdout))
+}
+
 const example: Str = embed "../examples/reel1.txt"
 
 test "the example reel has one fault of each kind but slate" with scenarios {
