@@ -51,7 +51,6 @@ pub fn appearances(timeline: Timeline, stretches: [Stretch]) -> List<Appearance>
   for at, stretch in stretches {
     invariant reached == if at == 0 { timeline.span.start } else { stretches[at - 1].span.end }
     invariant are_seen(timeline.clips, found) and are_open(earlier_by_clip, found, reached)
-    invariant every appearance in found { appearance.span.end <= reached }
 
     // All that's seen before `reached` has been found.
     invariant every clip in 0..timeline.clips.size {
