@@ -65,7 +65,7 @@ an edit that an editing system has exported, see [Reading EDLs](#reading-edls).
 | `slip` | A sound is out of sync with the visible picture that was recorded with it. |
 | `overrun` | A clip needs frames that its source doesn't have. |
 | `dissolve` | A dissolve needs frames that a source doesn't have, or more room than its clips give. |
-| `slate` | A sound that isn't `wild` can't be checked: no other source has its slate, and its own is in no picture clip. |
+| `slate` | A sound has a slate and isn't `wild`, but can't be checked. No other source has that slate, and its own source is in no picture clip. |
 
 A cut that carries on with the same footage can't be seen, so the clips on its two sides are one shot.
 So are clips that are seen together *in step*, which means that they play the same footage less than
@@ -306,9 +306,9 @@ about a run that does.
 **Reuse**
 - Footage is only listed as reused if it was recorded, and the audience sees it in two different clips.
   A frame that a faster source skips between two that it shows counts as seen.
-- Footage that's seen again is always found, unless the program takes the two showings for one. It does
-  so within one clip, where footage carries on across a cut, and for clips that are seen together in
-  step. Those last are never found as reuse of each other.
+- Recorded footage that's seen again is always found as reuse of its latest showing, unless the program
+  takes the two for one showing. It does so within one clip, and where footage carries on across a cut.
+  It also does for two clips that are seen together in step, which are never reuse of each other.
 
 It's also proved that the faults are listed in the order of the film.
 
